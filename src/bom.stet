@@ -1,0 +1,172 @@
+// A month's bill of materials: every part, subassembly and vehicle once, each after its own parts.
+// It traces foreign value from the bought parts up to the vehicles.
+import ./content { Cents, Content, Share, max_cents, reaches }
+
+pub type Quantity = Int where it >= 1
+
+// `item` is a position in the bill.
+pub data Component { item: Size, quantity: Quantity }
+
+// A subassembly that meets its threshold is originating, and is wholly regional to whatever holds
+// it. One that falls short is wholly foreign if `roll_down` is set.
+pub data SubassemblyRule { threshold: Share, roll_down: Bool = false }
+
+pub type Source = bought(supplier: Text) | made(components: List<Component>, rule: SubassemblyRule?)
+
+// `value` is the whole value of one, with all of its parts.
+pub data Item { name: Text, value: Cents, source: Source }
+
+pub type Bom { pub readonly items: List<Item> = [] }
+  claim every at in 0..@items.size { fits(@items, at) }
+
+// An item's parts come before it, and together are worth no more than it is.
+spec fn fits(items: [Item], at: Int) -> Bool {
+  require 0 <= at < items.size
+
+  :made(components, _) = items[at].source else return true
+  (every part in components { part.item < at })
+    and components.sum(part => part.quantity * items[part.item].value) <= items[at].value
+}
+
+pub type Misfit = too_large | below_its_parts(parts_value: Cents)
+
+pub fn Bom.new() -> Bom { Bom {} }
+
+pub fn Bom.add_bought(edit self, name: Str, supplier: Str, price: Cents) {
+  @items.push(Item { name, value: price, source: :bought(supplier) })
+}
+
+// Without a price, the item is worth just what its parts are.
+pub fn Bom.add_made(
+  edit self,
+  name: Str,
+  price: Cents?,
+  take components: List<Component>,
+  rule: SubassemblyRule?,
+) {
+  require every part in components { part.item < @items.size }
+
+  var parts_value: Cents = 0
+  for done, part in components {
+    invariant parts_value == components[..done].sum(each => each.quantity * @items[each.item].value)
+
+    sum = i128(part.quantity) * @items[part.item].value + parts_value
+    if sum > max_cents { fail Misfit.too_large }
+    parts_value = Int(sum)
+  }
+
+  value = price else parts_value
+  if value < parts_value { fail Misfit.below_its_parts(parts_value) }
+  @items.push(Item { name, value, source: :made(components, rule) })
+}
+
+// Whether this is a subassembly with a threshold, and misses it with `foreign` cents inside.
+pub fn Item.is_short(self, foreign: Cents) -> Bool {
+  require foreign <= @value
+
+  @source is :made(_, some(rule))
+    and not Content { value: @value, regional: @value - foreign }.meets(rule.threshold)
+}
+
+// What an item with `foreign` cents inside adds to the foreign value of whatever holds it.
+pub fn Item.passed_on(self, foreign: Cents) -> Cents {
+  require foreign <= @value
+  claim result == counted_as_foreign(self, foreign)
+
+  :made(_, some(rule)) = @source else return foreign
+  if not @is_short(foreign) { 0 } else if rule.roll_down { @value } else { foreign }
+}
+
+spec fn counted_as_foreign(item: Item, foreign: Int) -> Int {
+  match item.source {
+    :made(_, some(rule)) if reaches(item.value - foreign, item.value, rule.threshold) => 0
+    :made(_, some(rule)) if rule.roll_down => item.value
+    else => foreign
+  }
+}
+
+// The foreign value of each item comes from its own direct parts alone, once for each that it uses.
+spec fn is_traced(items: [Item], is_regional: [Bool], foreign: [Cents], at: Int) -> Bool {
+  require 0 <= at < foreign.size <= items.size == is_regional.size, fits(items, at)
+
+  foreign[at] == match items[at].source {
+    :bought(_) => if is_regional[at] { 0 } else { items[at].value }
+    :made(components, _) => components.sum(part => {
+      part.quantity * counted_as_foreign(items[part.item], foreign[part.item])
+    })
+  }
+}
+
+// The foreign value inside one of each item, before its own threshold is applied. `is_regional`
+// has an entry for each item, but only those of bought parts are read.
+pub fn Bom.foreign_values(self, is_regional: [Bool]) -> List<Cents> {
+  require is_regional.size == @items.size
+  claim result.size == @items.size
+  claim every at in 0..@items.size { is_traced(@items, is_regional, result, at) }
+
+  // Nothing holds more foreign value than it's worth.
+  claim every at in 0..@items.size { result[at] <= @items[at].value }
+
+  var foreign = List<Cents>()
+  for at, item in @items {
+    invariant foreign.size == at
+    invariant every done in 0..at { foreign[done] <= @items[done].value }
+    invariant every done in 0..at { is_traced(@items, is_regional, foreign, done) }
+
+    inside = match item.source {
+      :bought(_) => if is_regional[at] { 0 } else { item.value }
+      :made(components, _) => components.sum(part => {
+        part.quantity * @items[part.item].passed_on(foreign[part.item])
+      })
+    }
+
+    foreign.push(inside)
+  }
+
+  foreign
+}
+
+// Losing a statement never makes anything more regional, whatever subassemblies change status.
+pub proof fn fewer_statements_never_help(bom: Bom, before: [Bool], after: [Bool]) {
+  require before.size == after.size == bom.items.size
+  require every at in 0..after.size {
+    if after[at] { before[at] }
+  }
+
+  claim if bom.foreign_values(before) returns was and bom.foreign_values(after) returns now {
+    every at in 0..after.size { was[at] <= now[at] }
+  }
+
+  if bom.foreign_values(before) returns was and bom.foreign_values(after) returns now {
+    prove every at in 0..after.size { was[at] <= now[at] } by {
+      never_helps_item(bom, before, after, was, now, at)
+    }
+  }
+}
+
+proof fn never_helps_item(
+  bom: Bom,
+  before: [Bool],
+  after: [Bool],
+  was: [Cents],
+  now: [Cents],
+  at: Int,
+) {
+  require 0 <= at < bom.items.size
+  require bom.items.size == before.size == after.size == was.size == now.size
+  require every each in 0..after.size {
+    if after[each] { before[each] }
+  }
+
+  require every each in 0..was.size { is_traced(bom.items, before, was, each) }
+  require every each in 0..now.size { is_traced(bom.items, after, now, each) }
+  require every each in 0..was.size { was[each] <= bom.items[each].value }
+  claim was[at] <= now[at]
+  decreases at
+
+  if bom.items[at].source is :made(components, _) {
+    prove every part in components { was[part.item] <= now[part.item] } by {
+      never_helps_item(bom, before, after, was, now, part.item)
+    }
+  }
+}

@@ -1,0 +1,41 @@
+// A $1,000 car has a $100 engine and two $10 chips. The engine has two more chips and a $50 block.
+fn car(engine_rule: SubassemblyRule?) -> Bom {
+  var bom = Bom.new()
+  bom.add_bought("chip", "Fab", 10_00)
+  bom.add_bought("block", "Foundry", 50_00)
+  chips = Component { item: 0, quantity: 2 }
+  bom.add_made("engine", 100_00, [chips, Component { item: 1, quantity: 1 }], engine_rule)
+  bom.add_made("car", 1000_00, [chips, Component { item: 2, quantity: 1 }], none)
+  bom
+}
+
+const only_the_block = [false, true, false, false]
+
+test "a shared part counts once for each place where it's used" {
+  expect car(none).foreign_values(only_the_block) == [10_00, 0, 20_00, 40_00]
+}
+
+test "an originating subassembly passes on nothing foreign" {
+  expect car(SubassemblyRule { threshold: 8000 }).foreign_values(only_the_block)[3] == 20_00
+}
+
+test "a subassembly that's short passes on its foreign parts, or all of its value" {
+  traced = SubassemblyRule { threshold: 8001 }
+  expect car(traced).foreign_values(only_the_block)[3] == 40_00
+  rolled_down = SubassemblyRule { threshold: 8001, roll_down: true }
+  expect car(rolled_down).foreign_values(only_the_block)[3] == 120_00
+}
+
+test "an item is worth at least its parts, and just that if it has no price" {
+  var bom = car(none)
+  engines = Component { item: 2, quantity: 3 }
+  expect bom.add_made("pack", 299_99, [engines], none) fails :below_its_parts(300_00)
+  bom.add_made("pack", none, [engines], none)
+  expect bom.items[4].value == 300_00
+}
+
+test "a value that's too large to count is refused" {
+  var bom = car(none)
+  heap = Component { item: 3, quantity: Int.max_value() }
+  expect bom.add_made("heap", none, [heap], none) fails :too_large
+}
