@@ -1,0 +1,71 @@
+import ./input { Refusal }
+
+const header = "statement,supplier,part,country,from,to\n"
+const mexican_chip = "S1,Fab,chip,MX,2026-01-10,2026-01-20\n"
+
+fn Register.add_rows(edit self, rows: Str) {
+  for statement in parse("s.csv", header + rows) { _ = @add(statement) }
+}
+
+fn register_of(rows: Str) -> Register {
+  var register = Register.new()
+  register.add_rows(rows)
+  register
+}
+
+fn Register.in_january(self, supplier: Str, part: Str, days: [Int]) -> List<Origin> {
+  dates = days.map(day => Date.of(2026, 1, day) else panic("January has that day"))
+  @origins(supplier, part, ["US", "MX"], dates)
+}
+
+test "a statement covers its first and last days, and none outside them" {
+  expect register_of(mexican_chip).in_january("Fab", "chip", [9, 10, 20, 21])
+    == [:unstated, :regional, :regional, :unstated]
+}
+
+test "a statement covers only its own supplier and part" {
+  register = register_of(mexican_chip)
+  expect register.in_january("Other", "chip", [15]) == [:unstated]
+  expect register.in_january("Fab", "wire", [15]) == [:unstated]
+}
+
+test "where statements disagree, the part is foreign until that one is withdrawn" {
+  var register = register_of(mexican_chip + "S2,Fab,chip,TW,2026-01-20,2026-01-25\n")
+  expect register.in_january("Fab", "chip", [19, 20, 21]) == [:regional, :foreign, :foreign]
+  register.withdraw("S2")
+  expect register.in_january("Fab", "chip", [19, 20, 21]) == [:regional, :regional, :unstated]
+}
+
+test "a withdrawn statement covers none of its parts, even if it's loaded again" {
+  var register = register_of(mexican_chip)
+  register.withdraw("S1")
+  register.add_rows(mexican_chip + "S1,Fab,wire,MX,2026-01-10,2026-01-20\n")
+  expect register.in_january("Fab", each("chip", "wire"), [15]) == [:unstated]
+}
+
+test "an id can't be given a second meaning" {
+  expect register_of(mexican_chip + "S1,Fab,chip,MX,2026-01-10,2026-01-21\n") fails Refusal {
+    message: "statement S1 says two things of chip; give the new one its own id",
+  }
+
+  expect register_of(mexican_chip + "S1,Other,wire,MX,2026-01-10,2026-01-20\n") fails Refusal {
+    message: "statement S1 is from both Fab and Other",
+  }
+}
+
+table BadRow  | row: Str                                    | problem: Str {
+  country     | "S1,Fab,chip,mx,2026-01-10,2026-01-20"      | "country: must be a code of two capitals, such as MX"
+  backward    | "S1,Fab,chip,MX,2026-01-21,2026-01-20"      | "`from` is after `to`"
+  no_such_day | "S1,Fab,chip,MX,2026-02-30,2026-03-20"      | "from: must be a date, such as 2026-01-02"
+  blank       | "S1, ,chip,MX,2026-01-10,2026-01-20"        | "supplier: can't be blank"
+  escape      | "S1,F\u{1b}b,chip,MX,2026-01-10,2026-01-20" | "supplier: can't hold control characters"
+}
+
+test "a bad row is refused with its place" {
+  bad = each(BadRow.all)
+  expect parse("s.csv", header + bad.row) fails Refusal {
+    message: "s.csv: {bad.problem}, on line 2",
+  }
+}
+
+expect parse("s.csv", "\n") fails Refusal { message: "s.csv: it has no header row" }
