@@ -1,0 +1,69 @@
+// A month's production, parts lists and prices, as they were loaded.
+import csv
+import time { Date, YearMonth }
+import ./bom { Quantity }
+import ./content { Units }
+import ./input { Label, refusal }
+
+type Hundredths = Decimal(2)
+pub type Money = Hundredths where 0 <= it <= 1_000_000_000_000_000
+
+// Vehicles built on one day. A variant has its own parts list, and is averaged with its model.
+pub data Production { date: Date, model: Label, variant: Label?, units: Units }
+pub data PartUse { parent: Label, part: Label, quantity: Quantity }
+
+// The whole value of one. Only a bought part has a supplier.
+pub data Price { part: Label, supplier: Label?, price: Money }
+
+pub Production is csv.Csv
+pub PartUse is csv.Csv
+pub Price is csv.Csv
+
+pub data Evidence {
+  month: YearMonth,
+  production: List<Production>,
+  parts: List<PartUse>,
+  prices: List<Price>,
+}
+
+// The name of the parts list that these vehicles were built from.
+pub fn Production.vehicle(self) -> Str { @variant else @model }
+
+// Rows are sorted, so that the same evidence is equal in any order. A repeated row is refused and
+// not added up: an indented export repeats a shared subassembly's list wherever it's used.
+pub fn parse(month: YearMonth, production_csv: Str, parts_csv: Str, prices_csv: Str) -> Evidence {
+  var production = input.rows<Production>("production.csv", production_csv, ["variant"])
+  production.sort_by(row => (row.date, row.model[..], row.vehicle()))
+  if production.first_where(row => row.date.year_month() != month) is some(row) {
+    fail refusal("production.csv: {row.date} isn't in {month}")
+  }
+
+  if first_repeat(
+    production,
+    (a, b) => a.date == b.date and a.model == b.model and a.vehicle() == b.vehicle(),
+  ) is some(row) {
+    fail refusal("production.csv: {row.vehicle()} has two rows for {row.date}")
+  }
+
+  var parts = input.rows<PartUse>("parts.csv", parts_csv)
+  parts.sort_by(row => (row.parent[..], row.part[..]))
+  if first_repeat(parts, (a, b) => a.parent == b.parent and a.part == b.part) is some(row) {
+    fail refusal("parts.csv: {row.parent} lists {row.part} twice")
+  }
+
+  var prices = input.rows<Price>("prices.csv", prices_csv)
+  prices.sort_by(row => row.part[..])
+  if first_repeat(prices, (a, b) => a.part == b.part) is some(row) {
+    fail refusal("prices.csv: {row.part} has two rows")
+  }
+
+  Evidence { month, production, parts, prices }
+}
+
+fn first_repeat<T>(sorted: [T], is_same: fn(T, T) -> Bool) -> read T? {
+  for at in 1..sorted.size {
+    if is_same(sorted[at - 1], sorted[at]) { return sorted[at] }
+  }
+
+  none
+}

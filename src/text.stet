@@ -1,0 +1,13 @@
+// How amounts are written for people.
+import ./content { Share }
+
+pub fn money(cents: i128) -> Text {
+  sign = if cents < 0 { "-" } else { "" }
+  "{sign}{(cents.abs() / 100).text().with_commas()}.{Int(cents.abs() % 100).zero_pad(2)}"
+}
+
+pub fn percent(share: Share) -> Text { "{share / 100}.{(share % 100).zero_pad(2)}%" }
+
+expect money(123_456_789) == "1,234,567.89"
+expect money(-5) == "-0.05"
+expect percent(6205) == "62.05%"
