@@ -126,6 +126,24 @@ pub fn Bom.foreign_values(self, is_regional: [Bool]) -> List<Cents> {
   foreign
 }
 
+// Everything in one `vehicle` at any depth, with how many of it there are in all. What's worth
+// nothing is left out, so no quantity is more than the vehicle's value in cents.
+pub fn Bom.contents(self, vehicle: Size) -> List<Component> {
+  var quantities = List.filled(vehicle + 1, 0), found = List<Component>()
+  quantities[vehicle] = 1
+  for at in reverse 0..=vehicle {
+    quantity = quantities[at]
+    if quantity == 0 { continue }
+    if at != vehicle { found.push(Component { item: at, quantity }) }
+    :made(components, _) = @items[at].source else continue
+    for part in components {
+      if @items[part.item].value > 0 { quantities[part.item] += quantity * part.quantity }
+    }
+  }
+
+  found
+}
+
 // Losing a statement never makes anything more regional, whatever subassemblies change status.
 pub proof fn fewer_statements_never_help(bom: Bom, before: [Bool], after: [Bool]) {
   require before.size == after.size == bom.items.size

@@ -39,3 +39,7 @@ test "a value that's too large to count is refused" {
   heap = Component { item: 3, quantity: Int.max_value() }
   expect bom.add_made("heap", none, [heap], none) fails :too_large
 }
+
+test "a vehicle's contents add up a part's uses at every depth" {
+  expect car(none).contents(3).map(part => (part.item, part.quantity)) == [(2, 1), (1, 1), (0, 4)]
+}
