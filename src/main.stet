@@ -1,26 +1,71 @@
-// The command line, and all of the reading and writing.
+// The command line, and the files that it names.
 import cli
 import io
 import system
+import time { YearMonth }
+import ./evidence
+import ./history
 import ./input { Refusal }
+import ./ledger { Ledger }
 import ./rules
+import ./store
+
+// Nothing is written but the ledger, and that only by `store.change`.
+claim never uses files except [files.read, store.change]
 
 // Tracks each model's regional content through the year.
-data Options { command: Command }
+data Options {
+  ledger: cli.File?,  // where the evidence is kept (default: ledger.json)
+  command: Command,
+}
 
 type Command =
-  | rules(file: cli.File)  // check a year's rules
+  | rules(file: cli.File)                     // set a year's rules
+  | load(month: YearMonth, folder: cli.File)  // load a month, such as 2026-01
+  | history                                   // list all that was loaded
 
 Options is cli.Cli { command as "COMMAND" }
 
 // Carries out the command, and returns what to print.
 fn run(options: Options) -> Text {
+  path: Path = options.ledger?.path() else "ledger.json"
+  now = Clock.now()
   match options.command {
     :rules(file) => {
       year_rules = rules.parse(file.text(), io.read_text(file.path()))
-      "The rules for {year_rules.year} are valid.\n"
+      change(path, ledger => ledger.set_rules(year_rules, now), may_create: true)
     }
+    :load(month, folder) => load(path, month, folder.path(), now)
+    :history => history.describe(store.read(path).journal.entries, 0)
   }
+}
+
+fn load(path: Path, month: YearMonth, folder: Path, now: Moment) -> Text {
+  loaded = evidence.parse(
+    month,
+    io.read_text("{folder}/production.csv"),
+    io.read_text("{folder}/parts.csv"),
+    io.read_text("{folder}/prices.csv"),
+  )
+
+  change(path, ledger => ledger.load_month(loaded, now))
+}
+
+// Saves a change, and describes the entries that it added.
+fn change(
+  path: Path,
+  apply: readonly fn(edit Ledger) fails Refusal,
+  may_create: Bool = false,
+) -> Text {
+  store.change(path, may_create, ledger => {
+    first = ledger.journal.entries.size
+    apply(edit ledger)
+    if ledger.journal.entries.size == first {
+      return "Nothing has changed: that's already on file.\n"
+    }
+
+    history.describe(ledger.journal.entries, first)
+  })
 }
 
 fn complain(exit_code: u8, message: Str) -> u8 {

@@ -4,7 +4,7 @@ import time
 import ./content { Share, Units }
 import ./input { Country, Label, refusal }
 
-type Hundredths = Decimal(2)
+pub type Hundredths = Decimal(2)
 pub type Percent = Hundredths where 0 <= it <= 100
 
 pub data ModelRule { threshold: Percent, planned_units: Units }

@@ -1,4 +1,4 @@
-// How amounts are written for people.
+// How amounts and lists are written for people.
 import ./content { Share }
 
 pub fn money(cents: i128) -> Text {
@@ -7,6 +7,8 @@ pub fn money(cents: i128) -> Text {
 }
 
 pub fn percent(share: Share) -> Text { "{share / 100}.{(share % 100).zero_pad(2)}%" }
+
+pub fn page(lines: [Text]) -> Text { lines.map(line => "{line}\n").join("") }
 
 expect money(123_456_789) == "1,234,567.89"
 expect money(-5) == "-0.05"

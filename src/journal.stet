@@ -1,0 +1,42 @@
+// All that's saved: each piece of evidence in the order it came, with the figures that it led to.
+// A figure has nowhere to live but beside the event that caused it, and entries are only added.
+import json { Json }
+import time { YearMonth }
+import ./evidence { Evidence }
+import ./figures { Figures }
+import ./rules { Rules }
+
+pub type Event = rules_set(Rules) | month_loaded(Frozen<Evidence>)
+
+// A model's figures for a month, which take the place of any earlier ones.
+pub data Posting { month: YearMonth, model: Text, figures: Figures }
+
+pub data Entry { at: Moment, event: Event, postings: List<Posting> }
+
+pub type Journal { pub readonly entries: List<Entry> = [] }
+  // No entry is ever changed or removed.
+  claim every method {
+    identical(@entries.first_items((old @entries).size), old @entries)
+  }
+
+pub Journal is Json { is_saved = true }
+
+pub fn Journal.new() -> Journal { Journal {} }
+
+pub fn Journal.append(edit self, take entry: Entry) {
+  claim identical(@entries, old @entries + [old entry])
+
+  @entries.push(entry)
+}
+
+// The figures that stood after these entries. They're zero for a model that wasn't built.
+pub fn reported(entries: [Entry], month: YearMonth, model: Str) -> Figures {
+  for entry in reverse entries {
+    if entry.postings.first_where(each => each.month == month and each.model == model)
+        is some(posting) {
+      return posting.figures
+    }
+  }
+
+  Figures {}
+}

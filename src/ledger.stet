@@ -1,0 +1,87 @@
+// The changes that an analyst can make. Each goes through `record`, which works out its figures.
+import time { YearMonth }
+import ./evidence { Evidence }
+import ./figures { Figures }
+import ./input { refusal }
+import ./journal { Entry, Event, Journal, Posting }
+import ./month { Month }
+import ./rules { Rules }
+import ./statements { Register }
+
+// The evidence that stands now. It isn't saved, since the journal's events give it.
+pub data Facts {
+  rules: Map<Int, Rules> = Map(),
+  months: Map<YearMonth, Frozen<Evidence>> = Map(),
+  register: Register = Register.new(),
+}
+
+fn Facts.apply(edit self, event: Event) {
+  match event {
+    :rules_set(rules) => @rules[rules.year] = rules
+    :month_loaded(loaded) => @months[loaded.month] = loaded
+  }
+}
+
+pub fn Facts.rules_for(self, year: Int) -> read Rules {
+  @rules.get(year)
+    else fail refusal("there are no rules for {year}; add them with `regional rules`")
+}
+
+pub fn Facts.month(self, month: YearMonth) -> Month {
+  loaded = @months.get(month) else panic("only a loaded month is worked out")
+  Month.new(loaded, @rules_for(month.year))
+}
+
+// Whether the event could change the month's figures.
+fn touches(event: Event, month: YearMonth) -> Bool {
+  match event {
+    :rules_set(rules) => rules.year == month.year
+    :month_loaded(loaded) => loaded.month == month
+  }
+}
+
+pub type Ledger { pub readonly journal: Journal, pub readonly facts: Facts }
+
+pub fn Ledger.new(take journal: Journal) -> Ledger {
+  var facts = Facts {}
+  for entry in journal.entries { facts.apply(entry.event) }
+  Ledger { journal, facts }
+}
+
+pub fn Ledger.set_rules(edit self, take rules: Rules, now: Moment) {
+  on_file = @facts.rules.get(rules.year) else return @record(:rules_set(rules), now)
+  if on_file != rules { fail refusal("{rules.year} already has other rules") }
+}
+
+pub fn Ledger.load_month(edit self, take loaded: Evidence, now: Moment) {
+  on_file =
+    @facts.months.get(loaded.month) else return @record(:month_loaded(Frozen.of(loaded)), now)
+  if on_file.value != loaded { fail refusal("{loaded.month} was reported from other files") }
+}
+
+fn Ledger.record(edit self, take event: Event, now: Moment) {
+  var facts = copy @facts
+  facts.apply(event)
+
+  var postings = List<Posting>()
+  for month in facts.months.keys().sorted() {
+    if touches(event, month) { postings.append(@rework(month, facts)) }
+  }
+
+  @journal.append(Entry { at: now, event, postings })
+  @facts = facts
+}
+
+// Posts the figures that these facts give, for each model where they aren't those reported.
+fn Ledger.rework(self, month: YearMonth, facts: Facts) -> List<Posting> {
+  by_model = facts.month(month).figures(facts.register)
+  var postings = List<Posting>()
+  for model in by_model.keys().sorted() {
+    figures = by_model.get(model) else Figures {}
+    if figures != journal.reported(@journal.entries, month, model) {
+      postings.push(Posting { month, model, figures })
+    }
+  }
+
+  postings
+}
