@@ -4,12 +4,19 @@ import json { Json }
 import time { YearMonth }
 import ./evidence { Evidence }
 import ./figures { Figures }
+import ./input { Label }
 import ./rules { Rules }
+import ./statements { Statement }
 
-pub type Event = rules_set(Rules) | month_loaded(Frozen<Evidence>)
+pub type Event =
+  | rules_set(Rules)
+  | month_loaded(Frozen<Evidence>)
+  | statements_added(List<Statement>)
+  | statement_withdrawn(id: Text, reason: Label)
 
-// A model's figures for a month, which take the place of any earlier ones.
-pub data Posting { month: YearMonth, model: Text, figures: Figures }
+// A model's figures for a month, which take the place of any earlier ones. If the event added
+// statements, `statements` has the ids of those that made the difference.
+pub data Posting { month: YearMonth, model: Text, figures: Figures, statements: List<Text> = [] }
 
 pub data Entry { at: Moment, event: Event, postings: List<Posting> }
 

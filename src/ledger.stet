@@ -2,11 +2,11 @@
 import time { YearMonth }
 import ./evidence { Evidence }
 import ./figures { Figures }
-import ./input { refusal }
+import ./input { Label, refusal }
 import ./journal { Entry, Event, Journal, Posting }
 import ./month { Month }
 import ./rules { Rules }
-import ./statements { Register }
+import ./statements { Register, Statement }
 
 // The evidence that stands now. It isn't saved, since the journal's events give it.
 pub data Facts {
@@ -19,6 +19,8 @@ fn Facts.apply(edit self, event: Event) {
   match event {
     :rules_set(rules) => @rules[rules.year] = rules
     :month_loaded(loaded) => @months[loaded.month] = loaded
+    :statements_added(added) => for statement in added { _ = @register.add(statement) }
+    :statement_withdrawn(id, _) => @register.withdraw(id)
   }
 }
 
@@ -37,6 +39,9 @@ fn touches(event: Event, month: YearMonth) -> Bool {
   match event {
     :rules_set(rules) => rules.year == month.year
     :month_loaded(loaded) => loaded.month == month
+    :statements_added(added) =>
+      added.any(each => each.from.year_month() <= month <= each.to.year_month())
+    :statement_withdrawn(_, _) => true
   }
 }
 
@@ -59,13 +64,28 @@ pub fn Ledger.load_month(edit self, take loaded: Evidence, now: Moment) {
   if on_file.value != loaded { fail refusal("{loaded.month} was reported from other files") }
 }
 
+// Records just those that aren't on file yet.
+pub fn Ledger.add_statements(edit self, statements: [Statement], now: Moment) {
+  var register = copy @facts.register, added = List<Statement>()
+  for statement in statements {
+    if register.add(statement) { added.push(statement) }
+  }
+
+  if not added.is_empty() { @record(:statements_added(added), now) }
+}
+
+pub fn Ledger.withdraw(edit self, id: Str, reason: Label, now: Moment) {
+  if not @facts.register.has(id) { fail refusal("there's no statement {id}") }
+  if not @facts.register.is_withdrawn(id) { @record(:statement_withdrawn(id, reason), now) }
+}
+
 fn Ledger.record(edit self, take event: Event, now: Moment) {
   var facts = copy @facts
   facts.apply(event)
 
   var postings = List<Posting>()
   for month in facts.months.keys().sorted() {
-    if touches(event, month) { postings.append(@rework(month, facts)) }
+    if touches(event, month) { postings.append(@rework(month, facts, event)) }
   }
 
   @journal.append(Entry { at: now, event, postings })
@@ -73,13 +93,22 @@ fn Ledger.record(edit self, take event: Event, now: Moment) {
 }
 
 // Posts the figures that these facts give, for each model where they aren't those reported.
-fn Ledger.rework(self, month: YearMonth, facts: Facts) -> List<Posting> {
-  by_model = facts.month(month).figures(facts.register)
+fn Ledger.rework(self, month: YearMonth, facts: Facts, event: Event) -> List<Posting> {
+  worked = facts.month(month)
+  by_model = worked.figures(facts.register)
   var postings = List<Posting>()
   for model in by_model.keys().sorted() {
     figures = by_model.get(model) else Figures {}
     if figures != journal.reported(@journal.entries, month, model) {
       postings.push(Posting { month, model, figures })
+    }
+  }
+
+  if event is :statements_added(_) and not postings.is_empty() {
+    deciding = worked.deciding_statements(@facts.register, facts.register)
+    for edit posting in postings {
+      ids = deciding.get(posting.model) else panic("figures only change with some part's origin")
+      posting.statements = ids.keys().sorted()
     }
   }
 

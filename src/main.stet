@@ -5,9 +5,10 @@ import system
 import time { YearMonth }
 import ./evidence
 import ./history
-import ./input { Refusal }
+import ./input { Label, Refusal }
 import ./ledger { Ledger }
 import ./rules
+import ./statements
 import ./store
 
 // Nothing is written but the ledger, and that only by `store.change`.
@@ -22,7 +23,13 @@ data Options {
 type Command =
   | rules(file: cli.File)                     // set a year's rules
   | load(month: YearMonth, folder: cli.File)  // load a month, such as 2026-01
-  | history                                   // list all that was loaded
+  | statements(file: cli.File)                // add statements that came between loads
+  | withdraw(statement: Label, Withdrawal)    // withdraw a statement, and rework its months
+  | history                                   // list every load and revision
+
+data Withdrawal {
+  reason: Label,  // why it's withdrawn
+}
 
 Options is cli.Cli { command as "COMMAND" }
 
@@ -36,6 +43,11 @@ fn run(options: Options) -> Text {
       change(path, ledger => ledger.set_rules(year_rules, now), may_create: true)
     }
     :load(month, folder) => load(path, month, folder.path(), now)
+    :statements(file) => {
+      added = statements.parse(file.text(), io.read_text(file.path()))
+      change(path, ledger => ledger.add_statements(added, now))
+    }
+    :withdraw(id, withdrawal) => change(path, ledger => ledger.withdraw(id, withdrawal.reason, now))
     :history => history.describe(store.read(path).journal.entries, 0)
   }
 }
@@ -48,7 +60,18 @@ fn load(path: Path, month: YearMonth, folder: Path, now: Moment) -> Text {
     io.read_text("{folder}/prices.csv"),
   )
 
-  change(path, ledger => ledger.load_month(loaded, now))
+  added = statements.parse(
+    "statements.csv",
+    io.read_text("{folder}/statements.csv"),
+  ) catch io.Error { reason: :missing, .. } {
+    []
+  }
+
+  // The statements go first, so that the month isn't reported and then revised at once.
+  change(path, ledger => {
+    ledger.add_statements(added, now)
+    ledger.load_month(loaded, now)
+  })
 }
 
 // Saves a change, and describes the entries that it added.

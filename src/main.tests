@@ -3,7 +3,15 @@ import time
 import server/scenarios {
   CommandResult, check_all_or_nothing, check_concurrent, read_file, run_command, write_file,
 }
-import ./samples { parts_csv, prices_csv, production_csv, rules_json }
+import ./samples { parts_csv, prices_csv, production_csv, rules_json, statements_csv }
+
+// Only the first of these changes anything that was built in January.
+const late_statements = """
+  statement,supplier,part,country,from,to
+  S-chip,Fab,chip,US,2026-01-15,2026-01-31
+  S-idle,Fab,chip,US,2026-01-11,2026-01-14
+  S-again,Comfy,seat,US,2026-01-01,2026-12-31
+  """
 
 // The machine has the rules and two months' files, and no ledger yet.
 fn with_files(scene: fn()) {
@@ -12,6 +20,8 @@ fn with_files(scene: fn()) {
     ("jan/production.csv", production_csv),
     ("jan/parts.csv", parts_csv),
     ("jan/prices.csv", prices_csv),
+    ("jan/statements.csv", statements_csv),
+    ("late.csv", late_statements),
     ("feb/production.csv", "date,model,units\n2026-02-05,Sedan,100\n"),
     ("feb/parts.csv", parts_csv),
     ("feb/prices.csv", prices_csv),
@@ -49,8 +59,9 @@ test "a month is remembered, and loading it again doesn't count it twice" with s
     expect output("rules rules.json") == unchanged
     expect output("history") == """
       #1 DATE Set the rules for 2026
-      #2 DATE Loaded 2026-01
-        2026-01 Sedan: 30.00% (30,000.00 of 100,000.00, 100 built)
+      #2 DATE Added 3 statements
+      #3 DATE Loaded 2026-01
+        2026-01 Sedan: 80.00% (80,000.00 of 100,000.00, 100 built)
       """
   })
 }
@@ -77,6 +88,53 @@ test "a load that's refused changes nothing" with scenarios {
   })
 }
 
+test "a withdrawal reworks the subassembly in every month, and names itself" with scenarios {
+  with_january(() => {
+    _ = output("load 2026-02 feb")
+    revisions = output("withdraw S-pump --reason 'failed its audit'")
+    expect revisions == """
+      #5 DATE Withdrew statement S-pump: failed its audit
+        2026-01 Sedan is revised, because of the withdrawal of S-pump
+          was 80.00% (80,000.00 of 100,000.00, 100 built)
+          now 69.00% (69,000.00 of 100,000.00, 100 built)
+          engine was originating in 100 of 100, and is now originating in 0 of 100
+        2026-02 Sedan is revised, because of the withdrawal of S-pump
+          was 80.00% (80,000.00 of 100,000.00, 100 built)
+          now 69.00% (69,000.00 of 100,000.00, 100 built)
+          engine was originating in 100 of 100, and is now originating in 0 of 100
+      """
+    expect output("history").ends_with(revisions)
+    expect output("withdraw S-pump --reason again") == unchanged
+    expect output("load 2026-01 jan") == unchanged
+    expect_refused("withdraw S-typo --reason audit", "there's no statement S-typo")
+    expect run_command("withdraw S-seat").exit_code == 2
+    expect run_command("withdraw S-seat --reason ' '").exit_code == 2
+  })
+}
+
+test "a revision names just the late statements that made a difference" with scenarios {
+  with_january(() => {
+    write_file("feb/statements.csv", late_statements)
+    expect output("load 2026-02 feb") == """
+      #4 DATE Added 3 statements
+        2026-01 Sedan is revised, because of statement S-chip
+          was 80.00% (80,000.00 of 100,000.00, 100 built)
+          now 88.00% (88,000.00 of 100,000.00, 100 built)
+      #5 DATE Loaded 2026-02
+        2026-02 Sedan: 80.00% (80,000.00 of 100,000.00, 100 built)
+      """
+    expect output("statements late.csv") == unchanged
+  })
+}
+
+test "a month that's refused doesn't leave its statements behind" with scenarios {
+  with_january(() => {
+    write_file("feb/statements.csv", late_statements)
+    write_file("feb/prices.csv", prices_csv.replace("pump", "pomp"))
+    expect_refused("load 2026-02 feb", "prices.csv: pump has no price and no parts list")
+  })
+}
+
 test "a damaged ledger is left as it is" with scenarios {
   with_files(() => {
     write_file("ledger.json", `{"entries":[`)
@@ -86,6 +144,8 @@ test "a damaged ledger is left as it is" with scenarios {
 
 table Concurrent | arguments: Str {
   load           | "load 2026-02 feb"
+  add            | "statements late.csv"
+  withdraw       | "withdraw S-pump --reason audit"
   history        | "history"
 }
 
@@ -96,5 +156,8 @@ test "two commands at once act as if one ran after the other" with scenarios {
 }
 
 test "whatever fails, a load is saved whole or not at all" with scenarios {
-  with_january(() => check_all_or_nothing("load 2026-02 feb", reads: ["history"]))
+  with_january(() => {
+    write_file("feb/statements.csv", late_statements)
+    check_all_or_nothing("load 2026-02 feb", reads: ["history"])
+  })
 }

@@ -93,3 +93,30 @@ pub fn Month.figures(self, register: Register) -> Map<Text, Figures> {
 
   by_model
 }
+
+// For each model, the ids of the statements that are new in `after`, and turned one of its parts
+// regional or foreign on a day when it was built.
+pub fn Month.deciding_statements(self, before: Register, after: Register) -> Map<Text, Set<Text>> {
+  var by_model = Map<Text, Set<Text>>()
+  origins_before = @origins(before)
+  for index, origins in @origins(after) {
+    day = @days[index]
+    for build in day.builds {
+      for part in @contents(build) {
+        is_regional = origins[part.item] == :regional
+        if is_regional == (origins_before[index][part.item] == :regional) { continue }
+        item = @bom.items[part.item]
+        :bought(supplier) = item.source else panic("only a bought part has an origin")
+
+        // One that was already on file can't agree with the new origin, or it would be the old one.
+        for statement in after.standing(supplier, item.name) {
+          if statement.is_in_force(day.date) and @region.has(statement.country) == is_regional {
+            by_model.get_or_insert(build.model, Set()).add(statement.id)
+          }
+        }
+      }
+    }
+  }
+
+  by_model
+}
