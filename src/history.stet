@@ -1,5 +1,6 @@
 // Describes the journal's entries: what happened, and what it did to the figures.
 import time
+import ./differences
 import ./figures { Figures, Status }
 import ./journal { Entry, Event, Posting }
 import ./text { money, percent }
@@ -10,6 +11,7 @@ pub fn describe(entries: [Entry], first: Size) -> Text {
   for at in first..entries.size {
     entry = entries[at]
     lines.push("#{at + 1} {time.date(entry.at)} {headline(entry.event)}")
+    for change in corrections(entries[..at], entry.event) { lines.push("  {change}") }
     for posting in entry.postings {
       if entry.event is :month_loaded(_) {
         lines.push("  {posting.month} {posting.model}: {summary(posting.figures)}")
@@ -26,11 +28,32 @@ pub fn describe(entries: [Entry], first: Size) -> Text {
 fn headline(event: Event) -> Text {
   match event {
     :rules_set(rules) => "Set the rules for {rules.year}"
+    :rules_revised(rules, reason) => "Revised the rules for {rules.year}: {reason}"
     :month_loaded(loaded) => "Loaded {loaded.month}"
+    :month_corrected(loaded, reason) => "Corrected {loaded.month}: {reason}"
     :statements_added(added) =>
       "Added {Set.of(added.map(each => Text(each.id))).size.with_noun("statement", "statements")}"
     :statement_withdrawn(id, reason) => "Withdrew statement {id}: {reason}"
   }
+}
+
+// How the event's rules or files differ from those that they replace.
+fn corrections(earlier: [Entry], event: Event) -> List<Text> {
+  for entry in reverse earlier {
+    match entry.event {
+      :rules_set(was) | :rules_revised(was, _) => if event is :rules_revised(now, _)
+          and now.year == was.year {
+        return differences.between_rules(was, now)
+      }
+      :month_loaded(was) | :month_corrected(was, _) => if event is :month_corrected(now, _)
+          and now.month == was.month {
+        return differences.between_evidence(was, now)
+      }
+      :statements_added(_) | :statement_withdrawn(_, _) => {}
+    }
+  }
+
+  []
 }
 
 fn revision(before: Figures, posting: Posting, event: Event) -> List<Text> {
@@ -41,7 +64,7 @@ fn revision(before: Figures, posting: Posting, event: Event) -> List<Text> {
     "    now {summary(after)}",
   ]
 
-  for name in Set.of(before.subassemblies.keys() + after.subassemblies.keys()).keys().sorted() {
+  for name in text.keys_in_either(before.subassemblies, after.subassemblies) {
     was = before.subassemblies.get(name) else Status {}
     now = after.subassemblies.get(name) else Status {}
     if was != now {
@@ -55,6 +78,8 @@ fn revision(before: Figures, posting: Posting, event: Event) -> List<Text> {
 fn cause(event: Event, posting: Posting) -> Text {
   match event {
     :rules_set(_) | :month_loaded(_) => panic("a first load revises nothing")
+    :rules_revised(_, _) => "the revised rules"
+    :month_corrected(_, _) => "the corrected files"
     :statements_added(_) => {
       noun = if posting.statements.size == 1 { "statement" } else { "statements" }
       "{noun} {posting.statements.join(", ")}"

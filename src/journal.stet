@@ -10,7 +10,9 @@ import ./statements { Statement }
 
 pub type Event =
   | rules_set(Rules)
+  | rules_revised(rules: Rules, reason: Label)
   | month_loaded(Frozen<Evidence>)
+  | month_corrected(evidence: Frozen<Evidence>, reason: Label)
   | statements_added(List<Statement>)
   | statement_withdrawn(id: Text, reason: Label)
 
@@ -46,4 +48,11 @@ pub fn reported(entries: [Entry], month: YearMonth, model: Str) -> Figures {
   }
 
   Figures {}
+}
+
+// The models that have had figures for the month, once for each posting.
+pub fn models(entries: [Entry], month: YearMonth) -> List<Text> {
+  entries.flat_map(
+    entry => entry.postings.filter(each => each.month == month).map(each => each.model)
+  )
 }

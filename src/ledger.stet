@@ -17,8 +17,8 @@ pub data Facts {
 
 fn Facts.apply(edit self, event: Event) {
   match event {
-    :rules_set(rules) => @rules[rules.year] = rules
-    :month_loaded(loaded) => @months[loaded.month] = loaded
+    :rules_set(rules) | :rules_revised(rules, _) => @rules[rules.year] = rules
+    :month_loaded(loaded) | :month_corrected(loaded, _) => @months[loaded.month] = loaded
     :statements_added(added) => for statement in added { _ = @register.add(statement) }
     :statement_withdrawn(id, _) => @register.withdraw(id)
   }
@@ -37,8 +37,8 @@ pub fn Facts.month(self, month: YearMonth) -> Month {
 // Whether the event could change the month's figures.
 fn touches(event: Event, month: YearMonth) -> Bool {
   match event {
-    :rules_set(rules) => rules.year == month.year
-    :month_loaded(loaded) => loaded.month == month
+    :rules_set(rules) | :rules_revised(rules, _) => rules.year == month.year
+    :month_loaded(loaded) | :month_corrected(loaded, _) => loaded.month == month
     :statements_added(added) =>
       added.any(each => each.from.year_month() <= month <= each.to.year_month())
     :statement_withdrawn(_, _) => true
@@ -53,15 +53,21 @@ pub fn Ledger.new(take journal: Journal) -> Ledger {
   Ledger { journal, facts }
 }
 
-pub fn Ledger.set_rules(edit self, take rules: Rules, now: Moment) {
+pub fn Ledger.set_rules(edit self, take rules: Rules, reason: Label?, now: Moment) {
   on_file = @facts.rules.get(rules.year) else return @record(:rules_set(rules), now)
-  if on_file != rules { fail refusal("{rules.year} already has other rules") }
+  if on_file == rules { return }
+  why = reason
+    else fail refusal("{rules.year} already has other rules; to revise them, give a --reason")
+  @record(:rules_revised(rules, why), now)
 }
 
-pub fn Ledger.load_month(edit self, take loaded: Evidence, now: Moment) {
-  on_file =
-    @facts.months.get(loaded.month) else return @record(:month_loaded(Frozen.of(loaded)), now)
-  if on_file.value != loaded { fail refusal("{loaded.month} was reported from other files") }
+pub fn Ledger.load_month(edit self, loaded: Frozen<Evidence>, reason: Label?, now: Moment) {
+  on_file = @facts.months.get(loaded.month) else return @record(:month_loaded(loaded), now)
+  if on_file == loaded { return }
+  why = reason else fail refusal(
+    "{loaded.month} was reported from other files; to correct it, give a --reason"
+  )
+  @record(:month_corrected(loaded, why), now)
 }
 
 // Records just those that aren't on file yet.
@@ -97,7 +103,9 @@ fn Ledger.rework(self, month: YearMonth, facts: Facts, event: Event) -> List<Pos
   worked = facts.month(month)
   by_model = worked.figures(facts.register)
   var postings = List<Posting>()
-  for model in by_model.keys().sorted() {
+
+  // A correction may take away all that a model built.
+  for model in Set.of(by_model.keys() + journal.models(@journal.entries, month)).keys().sorted() {
     figures = by_model.get(model) else Figures {}
     if figures != journal.reported(@journal.entries, month, model) {
       postings.push(Posting { month, model, figures })

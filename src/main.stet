@@ -21,11 +21,15 @@ data Options {
 }
 
 type Command =
-  | rules(file: cli.File)                     // set a year's rules
-  | load(month: YearMonth, folder: cli.File)  // load a month, such as 2026-01
-  | statements(file: cli.File)                // add statements that came between loads
-  | withdraw(statement: Label, Withdrawal)    // withdraw a statement, and rework its months
-  | history                                   // list every load and revision
+  | rules(file: cli.File, Correction)  // set a year's rules
+  | load(month: YearMonth, folder: cli.File, Correction)  // load a month, such as 2026-01
+  | statements(file: cli.File)  // add statements that came between loads
+  | withdraw(statement: Label, Withdrawal)  // withdraw a statement, and rework its months
+  | history  // list every load and revision
+
+data Correction {
+  reason: Label?,  // why this replaces what's on file, if it does
+}
 
 data Withdrawal {
   reason: Label,  // why it's withdrawn
@@ -38,11 +42,11 @@ fn run(options: Options) -> Text {
   path: Path = options.ledger?.path() else "ledger.json"
   now = Clock.now()
   match options.command {
-    :rules(file) => {
+    :rules(file, correction) => {
       year_rules = rules.parse(file.text(), io.read_text(file.path()))
-      change(path, ledger => ledger.set_rules(year_rules, now), may_create: true)
+      change(path, ledger => ledger.set_rules(year_rules, correction.reason, now), may_create: true)
     }
-    :load(month, folder) => load(path, month, folder.path(), now)
+    :load(month, folder, correction) => load(path, month, folder.path(), correction.reason, now)
     :statements(file) => {
       added = statements.parse(file.text(), io.read_text(file.path()))
       change(path, ledger => ledger.add_statements(added, now))
@@ -52,12 +56,14 @@ fn run(options: Options) -> Text {
   }
 }
 
-fn load(path: Path, month: YearMonth, folder: Path, now: Moment) -> Text {
-  loaded = evidence.parse(
-    month,
-    io.read_text("{folder}/production.csv"),
-    io.read_text("{folder}/parts.csv"),
-    io.read_text("{folder}/prices.csv"),
+fn load(path: Path, month: YearMonth, folder: Path, reason: Label?, now: Moment) -> Text {
+  loaded = Frozen.of(
+    evidence.parse(
+      month,
+      io.read_text("{folder}/production.csv"),
+      io.read_text("{folder}/parts.csv"),
+      io.read_text("{folder}/prices.csv"),
+    )
   )
 
   added = statements.parse(
@@ -70,7 +76,7 @@ fn load(path: Path, month: YearMonth, folder: Path, now: Moment) -> Text {
   // The statements go first, so that the month isn't reported and then revised at once.
   change(path, ledger => {
     ledger.add_statements(added, now)
-    ledger.load_month(loaded, now)
+    ledger.load_month(loaded, reason, now)
   })
 }
 

@@ -135,6 +135,70 @@ test "a month that's refused doesn't leave its statements behind" with scenarios
   })
 }
 
+test "a correction needs a reason, and says what it changed" with scenarios {
+  with_january(() => {
+    write_file(
+      "jan/prices.csv",
+      prices_csv.replace("Fab,100.00", "Fab,100.01").replace("190", "180"),
+    )
+    expect_refused(
+      "load 2026-01 jan",
+      "2026-01 was reported from other files; to correct it, give a --reason",
+    )
+    expect output("load 2026-01 jan --reason 'final invoices'") == """
+      #4 DATE Corrected 2026-01: final invoices
+        changed price or supplier: block, chip
+        2026-01 Sedan is revised, because of the corrected files
+          was 80.00% (80,000.00 of 100,000.00, 100 built)
+          now 69.99% (69,997.00 of 100,000.00, 100 built)
+          engine was originating in 100 of 100, and is now originating in 0 of 100
+      """
+    expect output("load 2026-01 jan") == unchanged
+  })
+}
+
+test "a correction can take away all of a model's production" with scenarios {
+  with_january(() => {
+    write_file("jan/production.csv", "date,model,units\n")
+    expect output("load 2026-01 jan --reason strike") == """
+      #4 DATE Corrected 2026-01: strike
+        changed production: Sedan on 2026-01-10, Sedan on 2026-01-20
+        2026-01 Sedan is revised, because of the corrected files
+          was 80.00% (80,000.00 of 100,000.00, 100 built)
+          now none built
+          engine was originating in 100 of 100, and is now not tested
+      """
+  })
+}
+
+test "revised rules need a reason, and rework the year" with scenarios {
+  with_january(() => {
+    write_file("rules.json", rules_json.replace("Sedan", "Coupe"))
+    expect_refused(
+      "rules rules.json --reason rename",
+      "Sedan was built in 2026-01, but isn't a model in the rules",
+    )
+
+    write_file(
+      "rules.json",
+      rules_json.replace(`75}}`, `80, "roll_down": true}}`).replace("400", "500"),
+    )
+    expect_refused(
+      "rules rules.json",
+      "2026 already has other rules; to revise them, give a --reason",
+    )
+    expect output("rules rules.json --reason 'new ruling'") == """
+      #4 DATE Revised the rules for 2026: new ruling
+        the rule for Sedan was 75.00% with 400 planned, and is now 75.00% with 500 planned
+        the rule for engine was 75.00%, and is now 80.00% with roll-down
+        2026-01 Sedan is revised, because of the revised rules
+          was 80.00% (80,000.00 of 100,000.00, 100 built)
+          now 40.00% (40,000.00 of 100,000.00, 100 built)
+          engine was originating in 100 of 100, and is now originating in 0 of 100
+      """
+  })
+}
+
 test "a damaged ledger is left as it is" with scenarios {
   with_files(() => {
     write_file("ledger.json", `{"entries":[`)

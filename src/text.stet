@@ -8,6 +8,11 @@ pub fn money(cents: i128) -> Text {
 
 pub fn percent(share: Share) -> Text { "{share / 100}.{(share % 100).zero_pad(2)}%" }
 
+// The keys of both maps, sorted.
+pub fn keys_in_either<K: Key + Ordered + Copy + Owned, V>(a: Map<K, V>, b: Map<K, V>) -> List<K> {
+  Set.of(a.keys() + b.keys()).keys().sorted()
+}
+
 pub fn page(lines: [Text]) -> Text { lines.map(line => "{line}\n").join("") }
 
 expect money(123_456_789) == "1,234,567.89"
