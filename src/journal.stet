@@ -22,6 +22,10 @@ pub data Posting { month: YearMonth, model: Text, figures: Figures, statements: 
 
 pub data Entry { at: Moment, event: Event, postings: List<Posting> }
 
+fn Entry.posting(self, month: YearMonth, model: Str) -> read Posting? {
+  @postings.first_where(each => each.month == month and each.model == model)
+}
+
 pub type Journal { pub readonly entries: List<Entry> = [] }
   // No entry is ever changed or removed.
   claim every method {
@@ -41,10 +45,7 @@ pub fn Journal.append(edit self, take entry: Entry) {
 // The figures that stood after these entries. They're zero for a model that wasn't built.
 pub fn reported(entries: [Entry], month: YearMonth, model: Str) -> Figures {
   for entry in reverse entries {
-    if entry.postings.first_where(each => each.month == month and each.model == model)
-        is some(posting) {
-      return posting.figures
-    }
+    if entry.posting(month, model) is some(posting) { return posting.figures }
   }
 
   Figures {}
@@ -55,4 +56,15 @@ pub fn models(entries: [Entry], month: YearMonth) -> List<Text> {
   entries.flat_map(
     entry => entry.postings.filter(each => each.month == month).map(each => each.model)
   )
+}
+
+// The numbers of the entries that revised these figures. Entries are numbered from 1.
+pub fn revisions(entries: [Entry], month: YearMonth, model: Str) -> List<Int> {
+  var numbers = List<Int>()
+  for at, entry in entries {
+    if entry.event is :month_loaded(_) { continue }
+    if entry.posting(month, model) is not none { numbers.push(at + 1) }
+  }
+
+  numbers
 }

@@ -29,6 +29,15 @@ pub fn Facts.rules_for(self, year: Int) -> read Rules {
     else fail refusal("there are no rules for {year}; add them with `regional rules`")
 }
 
+pub fn Facts.months_in(self, year: Int) -> List<YearMonth> {
+  @months.keys().filter(month => month.year == year).sorted()
+}
+
+// Next year's rules may be set early, so this goes by the months if there are any.
+pub fn Facts.latest_year(self) -> Int {
+  @months.keys().max()?.year else @rules.keys().max() else fail refusal("the ledger has no rules")
+}
+
 pub fn Facts.month(self, month: YearMonth) -> Month {
   loaded = @months.get(month) else panic("only a loaded month is worked out")
   Month.new(loaded, @rules_for(month.year))

@@ -7,6 +7,7 @@ import ./evidence
 import ./history
 import ./input { Label, Refusal }
 import ./ledger { Ledger }
+import ./report
 import ./rules
 import ./statements
 import ./store
@@ -25,10 +26,16 @@ type Command =
   | load(month: YearMonth, folder: cli.File, Correction)  // load a month, such as 2026-01
   | statements(file: cli.File)  // add statements that came between loads
   | withdraw(statement: Label, Withdrawal)  // withdraw a statement, and rework its months
+  | report(Selection)  // show where each model stands
   | history  // list every load and revision
 
 data Correction {
   reason: Label?,  // why this replaces what's on file, if it does
+}
+
+data Selection {
+  year: time.Year?,  // (default: that of the latest month loaded)
+  model: Text?,      // show only this model
 }
 
 data Withdrawal {
@@ -52,6 +59,10 @@ fn run(options: Options) -> Text {
       change(path, ledger => ledger.add_statements(added, now))
     }
     :withdraw(id, withdrawal) => change(path, ledger => ledger.withdraw(id, withdrawal.reason, now))
+    :report(selection) => {
+      ledger = store.read(path)
+      report.year_to_date(ledger, selection.year else ledger.facts.latest_year(), selection.model)
+    }
     :history => history.describe(store.read(path).journal.entries, 0)
   }
 }

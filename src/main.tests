@@ -199,6 +199,77 @@ test "revised rules need a reason, and rework the year" with scenarios {
   })
 }
 
+test "the report follows a model through a withdrawal" with scenarios {
+  with_january(() => {
+    expect output("report") == """
+      Sedan in 2026, with a threshold of 75.00%
+
+        Month    Built       Value   Regional   Share  Year to date  Revised by
+        2026-01    100  100,000.00  80,000.00  80.00%        80.00%
+
+        Running share: 80.00%, which meets the threshold
+        Room so far: 5,000.00
+        Still to build: 300, worth 300,000.00 at the average for 2026-01
+        Share needed from now on: 73.34%
+        Foreign value allowed from now on: 80,000.00
+        Sourcing room: 66.66 a vehicle more can be foreign than in 2026-01
+      """
+    _ = output("withdraw S-pump --reason audit")
+    write_file("feb/prices.csv", prices_csv.replace("1000.00", "1100.00"))
+    _ = output("load 2026-02 feb")
+    expect output("report --model Sedan --year 2026") == """
+      Sedan in 2026, with a threshold of 75.00%
+
+        Month    Built       Value   Regional   Share  Year to date  Revised by
+        2026-01    100  100,000.00  69,000.00  69.00%        69.00%  #4
+        2026-02    100  110,000.00  79,000.00  71.81%        70.47%
+
+        Running share: 70.47%, which is short of the threshold
+        Shortfall so far: 9,500.00
+        Still to build: 200, worth 220,000.00 at the average for 2026-02
+        Share needed from now on: 79.32%
+        Foreign value allowed from now on: 45,500.00
+        Sourcing room: NONE; 82.50 a vehicle less has to be foreign than in 2026-02
+      """
+    expect_refused("report --model Coupe", "Coupe isn't a model in the rules for 2026")
+  })
+}
+
+// January built 100 Sedans at 80%.
+table Plan    | threshold: Str | planned: Int | line: Str {
+  secured     | "40"           | 200          | "Share needed from now on: none, even if all the rest is foreign"
+  lost        | "90.01"        | 200          | "Share needed from now on: OUT OF REACH, by 20.00 even if all the rest is regional"
+  last_chance | "90"           | 200          | "Share needed from now on: 100.00%"
+  exceeded    | "75"           | 90           | "All 90 planned have been built. If more will be, raise planned_units in the rules."
+}
+
+test "the report says when the year is decided" with scenarios {
+  plan = each(Plan.all)
+  with_january(() => {
+    model_rule = "{plan.threshold}, \"planned_units\": {plan.planned}"
+    write_file("rules.json", rules_json.replace(`75, "planned_units": 400`, model_rule))
+    _ = output("rules rules.json --reason plan")
+    expect output("report").lines().has("  {plan.line}")
+  })
+}
+
+test "a year is complete only with all twelve months, and the next starts from nothing"
+    with scenarios {
+  with_january(() => {
+    write_file("feb/production.csv", "date,model,units\n")
+    for month in 3..=12 { _ = output("load 2026-{month.zero_pad(2)} feb") }
+    expect output("report").starts_with("Not loaded, so treated as still to come: 2026-02\n")
+    expect output("report").contains("300, worth 300,000.00 at the average for 2026-01")
+
+    _ = output("load 2026-02 feb")
+    write_file("rules.json", rules_json.replace("2026", "2027"))
+    _ = output("rules rules.json")
+    expect output("report").contains("All twelve months are loaded, so that's the year's result.")
+    expect output("report --year 2027")
+      == "Sedan in 2027, with a threshold of 75.00%\n\n  Nothing has been built."
+  })
+}
+
 test "a damaged ledger is left as it is" with scenarios {
   with_files(() => {
     write_file("ledger.json", `{"entries":[`)

@@ -52,3 +52,18 @@ pub fn foreign_allowed(so_far: Content, to_come: Forecast, threshold: Share) -> 
   required = ((to_come + so_far.value) * threshold + whole - 1) / whole
   to_come + so_far.regional - required
 }
+
+// How many more cents of each of `units` vehicles can be foreign than in a month that built `built`
+// with `foreign` in all. If it's negative, that many have to turn regional.
+pub fn room_per_vehicle(allowed: Forecast, units: Units, foreign: Cents, built: Units) -> i128 {
+  require units > 0, built > 0
+
+  // Using all of the room stays within what's allowed. Both sides are multiplied by `built`.
+  claim (foreign + result * built) * units <= allowed * built
+
+  // A cent more wouldn't.
+  claim (foreign + (result + 1) * built) * units > allowed * built
+
+  at_that_rate = (i128(foreign) * units + built - 1) / built
+  (allowed - at_that_rate).floor_div(units)
+}

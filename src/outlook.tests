@@ -24,3 +24,6 @@ test "the largest forecast is exact" {
 }
 
 expect forecast(10, 1000, 3) == 3333
+expect room_per_vehicle(1000, 3, 1000, 7) == 190
+expect room_per_vehicle(0, 3, 1000, 7) == -143
+expect room_per_vehicle(1000, 3, 1000, 3) == 0

@@ -1,0 +1,112 @@
+// The year-to-date report.
+import time { YearMonth }
+import unicode
+import ./content { Content }
+import ./journal { Entry }
+import ./ledger { Ledger }
+import ./outlook
+import ./standing { Remainder, Standing, total }
+import ./text { money, percent }
+
+// Reports on one model, or on all that the year's rules name.
+pub fn year_to_date(ledger: Ledger, year: Int, only_model: Text?) -> Text {
+  all_models = ledger.facts.rules_for(year).models.keys().sorted().map(name => Text(name))
+  models: List<Text> = if only_model is some(model) { [model] } else { all_models }
+
+  var sections = List<Text>()
+  if skipped_months(ledger.facts.months_in(year)) is some(warning) { sections.push(warning) }
+  for model in models {
+    standing = Standing.new(ledger, year, model)
+    sections.push("{model} in {year}, with a threshold of {percent(standing.threshold)}\n")
+    if not standing.months.is_empty() {
+      sections.push(month_table(standing, ledger.journal.entries))
+    }
+
+    sections.push(text.page(position(standing).map(line => "  {line}")))
+  }
+
+  sections.join("\n")
+}
+
+fn skipped_months(loaded: [YearMonth]) -> Text? {
+  latest = try loaded.last()
+  skipped = YearMonth { ..latest, month: 1 }.through(latest).filter(month => not loaded.has(month))
+  if skipped.is_empty() { return none }
+  "Not loaded, so treated as still to come: {skipped.map(month => "{month}").join(", ")}\n"
+}
+
+fn month_table(standing: Standing, entries: [Entry]) -> Text {
+  var rows: List<List<Text>> = [
+    ["Month", "Built", "Value", "Regional", "Share", "Year to date", "Revised by"],
+  ]
+  for at, row in standing.months {
+    rows.push([
+      "{row.month}",
+      row.figures.units.with_commas(),
+      money(row.figures.value),
+      money(row.figures.regional),
+      share(row.figures.content()),
+      share(total(standing.months[..at + 1])),
+      journal.revisions(entries, row.month, standing.model).map(number => "#{number}").join(" "),
+    ])
+  }
+
+  indented_table(rows, [:left, :right, :right, :right, :right, :right, :left])
+}
+
+fn position(standing: Standing) -> List<Text> {
+  so_far = total(standing.months)
+  if so_far.value == 0 { return ["Nothing has been built."] }
+
+  verdict = if so_far.meets(standing.threshold) { "meets" } else { "is short of" }
+  room = so_far.room(standing.threshold)
+  var lines: List<Text> = [
+    "Running share: {share(so_far)}, which {verdict} the threshold",
+    if room >= 0 { "Room so far: {money(room)}" } else { "Shortfall so far: {money(-room)}" },
+  ]
+
+  match standing.future() {
+    :nothing_built => panic("only vehicles that were built have a value")
+    :year_is_complete => lines.push("All twelve months are loaded, so that's the year's result.")
+    :plan_is_used_up => lines.push(
+      "All {standing.planned_units.with_commas()} planned have been built. If more will be, raise planned_units in the rules."
+    )
+    :remaining(rest) => lines.append(needs(standing, so_far, rest))
+  }
+
+  lines
+}
+
+fn needs(standing: Standing, so_far: Content, rest: Remainder) -> List<Text> {
+  allowed = outlook.foreign_allowed(so_far, rest.value, standing.threshold)
+  to_build: Text = "Still to build: {rest.units.with_commas()}, worth {money(rest.value)} at the average for {rest.basis.month}"
+  match outlook.share_needed(so_far, rest.value, standing.threshold) {
+    :nothing => [to_build, "Share needed from now on: none, even if all the rest is foreign"]
+    :out_of_reach => [
+      to_build,
+      "Share needed from now on: OUT OF REACH, by {money(-allowed)} even if all the rest is regional",
+    ]
+    :share(needed) => [
+      to_build,
+      "Share needed from now on: {percent(needed)}",
+      "Foreign value allowed from now on: {money(allowed)}",
+      sourcing_room(allowed, rest),
+    ]
+  }
+}
+
+fn sourcing_room(allowed: i128, rest: Remainder) -> Text {
+  latest = rest.basis.figures
+  room = outlook.room_per_vehicle(allowed, rest.units, latest.value - latest.regional, latest.units)
+  if room >= 0 {
+    "Sourcing room: {money(room)} a vehicle more can be foreign than in {rest.basis.month}"
+  } else {
+    "Sourcing room: NONE; {money(-room)} a vehicle less has to be foreign than in {rest.basis.month}"
+  }
+}
+
+fn share(content: Content) -> Text { content.share().map(percent) else "-" }
+
+fn indented_table(rows: [List<Text>], alignments: [unicode.Align]) -> Text {
+  text.page(unicode.format_table(rows, alignments).lines().map(line => "  {line.trim_end()}"))
+}
