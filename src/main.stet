@@ -36,7 +36,10 @@ data Correction {
 data Selection {
   year: time.Year?,  // (default: that of the latest month loaded)
   model: Text?,      // show only this model
+  top: Top = 10,     // how many missing statements to list for each model
 }
+
+type Top = Size where it >= 1
 
 data Withdrawal {
   reason: Label,  // why it's withdrawn
@@ -61,7 +64,8 @@ fn run(options: Options) -> Text {
     :withdraw(id, withdrawal) => change(path, ledger => ledger.withdraw(id, withdrawal.reason, now))
     :report(selection) => {
       ledger = store.read(path)
-      report.year_to_date(ledger, selection.year else ledger.facts.latest_year(), selection.model)
+      year = selection.year else ledger.facts.latest_year()
+      report.year_to_date(ledger, year, selection.model, selection.top)
     }
     :history => history.describe(store.read(path).journal.entries, 0)
   }

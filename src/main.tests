@@ -213,6 +213,10 @@ test "the report follows a model through a withdrawal" with scenarios {
         Share needed from now on: 73.34%
         Foreign value allowed from now on: 80,000.00
         Sourcing room: 66.66 a vehicle more can be foreign than in 2026-01
+
+        Missing statements that matter most (1 of 1):
+        Supplier  Part  From        To          Uncovered       Gain  Share with it
+        Fab       chip  2026-01-10  2026-01-20  30,000.00  20,000.00        100.00%
       """
     _ = output("withdraw S-pump --reason audit")
     write_file("feb/prices.csv", prices_csv.replace("1000.00", "1100.00"))
@@ -230,8 +234,31 @@ test "the report follows a model through a withdrawal" with scenarios {
         Share needed from now on: 79.32%
         Foreign value allowed from now on: 45,500.00
         Sourcing room: NONE; 82.50 a vehicle less has to be foreign than in 2026-02
+
+        Missing statements that matter most (2 of 2):
+        Supplier  Part  From        To          Uncovered       Gain  Share with it
+        Fab       chip  2026-01-10  2026-02-05  60,000.00  62,000.00        100.00%
+        Flow      pump  2026-01-10  2026-02-05   2,000.00  22,000.00         80.95%
       """
     expect_refused("report --model Coupe", "Coupe isn't a model in the rules for 2026")
+  })
+}
+
+test "a cheap part that tips a subassembly matters most, and a foreign statement isn't missing"
+    with scenarios {
+  with_january(() => {
+    write_file("late.csv", "{late_statements.lines()[0]}\nS-tw,Fab,chip,TW,2026-01-01,2026-12-31")
+    _ = output("statements late.csv")
+    expect output("report").ends_with("No statements are missing.")
+
+    write_file("jan/prices.csv", prices_csv.replace("Comfy,50.00", "Cushy,20.00"))
+    _ = output("load 2026-01 jan --reason 'new seats'")
+    _ = output("withdraw S-pump --reason audit")
+    expect output("report --top 1").lines().last_items(3) == [
+      "  Missing statements that matter most (1 of 2):",
+      "  Supplier  Part  From        To          Uncovered       Gain  Share with it",
+      "  Flow      pump  2026-01-10  2026-01-20   1,000.00  11,000.00         72.00%",
+    ]
   })
 }
 

@@ -2,17 +2,20 @@
 import time { YearMonth }
 import unicode
 import ./content { Content }
+import ./gaps { Missing }
 import ./journal { Entry }
 import ./ledger { Ledger }
 import ./outlook
 import ./standing { Remainder, Standing, total }
 import ./text { money, percent }
 
-// Reports on one model, or on all that the year's rules name.
-pub fn year_to_date(ledger: Ledger, year: Int, only_model: Text?) -> Text {
+// Reports on one model, or on all that the year's rules name, with each one's `top` missing
+// statements.
+pub fn year_to_date(ledger: Ledger, year: Int, only_model: Text?, top: Size) -> Text {
   all_models = ledger.facts.rules_for(year).models.keys().sorted().map(name => Text(name))
   models: List<Text> = if only_model is some(model) { [model] } else { all_models }
 
+  missing = gaps.missing_statements(ledger.facts, year)
   var sections = List<Text>()
   if skipped_months(ledger.facts.months_in(year)) is some(warning) { sections.push(warning) }
   for model in models {
@@ -23,6 +26,9 @@ pub fn year_to_date(ledger: Ledger, year: Int, only_model: Text?) -> Text {
     }
 
     sections.push(text.page(position(standing).map(line => "  {line}")))
+    if standing.built() > 0 {
+      sections.push(missing_table(missing.get(model) else [], total(standing.months), top))
+    }
   }
 
   sections.join("\n")
@@ -103,6 +109,28 @@ fn sourcing_room(allowed: i128, rest: Remainder) -> Text {
   } else {
     "Sourcing room: NONE; {money(-room)} a vehicle less has to be foreign than in {rest.basis.month}"
   }
+}
+
+fn missing_table(missing: [Missing], so_far: Content, top: Size) -> Text {
+  if missing.is_empty() { return "  No statements are missing.\n" }
+
+  var rows: List<List<Text>> = [
+    ["Supplier", "Part", "From", "To", "Uncovered", "Gain", "Share with it"],
+  ]
+  for each in missing.first_items(top) {
+    rows.push([
+      each.supplier,
+      each.part,
+      "{each.gap.first}",
+      "{each.gap.last}",
+      money(each.gap.uncovered),
+      money(each.gap.gain),
+      share(Content { ..so_far, regional: so_far.regional + each.gap.gain }),
+    ])
+  }
+
+  "  Missing statements that matter most ({rows.size - 1} of {missing.size.with_commas()}):\n"
+    + indented_table(rows, [:left, :left, :left, :left, :right, :right, :right])
 }
 
 fn share(content: Content) -> Text { content.share().map(percent) else "-" }
