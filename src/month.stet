@@ -7,7 +7,7 @@ import ./evidence { Evidence }
 import ./figures { Figures }
 import ./input { Country, refusal }
 import ./rules { Rules }
-import ./statements { Origin, Register }
+import ./statements { Origin, Register, Statement }
 
 // `vehicle` is a position in the bill.
 pub data Build { model: Text, vehicle: Size, units: Units }
@@ -94,8 +94,8 @@ pub fn Month.figures(self, register: Register) -> Map<Text, Figures> {
   by_model
 }
 
-// For each model, the ids of the statements that are new in `after`, and turned one of its parts
-// regional or foreign on a day when it was built.
+// For each model, the ids of the statements that are new in `after`, and decided how one of its
+// parts counts on a day when it was built.
 pub fn Month.deciding_statements(self, before: Register, after: Register) -> Map<Text, Set<Text>> {
   var by_model = Map<Text, Set<Text>>()
   origins_before = @origins(before)
@@ -103,20 +103,29 @@ pub fn Month.deciding_statements(self, before: Register, after: Register) -> Map
     day = @days[index]
     for build in day.builds {
       for part in @contents(build) {
-        is_regional = origins[part.item] == :regional
-        if is_regional == (origins_before[index][part.item] == :regional) { continue }
+        if origins[part.item] == origins_before[index][part.item] { continue }
         item = @bom.items[part.item]
         :bought(supplier) = item.source else panic("only a bought part has an origin")
-
-        // One that was already on file can't agree with the new origin, or it would be the old one.
-        for statement in after.standing(supplier, item.name) {
-          if statement.is_in_force(day.date) and @region.has(statement.country) == is_regional {
-            by_model.get_or_insert(build.model, Set()).add(statement.id)
-          }
+        in_force = after.standing(supplier, item.name).filter(each => each.is_in_force(day.date))
+        for statement in deciding(in_force, @region) {
+          by_model.get_or_insert(build.model, Set()).add(statement.id)
         }
       }
     }
   }
 
   by_model
+}
+
+// A statement from outside the region matters only if it overrules one from inside, since the part
+// is foreign without either.
+fn deciding(in_force: [Statement], region: [Country]) -> List<Statement> {
+  outside = in_force.filter(each => not region.has(each.country))
+  if outside.size == in_force.size {
+    []
+  } else if outside.is_empty() {
+    copy in_force
+  } else {
+    outside
+  }
 }
