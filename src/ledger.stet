@@ -38,9 +38,12 @@ pub fn Facts.latest_year(self) -> Int {
   @months.keys().max()?.year else @rules.keys().max() else fail refusal("the ledger has no rules")
 }
 
+pub fn Facts.evidence(self, month: YearMonth) -> Frozen<Evidence> {
+  @months.get(month) else panic("only a loaded month is asked for")
+}
+
 pub fn Facts.month(self, month: YearMonth) -> Month {
-  loaded = @months.get(month) else panic("only a loaded month is worked out")
-  Month.new(loaded, @rules_for(month.year))
+  Month.new(@evidence(month), @rules_for(month.year))
 }
 
 // Whether the event could change the month's figures.

@@ -11,6 +11,8 @@ import ./report
 import ./rules
 import ./statements
 import ./store
+import ./text
+import ./warnings
 
 // Nothing is written but the ledger, and that only by `store.change`.
 claim never uses files except [files.read, store.change]
@@ -52,16 +54,13 @@ fn run(options: Options) -> Text {
   path: Path = options.ledger?.path() else "ledger.json"
   now = Clock.now()
   match options.command {
-    :rules(file, correction) => {
-      year_rules = rules.parse(file.text(), io.read_text(file.path()))
-      change(path, ledger => ledger.set_rules(year_rules, correction.reason, now), may_create: true)
-    }
+    :rules(file, correction) => set_rules(path, file, correction.reason, now)
     :load(month, folder, correction) => load(path, month, folder.path(), correction.reason, now)
-    :statements(file) => {
-      added = statements.parse(file.text(), io.read_text(file.path()))
-      change(path, ledger => ledger.add_statements(added, now))
-    }
-    :withdraw(id, withdrawal) => change(path, ledger => ledger.withdraw(id, withdrawal.reason, now))
+    :statements(file) => add_statements(path, file, now)
+    :withdraw(id, withdrawal) => change(path, ledger => {
+      ledger.withdraw(id, withdrawal.reason, now)
+      []
+    })
     :report(selection) => {
       ledger = store.read(path)
       year = selection.year else ledger.facts.latest_year()
@@ -71,44 +70,61 @@ fn run(options: Options) -> Text {
   }
 }
 
-fn load(path: Path, month: YearMonth, folder: Path, reason: Label?, now: Moment) -> Text {
-  loaded = Frozen.of(
-    evidence.parse(
-      month,
-      io.read_text("{folder}/production.csv"),
-      io.read_text("{folder}/parts.csv"),
-      io.read_text("{folder}/prices.csv"),
-    )
-  )
+fn set_rules(path: Path, file: cli.File, reason: Label?, now: Moment) -> Text {
+  year_rules = rules.parse(file.text(), io.read_text(file.path()))
+  change(path, ledger => {
+    ledger.set_rules(year_rules, reason, now)
+    latest = ledger.facts.months_in(year_rules.year).last() else return []
+    warnings.about_month(ledger.facts.evidence(latest), year_rules)
+  }, may_create: true)
+}
 
-  added = statements.parse(
-    "statements.csv",
-    io.read_text("{folder}/statements.csv"),
-  ) catch io.Error { reason: :missing, .. } {
-    []
-  }
+fn load(path: Path, month: YearMonth, folder: Path, reason: Label?, now: Moment) -> Text {
+  production = io.read_text("{folder}/production.csv")
+  parts = io.read_text("{folder}/parts.csv")
+  prices = io.read_text("{folder}/prices.csv")
+  loaded = Frozen.of(evidence.parse(month, production, parts, prices))
+  added = statements_in(folder)
 
   // The statements go first, so that the month isn't reported and then revised at once.
   change(path, ledger => {
     ledger.add_statements(added, now)
     ledger.load_month(loaded, reason, now)
+    warnings.about_statements(added, ledger.facts.register)
+      + warnings.about_month(loaded, ledger.facts.rules_for(month.year))
   })
 }
 
-// Saves a change, and describes the entries that it added.
+fn statements_in(folder: Path) -> List<statements.Statement> {
+  contents = io.read_text("{folder}/statements.csv") catch io.Error { reason: :missing, .. } {
+    return []
+  }
+
+  statements.parse("statements.csv", contents)
+}
+
+fn add_statements(path: Path, file: cli.File, now: Moment) -> Text {
+  added = statements.parse(file.text(), io.read_text(file.path()))
+  change(path, ledger => {
+    ledger.add_statements(added, now)
+    warnings.about_statements(added, ledger.facts.register)
+  })
+}
+
+// Saves a change, and describes the entries that it added. `apply` returns any warnings.
 fn change(
   path: Path,
-  apply: readonly fn(edit Ledger) fails Refusal,
+  apply: readonly fn(edit Ledger) -> List<Text> fails Refusal,
   may_create: Bool = false,
 ) -> Text {
   store.change(path, may_create, ledger => {
     first = ledger.journal.entries.size
-    apply(edit ledger)
+    warning_lines = text.page(apply(edit ledger))
     if ledger.journal.entries.size == first {
-      return "Nothing has changed: that's already on file.\n"
+      return "Nothing has changed: that's already on file.\n{warning_lines}"
     }
 
-    history.describe(ledger.journal.entries, first)
+    history.describe(ledger.journal.entries, first) + warning_lines
   })
 }
 

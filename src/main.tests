@@ -105,7 +105,8 @@ test "a withdrawal reworks the subassembly in every month, and names itself" wit
       """
     expect output("history").ends_with(revisions)
     expect output("withdraw S-pump --reason again") == unchanged
-    expect output("load 2026-01 jan") == unchanged
+    expect output("load 2026-01 jan")
+      == "{unchanged}\nWarning: these statements stay withdrawn: S-pump"
     expect_refused("withdraw S-typo --reason audit", "there's no statement S-typo")
     expect run_command("withdraw S-seat").exit_code == 2
     expect run_command("withdraw S-seat --reason ' '").exit_code == 2
@@ -115,6 +116,7 @@ test "a withdrawal reworks the subassembly in every month, and names itself" wit
 test "a revision names just the late statements that made a difference" with scenarios {
   with_january(() => {
     write_file("feb/statements.csv", late_statements)
+    disagreement = "Warning: these statements name different countries for the same days: S-again and S-seat for seat"
     expect output("load 2026-02 feb") == """
       #4 DATE Added 3 statements
         2026-01 Sedan is revised, because of statement S-chip
@@ -122,8 +124,9 @@ test "a revision names just the late statements that made a difference" with sce
           now 88.00% (88,000.00 of 100,000.00, 100 built)
       #5 DATE Loaded 2026-02
         2026-02 Sedan: 80.00% (80,000.00 of 100,000.00, 100 built)
+      {disagreement}
       """
-    expect output("statements late.csv") == unchanged
+    expect output("statements late.csv") == "{unchanged}\n{disagreement}"
   })
 }
 
@@ -294,6 +297,18 @@ test "a year is complete only with all twelve months, and the next starts from n
     expect output("report").contains("All twelve months are loaded, so that's the year's result.")
     expect output("report --year 2027")
       == "Sedan in 2027, with a threshold of 75.00%\n\n  Nothing has been built."
+  })
+}
+
+test "a misspelled parent or rule gets a warning" with scenarios {
+  with_january(() => {
+    write_file("feb/parts.csv", parts_csv.replace("engine,chip", "engin,chip"))
+    expect output("load 2026-02 feb").ends_with(
+      "\nWarning: these parts lists aren't in any vehicle, so they aren't counted: engin"
+    )
+    write_file("rules.json", rules_json.replace("engine", "motor"))
+    expect output("rules rules.json --reason rename")
+      .ends_with("\nWarning: these subassemblies are in the rules, but have no parts list: motor")
   })
 }
 
