@@ -1,0 +1,103 @@
+#!/usr/bin/env python3
+# Runs a large carmaker's year, and two extreme parts lists, through the built program, $PROGRAM.
+import calendar
+import json
+import os
+import random
+import subprocess
+import time
+
+PARTS, SUBASSEMBLIES, SYSTEMS, MODELS = 30_000, 3_000, 300, 10
+STATEMENTS = "statement,supplier,part,country,from,to"
+
+
+def run(*arguments):
+    start = time.monotonic()
+    output = subprocess.run(
+        [os.environ["PROGRAM"], *arguments], check=True, stdout=subprocess.PIPE, text=True
+    ).stdout
+    print(f"{time.monotonic() - start:5.1f} s  {' '.join(arguments)}")
+    return output
+
+
+def write(path, header, rows):
+    os.makedirs(os.path.dirname(path), exist_ok=True)
+    with open(path, "w") as file:
+        file.write(header + "\n" + "".join(",".join(map(str, row)) + "\n" for row in rows))
+
+
+def set_rules(year, models, subassemblies):
+    with open("rules.json", "w") as file:
+        json.dump({
+            "year": year,
+            "region": ["US", "CA", "MX"],
+            "models": {name: {"threshold": 75, "planned_units": 400_000} for name in models},
+            "subassemblies": {name: {"threshold": 75} for name in subassemblies},
+        }, file)
+    run("rules", "rules.json")
+
+
+def extreme(year, parts, expected):
+    set_rules(year, ["n0"], [])
+    write("extreme/production.csv", "date,model,units", [(f"{year}-01-01", "n0", 1)])
+    write("extreme/parts.csv", "parent,part,quantity", parts)
+    write("extreme/prices.csv", "part,supplier,price", [("leaf", "S", "0.01")])
+    run("load", f"{year}-01", "extreme")
+    last_line = run("report").splitlines()[-1].split()
+    assert last_line[-3:] == [expected, expected, "100.00%"], last_line
+    os.remove("ledger.json")
+
+
+# One cent, 100,000 levels down.
+DEPTH = 100_000
+extreme(2024, [(f"n{i}", f"n{i + 1}", 1) for i in range(DEPTH)] + [(f"n{DEPTH}", "leaf", 1)], "0.01")
+
+# One cent that's reached by 2 ** 50 paths.
+diamonds = [("n50", "leaf", 1)]
+for i in range(50):
+    for side in "ab":
+        diamonds += [(f"n{i}", f"{side}{i}", 1), (f"{side}{i}", f"n{i + 1}", 1)]
+extreme(2025, diamonds, "11,258,999,068,426.24")
+
+rng = random.Random(1)
+models = [f"model{i}" for i in range(MODELS)]
+variants = [(model, f"{model}-{trim}") for model in models for trim in ("base", "sport")]
+parts = [(name, f"system{i}", 1) for _, name in variants for i in rng.sample(range(SYSTEMS), 100)]
+for count, parent, children, child in [
+    (SYSTEMS, "system", SUBASSEMBLIES, "sub"),
+    (SUBASSEMBLIES, "sub", PARTS, "part"),
+]:
+    for i in range(count):
+        used = {*range(i, children, count), *rng.sample(range(children), 5)}
+        parts += [(f"{parent}{i}", f"{child}{j}", rng.randint(1, 2)) for j in sorted(used)]
+
+# One part in ten has no statement, and one in ten has one that ends during the year.
+statements = [
+    (f"S{i}", f"supplier{i % 900}", f"part{i}", "CN" if i % 10 == 2 else "MX", "2026-01-01",
+     f"2026-{rng.randint(1, 12):02}-{rng.randint(1, 28):02}" if i % 10 == 1 else "2026-12-31")
+    for i in range(PARTS) if i % 10
+]
+
+set_rules(2026, models, [f"system{i}" for i in range(SYSTEMS)])
+write("month/parts.csv", "parent,part,quantity", parts)
+write("month/statements.csv", STATEMENTS, statements)
+for month in range(1, 13):
+    days = range(1, calendar.monthrange(2026, month)[1] + 1)
+    write("month/production.csv", "date,model,variant,units", [
+        (f"2026-{month:02}-{day:02}", model, name, rng.randint(1, 900))
+        for day in days for model, name in variants
+    ])
+    write("month/prices.csv", "part,supplier,price", [
+        (f"part{i}", f"supplier{i % 900}", f"0.{rng.randint(1, 99):02}") for i in range(PARTS)
+    ])
+    run("load", f"2026-{month:02}", "month")
+
+# The statement that matters most has to bring just the share that the report promised.
+report = run("report", "--model", "model0", "--top", "1")
+supplier, part, *_, promised = report.splitlines()[-1].split()
+write("./late.csv", STATEMENTS, [("late", supplier, part, "US", "2026-01-01", "2026-12-31")])
+assert "model0 is revised, because of statement late" in run("statements", "late.csv")
+assert f"Running share: {promised}," in run("report", "--model", "model0")
+assert "because of the withdrawal of late" in run("withdraw", "late", "--reason", "audit")
+assert run("history").count("Loaded") == 12
+print(f"The ledger has {os.path.getsize('ledger.json') >> 20} MB.")
