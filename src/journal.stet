@@ -26,7 +26,7 @@ fn Entry.posting(self, month: YearMonth, model: Str) -> read Posting? {
   @postings.first_where(each => each.month == month and each.model == model)
 }
 
-pub type Journal { pub readonly entries: List<Entry> = [] }
+pub type Journal { pub readonly entries: List<Entry> }
   // No entry is ever changed or removed.
   claim every method {
     identical(@entries.first_items((old @entries).size), old @entries)
@@ -34,7 +34,7 @@ pub type Journal { pub readonly entries: List<Entry> = [] }
 
 pub Journal is Json { is_saved = true }
 
-pub fn Journal.new() -> Journal { Journal {} }
+pub fn Journal.new() -> Journal { Journal { entries: [] } }
 
 pub fn Journal.append(edit self, take entry: Entry) {
   claim identical(@entries, old @entries + [old entry])

@@ -36,12 +36,12 @@ data Correction {
 }
 
 data Selection {
-  year: time.Year?,  // (default: that of the latest month loaded)
+  year: time.Year?,  // if not that of the latest month loaded
   model: Text?,      // show only this model
   top: Top = 10,     // how many missing statements to list for each model
 }
 
-type Top = Size where it >= 1
+type Top = Int where it >= 1
 
 data Withdrawal {
   reason: Label,  // why it's withdrawn

@@ -11,7 +11,7 @@ import ./text { money, percent }
 
 // Reports on one model, or on all that the year's rules name, with each one's `top` missing
 // statements.
-pub fn year_to_date(ledger: Ledger, year: Int, only_model: Text?, top: Size) -> Text {
+pub fn year_to_date(ledger: Ledger, year: Int, only_model: Text?, top: Int) -> Text {
   all_models = ledger.facts.rules_for(year).models.keys().sorted().map(name => Text(name))
   models: List<Text> = if only_model is some(model) { [model] } else { all_models }
 
@@ -111,7 +111,7 @@ fn sourcing_room(allowed: i128, rest: Remainder) -> Text {
   }
 }
 
-fn missing_table(missing: [Missing], so_far: Content, top: Size) -> Text {
+fn missing_table(missing: [Missing], so_far: Content, top: Int) -> Text {
   if missing.is_empty() { return "  No statements are missing.\n" }
 
   var rows: List<List<Text>> = [
