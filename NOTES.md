@@ -30,3 +30,26 @@ The spec is a brief, so these are decisions that the owner should confirm.
    the evidence now on file.
 6. Evidence that I've loaded is never lost or counted twice, and a command that's refused or
    interrupted is never half done.
+
+## Other rules
+- A part has one supplier and one price in a month. For two sources, or a change in the middle of a
+  month, use two part names and a variant for each.
+- Amounts are in one currency and in whole cents, quantities are whole, and a threshold has at most
+  two decimal places. Anything finer is refused and never rounded.
+- A price can be at most 10^15, and so can a model's value in a month. Units can be at most 10^12.
+  These limits only keep the arithmetic exact.
+- Names are compared exactly, after the spaces around a cell are dropped. Extra columns are ignored.
+- Refused: a repeated row in production, parts or prices; a parts list that contains itself; a part
+  with no price or no supplier; an item with both a supplier and a parts list; a made item that's
+  priced below its parts; a vehicle worth nothing; and a model that the rules don't name.
+- Only what the month's vehicles use has to be priced. A row with 0 units builds nothing.
+- A vehicle is never rolled up or down itself, even if its name also has a subassembly's rule.
+- A statement's id belongs to one supplier. Parts can be added to it, but what it says of a part
+  can't change, and once it's withdrawn it stays so. A replacement needs a new id.
+- A part with a statement from outside the region is foreign, but isn't listed as missing one.
+- A month counts as reported once it's loaded. Months can come in any order. One that's skipped is
+  flagged and treated as still to come, and a year is complete only when all twelve are loaded.
+- Once the planned units have been built, no share needed is shown until the plan is raised.
+- A load's new statements are an entry of their own, before the month's.
+- An entry's date is the day in UTC on which it was made.
+- A file in a month's folder can't be a link that leads out of that folder.

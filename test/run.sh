@@ -18,6 +18,25 @@ expect_text() {
   grep -qF -- "$2" "$1" || { echo "expected '$2' in $1, but got: $(cat "$1")"; exit 1; }
 }
 
+# The example in README.md.
+cp -R "$(dirname "$0")/../example" .
+expect_exit 0 "$PROGRAM" rules example/rules.json
+expect_exit 0 "$PROGRAM" load 2026-01 example/2026-01
+expect_text out '2026-01 Sedan: 81.00%'
+expect_exit 0 "$PROGRAM" load 2026-02 example/2026-02
+expect_exit 0 "$PROGRAM" withdraw FL-9 --reason "failed its audit"
+expect_text out '2026-01 Sedan is revised, because of the withdrawal of FL-9'
+expect_exit 0 "$PROGRAM" report
+expect_text out 'Running share: 72.90%, which is short of the threshold'
+expect_text out 'Share needed from now on: 75.42%'
+expect_text out 'Sourcing room: NONE; 804.00 a vehicle'
+
+# A ledger in another folder, with a report that's asked for all that's missing.
+mkdir elsewhere
+mv ledger.json elsewhere/
+expect_exit 0 "$PROGRAM" report --ledger elsewhere/ledger.json --top 9223372036854775807
+expect_text out '(3 of 3)'
+
 expect_exit 1 "$PROGRAM" rules missing
 expect_text err 'no such file or folder'
 
