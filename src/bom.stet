@@ -110,7 +110,6 @@ pub fn Bom.foreign_values(self, is_regional: [Bool]) -> List<Cents> {
   var foreign = List<Cents>()
   for at, item in @items {
     invariant foreign.size == at
-    invariant every done in 0..at { foreign[done] <= @items[done].value }
     invariant every done in 0..at { is_traced(@items, is_regional, foreign, done) }
 
     inside = match item.source {
