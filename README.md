@@ -72,9 +72,9 @@ meets its threshold counts as wholly regional. One that doesn't keeps its region
 Proved, for every input:
 - Of the statements filed under a part, only its supplier's count, on their dates, and until they're
   withdrawn. The part is regional just when one covers the date and none that does is from outside.
-- An item's foreign value is the sum of what its direct parts pass on, each times its quantity, and
-  is never more than the item is worth. Turning a part foreign never makes anything more regional.
-- A month's totals add each day's vehicles exactly, and the year's add its months exactly.
+- A made item's foreign value is the sum of what its direct parts pass on, each times its quantity,
+  and is never more than it's worth. Turning a part foreign never makes anything more regional.
+- Adding vehicles to a month's totals is exact, and so is adding months into a year's.
 - Thresholds are tested on exact amounts, and the share that's worked out for showing reaches a
   threshold just when they do.
 - The room is right to the cent. If the rest of the year is worth what's forecast, then reaching the
