@@ -51,5 +51,7 @@ The spec is a brief, so these are decisions that the owner should confirm.
   flagged and treated as still to come, and a year is complete only when all twelve are loaded.
 - Once the planned units have been built, no share needed is shown until the plan is raised.
 - A load's new statements are an entry of their own, before the month's.
+- The ledger has a checksum, and is refused once it's been damaged, edited or reformatted. That
+  catches accidents, but not someone who works the checksum out again.
 - An entry's date is the day in UTC on which it was made.
 - A file in a month's folder can't be a link that leads out of that folder.

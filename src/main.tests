@@ -314,8 +314,17 @@ test "a misspelled parent or rule gets a warning" with scenarios {
 
 test "a damaged ledger is left as it is" with scenarios {
   with_files(() => {
-    write_file("ledger.json", `{"entries":[`)
+    write_file("ledger.json", `{"journal":{"entries":[`)
     expect_refused("rules rules.json", "the ledger can't be read: must be JSON, but ends too soon")
+  })
+}
+
+test "evidence that's been edited in the ledger isn't blamed on the next statement" with scenarios {
+  with_january(() => {
+    saved = read_file("ledger.json") else panic("January was saved")
+    write_file("ledger.json", saved.replace(`"units":60`, `"units":61`))
+    command = each("statements late.csv", "report")
+    expect_refused(command, "the ledger can't be read: it's been damaged or edited")
   })
 }
 
