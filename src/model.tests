@@ -1,0 +1,129 @@
+// A slow model of the ledger. It keeps no figures: it takes every vehicle apart, a piece at a time,
+// whenever it's asked.
+import time { Date, YearMonth }
+import ./evidence { Evidence, Price }
+import ./figures { Figures }
+import ./gaps { Gap }
+import ./input { Label }
+import ./rules { Rules }
+import ./statements { Statement }
+
+// A made item uses only those listed before it.
+pub const bought: List<Text> = ["a", "b", "c", "d"]
+pub const made: List<Text> = ["x", "y", "z", "Car", "Van"]
+pub const models: List<Text> = ["Car", "Van"]
+
+pub data World {
+  rules: Map<Int, Rules> = Map(),
+  months: Map<YearMonth, Evidence> = Map(),
+  statements: List<Statement> = [],
+  withdrawn: Set<Text> = Set(),
+}
+
+fn World.rules_of(self, month: Evidence) -> read Rules {
+  @rules.get(month.month.year) else panic("a month is loaded after its rules")
+}
+
+fn price_of(month: Evidence, name: Str) -> Price? {
+  month.prices.first_where(row => row.part == name)
+}
+
+fn World.covering(self, month: Evidence, part: Str, date: Date) -> List<Statement> {
+  @statements.filter(each => {
+    each.part == part
+      and each.supplier == price_of(month, part)?.supplier
+      and each.from <= date
+      and date <= each.to
+      and not @withdrawn.has(each.id)
+  })
+}
+
+// The value of one item, and the regional part of it, before its own threshold is applied.
+fn World.take_apart(self, month: Evidence, name: Str, date: Date) -> (Int, Int) {
+  price = price_of(month, name).map(row => row.price.units)
+  if bought.has(name) {
+    covering = @covering(month, name, date)
+    is_regional =
+      covering.size > 0 and covering.all(each => @rules_of(month).region.has(each.country))
+    value = price else panic("bought parts have prices")
+    return (value, if is_regional { value } else { 0 })
+  }
+
+  var value = 0, regional = 0
+  for row in month.parts.filter(each => each.parent == name) {
+    for _ in 0..row.quantity {
+      (part_value, part_regional) = @take_apart(month, row.part, date)
+      value += part_value
+      regional += match @rules_of(month).subassemblies.get(row.part) {
+        some(rule) if part_regional * 10_000 >= part_value * rule.threshold.units => part_value
+        some(rule) if rule.roll_down => 0
+        else => part_regional
+      }
+    }
+  }
+
+  own_work = (price else value) - value
+  (value + own_work, regional + own_work)
+}
+
+// Every single piece in one of the item, at any depth.
+fn pieces(month: Evidence, name: Str) -> List<Text> {
+  var found = List<Text>()
+  for row in month.parts.filter(each => each.parent == name) {
+    for _ in 0..row.quantity { found.append([Text(row.part)] + pieces(month, row.part)) }
+  }
+
+  found
+}
+
+pub fn World.figures(self, month: Evidence, model: Str) -> Figures {
+  var units = 0, value = 0, regional = 0, statuses = Map<Text, figures.Status>()
+  for row in month.production.filter(each => each.model == model and each.units > 0) {
+    vehicle = row.variant else row.model
+    one = @take_apart(month, vehicle, row.date)
+    units += row.units
+    value += one.0 * row.units
+    regional += one.1 * row.units
+    for name, rule in @rules_of(month).subassemblies {
+      (part_value, part_regional) = @take_apart(month, name, row.date)
+      if part_value == 0 or not pieces(month, vehicle).has(name) { continue }
+      edit status = statuses.get_or_insert(name, figures.Status {})
+      if part_regional * 10_000 >= part_value * rule.threshold.units {
+        status.originating += row.units
+      } else {
+        status.short += row.units
+      }
+    }
+  }
+
+  Figures { units, value, regional, subassemblies: statuses }
+}
+
+// Tries a regional statement for the whole year, and sees what the model gains.
+pub fn World.gap(self, year: Int, model: Str, supplier: Label, part: Label) -> Gap? {
+  var hoped = copy self
+  hoped.statements.push(Statement {
+    id: "hoped",
+    supplier,
+    part,
+    country: "US",
+    from: Date { year, month: 1, day: 1 },
+    to: Date { year, month: 12, day: 31 },
+  })
+
+  var dates = List<Date>(), uncovered = 0, gain = 0
+  for _, month in @months {
+    if month.month.year != year { continue }
+    gain += hoped.figures(month, model).regional - @figures(month, model).regional
+    price = price_of(month, part) else panic("bought parts have prices")
+    for row in month.production.filter(each => each.model == model) {
+      if price.supplier != supplier or @covering(month, part, row.date).size > 0 { continue }
+      value = pieces(month, row.variant else row.model).count(name => name == part)
+        * price.price.units * row.units
+      uncovered += value
+      if value > 0 { dates.push(row.date) }
+    }
+  }
+
+  Gap { first: try dates.min(), last: try dates.max(), uncovered, gain }
+}
