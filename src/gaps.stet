@@ -4,7 +4,7 @@ import ./content { Cents, YearCents }
 import ./ledger { Facts }
 import ./month { Day, Month }
 import ./statements { Origin, Register }
-import ./what_if { WhatIf }
+import ./what_if { WhatIf, undo }
 
 // The production that a missing statement leaves uncovered. `gain` is the regional value that this
 // statement alone would add, if it named a country in the region. That's more than `uncovered` if
@@ -86,11 +86,13 @@ fn gains_by_vehicle(
   var is_built = List.filled(origins.size, false)
   for build in day.builds { is_built[build.vehicle] = true }
 
-  foreign = month.foreign_values(origins)
+  var foreign = month.foreign_values(origins)
   var gains = List.filled(origins.size, List<Gain>())
   for part, origin in origins {
     if origin != :unstated { continue }
-    for saving in what_if.savings(month.bom, foreign, part) {
+    savings = what_if.turn(edit foreign, part, is_regional: true)
+    undo(edit foreign, savings)
+    for saving in savings {
       if is_built[saving.item] { gains[saving.item].push(Gain { part, cents: saving.cents }) }
     }
   }

@@ -1,0 +1,24 @@
+import random
+import ./generate
+import ./month { Month }
+
+test "turning a part gives what tracing the whole bill again does" (seed: u32) {
+  var rng = random.new(seed)
+  loaded = generate.random_month(edit rng, generate.random_calendar(edit rng)[0])
+  bom = Month.new(loaded, generate.random_rules(edit rng, loaded.month.year)).bom
+  var is_regional = List.filled(bom.items.size, false), what_if = WhatIf.new(bom)
+  var foreign = bom.foreign_values(is_regional)
+  for _ in 0..20 {
+    part = rng.below(bom.items.size)
+    if bom.items[part].source is not :bought(_) { continue }
+    before = copy foreign
+    is_regional[part] = rng.below(2) == 0
+    savings = what_if.turn(edit foreign, part, is_regional[part])
+    expect foreign == bom.foreign_values(is_regional)
+    expect Set.of(savings.map(saving => saving.item)).size == savings.size
+
+    var undone = copy foreign
+    undo(edit undone, savings)
+    expect undone == before
+  }
+}
