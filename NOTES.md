@@ -50,6 +50,9 @@ The spec is a brief, so these are decisions that the owner should confirm.
 - A month counts as reported once it's loaded. Months can come in any order. One that's skipped is
   flagged and treated as still to come, and a year is complete only when all twelve are loaded.
 - Once the planned units have been built, no share needed is shown until the plan is raised.
+- When statements are added together, a revision names some that give its figures without the rest,
+  and wouldn't if any one of them were left out. A subassembly's status is one of the figures. Of
+  two that say the same thing, it names the first by id.
 - A load's new statements are an entry of their own, before the month's.
 - The ledger has a checksum, and is refused once it's been damaged, edited or reformatted. That
   catches accidents, but not someone who works the checksum out again.

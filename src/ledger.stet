@@ -1,5 +1,6 @@
 // The changes that an analyst can make. Each goes through `record`, which works out its figures.
 import time { YearMonth }
+import ./causes
 import ./evidence { Evidence }
 import ./figures { Figures }
 import ./input { Label, refusal }
@@ -125,10 +126,10 @@ fn Ledger.rework(self, month: YearMonth, facts: Facts, event: Event) -> List<Pos
   }
 
   if event is :statements_added(_) and not postings.is_empty() {
-    deciding = worked.deciding_statements(@facts.register, facts.register)
-    for edit posting in postings {
-      ids = deciding.get(posting.model) else panic("figures only change with some part's origin")
-      posting.statements = ids.keys().sorted()
+    models = postings.map(posting => posting.model)
+    for at, ids in causes.by_model(worked, @facts.register, facts.register, models) {
+      if ids.is_empty() { panic("figures only change with some part's origin") }
+      postings[at].statements = ids
     }
   }
 

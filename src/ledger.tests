@@ -7,13 +7,21 @@ import ./model { World, bought, models }
 
 const now = Moment.epoch()
 
-// The statements that a revision names have to account for all of it.
+// The figures that the posting would have had if just these of the statements had been added.
+fn figures_with(before: World, added: [Statement], ids: [Text], posting: Posting) -> Figures {
+  var world = copy before
+  world.statements.append(added.filter(each => ids.has(each.id)))
+  world.figures(world.months[posting.month], posting.model)
+}
+
+// The statements that a revision names account for all of it, and wouldn't without any one of them.
 fn expect_causes(before: World, added: [Statement], entry: Entry) {
   for posting in entry.postings {
-    var with_causes = copy before
-    with_causes.statements.append(added.filter(each => posting.statements.has(each.id)))
-    month = before.months.get(posting.month) else panic("only a loaded month is revised")
-    expect with_causes.figures(month, posting.model) == posting.figures
+    expect figures_with(before, added, posting.statements, posting) == posting.figures
+    for id in posting.statements {
+      others = posting.statements.filter(each => each != id)
+      expect figures_with(before, added, others, posting) != posting.figures
+    }
   }
 }
 

@@ -5,6 +5,8 @@ import server/scenarios {
 }
 import ./samples { parts_csv, prices_csv, production_csv, rules_json, statements_csv }
 
+const example = embed "../example/"
+
 // Only the first of these changes anything that was built in January.
 const late_statements = """
   statement,supplier,part,country,from,to
@@ -127,6 +129,30 @@ test "a revision names just the late statements that made a difference" with sce
       {disagreement}
       """
     expect output("statements late.csv") == "{unchanged}\n{disagreement}"
+  })
+}
+
+test "a statement for a part of an engine that's originating anyway isn't named" with scenarios {
+  with_files(() => {
+    for (name, contents) in example { write_file(name, contents) }
+    _ = output("rules rules.json")
+    _ = output("load 2026-01 2026-01")
+    _ = output("load 2026-02 2026-02")
+    _ = output("withdraw WI-4 --reason audit")
+    write_file(
+      "late.csv",
+      """
+        statement,supplier,part,country,from,to
+        T-1,Wirbel,turbo,US,2026-01-01,2026-12-31
+        C-4,Comfy,seat,MX,2026-02-15,2026-12-31
+        """,
+    )
+    expect output("statements late.csv") == """
+      #6 DATE Added 2 statements
+        2026-02 Sedan is revised, because of statement C-4
+          was 78.00% (15,600,000.00 of 20,000,000.00, 1,000 built)
+          now 81.00% (16,200,000.00 of 20,000,000.00, 1,000 built)
+      """
   })
 }
 

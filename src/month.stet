@@ -7,7 +7,7 @@ import ./evidence { Evidence }
 import ./figures { Figures }
 import ./input { Country, refusal }
 import ./rules { Rules }
-import ./statements { Origin, Register, Statement }
+import ./statements { Origin, Register }
 
 // `vehicle` is a position in the bill.
 pub data Build { model: Text, vehicle: Size, units: Units }
@@ -17,7 +17,7 @@ pub type Month {
   pub readonly month: YearMonth,
   pub readonly bom: Bom,
   pub readonly days: List<Day>,
-  region: List<Country>,
+  pub readonly region: List<Country>,
   contents_by_vehicle: Map<Int, List<Component>>,
 }
 
@@ -92,40 +92,4 @@ pub fn Month.figures(self, register: Register) -> Map<Text, Figures> {
   }
 
   by_model
-}
-
-// For each model, the ids of the statements that are new in `after`, and decided how one of its
-// parts counts on a day when it was built.
-pub fn Month.deciding_statements(self, before: Register, after: Register) -> Map<Text, Set<Text>> {
-  var by_model = Map<Text, Set<Text>>()
-  origins_before = @origins(before)
-  for index, origins in @origins(after) {
-    day = @days[index]
-    for build in day.builds {
-      for part in @contents(build) {
-        if origins[part.item] == origins_before[index][part.item] { continue }
-        item = @bom.items[part.item]
-        :bought(supplier) = item.source else panic("only a bought part has an origin")
-        in_force = after.standing(supplier, item.name).filter(each => each.is_in_force(day.date))
-        for statement in deciding(in_force, @region) {
-          by_model.get_or_insert(build.model, Set()).add(statement.id)
-        }
-      }
-    }
-  }
-
-  by_model
-}
-
-// A statement from outside the region matters only if it overrules one from inside, since the part
-// is foreign without either.
-fn deciding(in_force: [Statement], region: [Country]) -> List<Statement> {
-  outside = in_force.filter(each => not region.has(each.country))
-  if outside.size == in_force.size {
-    []
-  } else if outside.is_empty() {
-    copy in_force
-  } else {
-    outside
-  }
 }

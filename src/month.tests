@@ -57,17 +57,3 @@ test "production that can't be measured is refused" {
     message: "the production of Sedan in 2026-01 is too large to count",
   }
 }
-
-test "a new foreign statement is a cause only if it overrules a regional one" {
-  added = """
-    statement,supplier,part,country,from,to
-    S-us,Fab,chip,US,2026-01-01,2026-01-31
-    S-overrules,Fab,chip,TW,2026-01-20,2026-01-31
-    S-alone,Flow,pump,TW,2026-01-01,2026-01-31
-    """
-  var register = Register.new()
-  for statement in statements.parse("s.csv", added) { _ = register.add(statement) }
-  month = Month.new(samples.january_evidence(), samples.year_rules())
-  expect month.deciding_statements(Register.new(), register).get("Sedan")?.keys()
-    == ["S-us", "S-overrules"]
-}

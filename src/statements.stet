@@ -98,7 +98,8 @@ pub fn Register.standing(self, supplier: Str, part: Str) -> List<Statement> {
 
 pub fn Statement.is_in_force(self, date: Date) -> Bool { @from <= date <= @to }
 
-fn origin(standing: [Statement], region: [Country], date: Date) -> Origin {
+// What these statements, all from a part's supplier and none withdrawn, make of it on a date.
+pub fn origin(standing: [Statement], region: [Country], date: Date) -> Origin {
   if not standing.any(each => each.is_in_force(date)) { return :unstated }
   if standing.any(each => each.is_in_force(date) and not region.has(each.country)) {
     return :foreign

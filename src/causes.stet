@@ -1,0 +1,152 @@
+// Of the statements that were added together, finds those that a revision is owed to. They give the
+// revised figures without the rest, and wouldn't if any one of them were left out too.
+import time { Date }
+import ./content { Cents }
+import ./month { Build, Month }
+import ./statements { Register, Statement }
+import ./what_if { Saving, WhatIf, undo }
+
+// The statements that stand for one bought part. `item` is its position in the bill.
+data Filed { item: Size, earlier: List<Statement>, added: List<Statement> }
+
+// A new statement that names some of the month's parts. It's mixed if it puts some of them inside
+// the region and others outside, and only then can its effects cancel out.
+data Suspect { id: Text, parts: List<Filed>, is_mixed: Bool }
+
+// Returns the ids for each of `models`, sorted. `after` is `before` with the statements added.
+pub fn by_model(
+  month: Month,
+  before: Register,
+  after: Register,
+  models: [Text],
+) -> List<List<Text>> {
+  all_suspects = suspects_in(month, before, after)
+  foreign_by_day = month.origins(after).map(origins => month.foreign_values(origins))
+  var what_if = WhatIf.new(month.bom), causes = List<List<Text>>()
+  for model in models {
+    var trial = Trial.new(month, model, foreign_by_day, all_suspects)
+
+    // A statement may matter only because of another that's then left out, so this goes round until
+    // none can be. Going backward keeps the first of two that say the same thing.
+    loop {
+      count = trial.named.size
+      for suspect in reverse all_suspects {
+        if trial.named.has(suspect.id) { trial.leave_out_if_idle(suspect, edit what_if) }
+      }
+
+      if trial.named.size == count { break }
+    }
+
+    causes.push(trial.named.keys().sorted())
+  }
+
+  causes
+}
+
+// Sorted by id, so that the order of a file's rows doesn't matter.
+fn suspects_in(month: Month, before: Register, after: Register) -> List<Suspect> {
+  var parts_by_id = Map<Text, List<Filed>>(), inside = Set<Text>(), outside = Set<Text>()
+  for at, item in month.bom.items {
+    :bought(supplier) = item.source else continue
+    earlier = before.standing(supplier, item.name)
+    added = after.standing(supplier, item.name).filter(each => not earlier.has(each))
+    for statement in added {
+      parts_by_id.get_or_insert(statement.id, []).push(Filed { item: at, earlier, added })
+      edit side = if month.region.has(statement.country) { inside } else { outside }
+      side.add(statement.id)
+    }
+  }
+
+  parts_by_id.keys().sorted().map(id => {
+    Suspect { id, parts: parts_by_id[id], is_mixed: inside.has(id) and outside.has(id) }
+  })
+}
+
+// One model's builds on a day, and the foreign value inside each item on that day.
+data TrialDay { date: Date, builds: List<Build>, foreign: List<Cents> }
+
+// One model's month, as it would be if just the `named` statements had been added.
+type Trial {
+  month: read Month,
+  named: Set<Text>,
+  days: List<TrialDay>,
+  contents_by_vehicle: Map<Int, Set<Int>>,
+}
+
+// A change to a model's figures: to its regional value, and to the number of vehicles that were
+// built while each subassembly was short.
+data Effect { regional: Int = 0, short: Map<Int, Int> = Map() }
+
+fn Effect.is_nothing(self) -> Bool { @regional == 0 and @short.all((_, units) => units == 0) }
+
+// It starts with all of the statements that name a part of the model.
+fn Trial.new(
+  month: Month,
+  model: Str,
+  foreign_by_day: [List<Cents>],
+  suspects: [Suspect],
+) -> Trial {
+  var days = List<TrialDay>(), contents_by_vehicle = Map<Int, Set<Int>>()
+  for index, day in month.days {
+    builds = day.builds.filter(build => build.model == model)
+    for build in builds {
+      _ = contents_by_vehicle.get_or_insert_by(build.vehicle, () => {
+        Set.of(month.contents(build).map(part => Int(part.item)))
+      })
+    }
+
+    if not builds.is_empty() {
+      days.push(TrialDay { date: day.date, builds, foreign: foreign_by_day[index] })
+    }
+  }
+
+  var named = Set<Text>()
+  for suspect in suspects {
+    if suspect.parts.any(
+      part => contents_by_vehicle.any((_, contents) => contents.has(part.item))
+    ) {
+      named.add(suspect.id)
+    }
+  }
+
+  Trial { month, named, days, contents_by_vehicle }
+}
+
+// Takes the statement away, and puts it back if that changed the model's figures.
+fn Trial.leave_out_if_idle(edit self, suspect: Suspect, edit what_if: WhatIf) {
+  @named.swap_remove(suspect.id)
+  standing =
+    suspect.parts.map(part => part.earlier + part.added.filter(each => @named.has(each.id)))
+
+  var effect = Effect {}, turns = List<(Size, List<Saving>)>()
+  for index in 0..@days.size {
+    for at, part in suspect.parts {
+      origin = statements.origin(standing[at], @month.region, @days[index].date)
+      savings = what_if.turn(edit @days[index].foreign, part.item, origin == :regional)
+      @add_effect(edit effect, @days[index], savings)
+      turns.push((index, savings))
+    }
+
+    if not suspect.is_mixed and not effect.is_nothing() { break }
+  }
+
+  if effect.is_nothing() { return }
+  for (index, savings) in reverse turns { undo(edit @days[index].foreign, savings) }
+  @named.add(suspect.id)
+}
+
+// `day` already has the savings.
+fn Trial.add_effect(self, edit effect: Effect, day: TrialDay, savings: [Saving]) {
+  for saving in savings {
+    item = @month.bom.items[saving.item]
+    foreign = day.foreign[saving.item]
+    fell_short = Int(item.is_short(foreign)) - Int(item.is_short(foreign + saving.cents))
+    for build in day.builds {
+      if saving.item == build.vehicle {
+        effect.regional += build.units * saving.cents
+      } else if fell_short != 0 and @contents_by_vehicle[build.vehicle].has(saving.item) {
+        effect.short.get_or_insert(saving.item, 0) += build.units * fell_short
+      }
+    }
+  }
+}
