@@ -25,8 +25,34 @@ pub type Register {
   supplier_by_id: Map<Text, Text> = Map(),
   withdrawn: Set<Text> = Set(),
 }
+  // Each statement is filed under its own part, and just once.
+  claim every part, filed in @by_part { is_filed_under(part, filed) }
+  claim every _, filed in @by_part {
+    every each in filed { @supplier_by_id.get(each.id) == each.supplier }
+  }
 
-pub fn Register.new() -> Register { Register {} }
+  claim every id, _ in @supplier_by_id {
+    any each: Statement { each.id == id and is_among(@by_part, each) }
+  }
+
+spec fn is_among(by_part: Map<Text, List<Statement>>, statement: Statement) -> Bool {
+  by_part.get(statement.part) is some(filed) and filed.has(statement)
+}
+
+spec fn is_filed_under(part: Str, filed: [Statement]) -> Bool {
+  (every each in filed { each.part == part })
+    and every a in 0..filed.size, b in 0..a { filed[a].id != filed[b].id }
+}
+
+pub fn Register.new() -> Register {
+  claim every statement: Statement { not result.holds(statement) }
+  claim every id: Text { not result.is_withdrawn(id) }
+
+  Register {}
+}
+
+// Whether the statement is on file, withdrawn or not.
+pub spec fn Register.holds(self, statement: Statement) -> Bool { is_among(@by_part, statement) }
 
 pub fn Register.has(self, id: Str) -> Bool { @supplier_by_id.has(id) }
 
@@ -34,11 +60,28 @@ pub fn Register.is_withdrawn(self, id: Str) -> Bool { @withdrawn.has(id) }
 
 fn Register.about(self, part: Str) -> [Statement] { @by_part.get(part) else [] }
 
+spec fn is_at_odds(a: Statement, b: Statement) -> Bool {
+  a.id == b.id and (a.supplier != b.supplier or a.part == b.part and a != b)
+}
+
 // Returns false if it was already on file. What's on file never changes, so that the same export
 // can be loaded month after month.
 pub fn Register.add(edit self, statement: Statement) -> Bool {
+  // It's filed, and nothing else comes or goes.
+  claim if succeeds {
+    every each: Statement {
+      @holds(each) == ((old self).holds(each) or each == statement)
+    }
+  }
+
+  claim if succeeds { result == not (old self).holds(statement) }
+  claim if fails or (old self).holds(statement) { identical(self, old self) }
+
+  // It's refused just when its id already means something else.
+  claim fails == any each: Statement { (old self).holds(each) and is_at_odds(each, statement) }
+
   // Loading a withdrawn statement again doesn't bring it back.
-  claim @withdrawn == old @withdrawn
+  claim every id: Text { @is_withdrawn(id) == (old self).is_withdrawn(id) }
 
   if @supplier_by_id.get(statement.id) is some(supplier) and supplier != statement.supplier {
     fail refusal("statement {statement.id} is from both {supplier} and {statement.supplier}")
@@ -57,15 +100,40 @@ pub fn Register.add(edit self, statement: Statement) -> Bool {
 }
 
 pub fn Register.withdraw(edit self, id: Str) {
-  claim @is_withdrawn(id)
+  claim every each: Text {
+    @is_withdrawn(each) == ((old self).is_withdrawn(each) or each == id)
+  }
+
+  claim every each: Statement { @holds(each) == (old self).holds(each) }
 
   @withdrawn.add(id)
 }
 
-spec fn Register.covers(self, statement: Statement, supplier: Str, date: Date) -> Bool {
-  statement.supplier == supplier
-    and not @withdrawn.has(statement.id)
+pub spec fn Register.covers(
+  self,
+  statement: Statement,
+  supplier: Str,
+  part: Str,
+  date: Date,
+) -> Bool {
+  @holds(statement)
+    and statement.supplier == supplier
+    and statement.part == part
+    and not @is_withdrawn(statement.id)
     and statement.from <= date <= statement.to
+}
+
+// Some statement on file covers the part on this date, and none that does is from outside.
+pub spec fn Register.is_regional(
+  self,
+  supplier: Str,
+  part: Str,
+  region: [Country],
+  date: Date,
+) -> Bool {
+  (any each: Statement { @covers(each, supplier, part, date) }) and every each: Statement {
+    if @covers(each, supplier, part, date) { region.has(each.country) }
+  }
 }
 
 // The origin of a supplier's part on each of these dates.
@@ -78,13 +146,11 @@ pub fn Register.origins(
 ) -> List<Origin> {
   claim result.size == dates.size
   claim every at, date in dates {
-    (result[at] == :unstated) == not @about(part).any(each => @covers(each, supplier, date))
+    (result[at] == :regional) == @is_regional(supplier, part, region, date)
   }
 
   claim every at, date in dates {
-    (result[at] == :foreign) == @about(part).any(each => {
-      @covers(each, supplier, date) and not region.has(each.country)
-    })
+    (result[at] == :unstated) == not any each: Statement { @covers(each, supplier, part, date) }
   }
 
   standing = @standing(supplier, part)
