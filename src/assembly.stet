@@ -1,17 +1,58 @@
 // Joins a month's parts lists, prices and rules into a bill of materials.
 import graph { Graph }
-import ./bom { Bom, Component }
+import ./bom { Bom, Component, Item }
 import ./evidence { Evidence, PartUse, Price }
 import ./input { refusal }
 import ./rules { Rules }
 import ./text { money }
 
-pub data Assembled { bom: Bom, positions: Map<Text, Size> }
+pub type Assembled { pub readonly bom: Bom, positions: Map<Text, Size> }
+  claim every name, at in @positions { at < @bom.items.size and @bom.items[at].name == name }
+
+// The item at this position is just what the files and the rules say that it is.
+pub spec fn is_as_listed(items: [Item], at: Int, month: Evidence, year_rules: Rules) -> Bool {
+  item = items.get(at) else return false
+  rows = month.parts.filter(row => row.parent == item.name)
+  match item.source {
+    :bought(supplier) => rows.is_empty() and any row in month.prices {
+      row.part == item.name and row.supplier == supplier and row.price.units == item.value
+    }
+    :made(components, rule) => has_rows(items, components, rows)
+      and is_rule_for(item.name, rule, year_rules)
+      and if month.prices.any(row => row.part == item.name) {
+        any row in month.prices { row.part == item.name and row.price.units == item.value }
+      } else {
+        item.value == bom.value_of(items, components)
+      }
+  }
+}
+
+// There's one component for each row, with that row's part and quantity.
+spec fn has_rows(items: [Item], components: [Component], rows: [PartUse]) -> Bool {
+  components.size == rows.size and every at, row in rows {
+    components[at].quantity == row.quantity
+      and items.get(components[at].item) is some(item)
+      and item.name == row.part
+  }
+}
+
+spec fn is_rule_for(name: Str, rule: bom.SubassemblyRule?, year_rules: Rules) -> Bool {
+  given = year_rules.subassemblies.get(name) else return rule is none
+  rule is some(used)
+    and used.threshold == given.threshold.units
+    and used.roll_down == given.roll_down
+}
 
 // Takes in just what the month's vehicles use, so the files may list more.
 pub fn assemble(month: Evidence, year_rules: Rules) -> Assembled {
-  var lists = Map<Text, List<PartUse>>()
-  for row in month.parts { lists.get_or_insert(row.parent, []).push(row) }
+  claim if succeeds {
+    every at in 0..result.bom.items.size { is_as_listed(result.bom.items, at, month, year_rules) }
+  }
+
+  // No item is in the bill twice, so nor is its parts list.
+  claim if succeeds { result.bom.items.all_distinct(item => item.name[..]) }
+
+  lists = month.parts.group_by(row => Text(row.parent))
   prices = Map.of(month.prices, row => (Text(row.part), row))
 
   vehicles = month.production.filter(row => row.units > 0).map(row => Text(row.vehicle()))
@@ -20,13 +61,28 @@ pub fn assemble(month: Evidence, year_rules: Rules) -> Assembled {
   }
 
   var assembled = Assembled { bom: Bom.new(), positions: Map() }
-  for name in parts_first(vehicles, lists) {
+  names = parts_first(vehicles, lists)
+  for done, name in names {
+    invariant assembled.bom.items.size == done
+    invariant every at in 0..done { assembled.bom.items[at].name == names[at] }
+    invariant every at in 0..assembled.bom.items.size {
+      is_as_listed(assembled.bom.items, at, month, year_rules)
+    }
+
+    spec before = assembled.bom
     if lists.get(name) is some(list) {
       assembled.add_made(name, list, prices.get(name), year_rules)
     } else {
       assembled.add_bought(name, prices.get(name))
     }
 
+    prove every at in 0..before.items.size {
+      is_as_listed(assembled.bom.items, at, month, year_rules)
+    } by {
+      stays_as_listed(before, assembled.bom, at, month, year_rules)
+    }
+
+    prove is_as_listed(assembled.bom.items, before.items.size, month, year_rules)
     assembled.positions[name] = assembled.bom.items.size - 1
   }
 
@@ -34,10 +90,22 @@ pub fn assemble(month: Evidence, year_rules: Rules) -> Assembled {
 }
 
 pub fn Assembled.position(self, name: Str) -> Size {
+  claim result < @bom.items.size and @bom.items[result].name == name
+
   @positions.get(name) else panic("whatever a vehicle uses is assembled before it")
 }
 
 fn Assembled.add_bought(edit self, name: Str, price: read Price?) {
+  claim identical(@positions, old @positions)
+  claim if succeeds { @bom.has_one_more_than(old @bom) }
+  claim if succeeds and @bom.items.last() is some(item) {
+    item.name == name
+      and price is some(row)
+      and item.value == row.price.units
+      and item.source is :bought(supplier)
+      and row.supplier == supplier
+  }
+
   row = price else fail refusal("prices.csv: {name} has no price and no parts list")
   supplier = row.supplier else fail refusal("prices.csv: {name} has no supplier and no parts list")
   @bom.add_bought(name, supplier, row.price.units)
@@ -50,6 +118,17 @@ fn Assembled.add_made(
   price: read Price?,
   year_rules: Rules,
 ) {
+  claim identical(@positions, old @positions)
+  claim if succeeds { @bom.has_one_more_than(old @bom) }
+  claim if succeeds and @bom.items.last() is some(item) {
+    item.name == name
+      and item.source is :made(used, used_rule)
+      and has_rows(@bom.items, used, list)
+      and is_rule_for(name, used_rule, year_rules)
+      and item.value
+        == if price is some(row) { row.price.units } else { bom.value_of(@bom.items, used) }
+  }
+
   if price is some(row) and row.supplier is not none {
     fail refusal("prices.csv: {name} has a supplier and a parts list, but is either bought or made")
   }
@@ -70,14 +149,27 @@ fn Assembled.add_made(
 
 // Lists the vehicles and all that's in them, each after its own parts.
 fn parts_first(vehicles: [Text], lists: Map<Text, List<PartUse>>) -> List<Text> {
+  claim if succeeds { result.all_distinct(name => name[..]) }
+
   var names = Set.of(vehicles).keys()
   var nodes = Map<Text, Int>()
-  for node, name in names { nodes[name] = node }
+  for node, name in names {
+    invariant every at in 0..node { nodes.get(names[at]) == at }
+    invariant every _, at in nodes { at < node }
+
+    nodes[name] = node
+  }
 
   var uses = List<List<Int>>()
   while uses.size < names.size {
+    invariant every at, name in names { nodes.get(name) == at }
+    invariant every _, at in nodes { at < names.size }
+
     var used = List<Int>()
     for row in lists.get(names[uses.size]) else [] {
+      invariant every at, name in names { nodes.get(name) == at }
+      invariant every _, at in nodes { at < names.size }
+
       node = nodes.get_or_insert(row.part, names.size)
       if node == names.size { names.push(row.part) }
       used.push(node)
@@ -91,5 +183,18 @@ fn parts_first(vehicles: [Text], lists: Map<Text, List<PartUse>>) -> List<Text> 
     fail refusal("parts.csv: {circle[0]} contains itself: {circle.join(" > ")} > {circle[0]}")
   }
 
+  proof each_node_once(order)
   order.map(node => names[node])
+}
+
+proof fn stays_as_listed(before: Bom, after: Bom, at: Int, month: Evidence, year_rules: Rules) {
+  require after.has_one_more_than(before), is_as_listed(before.items, at, month, year_rules)
+  claim is_as_listed(after.items, at, month, year_rules)
+}
+
+proof fn each_node_once(order: [u32]) {
+  require order.size <= 1 << 32, every node in 0..order.size { order.has(u32(node)) }
+  claim order.all_distinct(node => node)
+
+  pigeonhole(range_list(0, order.size), node => node, order.map(node => Int(node)))
 }

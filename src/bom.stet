@@ -28,6 +28,16 @@ spec fn fits(items: [Item], at: Int) -> Bool {
     and components.sum(part => part.quantity * items[part.item].value) <= items[at].value
 }
 
+// What these components are worth together.
+pub spec fn value_of(items: [Item], components: [Component]) -> Int {
+  components.sum(part => part.quantity * (items.get(part.item)?.value else 0))
+}
+
+pub spec fn Bom.has_one_more_than(self, before: Bom) -> Bool {
+  @items.size == before.items.size + 1
+    and every at, item in before.items { identical(@items[at], item) }
+}
+
 pub type Misfit = too_large | below_its_parts(parts_value: Cents)
 
 pub fn Bom.new() -> Bom { Bom {} }
@@ -45,6 +55,14 @@ pub fn Bom.add_made(
   rule: SubassemblyRule?,
 ) {
   require every part in components { part.item < @items.size }
+  claim if fails { identical(self, old self) } else { @has_one_more_than(old self) }
+  claim if succeeds and @items.last() is some(item) {
+    item.name == name
+      and item.source is :made(used, used_rule)
+      and used == old components
+      and used_rule == rule
+      and item.value == if price is some(cents) { cents } else { value_of(@items, used) }
+  }
 
   var parts_value: Cents = 0
   for done, part in components {

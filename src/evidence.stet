@@ -32,35 +32,78 @@ pub fn Production.vehicle(self) -> Str { @variant else @model }
 // Rows are sorted, so that the same evidence is equal in any order. A repeated row is refused and
 // not added up: an indented export repeats a shared subassembly's list wherever it's used.
 pub fn parse(month: YearMonth, production_csv: Str, parts_csv: Str, prices_csv: Str) -> Evidence {
-  var production = input.rows<Production>("production.csv", production_csv, ["variant"])
-  production.sort_by(row => (row.date, row.model[..], row.vehicle()))
-  if production.first_where(row => row.date.year_month() != month) is some(row) {
+  Evidence {
+    month,
+    production: checked_production(month, input.rows<Production>("production.csv", production_csv, [
+      "variant",
+    ])),
+    parts: checked_parts(input.rows<PartUse>("parts.csv", parts_csv)),
+    prices: checked_prices(input.rows<Price>("prices.csv", prices_csv)),
+  }
+}
+
+fn checked_production(month: YearMonth, take rows: List<Production>) -> List<Production> {
+  claim if succeeds { is_permutation(result, old rows) }
+  claim if succeeds {
+    every row in result { row.date.year_month() == month }
+  }
+
+  claim if succeeds {
+    every a in 0..result.size, b in 0..a { not is_same_build(result[a], result[b]) }
+  }
+
+  rows.sort_by(row => (row.date, row.model[..], row.vehicle()))
+  if rows.first_where(row => row.date.year_month() != month) is some(row) {
     fail refusal("production.csv: {row.date} isn't in {month}")
   }
 
   if first_repeat(
-    production,
+    rows,
     (a, b) => a.date == b.date and a.model == b.model and a.vehicle() == b.vehicle(),
   ) is some(row) {
     fail refusal("production.csv: {row.vehicle()} has two rows for {row.date}")
   }
 
-  var parts = input.rows<PartUse>("parts.csv", parts_csv)
-  parts.sort_by(row => (row.parent[..], row.part[..]))
-  if first_repeat(parts, (a, b) => a.parent == b.parent and a.part == b.part) is some(row) {
+  rows
+}
+
+spec fn is_same_build(a: Production, b: Production) -> Bool {
+  a.date == b.date and a.model == b.model and (a.variant else a.model) == (b.variant else b.model)
+}
+
+fn checked_parts(take rows: List<PartUse>) -> List<PartUse> {
+  claim if succeeds { is_permutation(result, old rows) }
+  claim if succeeds {
+    every a in 0..result.size, b in 0..a {
+      result[a].parent != result[b].parent or result[a].part != result[b].part
+    }
+  }
+
+  rows.sort_by(row => (row.parent[..], row.part[..]))
+  if first_repeat(rows, (a, b) => a.parent == b.parent and a.part == b.part) is some(row) {
     fail refusal("parts.csv: {row.parent} lists {row.part} twice")
   }
 
-  var prices = input.rows<Price>("prices.csv", prices_csv)
-  prices.sort_by(row => row.part[..])
-  if first_repeat(prices, (a, b) => a.part == b.part) is some(row) {
+  rows
+}
+
+fn checked_prices(take rows: List<Price>) -> List<Price> {
+  claim if succeeds { is_permutation(result, old rows) }
+  claim if succeeds {
+    every a in 0..result.size, b in 0..a { result[a].part != result[b].part }
+  }
+
+  rows.sort_by(row => row.part[..])
+  if first_repeat(rows, (a, b) => a.part == b.part) is some(row) {
     fail refusal("prices.csv: {row.part} has two rows")
   }
 
-  Evidence { month, production, parts, prices }
+  rows
 }
 
 fn first_repeat<T>(sorted: [T], is_same: fn(T, T) -> Bool) -> read T? {
+  claim (result is none) == every at in 1..sorted.size { not is_same(sorted[at - 1], sorted[at]) }
+
   for at in 1..sorted.size {
     if is_same(sorted[at - 1], sorted[at]) { return sorted[at] }
   }
