@@ -115,12 +115,41 @@ spec fn is_traced(items: [Item], is_regional: [Bool], foreign: [Cents], at: Int)
   }
 }
 
+// The foreign value inside one of an item, given that of the items before it.
+spec fn foreign_from(items: [Item], is_regional: [Bool], earlier: [Int], at: Int) -> Int {
+  item = items.get(at) else return 0
+  match item.source {
+    :bought(_) => if is_regional.get(at) == true { 0 } else { item.value }
+    :made(components, _) => components.sum(part => {
+      if items.get(part.item) is some(used) {
+        part.quantity * counted_as_foreign(used, earlier.get(part.item) else 0)
+      } else {
+        0
+      }
+    })
+  }
+}
+
+spec fn traced_up_to(items: [Item], is_regional: [Bool], count: Int) -> [Int] {
+  claim result.size == max(count, 0)
+
+  if count <= 0 { return [] }
+  earlier = traced_up_to(items, is_regional, count - 1)
+  earlier + [foreign_from(items, is_regional, earlier, count - 1)]
+}
+
+// What `foreign_values` gives for one item, for claims to use.
+pub spec fn Bom.foreign_inside(self, is_regional: [Bool], at: Int) -> Int {
+  traced_up_to(@items, is_regional, @items.size).get(at) else 0
+}
+
 // The foreign value inside one of each item, before its own threshold is applied. `is_regional`
 // has an entry for each item, but only those of bought parts are read.
 pub fn Bom.foreign_values(self, is_regional: [Bool]) -> List<Cents> {
   require is_regional.size == @items.size
   claim result.size == @items.size
   claim every at in 0..@items.size { is_traced(@items, is_regional, result, at) }
+  claim every at in 0..@items.size { result[at] == @foreign_inside(is_regional, at) }
 
   // Nothing holds more foreign value than it's worth.
   claim every at in 0..@items.size { result[at] <= @items[at].value }
@@ -140,7 +169,29 @@ pub fn Bom.foreign_values(self, is_regional: [Bool]) -> List<Cents> {
     foreign.push(inside)
   }
 
+  proof only_one_tracing(self, is_regional, foreign, foreign.size)
   foreign
+}
+
+// However the foreign values were found, if each follows from its parts', they're the right ones.
+proof fn only_one_tracing(bom: Bom, is_regional: [Bool], foreign: [Cents], count: Int) {
+  require 0 <= count <= foreign.size, foreign.size == is_regional.size == bom.items.size
+  require every at in 0..foreign.size { is_traced(bom.items, is_regional, foreign, at) }
+  claim every at in 0..count {
+    foreign[at] == traced_up_to(bom.items, is_regional, count)[at]
+  }
+
+  decreases count
+
+  if count > 0 {
+    only_one_tracing(bom, is_regional, foreign, count - 1)
+    prove foreign[count - 1] == foreign_from(
+      bom.items,
+      is_regional,
+      traced_up_to(bom.items, is_regional, count - 1),
+      count - 1,
+    )
+  }
 }
 
 // Everything in one `vehicle` at any depth, with how many of it there are in all. What's worth

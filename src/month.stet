@@ -3,7 +3,7 @@ import time { Date, YearMonth }
 import ./assembly
 import ./bom { Bom, Component }
 import ./content { Cents, Units }
-import ./evidence { Evidence }
+import ./evidence { Evidence, Production }
 import ./figures { Figures }
 import ./input { Country, refusal }
 import ./rules { Rules }
@@ -20,8 +20,40 @@ pub type Month {
   pub readonly region: List<Country>,
   contents_by_vehicle: Map<Int, List<Component>>,
 }
+  claim every day in @days { day.date.year_month() == @month }
+
+// Every build, with its day.
+spec fn dated(days: [Day]) -> [(Date, Build)] {
+  days.flat_map(day => day.builds.map(build => (day.date, build)))
+}
+
+// There's one build for each row, on that row's day.
+spec fn are_built(builds: [(Date, Build)], rows: [Production], bom: Bom) -> Bool {
+  builds.size == rows.size and every at, row in rows {
+    builds[at].0 == row.date
+      and builds[at].1.model == row.model
+      and builds[at].1.units == row.units
+      and bom.items.get(builds[at].1.vehicle) is some(item)
+      and item.name == (row.variant else row.model)
+  }
+}
 
 pub fn Month.new(loaded: Evidence, rules: Rules) -> Month {
+  require every row in loaded.production { row.date.year_month() == loaded.month }
+  claim if succeeds {
+    result.month == loaded.month and result.region == rules.region
+  }
+
+  claim if succeeds {
+    are_built(dated(result.days), loaded.production.filter(row => row.units > 0), result.bom)
+  }
+
+  claim if succeeds {
+    every at in 0..result.bom.items.size {
+      assembly.is_as_listed(result.bom.items, at, loaded, rules)
+    }
+  }
+
   built = loaded.production.filter(row => row.units > 0)
   if built.first_where(row => not rules.models.has(row.model)) is some(row) {
     fail refusal("{row.model} was built in {loaded.month}, but isn't a model in the rules")
@@ -29,36 +61,74 @@ pub fn Month.new(loaded: Evidence, rules: Rules) -> Month {
 
   assembled = assembly.assemble(loaded, rules)
   var days = List<Day>(), contents_by_vehicle = Map<Int, List<Component>>()
-  for row in built {
+  for done, row in built {
+    invariant are_built(dated(days), built[..done], assembled.bom)
+    invariant every day in days { day.date.year_month() == loaded.month }
+
     vehicle = assembled.position(row.vehicle())
     if assembled.bom.items[vehicle].value == 0 {
       fail refusal("prices.csv: {row.vehicle()} is worth nothing, so it has no share")
     }
 
     _ = contents_by_vehicle.get_or_insert_by(vehicle, () => assembled.bom.contents(vehicle))
-    if days.last()?.date != row.date { days.push(Day { date: row.date, builds: [] }) }
-    days[days.size - 1].builds.push(Build { model: row.model, vehicle, units: row.units })
+    add_build(edit days, row.date, Build { model: row.model, vehicle, units: row.units })
   }
 
   Month { month: loaded.month, bom: assembled.bom, days, region: rules.region, contents_by_vehicle }
+}
+
+fn add_build(edit days: List<Day>, date: Date, take build: Build) {
+  claim dated(days) == dated(old days) + [(date, old build)]
+  claim every day in days {
+    day.date == date or (old days).any(each => each.date == day.date)
+  }
+
+  if days.last()?.date != date { days.push(Day { date, builds: [] }) }
+  days[days.size - 1].builds.push(build)
 }
 
 pub fn Month.contents(self, build: Build) -> [Component] {
   @contents_by_vehicle.get(build.vehicle) else panic("each vehicle that was built has its contents")
 }
 
+// For each item, whether it's a bought part that the statements make regional on this date.
+pub spec fn Month.regional_parts(self, register: Register, date: Date) -> [Bool] {
+  @bom.items.map(item => {
+    item.source is :bought(supplier) and register.is_regional(supplier, item.name, @region, date)
+  })
+}
+
 // For each of `days`, the origin of each item. Only a bought part has one.
 pub fn Month.origins(self, register: Register) -> List<List<Origin?>> {
+  claim result.size == @days.size
+  claim every index, day in @days {
+    result[index].map(origin => origin == :regional) == @regional_parts(register, day.date)
+  }
+
   dates = @days.map(day => day.date)
   var by_day = List.filled(dates.size, List<Origin?>.filled(@bom.items.size, none))
   for at, item in @bom.items {
-    :bought(supplier) = item.source else continue
-    for day, origin in register.origins(supplier, item.name, @region, dates) {
-      by_day[day][at] = origin
+    invariant by_day.size == dates.size
+    invariant every origins in by_day { origins.size == @bom.items.size }
+    invariant every day in 0..dates.size, each in 0..@bom.items.size {
+      (by_day[day][each] == :regional)
+        == (each < at and @regional_parts(register, dates[day])[each])
     }
+
+    :bought(supplier) = item.source else continue
+    set_column(edit by_day, at, register.origins(supplier, item.name, @region, dates))
   }
 
   by_day
+}
+
+fn set_column(edit by_day: [List<Origin?>], at: Size, origins: [Origin]) {
+  require origins.size == by_day.size
+  claim every day in 0..by_day.size {
+    by_day[day] == (old by_day)[day].with_item_at(at, some(origins[day]))
+  }
+
+  for day, origin in origins { by_day[day][at] = origin }
 }
 
 // The foreign value inside each item, on a day with these origins.
@@ -66,30 +136,145 @@ pub fn Month.foreign_values(self, origins: [Origin?]) -> List<Cents> {
   @bom.foreign_values(origins.map(origin => origin == :regional))
 }
 
-// The figures of each model that was built. A vehicle is never rolled up, even if it has a
-// subassembly's threshold because another vehicle is built on it.
+// What a model's figures add up to, in numbers of any size.
+pub spec data Totals { units: Int, value: Int, foreign: Int }
+
+pub spec fn totals_of(figures: Figures) -> Totals {
+  Totals { units: figures.units, value: figures.value, foreign: figures.value - figures.regional }
+}
+
+// Each of the model's builds counts once, with the statements that cover its own day.
+pub spec fn Month.totals(self, register: Register, model: Str) -> Totals {
+  Totals {
+    units: @days.sum(day => units_in(day.builds, model)),
+    value: @days.sum(day => value_in(day.builds, model, @bom)),
+    foreign: @days.sum(
+      day => foreign_in(day.builds, model, @bom, @regional_parts(register, day.date))
+    ),
+  }
+}
+
+spec fn units_in(builds: [Build], model: Str) -> Int {
+  builds.sum(build => if build.model == model { build.units } else { 0 })
+}
+
+spec fn value_in(builds: [Build], model: Str, bom: Bom) -> Int {
+  builds.sum(build => if build.model == model {
+    build.units * (bom.items.get(build.vehicle)?.value else 0)
+  } else {
+    0
+  })
+}
+
+spec fn foreign_in(builds: [Build], model: Str, bom: Bom, is_regional: [Bool]) -> Int {
+  builds.sum(build => if build.model == model {
+    build.units * bom.foreign_inside(is_regional, build.vehicle)
+  } else {
+    0
+  })
+}
+
+// A model with no figures built nothing.
+pub spec fn totals_for(by_model: Map<Text, Figures>, model: Str) -> Totals {
+  figures = by_model.get(model) else return Totals { units: 0, value: 0, foreign: 0 }
+  totals_of(figures)
+}
+
+// The figures of each model that was built.
 pub fn Month.figures(self, register: Register) -> Map<Text, Figures> {
+  claim if succeeds {
+    every model: Text { totals_for(result, model) == @totals(register, model) }
+  }
+
   var by_model = Map<Text, Figures>()
   for index, origins in @origins(register) {
-    foreign = @foreign_values(origins)
-    for build in @days[index].builds {
-      edit totals = by_model.get_or_insert(build.model, Figures {})
-      totals.add_vehicles(
-        build.units,
-        @bom.items[build.vehicle].value,
-        foreign[build.vehicle],
-      ) catch _ {
-        fail refusal("the production of {build.model} in {@month} is too large to count")
-      }
-
-      for part in @contents(build) {
-        item = @bom.items[part.item]
-        if item.source is :made(_, some(_)) {
-          totals.add_status(item.name, build.units, item.is_short(foreign[part.item]))
-        }
-      }
+    invariant every model: Text {
+      totals_for(by_model, model).units == @days[..index].sum(day => units_in(day.builds, model))
     }
+
+    invariant every model: Text {
+      totals_for(by_model, model).value
+        == @days[..index].sum(day => value_in(day.builds, model, @bom))
+    }
+
+    invariant every model: Text {
+      totals_for(by_model, model).foreign == @days[..index].sum(
+        day => foreign_in(day.builds, model, @bom, @regional_parts(register, day.date))
+      )
+    }
+
+    @add_day(edit by_model, @days[index].builds, origins.map(origin => origin == :regional))
   }
 
   by_model
+}
+
+fn Month.add_day(self, edit by_model: Map<Text, Figures>, builds: [Build], is_regional: [Bool]) {
+  claim if succeeds {
+    every model: Text {
+      totals_for(by_model, model).units
+        == totals_for(old by_model, model).units + units_in(builds, model)
+    }
+  }
+
+  claim if succeeds {
+    every model: Text {
+      totals_for(by_model, model).value
+        == totals_for(old by_model, model).value + value_in(builds, model, @bom)
+    }
+  }
+
+  claim if succeeds {
+    every model: Text {
+      totals_for(by_model, model).foreign
+        == totals_for(old by_model, model).foreign + foreign_in(builds, model, @bom, is_regional)
+    }
+  }
+
+  foreign = @bom.foreign_values(is_regional)
+  for done, build in builds {
+    invariant every model: Text {
+      totals_for(by_model, model).units
+        == totals_for(old by_model, model).units + units_in(builds[..done], model)
+    }
+
+    invariant every model: Text {
+      totals_for(by_model, model).value
+        == totals_for(old by_model, model).value + value_in(builds[..done], model, @bom)
+    }
+
+    invariant every model: Text {
+      totals_for(by_model, model).foreign
+        == totals_for(old by_model, model).foreign
+          + foreign_in(builds[..done], model, @bom, is_regional)
+    }
+
+    @count_build(edit by_model.get_or_insert(build.model, Figures {}), build, foreign)
+  }
+}
+
+// A vehicle is never rolled up, even if it has a subassembly's threshold because another vehicle is
+// built on it.
+fn Month.count_build(self, edit totals: Figures, build: Build, foreign: [Cents]) {
+  claim if succeeds {
+    totals.units == old totals.units + build.units
+      and totals.value == old totals.value + build.units * @bom.items[build.vehicle].value
+      and totals.value - totals.regional
+        == old totals.value - old totals.regional + build.units * foreign[build.vehicle]
+  }
+
+  totals.add_vehicles(
+    build.units,
+    @bom.items[build.vehicle].value,
+    foreign[build.vehicle],
+  ) catch _ {
+    fail refusal("the production of {build.model} in {@month} is too large to count")
+  }
+
+  for part in @contents(build) {
+    item = @bom.items[part.item]
+    if item.source is :made(_, some(_)) {
+      totals.add_status(item.name, build.units, item.is_short(foreign[part.item]))
+    }
+  }
 }
