@@ -42,9 +42,24 @@ pub fn Journal.append(edit self, take entry: Entry) {
   @entries.push(entry)
 }
 
+// The posting for the month and the model in the latest entry that has one.
+pub spec fn last_posted(entries: [Entry], month: YearMonth, model: Str) -> Figures {
+  entry = entries.last() else return Figures {}
+  at = entry.postings.find_where(each => each.month == month and each.model == model)
+    else return last_posted(entries[..entries.size - 1], month, model)
+  entry.postings[at].figures
+}
+
 // The figures that stood after these entries. They're zero for a model that wasn't built.
 pub fn reported(entries: [Entry], month: YearMonth, model: Str) -> Figures {
-  for entry in reverse entries {
+  claim identical(result, last_posted(entries, month, model))
+
+  for at, entry in reverse entries {
+    invariant identical(
+      last_posted(entries, month, model),
+      last_posted(entries[..at], month, model),
+    )
+
     if entry.posting(month, model) is some(posting) { return posting.figures }
   }
 
@@ -53,6 +68,10 @@ pub fn reported(entries: [Entry], month: YearMonth, model: Str) -> Figures {
 
 // The models that have had figures for the month, once for each posting.
 pub fn models(entries: [Entry], month: YearMonth) -> List<Text> {
+  claim every model: Text {
+    result.has(model) or identical(last_posted(entries, month, model), Figures {})
+  }
+
   entries.flat_map(
     entry => entry.postings.filter(each => each.month == month).map(each => each.model)
   )

@@ -9,6 +9,8 @@ import ./month { Month }
 import ./rules { Rules }
 import ./statements { Register, Statement }
 
+part ledger_rules
+
 // The evidence that stands now. It isn't saved, since the journal's events give it.
 pub data Facts {
   rules: Map<Int, Rules> = Map(),
@@ -17,11 +19,33 @@ pub data Facts {
 }
 
 fn Facts.apply(edit self, event: Event) {
+  claim if succeeds { is_applied(old self, event, self) }
+
   match event {
     :rules_set(rules) | :rules_revised(rules, _) => @rules[rules.year] = rules
     :month_loaded(loaded) | :month_corrected(loaded, _) => @months[loaded.month] = loaded
-    :statements_added(added) => for statement in added { _ = @register.add(statement) }
+    :statements_added(added) => add_all(edit @register, added)
     :statement_withdrawn(id, _) => @register.withdraw(id)
+  }
+}
+
+fn add_all(edit register: Register, added: [Statement]) {
+  claim if succeeds {
+    every each: Statement {
+      register.holds(each) == ((old register).holds(each) or added.has(each))
+    }
+  }
+
+  claim every id: Text { register.is_withdrawn(id) == (old register).is_withdrawn(id) }
+
+  for done, statement in added {
+    invariant every each: Statement {
+      register.holds(each) == ((old register).holds(each) or added[..done].has(each))
+    }
+
+    invariant every id: Text { register.is_withdrawn(id) == (old register).is_withdrawn(id) }
+
+    _ = register.add(statement)
   }
 }
 
@@ -59,14 +83,33 @@ fn touches(event: Event, month: YearMonth) -> Bool {
 }
 
 pub type Ledger { pub readonly journal: Journal, pub readonly facts: Facts }
+  claim follows_from(@facts, @journal.entries)
 
 pub fn Ledger.new(take journal: Journal) -> Ledger {
+  claim if succeeds { identical(result.journal, old journal) }
+
   var facts = Facts {}
-  for entry in journal.entries { facts.apply(entry.event) }
+  for done, entry in journal.entries {
+    invariant follows_from(facts, journal.entries[..done])
+
+    spec before = facts
+    facts.apply(entry.event)
+    proof follows_after(before, journal.entries[..done], entry, facts)
+    prove identical(journal.entries[..done + 1], journal.entries[..done] + [entry])
+  }
+
   Ledger { journal, facts }
 }
 
 pub fn Ledger.set_rules(edit self, take rules: Rules, reason: Label?, now: Moment) {
+  claim if succeeds {
+    @facts.rules.get(old rules.year) is some(stands) and stands == old rules
+  }
+
+  claim if fails or (old @facts).rules.get(old rules.year) is some(stood) and stood == old rules {
+    identical(self, old self)
+  }
+
   on_file = @facts.rules.get(rules.year) else return @record(:rules_set(rules), now)
   if on_file == rules { return }
   why = reason
@@ -75,6 +118,9 @@ pub fn Ledger.set_rules(edit self, take rules: Rules, reason: Label?, now: Momen
 }
 
 pub fn Ledger.load_month(edit self, loaded: Frozen<Evidence>, reason: Label?, now: Moment) {
+  claim if succeeds { @facts.months.get(loaded.month) == loaded }
+  claim if fails or (old @facts).months.get(loaded.month) == loaded { identical(self, old self) }
+
   on_file = @facts.months.get(loaded.month) else return @record(:month_loaded(loaded), now)
   if on_file == loaded { return }
   why = reason else fail refusal(
@@ -85,8 +131,26 @@ pub fn Ledger.load_month(edit self, loaded: Frozen<Evidence>, reason: Label?, no
 
 // Records just those that aren't on file yet.
 pub fn Ledger.add_statements(edit self, statements: [Statement], now: Moment) {
+  claim if succeeds {
+    every each: Statement {
+      @facts.register.holds(each) == ((old @facts).register.holds(each) or statements.has(each))
+    }
+  }
+
+  claim if fails or every each in statements { (old @facts).register.holds(each) } {
+    identical(self, old self)
+  }
+
   var register = copy @facts.register, added = List<Statement>()
-  for statement in statements {
+  for done, statement in statements {
+    invariant every each: Statement {
+      register.holds(each) == (@facts.register.holds(each) or statements[..done].has(each))
+    }
+
+    invariant every each: Statement {
+      added.has(each) == (not @facts.register.holds(each) and statements[..done].has(each))
+    }
+
     if register.add(statement) { added.push(statement) }
   }
 
@@ -94,11 +158,16 @@ pub fn Ledger.add_statements(edit self, statements: [Statement], now: Moment) {
 }
 
 pub fn Ledger.withdraw(edit self, id: Str, reason: Label, now: Moment) {
+  claim if succeeds { @facts.register.is_withdrawn(id) }
+  claim if fails or (old @facts).register.is_withdrawn(id) { identical(self, old self) }
+
   if not @facts.register.has(id) { fail refusal("there's no statement {id}") }
   if not @facts.register.is_withdrawn(id) { @record(:statement_withdrawn(id, reason), now) }
 }
 
 fn Ledger.record(edit self, take event: Event, now: Moment) {
+  claim if succeeds { is_applied(old @facts, old event, @facts) } else { identical(self, old self) }
+
   var facts = copy @facts
   facts.apply(event)
 
@@ -107,7 +176,9 @@ fn Ledger.record(edit self, take event: Event, now: Moment) {
     if touches(event, month) { postings.append(@rework(month, facts, event)) }
   }
 
-  @journal.append(Entry { at: now, event, postings })
+  entry = Entry { at: now, event, postings }
+  proof follows_after(@facts, @journal.entries, entry, facts)
+  @journal.append(entry)
   @facts = facts
 }
 
