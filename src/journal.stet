@@ -67,7 +67,7 @@ pub fn reported(entries: [Entry], month: YearMonth, model: Str) -> Figures {
 }
 
 // The models that have had figures for the month, once for each posting.
-pub fn models(entries: [Entry], month: YearMonth) -> List<Text> {
+fn models(entries: [Entry], month: YearMonth) -> List<Text> {
   claim every model: Text {
     result.has(model) or identical(last_posted(entries, month, model), Figures {})
   }
@@ -75,6 +75,53 @@ pub fn models(entries: [Entry], month: YearMonth) -> List<Text> {
   entries.flat_map(
     entry => entry.postings.filter(each => each.month == month).map(each => each.model)
   )
+}
+
+// The figures that would stand if these postings came after the entries.
+pub spec fn after_posting(
+  entries: [Entry],
+  postings: [Posting],
+  month: YearMonth,
+  model: Str,
+) -> Figures {
+  at = postings.find_where(each => each.month == month and each.model == model)
+    else return last_posted(entries, month, model)
+  postings[at].figures
+}
+
+// The postings that make these the month's figures. A correction may take away all that a model
+// built, so one that's left out goes back to zero.
+pub fn changes(entries: [Entry], month: YearMonth, by_model: Map<Text, Figures>) -> List<Posting> {
+  claim every model: Text {
+    after_posting(entries, result, month, model) == (by_model.get(model) else Figures {})
+  }
+
+  // Nothing is posted that doesn't change.
+  claim every posting in result {
+    posting.month == month and posting.figures != last_posted(entries, month, posting.model)
+  }
+
+  var postings = List<Posting>()
+  names = Set.of(by_model.keys() + models(entries, month)).keys().sorted()
+  for done, model in names {
+    invariant every posting in postings {
+      posting.month == month
+        and posting.figures != last_posted(entries, month, posting.model)
+        and identical(posting.figures, by_model.get(posting.model) else Figures {})
+    }
+
+    invariant every name in names[..done] {
+      postings.any(each => each.model == name)
+        or last_posted(entries, month, name) == (by_model.get(name) else Figures {})
+    }
+
+    figures = by_model.get(model) else Figures {}
+    if figures != reported(entries, month, model) {
+      postings.push(Posting { month, model, figures })
+    }
+  }
+
+  postings
 }
 
 // The numbers of the entries that revised these figures. Entries are numbered from 1.

@@ -5,7 +5,7 @@ import ./evidence { Evidence }
 import ./figures { Figures }
 import ./input { Label, refusal }
 import ./journal { Entry, Event, Journal, Posting }
-import ./month { Month }
+import ./month { Month, other_statements_are_ignored, totals_of }
 import ./rules { Rules }
 import ./statements { Register, Statement }
 
@@ -85,8 +85,22 @@ fn touches(event: Event, month: YearMonth) -> Bool {
 pub type Ledger { pub readonly journal: Journal, pub readonly facts: Facts }
   claim follows_from(@facts, @journal.entries)
 
+  // An empty ledger agrees with its evidence, and no change can end that.
+  claim every method {
+    if agrees((old @journal).entries, old @facts) { agrees(@journal.entries, @facts) }
+  }
+
+  claim every method {
+    if agrees((old @journal).entries, old @facts) {
+      only_revised((old @journal).entries, old @facts, @journal.entries)
+    }
+  }
+
 pub fn Ledger.new(take journal: Journal) -> Ledger {
   claim if succeeds { identical(result.journal, old journal) }
+  claim if succeeds and (old journal).entries.is_empty() {
+    agrees(result.journal.entries, result.facts)
+  }
 
   var facts = Facts {}
   for done, entry in journal.entries {
@@ -166,42 +180,82 @@ pub fn Ledger.withdraw(edit self, id: Str, reason: Label, now: Moment) {
 }
 
 fn Ledger.record(edit self, take event: Event, now: Moment) {
+  proved require if event is :rules_set(rules) { not @facts.rules.has(rules.year) }
+  proved require if event is :month_loaded(loaded) { not @facts.months.has(loaded.month) }
   claim if succeeds { is_applied(old @facts, old event, @facts) } else { identical(self, old self) }
 
   var facts = copy @facts
   facts.apply(event)
 
-  var postings = List<Posting>()
-  for month in facts.months.keys().sorted() {
-    if touches(event, month) { postings.append(@rework(month, facts, event)) }
-  }
-
+  postings = @rework_all(facts, event)
   entry = Entry { at: now, event, postings }
   proof follows_after(@facts, @journal.entries, entry, facts)
+  prove if agrees(@journal.entries, @facts) { agrees(@journal.entries + [entry], facts) } by {
+    agrees_after(@facts, @journal.entries, entry, facts)
+  }
+
   @journal.append(entry)
   @facts = facts
 }
 
-// Posts the figures that these facts give, for each model where they aren't those reported.
-fn Ledger.rework(self, month: YearMonth, facts: Facts, event: Event) -> List<Posting> {
-  worked = facts.month(month)
-  by_model = worked.figures(facts.register)
-  var postings = List<Posting>()
-
-  // A correction may take away all that a model built.
-  for model in Set.of(by_model.keys() + journal.models(@journal.entries, month)).keys().sorted() {
-    figures = by_model.get(model) else Figures {}
-    if figures != journal.reported(@journal.entries, month, model) {
-      postings.push(Posting { month, model, figures })
+fn Ledger.rework_all(self, facts: Facts, event: Event) -> List<Posting> {
+  claim if succeeds {
+    every posting in result {
+      facts.months.has(posting.month) and touches(event, posting.month)
     }
   }
 
-  if event is :statements_added(_) and not postings.is_empty() {
-    models = postings.map(posting => posting.model)
-    for at, ids in causes.by_model(worked, @facts.register, facts.register, models) {
-      if ids.is_empty() { panic("figures only change with some part's origin") }
-      postings[at].statements = ids
+  claim if succeeds {
+    every month, _ in facts.months {
+      if touches(event, month) { is_settled(@journal.entries, result, facts, month) }
     }
+  }
+
+  var postings = List<Posting>()
+  months = facts.months.keys().sorted()
+  for done, month in months {
+    invariant every posting in postings {
+      months[..done].has(posting.month) and touches(event, posting.month)
+    }
+
+    invariant every earlier in months[..done] {
+      if touches(event, earlier) { is_settled(@journal.entries, postings, facts, earlier) }
+    }
+
+    if touches(event, month) { postings.append(@rework(month, facts, event)) }
+  }
+
+  postings
+}
+
+// Posts the figures that these facts give, for each model where they aren't those reported.
+fn Ledger.rework(self, month: YearMonth, facts: Facts, event: Event) -> List<Posting> {
+  claim if succeeds {
+    every posting in result { posting.month == month }
+  }
+
+  claim if succeeds { is_settled(@journal.entries, result, facts, month) }
+
+  worked = facts.month(month)
+  postings = journal.changes(@journal.entries, month, worked.figures(facts.register))
+  if event is not :statements_added(_) or postings.is_empty() { return postings }
+  with_causes(postings, worked, @facts.register, facts.register)
+}
+
+fn with_causes(
+  take postings: List<Posting>,
+  month: Month,
+  before: Register,
+  after: Register,
+) -> List<Posting> {
+  claim result.size == old postings.size
+  claim every at, posting in result {
+    identical(posting, Posting { ..(old postings)[at], statements: posting.statements })
+  }
+
+  for at, ids in causes.by_model(month, before, after, postings.map(posting => posting.model)) {
+    if ids.is_empty() { panic("figures only change with some part's origin") }
+    postings[at].statements = ids
   }
 
   postings

@@ -72,3 +72,117 @@ proof fn follows_after(before: Facts, entries: [Entry], entry: Entry, after: Fac
   require follows_from(before, entries), is_applied(before, entry.event, after)
   claim follows_from(after, entries + [entry])
 }
+
+// The units, value and foreign value that were last posted for each loaded month are those that its
+// evidence gives.
+pub spec fn agrees(entries: [Entry], facts: Facts) -> Bool {
+  every month, _ in facts.months { is_settled(entries, [], facts, month) }
+}
+
+// The same for one month, once these postings have been made too.
+spec fn is_settled(entries: [Entry], postings: [Posting], facts: Facts, month: YearMonth) -> Bool {
+  worked = worked_out(facts.months.get(month), facts.rules.get(month.year)) else return false
+  every model: Text {
+    totals_of(journal.after_posting(entries, postings, month, model))
+      == worked.totals(facts.register, model)
+  }
+}
+
+// The figures of a month that was loaded have changed only if the one new entry is a revision.
+spec fn only_revised(before: [Entry], facts: Facts, after: [Entry]) -> Bool {
+  is_revision = after.size == before.size + 1
+    and after[before.size].event is not (:rules_set(_) | :month_loaded(_))
+  is_revision or every month, _ in facts.months {
+    every model: Text {
+      identical(journal.last_posted(after, month, model), journal.last_posted(before, month, model))
+    }
+  }
+}
+
+// This is ordinary code, so that to a proof it's none if `Month.new` doesn't return.
+fn worked_out(loaded: read Frozen<Evidence>?, rules: read Rules?) -> Month? {
+  Month.new(try loaded, try rules) catch _ { none }
+}
+
+proof fn agrees_after(before: Facts, entries: [Entry], entry: Entry, after: Facts) {
+  require follows_from(before, entries),
+    agrees(entries, before),
+    is_applied(before, entry.event, after)
+  require every posting in entry.postings { touches(entry.event, posting.month) }
+  require every month, _ in after.months {
+    if touches(entry.event, month) { is_settled(entries, entry.postings, after, month) }
+  }
+
+  claim agrees(entries + [entry], after)
+
+  prove every month, _ in after.months { is_settled(entries, entry.postings, after, month) } by {
+    if not touches(entry.event, month) {
+      untouched_stays_settled(before, entries, entry, after, month)
+    }
+  }
+
+  prove every month: YearMonth, model: Text {
+    identical(
+      journal.after_posting(entries + [entry], [], month, model),
+      journal.after_posting(entries, entry.postings, month, model),
+    )
+  }
+}
+
+// So `touches` never passes over a month that needs reworking.
+proof fn untouched_stays_settled(
+  before: Facts,
+  entries: [Entry],
+  entry: Entry,
+  after: Facts,
+  month: YearMonth,
+) {
+  require follows_from(before, entries),
+    agrees(entries, before),
+    is_applied(before, entry.event, after)
+  require after.months.has(month), not touches(entry.event, month)
+  require every posting in entry.postings { posting.month != month }
+  claim is_settled(entries, entry.postings, after, month)
+
+  prove identical(after.months.get(month), before.months.get(month))
+  prove identical(after.rules.get(month.year), before.rules.get(month.year))
+  prove is_settled(entries, [], before, month)
+
+  if worked_out(before.months.get(month), before.rules.get(month.year)) is some(worked) {
+    prove worked.month == month
+    prove every each: Statement {
+      if adds(entry.event, each) {
+        every day in worked.days { not (each.from <= day.date <= each.to) }
+      }
+    }
+
+    prove every model: Text {
+      worked.totals(before.register, model) == worked.totals(after.register, model)
+    } by {
+      other_statements_are_ignored(worked, before.register, after.register, model)
+    }
+  }
+}
+
+// Only the journal is saved, so this carries the agreement from one command to the next.
+pub proof fn reopening_keeps_agreement(saved: Ledger, reopened: Ledger) {
+  require identical(saved.journal.entries, reopened.journal.entries)
+  require agrees(saved.journal.entries, saved.facts)
+  claim agrees(reopened.journal.entries, reopened.facts)
+
+  prove every month, _ in reopened.facts.months {
+    is_settled(saved.journal.entries, [], reopened.facts, month)
+  } by {
+    prove identical(reopened.facts.months.get(month), saved.facts.months.get(month))
+    prove identical(reopened.facts.rules.get(month.year), saved.facts.rules.get(month.year))
+    prove is_settled(saved.journal.entries, [], saved.facts, month)
+    if worked_out(saved.facts.months.get(month), saved.facts.rules.get(month.year))
+        is some(worked) {
+      prove every model: Text {
+        worked.totals(saved.facts.register, model) == worked.totals(reopened.facts.register, model)
+      } by {
+        other_statements_are_ignored(worked, saved.facts.register, reopened.facts.register, model)
+      }
+    }
+  }
+}

@@ -7,7 +7,7 @@ import ./evidence { Evidence, Production }
 import ./figures { Figures }
 import ./input { Country, refusal }
 import ./rules { Rules }
-import ./statements { Origin, Register }
+import ./statements { Origin, Register, Statement }
 
 // `vehicle` is a position in the bill.
 pub data Build { model: Text, vehicle: Size, units: Units }
@@ -151,6 +151,20 @@ pub spec fn Month.totals(self, register: Register, model: Str) -> Totals {
     foreign: @days.sum(
       day => foreign_in(day.builds, model, @bom, @regional_parts(register, day.date))
     ),
+  }
+}
+
+// Only the statements that are in force on a day when vehicles were built bear on the totals.
+pub proof fn other_statements_are_ignored(month: Month, a: Register, b: Register, model: Str) {
+  require every id: Text { a.is_withdrawn(id) == b.is_withdrawn(id) }
+  require every each: Statement {
+    if month.days.any(day => each.from <= day.date <= each.to) { a.holds(each) == b.holds(each) }
+  }
+
+  claim month.totals(a, model) == month.totals(b, model)
+
+  prove every day in month.days {
+    month.regional_parts(a, day.date) == month.regional_parts(b, day.date)
   }
 }
 
