@@ -17,6 +17,9 @@ The spec is a brief, so these are decisions that the owner should confirm.
   names a country outside the region.
 - **How much is still to be built?** The rules give each model's planned units for the year. Those
   not yet built are valued at the model's average in the latest month that built any.
+- **Is a room that rests on the forecast enough?** No figure could be safe for every way that the
+  year might go, so rule 4 has conditions. The report shows the forecast, but keeps no margin for
+  its being wrong, and doesn't say how near each subassembly is to its own threshold.
 - **Which year?** The calendar year.
 
 ## Rules that must always hold
@@ -25,7 +28,10 @@ The spec is a brief, so these are decisions that the owner should confirm.
 2. Each cent of material is counted once, however deeply it's nested or widely it's shared.
 3. I'm never told that a model or a subassembly meets its threshold when its exact totals fall
    short, even by a cent.
-4. If I stay within the room, or reach the share needed from now on, the model makes its threshold.
+4. If I stay within the room, or reach the share needed from now on, the model makes its threshold,
+   provided that the rest of the year is what the report says is still to build, in units and in
+   value, and that the evidence for past months stands. Room and share are measured after
+   subassemblies change status, so a part that tips one uses more room than its price.
 5. A reported month never changes without a revision that names the cause, and always agrees with
    the evidence now on file.
 6. Evidence that I've loaded is never lost or counted twice, and a command that's refused or

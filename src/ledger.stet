@@ -55,6 +55,12 @@ pub fn Facts.rules_for(self, year: Int) -> read Rules {
 }
 
 pub fn Facts.months_in(self, year: Int) -> List<YearMonth> {
+  claim every month: YearMonth {
+    result.has(month) == (@months.has(month) and month.year == year)
+  }
+
+  claim every later in 0..result.size, earlier in 0..later { result[earlier] < result[later] }
+
   @months.keys().filter(month => month.year == year).sorted()
 }
 

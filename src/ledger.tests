@@ -3,6 +3,7 @@ import json
 import random { Rng }
 import ./gaps
 import ./generate { random_month, random_rules, random_statements, through_files, years }
+import ./report
 import ./model { World, bought, models }
 
 const now = Moment.epoch()
@@ -90,6 +91,17 @@ fn expect_same_gaps(world: World, ledger: Ledger, year: Int) {
   }
 }
 
+fn expect_same_position(world: World, ledger: Ledger, year: Int) {
+  for model in models {
+    paragraphs = report.year_to_date(ledger, year, model, 1).split_text("\n\n").list()
+    expected = world.position(year, model).map(line => "  {line}").join("\n")
+    expect paragraphs
+        .first_where(each => each.starts_with("  Running") or each.starts_with("  Nothing"))
+        ?.trim_end()
+      == expected
+  }
+}
+
 // Everything that stands is given again, with its rows in another order.
 fn expect_repeats_change_nothing(edit rng: Rng, world: World, ledger: Ledger) {
   var again = copy ledger
@@ -103,7 +115,7 @@ fn expect_repeats_change_nothing(edit rng: Rng, world: World, ledger: Ledger) {
   expect again == ledger
 }
 
-test "reported figures, causes and missing statements agree with the model" (seed: u32) {
+test "figures, causes, missing statements and the outlook agree with the model" (seed: u32) {
   set_time_limit(120s)
   var rng = random.new(seed), world = World {}, ledger = Ledger.new(Journal.new())
   calendar = generate.random_calendar(edit rng)
@@ -124,5 +136,8 @@ test "reported figures, causes and missing statements agree with the model" (see
   reopened = Ledger.new(json.decode_saved<Journal>(json.encode(ledger.journal)))
   expect reopened == ledger
   expect_repeats_change_nothing(edit rng, world, reopened)
-  for year in years { expect_same_gaps(world, reopened, year) }
+  for year, _ in world.rules {
+    expect_same_gaps(world, reopened, year)
+    expect_same_position(world, reopened, year)
+  }
 }

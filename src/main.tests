@@ -291,6 +291,28 @@ test "a cheap part that tips a subassembly matters most, and a foreign statement
   })
 }
 
+test "the room is in foreign value, of which a part that tips a subassembly uses more than its price"
+    with scenarios {
+  with_january(() => {
+    expect output("report").contains("Sourcing room: 66.66 a vehicle more")
+
+    // The 10.00 pump turns foreign for the rest of the plan, and takes the engine's chip with it.
+    write_file("feb/production.csv", "date,model,units\n2026-02-05,Sedan,300\n")
+    write_file("feb/prices.csv", prices_csv.replace("Flow", "Abroad"))
+    _ = output("load 2026-02 feb")
+    expect output("report").contains("Running share: 71.75%, which is short of the threshold")
+  })
+}
+
+test "the share needed is for the plan, and is worked out again when that changes" with scenarios {
+  with_january(() => {
+    expect output("report").contains("Share needed from now on: 73.34%")
+    write_file("rules.json", rules_json.replace("400", "800"))
+    _ = output("rules rules.json --reason 'a second shift'")
+    expect output("report").contains("Share needed from now on: 74.29%")
+  })
+}
+
 // January built 100 Sedans at 80%.
 table Plan    | threshold: Str | planned: Int | line: Str {
   secured     | "40"           | 200          | "Share needed from now on: none, even if all the rest is foreign"

@@ -5,8 +5,9 @@ import ./evidence { Evidence, Price }
 import ./figures { Figures }
 import ./gaps { Gap }
 import ./input { Label }
-import ./rules { Rules }
+import ./rules { ModelRule, Rules }
 import ./statements { Statement }
+import ./text { money, percent }
 
 // A made item uses only those listed before it.
 pub const bought: List<Text> = ["a", "b", "c", "d"]
@@ -126,4 +127,85 @@ pub fn World.gap(self, year: Int, model: Str, supplier: Label, part: Label) -> G
   }
 
   Gap { first: try dates.min(), last: try dates.max(), uncovered, gain }
+}
+
+// The least number from `low` to `high` that passes. Those above it have to pass too.
+fn least(low: Int, high: Int, passes: fn(Int) -> Bool) -> Int {
+  var from = low, to = high
+  while from < to {
+    middle = (from + to).floor_div(2)
+    if passes(middle) { to = middle } else { from = middle + 1 }
+  }
+
+  from
+}
+
+// What the report should say of where a model stands. Each amount is found by trying numbers.
+pub fn World.position(self, year: Int, model: Str) -> List<Text> {
+  rule = @rules[year].models[model]
+  var units = 0, value = 0, regional = 0, latest: YearMonth? = none
+  for when, month in @months {
+    built = @figures(month, model)
+    if when.year != year or built.units == 0 { continue }
+    units += built.units
+    value += built.value
+    regional += built.regional
+    latest = max(latest else when, when)
+  }
+
+  basis = latest else return ["Nothing has been built."]
+  threshold = rule.threshold.units
+  room = regional - least(0, value, cents => cents * 10_000 >= value * threshold)
+  verdict = if room >= 0 { "meets" } else { "is short of" }
+  so_far: List<Text> = [
+    "Running share: {percent(regional * 10_000 / value)}, which {verdict} the threshold",
+    if room >= 0 { "Room so far: {money(room)}" } else { "Shortfall so far: {money(-room)}" },
+  ]
+
+  if units >= rule.planned_units {
+    return so_far + [
+      "All {rule.planned_units} planned have been built. If more will be, raise planned_units in the rules.",
+    ]
+  }
+
+  year_so_far = Figures { units, value, regional }
+  so_far + rest_of_year(year_so_far, rule, basis, @figures(@months[basis], model))
+}
+
+fn rest_of_year(so_far: Figures, rule: ModelRule, basis: YearMonth, latest: Figures) -> List<Text> {
+  left = rule.planned_units - so_far.units
+  worth = left * latest.value / latest.units
+  value = so_far.value + worth
+  goal = value * rule.threshold.units
+  lacking = least(0, value, cents => (so_far.regional + cents) * 10_000 >= goal)
+  to_build: Text = "Still to build: {left}, worth {money(worth)} at the average for {basis}"
+  if lacking == 0 {
+    return [to_build, "Share needed from now on: none, even if all the rest is foreign"]
+  }
+
+  if lacking > worth {
+    return [
+      to_build,
+      "Share needed from now on: OUT OF REACH, by {money(lacking - worth)} even if all the rest is regional",
+    ]
+  }
+
+  needed = least(0, 10_000, share => so_far.regional * 10_000 + worth * share >= goal)
+  allowed = worth - lacking
+  foreign = latest.value - latest.regional
+  room = least(
+    -value,
+    value,
+    more => (foreign + more * latest.units) * left > allowed * latest.units,
+  ) - 1
+  [
+    to_build,
+    "Share needed from now on: {percent(needed)}",
+    "Foreign value allowed from now on: {money(allowed)}",
+    if room >= 0 {
+      "Sourcing room: {money(room)} a vehicle more can be foreign than in {basis}"
+    } else {
+      "Sourcing room: NONE; {money(-room)} a vehicle less has to be foreign than in {basis}"
+    },
+  ]
 }

@@ -5,8 +5,7 @@ import ./content { Content }
 import ./gaps { Missing }
 import ./journal { Entry }
 import ./ledger { Ledger }
-import ./outlook
-import ./standing { Remainder, Standing, total }
+import ./standing { Prospect, Remainder, Standing, total }
 import ./text { money, percent }
 
 // Reports on one model, or on all that the year's rules name, with each one's `top` missing
@@ -77,37 +76,34 @@ fn position(standing: Standing) -> List<Text> {
     :plan_is_used_up => lines.push(
       "All {standing.planned_units.with_commas()} planned have been built. If more will be, raise planned_units in the rules."
     )
-    :remaining(rest) => lines.append(needs(standing, so_far, rest))
+    :remaining(rest, prospect) => lines.append(needs(rest, prospect))
   }
 
   lines
 }
 
-fn needs(standing: Standing, so_far: Content, rest: Remainder) -> List<Text> {
-  allowed = outlook.foreign_allowed(so_far, rest.value, standing.threshold)
+fn needs(rest: Remainder, prospect: Prospect) -> List<Text> {
   to_build: Text = "Still to build: {rest.units.with_commas()}, worth {money(rest.value)} at the average for {rest.basis.month}"
-  match outlook.share_needed(so_far, rest.value, standing.threshold) {
-    :nothing => [to_build, "Share needed from now on: none, even if all the rest is foreign"]
-    :out_of_reach => [
+  match prospect {
+    :secured => [to_build, "Share needed from now on: none, even if all the rest is foreign"]
+    :out_of_reach(cents_short) => [
       to_build,
-      "Share needed from now on: OUT OF REACH, by {money(-allowed)} even if all the rest is regional",
+      "Share needed from now on: OUT OF REACH, by {money(cents_short)} even if all the rest is regional",
     ]
-    :share(needed) => [
+    :open(target) => [
       to_build,
-      "Share needed from now on: {percent(needed)}",
-      "Foreign value allowed from now on: {money(allowed)}",
-      sourcing_room(allowed, rest),
+      "Share needed from now on: {percent(target.share)}",
+      "Foreign value allowed from now on: {money(target.foreign_allowed)}",
+      sourcing_room(target.room, rest.basis.month),
     ]
   }
 }
 
-fn sourcing_room(allowed: i128, rest: Remainder) -> Text {
-  latest = rest.basis.figures
-  room = outlook.room_per_vehicle(allowed, rest.units, latest.value - latest.regional, latest.units)
+fn sourcing_room(room: i128, basis: YearMonth) -> Text {
   if room >= 0 {
-    "Sourcing room: {money(room)} a vehicle more can be foreign than in {rest.basis.month}"
+    "Sourcing room: {money(room)} a vehicle more can be foreign than in {basis}"
   } else {
-    "Sourcing room: NONE; {money(-room)} a vehicle less has to be foreign than in {rest.basis.month}"
+    "Sourcing room: NONE; {money(-room)} a vehicle less has to be foreign than in {basis}"
   }
 }
 
