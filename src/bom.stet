@@ -95,7 +95,7 @@ pub fn Item.passed_on(self, foreign: Cents) -> Cents {
   if not @is_short(foreign) { 0 } else if rule.roll_down { @value } else { foreign }
 }
 
-spec fn counted_as_foreign(item: Item, foreign: Int) -> Int {
+pub spec fn counted_as_foreign(item: Item, foreign: Int) -> Int {
   match item.source {
     :made(_, some(rule)) if reaches(item.value - foreign, item.value, rule.threshold) => 0
     :made(_, some(rule)) if rule.roll_down => item.value
@@ -104,7 +104,7 @@ spec fn counted_as_foreign(item: Item, foreign: Int) -> Int {
 }
 
 // The foreign value of each item comes from its own direct parts alone, once for each that it uses.
-spec fn is_traced(items: [Item], is_regional: [Bool], foreign: [Cents], at: Int) -> Bool {
+pub spec fn is_traced(items: [Item], is_regional: [Bool], foreign: [Cents], at: Int) -> Bool {
   require 0 <= at < foreign.size <= items.size == is_regional.size, fits(items, at)
 
   foreign[at] == match items[at].source {
@@ -174,7 +174,7 @@ pub fn Bom.foreign_values(self, is_regional: [Bool]) -> List<Cents> {
 }
 
 // However the foreign values were found, if each follows from its parts', they're the right ones.
-proof fn only_one_tracing(bom: Bom, is_regional: [Bool], foreign: [Cents], count: Int) {
+pub proof fn only_one_tracing(bom: Bom, is_regional: [Bool], foreign: [Cents], count: Int) {
   require 0 <= count <= foreign.size, foreign.size == is_regional.size == bom.items.size
   require every at in 0..foreign.size { is_traced(bom.items, is_regional, foreign, at) }
   claim every at in 0..count {
