@@ -8,7 +8,7 @@ test "turning a part gives what tracing the whole bill again does" (seed: u32) {
   bom = Month.new(loaded, generate.random_rules(edit rng, loaded.month.year)).bom
   var is_regional = List.filled(bom.items.size, false), what_if = WhatIf.new(bom)
   var foreign = bom.foreign_values(is_regional)
-  for _ in 0..20 {
+  for _ in 0..4 * bom.items.size {  // The bill is empty if nothing was built.
     part = rng.below(bom.items.size)
     if bom.items[part].source is not :bought(_) { continue }
     before = copy foreign
