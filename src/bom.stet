@@ -115,6 +115,11 @@ pub spec fn is_traced(items: [Item], is_regional: [Bool], foreign: [Cents], at: 
   }
 }
 
+pub spec fn Bom.is_tracing(self, is_regional: [Bool], foreign: [Cents]) -> Bool {
+  foreign.size == is_regional.size == @items.size
+    and every at in 0..foreign.size { is_traced(@items, is_regional, foreign, at) }
+}
+
 // The foreign value inside one of an item, given that of the items before it.
 spec fn foreign_from(items: [Item], is_regional: [Bool], earlier: [Int], at: Int) -> Int {
   item = items.get(at) else return 0

@@ -1,10 +1,13 @@
 // Finds the statements that are missing, and what each is worth to each model.
 import time { Date }
-import ./content { Cents, YearCents }
+import ./content { Cents, Units, YearCents }
 import ./ledger { Facts }
-import ./month { Day, Month }
-import ./statements { Origin, Register }
-import ./what_if { WhatIf, undo }
+import ./bom { Bom }
+import ./month { Build, Day, Month, foreign_in }
+import ./statements { Origin, Register, Statement }
+import ./what_if { Saving, WhatIf, saved }
+
+part gaps_rules
 
 // The production that a missing statement leaves uncovered. `gain` is the regional value that this
 // statement alone would add, if it named a country in the region. That's more than `uncovered` if
@@ -48,54 +51,151 @@ pub fn missing_statements(facts: Facts, year: Int) -> Map<Text, List<Missing>> {
 
 // For each model, the gap of each item in the month's bill.
 fn gaps_in(month: Month, register: Register) -> Map<Text, List<Gap?>> {
+  claim every model: Text, part: Int {
+    gain_for(result, model, part) == gain_over(month.days, month, register, model, part)
+  }
+
   var by_model = Map<Text, List<Gap?>>(), what_if = WhatIf.new(month.bom)
   for index, origins in month.origins(register) {
-    day = month.days[index]
-    gains = gains_by_vehicle(month, day, origins, edit what_if)
-    for build in day.builds {
-      edit gaps =
-        by_model.get_or_insert_by(build.model, () => List<Gap?>.filled(month.bom.items.size, none))
-      for part in month.contents(build) {
-        if origins[part.item] != :unstated { continue }
-        var gap = gaps[part.item] else Gap { first: day.date, last: day.date }
-        gap.last = day.date
-        gap.uncovered += build.units * part.quantity * month.bom.items[part.item].value
-        gaps[part.item] = gap
-      }
+    invariant identical(what_if.bom, month.bom)
+    invariant every model: Text, part: Int {
+      gain_for(by_model, model, part)
+        == gain_over(month.days[..index], month, register, model, part)
+    }
 
-      for gain in gains[build.vehicle] {
-        edit gap = gaps[gain.part] else panic("a part that a vehicle gains from is in it")
-        gap.gain += build.units * gain.cents
-      }
+    day = month.days[index]
+    gains = gains_by_vehicle(day.builds, origins, edit what_if)
+    add_day(edit by_model, month, day, origins, gains)
+    prove every model: Text, part: Int {
+      gains_of(day.builds, gains, model, part) == gain_on(day, month, register, model, part)
+    } by {
+      gains_add_up(day, month, register, gains, model, part)
     }
   }
 
   by_model
 }
 
-// What one vehicle would gain from a statement for this part.
-data Gain { part: Size, cents: Cents }
-
-// Indexed by position in the bill. It's empty for all but the vehicles built on this day.
-fn gains_by_vehicle(
+fn add_day(
+  edit by_model: Map<Text, List<Gap?>>,
   month: Month,
   day: Day,
   origins: [Origin?],
-  edit what_if: WhatIf,
-) -> List<List<Gain>> {
-  var is_built = List.filled(origins.size, false)
-  for build in day.builds { is_built[build.vehicle] = true }
+  gains: [List<Gain>],
+) {
+  claim every model: Text, part: Int {
+    gain_for(by_model, model, part)
+      == gain_for(old by_model, model, part) + gains_of(day.builds, gains, model, part)
+  }
 
-  var foreign = month.foreign_values(origins)
-  var gains = List.filled(origins.size, List<Gain>())
-  for part, origin in origins {
-    if origin != :unstated { continue }
-    savings = what_if.turn(edit foreign, part, is_regional: true)
-    undo(edit foreign, savings)
-    for saving in savings {
-      if is_built[saving.item] { gains[saving.item].push(Gain { part, cents: saving.cents }) }
+  for done, build in day.builds {
+    invariant every model: Text, part: Int {
+      gain_for(by_model, model, part)
+        == gain_for(old by_model, model, part) + gains_of(day.builds[..done], gains, model, part)
+    }
+
+    edit gaps =
+      by_model.get_or_insert_by(build.model, () => List<Gap?>.filled(month.bom.items.size, none))
+    add_uncovered(edit gaps, month, day.date, build, origins)
+    add_gains(edit gaps, build.units, gains[build.vehicle])
+  }
+}
+
+fn add_uncovered(edit gaps: [Gap?], month: Month, date: Date, build: Build, origins: [Origin?]) {
+  claim every at: Int { gain_at(gaps, at) == gain_at(old gaps, at) }
+
+  for part in month.contents(build) {
+    invariant every at: Int { gain_at(gaps, at) == gain_at(old gaps, at) }
+
+    if origins[part.item] != :unstated { continue }
+    var gap = gaps[part.item] else Gap { first: date, last: date }
+    gap.last = date
+    gap.uncovered += build.units * part.quantity * month.bom.items[part.item].value
+    gaps[part.item] = gap
+  }
+}
+
+fn add_gains(edit gaps: [Gap?], units: Units, gains: [Gain]) {
+  claim every at: Int {
+    gain_at(gaps, at) == gain_at(old gaps, at) + units * gained(gains, at)
+  }
+
+  for done, gain in gains {
+    invariant every at: Int {
+      gain_at(gaps, at) == gain_at(old gaps, at) + units * gained(gains[..done], at)
+    }
+
+    edit gap = gaps[gain.part] else panic("a part that a vehicle gains from is in it")
+    gap.gain += units * gain.cents
+  }
+}
+
+// What one vehicle would gain from a statement for this part.
+data Gain { part: Size, cents: Cents }
+
+// Indexed by position in the bill. It's empty for all but the vehicles of these builds.
+fn gains_by_vehicle(builds: [Build], origins: [Origin?], edit what_if: WhatIf) -> List<List<Gain>> {
+  spec regional_parts = origins.map(origin => origin == :regional)
+  claim identical(what_if.bom, old what_if.bom), result.size == origins.size
+  claim every build in builds {
+    every part: Int {
+      build.vehicle < result.size
+        and gained(result[build.vehicle], part)
+          == if 0 <= part < origins.size and origins[part] == :unstated {
+            gain_in(what_if.bom, regional_parts, build.vehicle, part)
+          } else {
+            0
+          }
     }
   }
 
+  var is_built = List.filled(origins.size, false)
+  for done, build in builds {
+    invariant is_built.size == origins.size
+    invariant every each in builds[..done] {
+      each.vehicle < is_built.size and is_built[each.vehicle]
+    }
+
+    is_built[build.vehicle] = true
+  }
+
+  is_regional = origins.map(origin => origin == :regional)
+  var foreign = what_if.bom.foreign_values(is_regional)
+  var gains = List.filled(origins.size, List<Gain>())
+  for part, origin in origins {
+    invariant identical(what_if.bom, old what_if.bom), gains.size == origins.size
+    invariant what_if.bom.is_tracing(is_regional, foreign)
+    invariant every vehicle in 0..gains.size, each: Int {
+      gained(gains[vehicle], each)
+        == if is_built[vehicle] and 0 <= each < part and origins[each] == :unstated {
+          gain_in(what_if.bom, is_regional, vehicle, each)
+        } else {
+          0
+        }
+    }
+
+    if origin != :unstated { continue }
+    add_savings(edit gains, part, what_if.savings(edit foreign, is_regional, part), is_built)
+  }
+
   gains
+}
+
+fn add_savings(edit gains: [List<Gain>], part: Size, savings: [Saving], is_built: [Bool]) {
+  require is_built.size == gains.size
+  claim every vehicle in 0..gains.size, each: Int {
+    gained(gains[vehicle], each)
+      == gained((old gains)[vehicle], each)
+        + if is_built[vehicle] and each == part { saved(savings, vehicle) } else { 0 }
+  }
+
+  for done, saving in savings {
+    invariant every vehicle in 0..gains.size, each: Int {
+      gained(gains[vehicle], each)
+        == gained((old gains)[vehicle], each)
+          + if is_built[vehicle] and each == part { saved(savings[..done], vehicle) } else { 0 }
+    }
+
+    if is_built[saving.item] { gains[saving.item].push(Gain { part, cents: saving.cents }) }
+  }
 }

@@ -21,6 +21,7 @@ pub type Month {
   contents_by_vehicle: Map<Int, List<Component>>,
 }
   claim every day in @days { day.date.year_month() == @month }
+  claim @bom.items.all_distinct(item => item.name[..])
 
 // Every build, with its day.
 spec fn dated(days: [Day]) -> [(Date, Build)] {
@@ -98,11 +99,24 @@ pub spec fn Month.regional_parts(self, register: Register, date: Date) -> [Bool]
   })
 }
 
+// Whether this is a bought part that no statement covers on this date.
+pub spec fn Month.is_unstated(self, register: Register, at: Int, date: Date) -> Bool {
+  @bom.items.get(at) is some(item)
+    and item.source is :bought(supplier)
+    and not any each: Statement { register.covers(each, supplier, item.name, date) }
+}
+
 // For each of `days`, the origin of each item. Only a bought part has one.
 pub fn Month.origins(self, register: Register) -> List<List<Origin?>> {
   claim result.size == @days.size
   claim every index, day in @days {
     result[index].map(origin => origin == :regional) == @regional_parts(register, day.date)
+  }
+
+  claim every index, day in @days {
+    every at, origin in result[index] {
+      (origin == :unstated) == @is_unstated(register, at, day.date)
+    }
   }
 
   dates = @days.map(day => day.date)
@@ -113,6 +127,10 @@ pub fn Month.origins(self, register: Register) -> List<List<Origin?>> {
     invariant every day in 0..dates.size, each in 0..@bom.items.size {
       (by_day[day][each] == :regional)
         == (each < at and @regional_parts(register, dates[day])[each])
+    }
+
+    invariant every day in 0..dates.size, each in 0..@bom.items.size {
+      (by_day[day][each] == :unstated) == (each < at and @is_unstated(register, each, dates[day]))
     }
 
     :bought(supplier) = item.source else continue
@@ -180,7 +198,7 @@ spec fn value_in(builds: [Build], model: Str, bom: Bom) -> Int {
   })
 }
 
-spec fn foreign_in(builds: [Build], model: Str, bom: Bom, is_regional: [Bool]) -> Int {
+pub spec fn foreign_in(builds: [Build], model: Str, bom: Bom, is_regional: [Bool]) -> Int {
   builds.sum(build => if build.model == model {
     build.units * bom.foreign_inside(is_regional, build.vehicle)
   } else {

@@ -1,6 +1,6 @@
 // What would change if one bought part turned regional or foreign. Only the items that hold the
 // part are worked out again, so this can be asked of every part in a month.
-import ./bom { Bom, Component, counted_as_foreign }
+import ./bom { Bom, Component, counted_as_foreign, is_traced, only_one_tracing }
 import ./content { Cents }
 
 part what_if_rules
@@ -135,6 +135,30 @@ fn pass_on(cents: Int, users: [Component], edit pending: [Int], edit due: Heap<S
     if pending[user.item] == 0 { due.push(user.item, is_earlier) }
     pending[user.item] += user.quantity * cents
   }
+}
+
+// What each item would save if the part were regional. `foreign` is left as it was.
+pub fn WhatIf.savings(
+  edit self,
+  edit foreign: [Cents],
+  is_regional: [Bool],
+  part: Size,
+) -> List<Saving> {
+  proved require @bom.is_tracing(is_regional, foreign)
+  claim identical(@bom, old @bom), foreign == old foreign
+  claim every at in 0..foreign.size {
+    saved(result, at)
+      == @bom.foreign_inside(is_regional, at)
+        - @bom.foreign_inside(is_regional.with_item_at(part, true), at)
+  }
+
+  proof tracing_follows_from_parts(@bom, is_regional, foreign)
+  proof only_one_tracing(@bom, is_regional, foreign, foreign.size)
+  savings = @turn(edit foreign, part, is_regional: true)
+  proof tracing_follows_from_parts(@bom, is_regional.with_item_at(part, true), foreign)
+  proof only_one_tracing(@bom, is_regional.with_item_at(part, true), foreign, foreign.size)
+  undo(edit foreign, savings)
+  savings
 }
 
 // Takes back the savings of the latest turn.

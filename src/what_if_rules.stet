@@ -1,4 +1,4 @@
-// What a what-if's claims mean, and the lemma that proves them.
+// What a what-if's claims mean, and the lemmas that prove them.
 part of what_if
 
 pub spec fn saved(savings: [Saving], item: Int) -> Int {
@@ -47,5 +47,25 @@ proof fn one_part_changes(bom: Bom, parts: [Component], before: [Cents], after: 
 
   if parts.size > 0 {
     one_part_changes(bom, parts[..parts.size - 1], before, after, at)
+  }
+}
+
+proof fn tracing_follows_from_parts(bom: Bom, is_regional: [Bool], foreign: [Cents]) {
+  require foreign.size == is_regional.size == bom.items.size
+  claim bom.is_tracing(is_regional, foreign)
+    == (follows_from_parts(bom, foreign) and every at, item in bom.items {
+      if item.source is :bought(_) {
+        foreign[at] == if is_regional[at] { 0 } else { item.value }
+      }
+    })
+
+  prove every at, item in bom.items {
+    is_traced(bom.items, is_regional, foreign, at)
+      == (foreign[at]
+        == if item.source is :bought(_) {
+          if is_regional[at] { 0 } else { item.value }
+        } else {
+          from_parts(bom, foreign, at)
+        })
   }
 }

@@ -1,0 +1,104 @@
+// What a gain means, and the proof that a statement brings just the gain that's promised for it.
+part of gaps
+
+// The foreign value that one vehicle would lose if the part were regional.
+spec fn gain_in(bom: Bom, is_regional: [Bool], vehicle: Int, part: Int) -> Int {
+  if not (0 <= part < is_regional.size) { return 0 }
+  bom.foreign_inside(is_regional, vehicle)
+    - bom.foreign_inside(is_regional.with_item_at(part, true), vehicle)
+}
+
+spec fn gain_on(day: Day, month: Month, register: Register, model: Str, part: Int) -> Int {
+  if not month.is_unstated(register, part, day.date) { return 0 }
+  is_regional = month.regional_parts(register, day.date)
+  foreign_in(day.builds, model, month.bom, is_regional)
+    - foreign_in(day.builds, model, month.bom, is_regional.with_item_at(part, true))
+}
+
+spec fn gain_over(days: [Day], month: Month, register: Register, model: Str, part: Int) -> Int {
+  days.sum(day => gain_on(day, month, register, model, part))
+}
+
+// These read the gains that the code has noted. Where it has noted none, that's 0.
+spec fn gained(gains: [Gain], part: Int) -> Int {
+  gains.sum(gain => if gain.part == part { gain.cents } else { 0 })
+}
+
+spec fn gains_of(builds: [Build], gains: [List<Gain>], model: Str, part: Int) -> Int {
+  builds.sum(build => if build.model == model and build.vehicle < gains.size {
+    build.units * gained(gains[build.vehicle], part)
+  } else {
+    0
+  })
+}
+
+spec fn gain_at(gaps: [Gap?], part: Int) -> Int {
+  if 0 <= part < gaps.size and gaps[part] is some(gap) { gap.gain } else { 0 }
+}
+
+spec fn gain_for(by_model: Map<Text, List<Gap?>>, model: Str, part: Int) -> Int {
+  if by_model.get(model) is some(gaps) { gain_at(gaps, part) } else { 0 }
+}
+
+proof fn gains_add_up(
+  day: Day,
+  month: Month,
+  register: Register,
+  gains: [List<Gain>],
+  model: Str,
+  part: Int,
+) {
+  require every build in day.builds {
+    build.vehicle < gains.size
+      and gained(gains[build.vehicle], part)
+        == if month.is_unstated(register, part, day.date) {
+          gain_in(month.bom, month.regional_parts(register, day.date), build.vehicle, part)
+        } else {
+          0
+        }
+  }
+
+  claim gains_of(day.builds, gains, model, part) == gain_on(day, month, register, model, part)
+}
+
+// `after` is `before` with one more statement, which puts a supplier's part in the region on all of
+// the days when it has none. The model's foreign value in the month then falls by just the gain.
+pub proof fn statement_brings_its_gain(
+  month: Month,
+  before: Register,
+  after: Register,
+  statement: Statement,
+  model: Str,
+  part: Int,
+) {
+  require 0 <= part < month.bom.items.size
+  require month.bom.items[part].name == statement.part,
+    month.bom.items[part].source is :bought(supplier) and supplier == statement.supplier
+  require month.region.has(statement.country), not before.is_withdrawn(statement.id)
+  require every day in month.days {
+    if month.is_unstated(before, part, day.date) { statement.from <= day.date <= statement.to }
+  }
+
+  require every each: Statement {
+    after.holds(each) == (before.holds(each) or each == statement)
+  }
+
+  require every id: Text { after.is_withdrawn(id) == before.is_withdrawn(id) }
+  claim month.totals(after, model).foreign
+    == month.totals(before, model).foreign - gain_over(month.days, month, before, model, part)
+
+  prove every day in month.days {
+    month.regional_parts(after, day.date)
+      == if month.is_unstated(before, part, day.date) {
+        month.regional_parts(before, day.date).with_item_at(part, true)
+      } else {
+        month.regional_parts(before, day.date)
+      }
+  }
+
+  prove every day in month.days {
+    foreign_in(day.builds, model, month.bom, month.regional_parts(after, day.date))
+      == foreign_in(day.builds, model, month.bom, month.regional_parts(before, day.date))
+        - gain_on(day, month, before, model, part)
+  }
+}
