@@ -3,7 +3,9 @@ import json
 import random { Rng }
 import ./gaps
 import ./generate { random_month, random_rules, random_statements, through_files, years }
+import ./history
 import ./report
+import ./standing
 import ./model { World, bought, models }
 
 const now = Moment.epoch()
@@ -91,6 +93,57 @@ fn expect_same_gaps(world: World, ledger: Ledger, year: Int) {
   }
 }
 
+// Getting a statement for just the dates that are listed has to close the gap, and bring its gain.
+fn expect_gains_are_kept(ledger: Ledger, year: Int) {
+  for model, missing in gaps.missing_statements(ledger.facts, year) {
+    first = missing[0]
+    var with_it = copy ledger
+    with_it.add_statements(
+      [
+        Statement {
+          id: "hoped",
+          supplier: first.supplier,
+          part: first.part,
+          country: "US",
+          from: first.gap.first,
+          to: first.gap.last,
+        },
+      ],
+      now,
+    )
+    expect regional_in(with_it, year, model) == regional_in(ledger, year, model) + first.gap.gain
+    expect (gaps.missing_statements(with_it.facts, year).get(model)?.size else 0)
+      == missing.size - 1
+  }
+}
+
+fn regional_in(ledger: Ledger, year: Int, model: Str) -> Int {
+  standing.total(standing.Standing.new(ledger, year, model).months).regional
+}
+
+// The history gives each revision with the cause from its own entry.
+fn expect_causes_are_printed(entries: [Entry]) {
+  var expected = List<Text>()
+  for entry in entries {
+    for posting in entry.postings {
+      cause: Text = match entry.event {
+        :month_loaded(_) => continue
+        :rules_set(_) => panic("a year's first rules have no months to revise")
+        :rules_revised(_, _) => "the revised rules"
+        :month_corrected(_, _) => "the corrected files"
+        :statement_withdrawn(id, _) => "the withdrawal of {id}"
+        :statements_added(_) if posting.statements.size == 1 => "statement {posting.statements[0]}"
+        :statements_added(_) => "statements {posting.statements.join(", ")}"
+      }
+
+      expected.push("  {posting.month} {posting.model} is revised, because of {cause}")
+    }
+  }
+
+  expect history.describe(entries, 0).lines().filter(line => line.contains("is revised")).join("\n")
+    == expected.join("\n")
+}
+
 fn expect_same_position(world: World, ledger: Ledger, year: Int) {
   for model in models {
     paragraphs = report.year_to_date(ledger, year, model, 1).split_text("\n\n").list()
@@ -135,9 +188,11 @@ test "figures, causes, missing statements and the outlook agree with the model" 
 
   reopened = Ledger.new(json.decode_saved<Journal>(json.encode(ledger.journal)))
   expect reopened == ledger
+  expect_causes_are_printed(reopened.journal.entries)
   expect_repeats_change_nothing(edit rng, world, reopened)
   for year, _ in world.rules {
     expect_same_gaps(world, reopened, year)
+    expect_gains_are_kept(reopened, year)
     expect_same_position(world, reopened, year)
   }
 }

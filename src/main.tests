@@ -395,3 +395,17 @@ test "whatever fails, a load is saved whole or not at all" with scenarios {
     check_all_or_nothing("load 2026-02 feb", reads: ["history"])
   })
 }
+
+test "whatever fails, a revision is saved whole or not at all" with scenarios {
+  command = each(
+    "withdraw S-pump --reason audit",
+    "statements late.csv",
+    "rules rules.json --reason ruling",
+    "load 2026-01 jan --reason invoices",
+  )
+  with_january(() => {
+    write_file("rules.json", rules_json.replace("75}}", "80}}"))
+    write_file("jan/prices.csv", prices_csv.replace("190", "180"))
+    check_all_or_nothing(command, reads: ["history"])
+  })
+}
