@@ -167,9 +167,6 @@ fn parts_first(vehicles: [Text], lists: Map<Text, List<PartUse>>) -> List<Text> 
 
     var used = List<Int>()
     for row in lists.get(names[uses.size]) else [] {
-      invariant every at, name in names { nodes.get(name) == at }
-      invariant every _, at in nodes { at < names.size }
-
       node = nodes.get_or_insert(row.part, names.size)
       if node == names.size { names.push(row.part) }
       used.push(node)

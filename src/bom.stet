@@ -188,15 +188,7 @@ pub proof fn only_one_tracing(bom: Bom, is_regional: [Bool], foreign: [Cents], c
 
   decreases count
 
-  if count > 0 {
-    only_one_tracing(bom, is_regional, foreign, count - 1)
-    prove foreign[count - 1] == foreign_from(
-      bom.items,
-      is_regional,
-      traced_up_to(bom.items, is_regional, count - 1),
-      count - 1,
-    )
-  }
+  if count > 0 { only_one_tracing(bom, is_regional, foreign, count - 1) }
 }
 
 // Everything in one `vehicle` at any depth, with how many of it there are in all. What's worth

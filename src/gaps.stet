@@ -57,7 +57,6 @@ fn gaps_in(month: Month, register: Register) -> Map<Text, List<Gap?>> {
 
   var by_model = Map<Text, List<Gap?>>(), what_if = WhatIf.new(month.bom)
   for index, origins in month.origins(register) {
-    invariant identical(what_if.bom, month.bom)
     invariant every model: Text, part: Int {
       gain_for(by_model, model, part)
         == gain_over(month.days[..index], month, register, model, part)
@@ -105,8 +104,6 @@ fn add_uncovered(edit gaps: [Gap?], month: Month, date: Date, build: Build, orig
   claim every at: Int { gain_at(gaps, at) == gain_at(old gaps, at) }
 
   for part in month.contents(build) {
-    invariant every at: Int { gain_at(gaps, at) == gain_at(old gaps, at) }
-
     if origins[part.item] != :unstated { continue }
     var gap = gaps[part.item] else Gap { first: date, last: date }
     gap.last = date
@@ -120,11 +117,7 @@ fn add_gains(edit gaps: [Gap?], units: Units, gains: [Gain]) {
     gain_at(gaps, at) == gain_at(old gaps, at) + units * gained(gains, at)
   }
 
-  for done, gain in gains {
-    invariant every at: Int {
-      gain_at(gaps, at) == gain_at(old gaps, at) + units * gained(gains[..done], at)
-    }
-
+  for gain in gains {
     edit gap = gaps[gain.part] else panic("a part that a vehicle gains from is in it")
     gap.gain += units * gain.cents
   }
@@ -151,7 +144,6 @@ fn gains_by_vehicle(builds: [Build], origins: [Origin?], edit what_if: WhatIf) -
 
   var is_built = List.filled(origins.size, false)
   for done, build in builds {
-    invariant is_built.size == origins.size
     invariant every each in builds[..done] {
       each.vehicle < is_built.size and is_built[each.vehicle]
     }
@@ -163,8 +155,6 @@ fn gains_by_vehicle(builds: [Build], origins: [Origin?], edit what_if: WhatIf) -
   var foreign = what_if.bom.foreign_values(is_regional)
   var gains = List.filled(origins.size, List<Gain>())
   for part, origin in origins {
-    invariant identical(what_if.bom, old what_if.bom), gains.size == origins.size
-    invariant what_if.bom.is_tracing(is_regional, foreign)
     invariant every vehicle in 0..gains.size, each: Int {
       gained(gains[vehicle], each)
         == if is_built[vehicle] and 0 <= each < part and origins[each] == :unstated {

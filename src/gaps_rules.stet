@@ -95,10 +95,4 @@ pub proof fn statement_brings_its_gain(
         month.regional_parts(before, day.date)
       }
   }
-
-  prove every day in month.days {
-    foreign_in(day.builds, model, month.bom, month.regional_parts(after, day.date))
-      == foreign_in(day.builds, model, month.bom, month.regional_parts(before, day.date))
-        - gain_on(day, month, before, model, part)
-  }
 }

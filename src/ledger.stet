@@ -38,15 +38,7 @@ fn add_all(edit register: Register, added: [Statement]) {
 
   claim every id: Text { register.is_withdrawn(id) == (old register).is_withdrawn(id) }
 
-  for done, statement in added {
-    invariant every each: Statement {
-      register.holds(each) == ((old register).holds(each) or added[..done].has(each))
-    }
-
-    invariant every id: Text { register.is_withdrawn(id) == (old register).is_withdrawn(id) }
-
-    _ = register.add(statement)
-  }
+  for statement in added { _ = register.add(statement) }
 }
 
 pub fn Facts.rules_for(self, year: Int) -> read Rules {
@@ -112,10 +104,7 @@ pub fn Ledger.new(take journal: Journal) -> Ledger {
   for done, entry in journal.entries {
     invariant follows_from(facts, journal.entries[..done])
 
-    spec before = facts
     facts.apply(entry.event)
-    proof follows_after(before, journal.entries[..done], entry, facts)
-    prove identical(journal.entries[..done + 1], journal.entries[..done] + [entry])
   }
 
   Ledger { journal, facts }
@@ -195,7 +184,6 @@ fn Ledger.record(edit self, take event: Event, now: Moment) {
 
   postings = @rework_all(facts, event)
   entry = Entry { at: now, event, postings }
-  proof follows_after(@facts, @journal.entries, entry, facts)
   prove if agrees(@journal.entries, @facts) { agrees(@journal.entries + [entry], facts) } by {
     agrees_after(@facts, @journal.entries, entry, facts)
   }

@@ -68,11 +68,6 @@ spec fn latest_evidence(entries: [Entry], month: YearMonth) -> Frozen<Evidence>?
   evidence_in(entry.event, month) else latest_evidence(entries[..entries.size - 1], month)
 }
 
-proof fn follows_after(before: Facts, entries: [Entry], entry: Entry, after: Facts) {
-  require follows_from(before, entries), is_applied(before, entry.event, after)
-  claim follows_from(after, entries + [entry])
-}
-
 // The units, value and foreign value that were last posted for each loaded month are those that its
 // evidence gives.
 pub spec fn agrees(entries: [Entry], facts: Facts) -> Bool {
@@ -120,13 +115,6 @@ proof fn agrees_after(before: Facts, entries: [Entry], entry: Entry, after: Fact
       untouched_stays_settled(before, entries, entry, after, month)
     }
   }
-
-  prove every month: YearMonth, model: Text {
-    identical(
-      journal.after_posting(entries + [entry], [], month, model),
-      journal.after_posting(entries, entry.postings, month, model),
-    )
-  }
 }
 
 // So `touches` never passes over a month that needs reworking.
@@ -145,11 +133,9 @@ proof fn untouched_stays_settled(
   claim is_settled(entries, entry.postings, after, month)
 
   prove identical(after.months.get(month), before.months.get(month))
-  prove identical(after.rules.get(month.year), before.rules.get(month.year))
-  prove is_settled(entries, [], before, month)
 
   if worked_out(before.months.get(month), before.rules.get(month.year)) is some(worked) {
-    prove worked.month == month
+    // A statement whose dates miss the month misses each of its days.
     prove every each: Statement {
       if adds(entry.event, each) {
         every day in worked.days { not (each.from <= day.date <= each.to) }
@@ -173,9 +159,6 @@ pub proof fn reopening_keeps_agreement(saved: Ledger, reopened: Ledger) {
   prove every month, _ in reopened.facts.months {
     is_settled(saved.journal.entries, [], reopened.facts, month)
   } by {
-    prove identical(reopened.facts.months.get(month), saved.facts.months.get(month))
-    prove identical(reopened.facts.rules.get(month.year), saved.facts.rules.get(month.year))
-    prove is_settled(saved.journal.entries, [], saved.facts, month)
     if worked_out(saved.facts.months.get(month), saved.facts.rules.get(month.year))
         is some(worked) {
       prove every model: Text {

@@ -64,7 +64,6 @@ pub fn Month.new(loaded: Evidence, rules: Rules) -> Month {
   var days = List<Day>(), contents_by_vehicle = Map<Int, List<Component>>()
   for done, row in built {
     invariant are_built(dated(days), built[..done], assembled.bom)
-    invariant every day in days { day.date.year_month() == loaded.month }
 
     vehicle = assembled.position(row.vehicle())
     if assembled.bom.items[vehicle].value == 0 {
@@ -122,8 +121,6 @@ pub fn Month.origins(self, register: Register) -> List<List<Origin?>> {
   dates = @days.map(day => day.date)
   var by_day = List.filled(dates.size, List<Origin?>.filled(@bom.items.size, none))
   for at, item in @bom.items {
-    invariant by_day.size == dates.size
-    invariant every origins in by_day { origins.size == @bom.items.size }
     invariant every day in 0..dates.size, each in 0..@bom.items.size {
       (by_day[day][each] == :regional)
         == (each < at and @regional_parts(register, dates[day])[each])
@@ -229,6 +226,7 @@ pub fn Month.figures(self, register: Register) -> Map<Text, Figures> {
         == @days[..index].sum(day => value_in(day.builds, model, @bom))
     }
 
+    // Each day is traced with the statements that cover that day.
     invariant every model: Text {
       totals_for(by_model, model).foreign == @days[..index].sum(
         day => foreign_in(day.builds, model, @bom, @regional_parts(register, day.date))

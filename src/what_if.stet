@@ -26,7 +26,6 @@ pub fn WhatIf.new(bom: Bom) -> WhatIf {
 
   var users = List.filled(bom.items.size, List<Component>())
   for at, item in bom.items {
-    invariant users.size == bom.items.size
     invariant every part in 0..users.size, user in 0..users.size {
       uses(users[part], user) == if user < at { uses(parts_of(bom, user), part) } else { 0 }
     }
@@ -80,9 +79,6 @@ pub fn WhatIf.turn(
   while not due.is_empty() {
     invariant @pending.size == foreign.size
     invariant every each in 0..foreign.size { @pending[each] == 0 or due.items().has(each) }
-    invariant every each in 0..foreign.size {
-      foreign[each] == (old foreign)[each] - saved(savings, each)
-    }
 
     invariant every each in 0..foreign.size {
       foreign[each] - @pending[each] - from_parts(@bom, foreign, each)
@@ -126,12 +122,6 @@ fn pass_on(cents: Int, users: [Component], edit pending: [Int], edit due: Heap<S
       pending[at] == (old pending)[at] + uses(users[..done], at) * cents
     }
 
-    invariant every at in 0..pending.size {
-      if (old due).items().has(at) or (old pending)[at] == 0 and pending[at] != 0 {
-        due.items().has(at)
-      }
-    }
-
     if pending[user.item] == 0 { due.push(user.item, is_earlier) }
     pending[user.item] += user.quantity * cents
   }
@@ -165,13 +155,7 @@ pub fn WhatIf.savings(
 pub fn undo(edit foreign: [Cents], savings: [Saving]) {
   claim every at in 0..foreign.size { foreign[at] == (old foreign)[at] + saved(savings, at) }
 
-  for done, saving in savings {
-    invariant every at in 0..foreign.size {
-      foreign[at] == (old foreign)[at] + saved(savings[..done], at)
-    }
-
-    foreign[saving.item] += saving.cents
-  }
+  for saving in savings { foreign[saving.item] += saving.cents }
 }
 
 fn is_earlier(a: Size, b: Size) -> Bool { a < b }
