@@ -32,6 +32,22 @@ pub fn Production.vehicle(self) -> Str { @variant else @model }
 // Rows are sorted, so that the same evidence is equal in any order. A repeated row is refused and
 // not added up: an indented export repeats a shared subassembly's list wherever it's used.
 pub fn parse(month: YearMonth, production_csv: Str, parts_csv: Str, prices_csv: Str) -> Evidence {
+  claim if succeeds {
+    result.month == month
+      and is_permutation(
+        result.production,
+        input.rows<Production>("production.csv", production_csv, ["variant"]),
+      )
+      and is_permutation(result.parts, input.rows<PartUse>("parts.csv", parts_csv))
+      and is_permutation(result.prices, input.rows<Price>("prices.csv", prices_csv))
+  }
+
+  claim if succeeds {
+    no_build_twice(result.production)
+      and no_part_twice(result.parts)
+      and no_price_twice(result.prices)
+  }
+
   Evidence {
     month,
     production: checked_production(month, input.rows<Production>("production.csv", production_csv, [
@@ -48,9 +64,7 @@ fn checked_production(month: YearMonth, take rows: List<Production>) -> List<Pro
     every row in result { row.date.year_month() == month }
   }
 
-  claim if succeeds {
-    every a in 0..result.size, b in 0..a { not is_same_build(result[a], result[b]) }
-  }
+  claim if succeeds { no_build_twice(result) }
 
   rows.sort_by(row => (row.date, row.model[..], row.vehicle()))
   if rows.first_where(row => row.date.year_month() != month) is some(row) {
@@ -67,17 +81,8 @@ fn checked_production(month: YearMonth, take rows: List<Production>) -> List<Pro
   rows
 }
 
-spec fn is_same_build(a: Production, b: Production) -> Bool {
-  a.date == b.date and a.model == b.model and (a.variant else a.model) == (b.variant else b.model)
-}
-
 fn checked_parts(take rows: List<PartUse>) -> List<PartUse> {
-  claim if succeeds { is_permutation(result, old rows) }
-  claim if succeeds {
-    every a in 0..result.size, b in 0..a {
-      result[a].parent != result[b].parent or result[a].part != result[b].part
-    }
-  }
+  claim if succeeds { is_permutation(result, old rows) and no_part_twice(result) }
 
   rows.sort_by(row => (row.parent[..], row.part[..]))
   if first_repeat(rows, (a, b) => a.parent == b.parent and a.part == b.part) is some(row) {
@@ -88,10 +93,7 @@ fn checked_parts(take rows: List<PartUse>) -> List<PartUse> {
 }
 
 fn checked_prices(take rows: List<Price>) -> List<Price> {
-  claim if succeeds { is_permutation(result, old rows) }
-  claim if succeeds {
-    every a in 0..result.size, b in 0..a { result[a].part != result[b].part }
-  }
+  claim if succeeds { is_permutation(result, old rows) and no_price_twice(result) }
 
   rows.sort_by(row => row.part[..])
   if first_repeat(rows, (a, b) => a.part == b.part) is some(row) {
@@ -109,4 +111,22 @@ fn first_repeat<T>(sorted: [T], is_same: fn(T, T) -> Bool) -> read T? {
   }
 
   none
+}
+
+spec fn no_build_twice(rows: [Production]) -> Bool {
+  every a in 0..rows.size, b in 0..a {
+    rows[a].date != rows[b].date
+      or rows[a].model != rows[b].model
+      or (rows[a].variant else rows[a].model) != (rows[b].variant else rows[b].model)
+  }
+}
+
+spec fn no_part_twice(rows: [PartUse]) -> Bool {
+  every a in 0..rows.size, b in 0..a {
+    rows[a].parent != rows[b].parent or rows[a].part != rows[b].part
+  }
+}
+
+spec fn no_price_twice(rows: [Price]) -> Bool {
+  every a in 0..rows.size, b in 0..a { rows[a].part != rows[b].part }
 }
