@@ -99,5 +99,16 @@ write("./late.csv", STATEMENTS, [("late", supplier, part, "US", "2026-01-01", "2
 assert "model0 is revised, because of statement late" in run("statements", "late.csv")
 assert f"Running share: {promised}," in run("report", "--model", "model0")
 assert "because of the withdrawal of late" in run("withdraw", "late", "--reason", "audit")
+
+# Thousands of statements at once revise every month, and each revision's causes have to be found.
+# Those that repeat what's on file for the whole year are never among them.
+write("./late.csv", STATEMENTS, [
+    (f"{'again' if i % 10 == 3 else 'late'}{i}", f"supplier{i % 900}", f"part{i}", "MX",
+     "2026-01-01", "2026-12-31")
+    for i in range(PARTS) if i % 10 in (0, 1, 3)
+])
+revisions = run("statements", "late.csv")
+assert revisions.count("is revised, because of statements late") == 12 * MODELS
+assert " again" not in revisions
 assert run("history").count("Loaded") == 12
 print(f"The ledger has {os.path.getsize('ledger.json') >> 20} MB.")
