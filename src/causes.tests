@@ -57,3 +57,18 @@ test "a statement whose gain on one day is its loss on another isn't a cause" {
     """
   expect causes_of(added, loaded: loaded) == ["S-us"]
 }
+
+test "tipping a subassembly isn't a cause on a day when nothing that holds it was built" {
+  loaded = evidence.parse(
+    samples.january,
+    "date,model,variant,units\n2026-01-10,Sedan,Shell,60\n2026-01-20,Sedan,,40",
+    samples.parts_csv + "\nShell,seat,4",
+    samples.prices_csv,
+  )
+  added = """
+    S-pump,Flow,pump,MX,2026-01-10,2026-01-10
+    S-us,Fab,chip,US,2026-01-20,2026-01-20
+    """
+  expect causes_of(added, statements_csv.replace("S-pump,Flow", "S-other,Other"), loaded)
+    == ["S-us"]
+}

@@ -348,6 +348,40 @@ test "a year is complete only with all twelve months, and the next starts from n
   })
 }
 
+test "with two years on file, a revision keeps to its own year and month" with scenarios {
+  with_january(() => {
+    write_file("next.json", rules_json.replace("2026", "2027").replace("400", "900"))
+    write_file("feb/production.csv", "date,model,units\n2027-01-05,Sedan,100\n")
+    _ = output("rules next.json")
+    _ = output("load 2027-01 feb")
+
+    write_file("rules.json", rules_json.replace("75}}", "80}}"))
+    expect output("rules rules.json --reason ruling") == """
+      #6 DATE Revised the rules for 2026: ruling
+        the rule for engine was 75.00%, and is now 80.00%
+        2026-01 Sedan is revised, because of the revised rules
+          was 80.00% (80,000.00 of 100,000.00, 100 built)
+          now 70.00% (70,000.00 of 100,000.00, 100 built)
+          engine was originating in 100 of 100, and is now originating in 0 of 100
+      """
+
+    write_file("jan/prices.csv", prices_csv.replace("1000.00", "1200.00"))
+    expect output("load 2026-01 jan --reason invoices") == """
+      #7 DATE Corrected 2026-01: invoices
+        changed price or supplier: Sedan
+        2026-01 Sedan is revised, because of the corrected files
+          was 70.00% (70,000.00 of 100,000.00, 100 built)
+          now 75.00% (90,000.00 of 120,000.00, 100 built)
+      """
+
+    // The report is for the latest year by default, and the statements ended with 2026.
+    expect output("report").lines()[3]
+      == "  2027-01    100  100,000.00  30,000.00  30.00%        30.00%"
+    expect output("report --year 2026").lines()[3]
+      == "  2026-01    100  120,000.00  90,000.00  75.00%        75.00%  #6 #7"
+  })
+}
+
 test "a misspelled parent or rule gets a warning" with scenarios {
   with_january(() => {
     write_file("feb/parts.csv", parts_csv.replace("engine,chip", "engin,chip"))
