@@ -69,21 +69,55 @@ meets its threshold counts as wholly regional. One that doesn't keeps its region
 [NOTES.md](NOTES.md) has the decisions that were made where the spec is silent.
 
 ## What's proved, and what's only tested
-Proved, for every input:
-- Of the statements filed under a part, only its supplier's count, on their dates, and until they're
-  withdrawn. The part is regional just when one covers the date and none that does is from outside.
-- A made item's foreign value is the sum of what its direct parts pass on, each times its quantity,
-  and is never more than it's worth. Turning a part foreign never makes anything more regional.
-- Adding vehicles to a month's totals is exact, and so is adding months into a year's.
-- Thresholds are tested on exact amounts, and the share that's worked out for showing reaches a
-  threshold just when they do.
-- The room is right to the cent. If the rest of the year is worth what's forecast, then reaching the
-  share needed, or staying within the foreign value allowed, makes the threshold.
-- Adding to the journal never changes or removes an earlier entry.
+The numbers are those of the rules in NOTES.md. Each proof is for every input, and covers the
+commands that finish. That a valid command is accepted, and doesn't panic, is only tested.
 
-Only tested: reading the files, and joining them into parts lists and days; filing statements under
-their parts; choosing which months to rework, and naming the causes; finding and ranking missing
-statements; and the printed text. Random years of loads, corrections and withdrawals are compared
-with a slow model that takes each vehicle apart. Saving is tested with simulated crashes, power
-losses and commands that run at once. A year of 30,000 parts and 20 variants, built daily, takes
-under a second to load each month and about 4 seconds to report, and its ledger is 56 MB.
+**1. Statements.** A statement that's accepted is filed once, under its part, and nothing else on
+file changes. It's refused just when its id already means something else. A part is regional on a
+day just when a statement on file from its supplier covers that day and hasn't been withdrawn, and
+none that does is from outside the region.
+
+**2. Counting.** A month keeps every row that's read from its files, and no two are about the same
+thing. Each item is in the bill once, with just the parts list, price and rule that it was given.
+Its foreign value is the sum of what its direct parts pass on, each times its quantity, and is never
+more than it's worth. Turning a part foreign never makes anything more regional. A model's units,
+value and regional value count each row of production once, with the statements for its own day.
+Reading CSV and JSON is only tested.
+
+**3. Thresholds.** They're tested on exact amounts, and the share that's worked out for showing
+reaches a threshold just when those do. A model's year adds up each of its loaded months once, as
+last reported. The counts of vehicles in which a subassembly was originating are only tested.
+
+**4. The rest of the year.** The room so far is right to the cent. What's still to build is the plan
+less what's been built, at the average of the latest month that built any. If the rest of the year
+is those units and is worth that, then reaching the share needed, or keeping within the foreign
+value allowed or the sourcing room, makes the threshold. The amounts are right to the cent, and the
+share is rounded up by less than a hundredth of a percent. All three are measured after
+subassemblies change status. If the rest is worth more than its forecast, the foreign value allowed
+still holds. Nothing is proved of a year that's worth less.
+
+**5. Revisions.** Starting from an empty ledger, after any commands, each loaded month's reported
+units, value and regional value are those that the evidence now on file gives. A loaded month's
+figures change only in a new entry that holds a correction, revised rules, new statements or a
+withdrawal. The proof takes it that the journal that's read is the one that was saved, which is
+tested, and is checked at run time by the checksum. *Which* of the statements that were added
+together are named is only tested: they're enough, and each one matters. That there's at least one
+is checked at run time.
+
+**6. Evidence.** Adding to the journal never changes or removes an earlier entry. What stands is
+each year's latest rules, each month's latest files, and every statement and withdrawal in the
+journal. Each of those four changes takes effect if it's accepted, and changes nothing if it's
+refused or already on file. That a whole command is saved entirely or not at all is only tested,
+with simulated crashes, power losses and commands that run at once.
+
+**Gains.** In each month, a regional statement for the days when a part has none lowers the model's
+foreign value by just the gain that's worked out. Adding gains up over the year, the dates and the
+uncovered value, and the ranking are only tested.
+
+All printed text is only tested. Random loads, corrections, statements, withdrawals and revised
+rules over two years are compared with a slow model that takes each vehicle apart. That covers the
+figures, their causes, the missing statements and the report's lines on where a model stands.
+
+A year of 30,000 parts and 20 variants, built daily, takes under a second to load each month and
+about 4 seconds to report, and its ledger is 56 MB. Adding 9,000 late statements that revise all of
+it takes about 7 seconds.
