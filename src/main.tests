@@ -1,4 +1,5 @@
 // These tests run the real main on a simulated machine.
+import file_details
 import time
 import server/scenarios {
   CommandResult, check_all_or_nothing, check_concurrent, read_file, run_command, write_file,
@@ -87,6 +88,21 @@ test "a load that's refused changes nothing" with scenarios {
       "load 2027-02 feb",
       "there are no rules for 2027; add them with `regional rules`",
     )
+  })
+}
+
+test "a broken link isn't taken for a month with no statements" with scenarios {
+  with_january(() => {
+    file_details.make_symlink("moved.csv", "feb/statements.csv")
+    expect_refused("load 2026-02 feb", "feb/statements.csv: no such file or folder")
+  })
+}
+
+test "a variant column with a capital isn't taken for an extra one" with scenarios {
+  with_january(() => {
+    write_file("feb/production.csv", "date,model,Variant,units\n2026-02-05,Sedan,Sport,100\n")
+    write_file("feb/parts.csv", parts_csv + "\nSport,Sedan,1\nSport,chip,5")
+    expect_refused("load 2026-02 feb", "production.csv: the column Variant has to be named variant")
   })
 }
 
