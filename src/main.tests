@@ -1,5 +1,6 @@
 // These tests run the real main on a simulated machine.
 import file_details
+import io
 import time
 import server/scenarios {
   CommandResult, check_all_or_nothing, check_concurrent, read_file, run_command, write_file,
@@ -103,6 +104,75 @@ test "a variant column with a capital isn't taken for an extra one" with scenari
     write_file("feb/production.csv", "date,model,Variant,units\n2026-02-05,Sedan,Sport,100\n")
     write_file("feb/parts.csv", parts_csv + "\nSport,Sedan,1\nSport,chip,5")
     expect_refused("load 2026-02 feb", "production.csv: the column Variant has to be named variant")
+  })
+}
+
+// A February that has every file and every column, and whose figures need them all.
+const full_february = [
+  ("production.csv", "date,model,variant,units\n2026-02-05,Sedan,Sport,100\n"),
+  ("parts.csv", "{parts_csv}\nSport,Sedan,1\nSport,chip,5"),
+  ("prices.csv", prices_csv),
+  ("statements.csv", "{statements_csv}\nS-tw,Comfy,seat,TW,2026-02-01,2026-02-28"),
+]
+
+fn with_full_february(scene: fn()) {
+  with_january(() => {
+    for (name, contents) in full_february { write_file("feb/{name}", contents) }
+    scene()
+  })
+}
+
+fn expect_february_is_refused_for(file: Str) {
+  before = read_file("ledger.json")
+  result = run_command("load 2026-02 feb")
+  expect (result.exit_code, result.stdout) == (1, "")
+  expect result.stderr.contains("{file}: ")
+  expect read_file("ledger.json") == before
+}
+
+type Unreadable = broken_link | circular_link | folder | denied | empty | not_utf8
+
+test "a month is refused if any of its files is there but can't be read" with scenarios {
+  (name, _) = each(full_february)
+  how = each(Unreadable.all)
+  with_full_february(() => {
+    path: Path = "feb/{name}"
+    io.remove(path)
+    match how {
+      :broken_link => file_details.make_symlink("moved.csv", path)
+      :circular_link => {
+        file_details.make_symlink("circle.csv", "feb/circle.csv")
+        file_details.make_symlink("circle.csv", path)
+      }
+      :folder => io.make_folders(path)
+      :denied => {
+        io.save(path, statements_csv)
+        file_details.chmod(path, 0)
+      }
+      :empty => io.save(path, "")
+      :not_utf8 => io.save(path, [0xff, 0xfe])
+    }
+
+    expect_february_is_refused_for(name)
+  })
+}
+
+test "a month is refused if any of its columns is named in capitals" with scenarios {
+  (name, contents) = each(full_february)
+  header = contents.lines()[0]
+  column = each(header.split(',').list())
+  renamed = each(column.upper_ascii(), " {column[..1].upper_ascii()}{column[1..]} ")
+  with_full_february(() => {
+    new_header = header.split(',').map(each => if each == column { renamed } else { Text(each) })
+    write_file("feb/{name}", contents.replace(header, new_header.join(",")))
+    expect_february_is_refused_for(name)
+  })
+}
+
+test "a month with every file and every column counts them all" with scenarios {
+  with_full_february(() => {
+    expect output("load 2026-02 feb")
+      .contains("2026-02 Sedan: 40.00% (60,000.00 of 150,000.00, 100 built)")
   })
 }
 
