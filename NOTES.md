@@ -44,7 +44,8 @@ The spec is a brief, so these are decisions that the owner should confirm.
   two decimal places. Anything finer is refused and never rounded.
 - A price can be at most 10^15, and so can a model's value in a month. Units can be at most 10^12.
   These limits only keep the arithmetic exact.
-- Names are compared exactly, after the spaces around a cell are dropped. Extra columns are ignored.
+- Names are compared exactly, after the spaces around a cell are dropped. Extra columns are ignored,
+  but a `variant` column whose name has a capital is refused.
 - Refused: a repeated row in production, parts or prices; a parts list that contains itself; a part
   with no price or no supplier; an item with both a supplier and a parts list; a made item that's
   priced below its parts; a vehicle worth nothing; and a model that the rules don't name.
@@ -63,4 +64,4 @@ The spec is a brief, so these are decisions that the owner should confirm.
 - The ledger has a checksum, and is refused once it's been damaged, edited or reformatted. That
   catches accidents, but not someone who works the checksum out again.
 - An entry's date is the day in UTC on which it was made.
-- A file in a month's folder can't be a link that leads out of that folder.
+- A file in a month's folder can't be a broken link, or one that leads out of that folder.

@@ -27,6 +27,18 @@ pub fn rows<T: csv.Csv + Owned>(file: Str, text: Str, optional_columns: [Str] = 
   // An export that failed often leaves an empty file, which mustn't pass for one with no rows.
   if text.trim_prefix("\u{feff}").is_blank() { fail refusal("{file}: it has no header row") }
 
+  for column in optional_columns { check_spelling(file, text, column) }
+
   options = csv.RecordOptions { allow_missing: optional_columns, trim_cells: true }
   csv.decode<T>(text, ',', options) catch e { fail refusal("{file}: {e}") }
+}
+
+// An optional column with a capital in its name would be ignored as an extra one.
+fn check_spelling(file: Str, text: Str, column: Str) {
+  reader = csv.named_reader(text, ',') catch e { fail refusal("{file}: {e}") }
+  names = reader.names.map(name => Text(name.trim()))
+  if names.has(column) { return }
+  if names.first_where(name => name.equals_no_case_ascii(column)) is some(name) {
+    fail refusal("{file}: the column {name} has to be named {column}")
+  }
 }

@@ -95,12 +95,11 @@ fn load(path: Path, month: YearMonth, folder: Path, reason: Label?, now: Moment)
   })
 }
 
+// The file is optional. A broken link exists, so it's refused like any file that can't be read.
 fn statements_in(folder: Path) -> List<statements.Statement> {
-  contents = io.read_text("{folder}/statements.csv") catch io.Error { reason: :missing, .. } {
-    return []
-  }
-
-  statements.parse("statements.csv", contents)
+  file: Path = "{folder}/statements.csv"
+  if not io.exists(file) { return [] }
+  statements.parse("statements.csv", io.read_text(file))
 }
 
 fn add_statements(path: Path, file: cli.File, now: Moment) -> Text {
