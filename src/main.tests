@@ -480,6 +480,19 @@ test "a misspelled parent or rule gets a warning" with scenarios {
   })
 }
 
+test "a model's parts list gets a warning if its variants don't include it" with scenarios {
+  with_january(() => {
+    write_file("feb/production.csv", "date,model,variant,units\n2026-02-05,Sedan,Sport,100\n")
+    write_file("feb/parts.csv", parts_csv + "\nSport,seat,1")
+    write_file("feb/prices.csv", prices_csv + "\nSport,,1050.00")
+    expect output("load 2026-02 feb") == """
+      #4 DATE Loaded 2026-02
+        2026-02 Sedan: 100.00% (105,000.00 of 105,000.00, 100 built)
+      Warning: these parts lists aren't in any vehicle, so they aren't counted: Sedan
+      """
+  })
+}
+
 test "a damaged ledger is left as it is" with scenarios {
   with_files(() => {
     write_file("ledger.json", `{"journal":{"entries":[`)
