@@ -50,6 +50,8 @@ The spec is a brief, so these are decisions that the owner should confirm.
   with no price or no supplier; an item with both a supplier and a parts list; a made item that's
   priced below its parts; a vehicle worth nothing; and a model that the rules don't name.
 - Only what the month's vehicles use has to be priced. A row with 0 units builds nothing.
+- A parts list that's in no vehicle gets a warning, unless it's that of a model that built nothing.
+  A row with 0 units for it silences the warning.
 - A vehicle is never rolled up or down itself, even if its name also has a subassembly's rule.
 - A statement's id belongs to one supplier. Parts can be added to it, but what it says of a part
   can't change, and once it's withdrawn it stays so. A replacement needs a new id.

@@ -61,7 +61,7 @@ meets its threshold counts as wholly regional. One that doesn't keeps its region
 
 | File | Columns | |
 |-|-|-|
-| production.csv | date, model, units, and optionally variant | A variant has its own parts list, and is averaged with its model. |
+| production.csv | date, model, units, and optionally variant | A variant has its own whole parts list, which can name the model as a part. It's averaged with its model. |
 | parts.csv | parent, part, quantity | Give each parent's list once, however often it's used. |
 | prices.csv | part, supplier, price | A model or subassembly has no supplier. Its price is its whole value, parts included, and the excess over its parts is regional. With no row, it's worth just its parts. |
 | statements.csv | statement, supplier, part, country, from, to | Optional. Statements are remembered. They cover vehicles built from `from` through `to`. |

@@ -9,7 +9,14 @@ pub fn about_month(month: Evidence, year_rules: Rules) -> List<Text> {
   used = Set.of(
     month.parts.map(row => Text(row.part)) + month.production.map(row => Text(row.vehicle()))
   )
-  unused = parents.keys().filter(name => not used.has(name) and not year_rules.models.has(name))
+
+  // A model that built nothing can keep its list. If it built only variants, they may have been
+  // meant to include it.
+  built = Set.of(month.production.filter(row => row.units > 0).map(row => Text(row.model)))
+  unused = parents.keys().filter(name => {
+    not used.has(name) and (built.has(name) or not year_rules.models.has(name))
+  })
+
   unmatched =
     year_rules.subassemblies.keys().map(name => Text(name)).filter(name => not parents.has(name))
   naming("these parts lists aren't in any vehicle, so they aren't counted", unused)
