@@ -18,6 +18,18 @@ def day(number):
     return f"2026-01-{number % 31 + 1:02}"
 
 
+SHAPES = {
+    "for a day each": lambda i: (f"S{i}", "S", "p0", "US", day(i), day(i)),
+    "for ever later days": lambda i: (f"S{i}", "S", "p0", "US", day(0), day(i.bit_length())),
+    "for the same days": lambda i: (f"S{i}", "S", "p0", "US", day(0), day(30)),
+    "from two countries": lambda i: (f"S{i}", "S", "p0", ["US", "MX"][i % 2], day(0), day(30)),
+    "that overrule others": lambda i: (f"S{i}", "S", "p0", "US" if i % 62 else "CN", day(i), day(i)),
+    "from a supplier each": lambda i: (f"S{i}", f"T{i}" if i else "S", "p0", "US", day(i), day(i)),
+    "for a hundred parts": lambda i: (f"S{i // 100}", "S", f"p{i % 100}", "US", day(i // 100), day(30)),
+    "under one id": lambda i: ("S0", "S", f"p{i}", ["US", "CN"][i % 2], day(0), day(30)),
+}
+
+
 # The seconds of processor time that a command takes, which other work on the machine leaves alone.
 def cost(*arguments):
     before = resource.getrusage(resource.RUSAGE_CHILDREN)
@@ -30,10 +42,17 @@ def cost(*arguments):
 def costs(count, statement):
     write("parts.csv", "parent,part,quantity", [("Car", f"p{i}", 1) for i in range(count)])
     write("prices.csv", "part,supplier,price", [(f"p{i}", "S", 1) for i in range(count)])
+    write("early.csv", STATEMENTS, [statement(i) for i in range(count // 2)])
     write("late.csv", STATEMENTS, [statement(i) for i in range(count)])
     cost("rules", "rules.json")
     cost("load", "2026-01", ".")
-    found = {"adding": cost("statements", "late.csv")}
+    found = {
+        "adding the first half": cost("statements", "early.csv"),
+        "adding the rest": cost("statements", "late.csv"),
+        "repeating them": cost("statements", "late.csv"),
+        "withdrawing one": cost("withdraw", "S0", "--reason", "audit"),
+        "reporting": cost("report"),
+    }
     os.remove("ledger.json")
     return found
 
@@ -44,6 +63,10 @@ with open("rules.json", "w") as file:
     }, file)
 write("production.csv", "date,model,units", [(day(i), "Car", 1) for i in range(31)])
 
-usual = costs(2_000, lambda i: (f"S{i}", "S", f"p{i}", "US", day(i), day(i)))
-found = costs(2_000, lambda i: (f"S{i}", "S", "p0", "US", day(i), day(i)))
-assert found["adding"] < 0.5 + 5 * usual["adding"], (found, usual)
+# The count doubles, so that a cost that grows with its square fails before it fills the memory.
+for count in (1_000 * 2**n for n in range(6)):
+    usual = costs(count, lambda i: (f"S{i}", "S", f"p{i}", "US", day(0), day(30)))
+    for shape, statement in SHAPES.items():
+        for command, seconds in costs(count, statement).items():
+            limit = 0.5 + 5 * usual[command]
+            assert seconds < limit, f"{count} {shape}: {command} took {seconds:.1f} s, over {limit:.1f}"
