@@ -3,11 +3,11 @@
 import time { Date }
 import ./content { Cents }
 import ./month { Build, Month }
-import ./statements { Register, Statement }
+import ./statements { Cover, Register, Statement }
 import ./what_if { Saving, WhatIf, undo }
 
-// The statements that stand for one bought part. `item` is its position in the bill.
-data Filed { item: Size, earlier: List<Statement>, added: List<Statement> }
+// What a new statement says of one bought part. `item` is that part's position in the bill.
+data Filed { item: Size, statement: Statement, is_inside: Bool }
 
 // A new statement that names some of the month's parts. It's mixed if it puts some of them inside
 // the region and others outside, and only then can its effects cancel out.
@@ -21,10 +21,11 @@ pub fn by_model(
   models: [Text],
 ) -> List<List<Text>> {
   all_suspects = suspects_in(month, before, after)
+  covers_by_day = covers_in(month, after)
   foreign_by_day = month.origins(after).map(origins => month.foreign_values(origins))
   var what_if = WhatIf.new(month.bom), causes = List<List<Text>>()
   for model in models {
-    var trial = Trial.new(month, model, foreign_by_day, all_suspects)
+    var trial = Trial.new(month, model, covers_by_day, foreign_by_day, all_suspects)
 
     // A statement may matter only because of another that's then left out, so this goes round until
     // none can be. Going backward keeps the first of two that say the same thing.
@@ -45,25 +46,39 @@ pub fn by_model(
 
 // Sorted by id, so that the order of a file's rows doesn't matter.
 fn suspects_in(month: Month, before: Register, after: Register) -> List<Suspect> {
-  var parts_by_id = Map<Text, List<Filed>>(), inside = Set<Text>(), outside = Set<Text>()
+  var parts_by_id = Map<Text, List<Filed>>()
   for at, item in month.bom.items {
     :bought(supplier) = item.source else continue
-    earlier = before.standing(supplier, item.name)
-    added = after.standing(supplier, item.name).filter(each => not earlier.has(each))
-    for statement in added {
-      parts_by_id.get_or_insert(statement.id, []).push(Filed { item: at, earlier, added })
-      edit side = if month.region.has(statement.country) { inside } else { outside }
-      side.add(statement.id)
+    earlier = Set.of(before.standing(supplier, item.name).map(each => Text(each.id)))
+    for statement in after.standing(supplier, item.name) {
+      if earlier.has(statement.id) { continue }
+      is_inside = month.region.has(statement.country)
+      parts_by_id.get_or_insert(statement.id, []).push(Filed { item: at, statement, is_inside })
     }
   }
 
   parts_by_id.keys().sorted().map(id => {
-    Suspect { id, parts: parts_by_id[id], is_mixed: inside.has(id) and outside.has(id) }
+    parts = parts_by_id[id]
+    Suspect { id, parts, is_mixed: parts.any(part => part.is_inside != parts[0].is_inside) }
   })
 }
 
-// One model's builds on a day, and the foreign value inside each item on that day.
-data TrialDay { date: Date, builds: List<Build>, foreign: List<Cents> }
+// For each of the month's days, each item's cover. Only a bought part has any.
+fn covers_in(month: Month, register: Register) -> List<List<Cover>> {
+  var by_day = List.filled(month.days.size, List.filled(month.bom.items.size, Cover {}))
+  for at, item in month.bom.items {
+    :bought(supplier) = item.source else continue
+    standing = register.standing(supplier, item.name)
+    for index, day in month.days {
+      by_day[index][at] = statements.cover(standing, month.region, day.date)
+    }
+  }
+
+  by_day
+}
+
+// One model's builds on a day, with each item's cover and the foreign value inside it on that day.
+data TrialDay { date: Date, builds: List<Build>, covers: List<Cover>, foreign: List<Cents> }
 
 // One model's month, as it would be if just the `named` statements had been added.
 type Trial {
@@ -72,6 +87,9 @@ type Trial {
   days: List<TrialDay>,
   contents_by_vehicle: Map<Int, Set<Int>>,
 }
+
+// What it takes to put a statement back for one part on one day. `cover` is what the part had.
+data Turn { day: Size, item: Size, cover: Cover, savings: List<Saving> }
 
 // A change to a model's figures: to its regional value, and to the number of vehicles that were
 // built while each subassembly was short.
@@ -83,6 +101,7 @@ fn Effect.is_nothing(self) -> Bool { @regional == 0 and @short.all((_, units) =>
 fn Trial.new(
   month: Month,
   model: Str,
+  covers_by_day: [List<Cover>],
   foreign_by_day: [List<Cents>],
   suspects: [Suspect],
 ) -> Trial {
@@ -96,7 +115,12 @@ fn Trial.new(
     }
 
     if not builds.is_empty() {
-      days.push(TrialDay { date: day.date, builds, foreign: foreign_by_day[index] })
+      days.push(TrialDay {
+        date: day.date,
+        builds,
+        covers: covers_by_day[index],
+        foreign: foreign_by_day[index],
+      })
     }
   }
 
@@ -114,25 +138,31 @@ fn Trial.new(
 
 // Takes the statement away, and puts it back if that changed the model's figures.
 fn Trial.leave_out_if_idle(edit self, suspect: Suspect, edit what_if: WhatIf) {
-  @named.swap_remove(suspect.id)
-  standing =
-    suspect.parts.map(part => part.earlier + part.added.filter(each => @named.has(each.id)))
-
-  var effect = Effect {}, turns = List<(Size, List<Saving>)>()
+  var effect = Effect {}, turns = List<Turn>()
   for index in 0..@days.size {
-    for at, part in suspect.parts {
-      origin = statements.origin(standing[at], @month.region, @days[index].date)
-      savings = what_if.turn(edit @days[index].foreign, part.item, origin == :regional)
+    for part in suspect.parts {
+      if not part.statement.is_in_force(@days[index].date) { continue }
+      edit day = @days[index]
+      cover = day.covers[part.item]
+      day.covers[part.item] = cover.without(part.is_inside)
+      is_regional = day.covers[part.item].origin() == :regional
+      savings = what_if.turn(edit day.foreign, part.item, is_regional)
       @add_effect(edit effect, @days[index], savings)
-      turns.push((index, savings))
+      turns.push(Turn { day: index, item: part.item, cover, savings })
     }
 
     if not suspect.is_mixed and not effect.is_nothing() { break }
   }
 
-  if effect.is_nothing() { return }
-  for (index, savings) in reverse turns { undo(edit @days[index].foreign, savings) }
-  @named.add(suspect.id)
+  if effect.is_nothing() {
+    @named.swap_remove(suspect.id)
+    return
+  }
+
+  for turn in reverse turns {
+    @days[turn.day].covers[turn.item] = turn.cover
+    undo(edit @days[turn.day].foreign, turn.savings)
+  }
 }
 
 // `day` already has the savings.

@@ -154,7 +154,7 @@ pub fn Register.origins(
   }
 
   standing = @standing(supplier, part)
-  dates.map(date => origin(standing, region, date))
+  dates.map(date => cover(standing, region, date).origin())
 }
 
 // The supplier's statements about the part that haven't been withdrawn.
@@ -164,12 +164,26 @@ pub fn Register.standing(self, supplier: Str, part: Str) -> List<Statement> {
 
 pub fn Statement.is_in_force(self, date: Date) -> Bool { @from <= date <= @to }
 
-// What these statements, all from a part's supplier and none withdrawn, make of it on a date.
-pub fn origin(standing: [Statement], region: [Country], date: Date) -> Origin {
-  if not standing.any(each => each.is_in_force(date)) { return :unstated }
-  if standing.any(each => each.is_in_force(date) and not region.has(each.country)) {
-    return :foreign
-  }
+// How many of a part's statements that are in force on a day name a country inside the region, and
+// how many name one outside it.
+pub data Cover { inside: Int = 0, outside: Int = 0 }
 
-  :regional
+// `standing` are all from a part's supplier, and none is withdrawn.
+pub fn cover(standing: [Statement], region: [Country], date: Date) -> Cover {
+  Cover {
+    inside: standing.count(each => each.is_in_force(date) and region.has(each.country)),
+    outside: standing.count(each => each.is_in_force(date) and not region.has(each.country)),
+  }
+}
+
+pub fn Cover.without(self, is_inside: Bool) -> Cover {
+  if is_inside {
+    Cover { ..self, inside: @inside - 1 }
+  } else {
+    Cover { ..self, outside: @outside - 1 }
+  }
+}
+
+pub fn Cover.origin(self) -> Origin {
+  if @outside > 0 { :foreign } else if @inside > 0 { :regional } else { :unstated }
 }
