@@ -55,6 +55,8 @@ The spec is a brief, so these are decisions that the owner should confirm.
 - A vehicle is never rolled up or down itself, even if its name also has a subassembly's rule.
 - A statement's id belongs to one supplier. Parts can be added to it, but what it says of a part
   can't change, and once it's withdrawn it stays so. A replacement needs a new id.
+- Statements that name different countries for the same days get a warning when any of them is
+  loaded. It lists them by part, each once.
 - A part with a statement from outside the region is foreign, but isn't listed as missing one.
 - A month counts as reported once it's loaded. Months can come in any order. One that's skipped is
   flagged and treated as still to come, and a year is complete only when all twelve are loaded.

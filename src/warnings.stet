@@ -1,4 +1,5 @@
 // Things in the analysts' files that are allowed, but are often mistakes that would go unseen.
+import time { Date }
 import ./evidence { Evidence }
 import ./rules { Rules }
 import ./statements { Register, Statement }
@@ -25,25 +26,53 @@ pub fn about_month(month: Evidence, year_rules: Rules) -> List<Text> {
 
 // `register` already has the statements that were loaded.
 pub fn about_statements(loaded: [Statement], register: Register) -> List<Text> {
-  var withdrawn = List<Text>(), disagreements = List<Text>()
-  for statement in loaded {
-    if register.is_withdrawn(statement.id) {
-      withdrawn.push(statement.id)
-      continue
-    }
+  withdrawn = loaded.filter(each => register.is_withdrawn(each.id)).map(each => Text(each.id))
+  live = loaded.filter(each => not register.is_withdrawn(each.id))
 
-    for other in register.standing(statement.supplier, statement.part) {
-      if other.country != statement.country
-          and other.from <= statement.to
-          and statement.from <= other.to {
-        ids = [Text(statement.id), Text(other.id)].sorted()
-        disagreements.push("{ids[0]} and {ids[1]} for {statement.part}")
-      }
-    }
+  var disagreements = List<Text>()
+  for (supplier, part), given in live.group_by(each => (each.supplier, each.part)) {
+    standing = register.standing(supplier, part)
+    ids = disputed(given, standing).union(disputed(standing, given)).keys().sorted()
+    if not ids.is_empty() { disagreements.push("{ids.join(" and ")} for {part}") }
   }
 
   naming("these statements stay withdrawn", withdrawn)
     + naming("these statements name different countries for the same days", disagreements)
+}
+
+// The ids of the `given` statements that share a day with one of `others` from another country.
+// A part may have thousands, so they aren't compared in pairs.
+fn disputed(given: [Statement], others: [Statement]) -> Set<Text> {
+  var ids = Set<Text>()
+  for country, rivals in others.group_by(each => each.country) {
+    spans = spans_of(rivals)
+    for statement in given {
+      begun = spans.partition_point(span => span.from <= statement.to)
+      if statement.country != country and begun > 0 and statement.from <= spans[begun - 1].to {
+        ids.add(statement.id)
+      }
+    }
+  }
+
+  ids
+}
+
+data Span { from: Date, to: Date }
+
+// The days that these statements cover, as spans that are in order and don't overlap.
+fn spans_of(given: [Statement]) -> List<Span> {
+  var spans = List<Span>()
+  for span in given
+      .map(each => Span { from: each.from, to: each.to })
+      .sorted_by(each => each.from) {
+    if edit spans.last() is some(last) and span.from <= last.to {
+      last.to = max(last.to, span.to)
+    } else {
+      spans.push(span)
+    }
+  }
+
+  spans
 }
 
 fn naming(problem: Str, names: [Text]) -> List<Text> {

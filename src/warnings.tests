@@ -1,6 +1,6 @@
 import random
 import time { YearMonth }
-import ./generate { random_month, random_rules }
+import ./generate { random_calendar, random_month, random_rules, random_statements }
 import ./model { made, models }
 
 // The names that the warning with this wording lists.
@@ -26,4 +26,34 @@ test "no parts list goes uncounted without a word, unless production explains it
     expect is_explained or named.any(whole => is_within(month, list, whole))
     expect not (is_explained and named.has(list))
   }
+}
+
+test "a disagreement names just those statements that a loaded one is at odds with" (seed: u32) {
+  var rng = random.new(seed), register = Register.new(), on_file = List<Statement>()
+  calendar = random_calendar(edit rng)
+  for _ in 0..rng.between(1, 5) {
+    on_file.append(random_statements(edit rng, calendar, on_file))
+  }
+
+  for statement in on_file {
+    _ = register.add(statement)
+    if rng.below(10) == 0 { register.withdraw(statement.id) }
+  }
+
+  loaded = on_file.filter(_ => rng.below(2) == 0)
+  live = on_file.filter(each => not register.is_withdrawn(each.id))
+  var expected = List<Text>()
+  for (_, part), filed in live.group_by(each => (each.supplier, each.part)) {
+    at_odds = filed.filter(a => filed.any(b => {
+      a.country != b.country
+        and a.from <= b.to
+        and b.from <= a.to
+        and (loaded.has(a) or loaded.has(b))
+    }))
+
+    if at_odds.is_empty() { continue }
+    expected.push_unique("{at_odds.map(each => Text(each.id)).sorted().join(" and ")} for {part}")
+  }
+
+  expect named_in(about_statements(loaded, register), "different countries") == expected.sorted()
 }
