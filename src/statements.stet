@@ -20,28 +20,32 @@ pub fn parse(file: Str, text: Str) -> List<Statement> { input.rows<Statement>(fi
 // Both `foreign` and `unstated` count as foreign, but only the second is worth chasing.
 pub type Origin = regional | foreign | unstated
 
+// A supplier and a part.
+type Source = (Text, Text)
+
 pub type Register {
-  by_part: Map<Text, List<Statement>> = Map(),
+  by_source: Map<Source, Map<Text, Statement>> = Map(),
   supplier_by_id: Map<Text, Text> = Map(),
   withdrawn: Set<Text> = Set(),
 }
-  // Each statement is filed under its own part, and just once.
-  claim every part, filed in @by_part { is_filed_under(part, filed) }
-  claim every _, filed in @by_part {
-    every each in filed { @supplier_by_id.get(each.id) == each.supplier }
+  // Each statement is filed under its own supplier, part and id, and so just once.
+  claim every source, filed in @by_source {
+    every id, each in filed {
+      each.id == id and each.supplier == source.0 and each.part == source.1
+    }
+  }
+
+  claim every _, filed in @by_source {
+    every id, each in filed { @supplier_by_id.get(id) == each.supplier }
   }
 
   claim every id, _ in @supplier_by_id {
-    any each: Statement { each.id == id and is_among(@by_part, each) }
+    any each: Statement { each.id == id and is_among(@by_source, each) }
   }
 
-spec fn is_among(by_part: Map<Text, List<Statement>>, statement: Statement) -> Bool {
-  by_part.get(statement.part) is some(filed) and filed.has(statement)
-}
-
-spec fn is_filed_under(part: Str, filed: [Statement]) -> Bool {
-  (every each in filed { each.part == part })
-    and every a in 0..filed.size, b in 0..a { filed[a].id != filed[b].id }
+spec fn is_among(by_source: Map<Source, Map<Text, Statement>>, statement: Statement) -> Bool {
+  by_source.get((statement.supplier, statement.part)) is some(filed)
+    and filed.get(statement.id) == statement
 }
 
 pub fn Register.new() -> Register {
@@ -52,13 +56,11 @@ pub fn Register.new() -> Register {
 }
 
 // Whether the statement is on file, withdrawn or not.
-pub spec fn Register.holds(self, statement: Statement) -> Bool { is_among(@by_part, statement) }
+pub spec fn Register.holds(self, statement: Statement) -> Bool { is_among(@by_source, statement) }
 
 pub fn Register.has(self, id: Str) -> Bool { @supplier_by_id.has(id) }
 
 pub fn Register.is_withdrawn(self, id: Str) -> Bool { @withdrawn.has(id) }
-
-fn Register.about(self, part: Str) -> [Statement] { @by_part.get(part) else [] }
 
 spec fn is_at_odds(a: Statement, b: Statement) -> Bool {
   a.id == b.id and (a.supplier != b.supplier or a.part == b.part and a != b)
@@ -87,7 +89,8 @@ pub fn Register.add(edit self, statement: Statement) -> Bool {
     fail refusal("statement {statement.id} is from both {supplier} and {statement.supplier}")
   }
 
-  if @about(statement.part).first_where(other => other.id == statement.id) is some(on_file) {
+  source: Source = (statement.supplier, statement.part)
+  if @by_source.get(source) is some(filed) and filed.get(statement.id) is some(on_file) {
     if on_file == statement { return false }
     fail refusal(
       "statement {statement.id} says two things of {statement.part}; give the new one its own id"
@@ -95,7 +98,7 @@ pub fn Register.add(edit self, statement: Statement) -> Bool {
   }
 
   @supplier_by_id[statement.id] = statement.supplier
-  @by_part.get_or_insert(statement.part, []).push(statement)
+  @by_source.get_or_insert(source, Map())[statement.id] = statement
   true
 }
 
@@ -159,7 +162,16 @@ pub fn Register.origins(
 
 // The supplier's statements about the part that haven't been withdrawn.
 pub fn Register.standing(self, supplier: Str, part: Str) -> List<Statement> {
-  @about(part).filter(each => each.supplier == supplier and not @withdrawn.has(each.id))
+  claim every each: Statement {
+    result.has(each)
+      == (@holds(each)
+        and each.supplier == supplier
+        and each.part == part
+        and not @is_withdrawn(each.id))
+  }
+
+  filed = @by_source.get((supplier, part)) else return []
+  filed.values().filter(each => not @withdrawn.has(each.id))
 }
 
 pub fn Statement.is_in_force(self, date: Date) -> Bool { @from <= date <= @to }
@@ -170,6 +182,12 @@ pub data Cover { inside: Int = 0, outside: Int = 0 }
 
 // `standing` are all from a part's supplier, and none is withdrawn.
 pub fn cover(standing: [Statement], region: [Country], date: Date) -> Cover {
+  claim (result.inside > 0)
+    == any each in standing { each.from <= date <= each.to and region.has(each.country) }
+  claim (result.outside > 0) == any each in standing {
+    each.from <= date <= each.to and not region.has(each.country)
+  }
+
   Cover {
     inside: standing.count(each => each.is_in_force(date) and region.has(each.country)),
     outside: standing.count(each => each.is_in_force(date) and not region.has(each.country)),
