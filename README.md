@@ -99,16 +99,18 @@ still holds. Nothing is proved of a year that's worth less.
 **5. Revisions.** Starting from an empty ledger, after any commands, each loaded month's reported
 units, value and regional value are those that the evidence now on file gives. A loaded month's
 figures change only in a new entry that holds a correction, revised rules, new statements or a
-withdrawal. The proof takes it that the journal that's read is the one that was saved, which is
-tested, and is checked at run time by the checksum. *Which* of the statements that were added
-together are named is only tested: they're enough, and each one matters. That there's at least one
-is checked at run time.
+withdrawal. Corrections, revised rules and withdrawals are each saved with the reason that was
+given, and never without one. The proof takes it that the journal that's read is the one that was
+saved, which is tested, and is checked at run time by the checksum. *Which* of the statements that
+were added together are named is only tested: they're enough, and each one matters. That there's at
+least one is checked at run time.
 
-**6. Evidence.** Adding to the journal never changes or removes an earlier entry. What stands is
-each year's latest rules, each month's latest files, and every statement and withdrawal in the
-journal. Each of those four changes takes effect if it's accepted, and changes nothing if it's
-refused or already on file. That a whole command is saved entirely or not at all is only tested,
-with simulated crashes, power losses and commands that run at once.
+**6. Evidence.** What stands is each year's latest rules, each month's latest files, and every
+statement and withdrawal in the journal. Each of those four changes takes effect if it's accepted,
+and changes nothing if it's refused or already on file. It adds at most one entry, which holds just
+the new evidence that was given, and it never changes or removes an earlier one. That a whole
+command is saved entirely or not at all is only tested, with simulated crashes, power losses and
+commands that run at once.
 
 **Gains.** In each month, a regional statement for the days when a part has none lowers the model's
 foreign value by just the gain that's worked out. Adding gains up over the year, the dates and the

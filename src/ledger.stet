@@ -83,6 +83,11 @@ fn touches(event: Event, month: YearMonth) -> Bool {
 pub type Ledger { pub readonly journal: Journal, pub readonly facts: Facts }
   claim follows_from(@facts, @journal.entries)
 
+  // No change loses an entry, or alters one.
+  claim every method {
+    identical(@journal.entries.first_items((old @journal).entries.size), (old @journal).entries)
+  }
+
   // An empty ledger agrees with its evidence, and no change can end that.
   claim every method {
     if agrees((old @journal).entries, old @facts) { agrees(@journal.entries, @facts) }
@@ -119,6 +124,13 @@ pub fn Ledger.set_rules(edit self, take rules: Rules, reason: Label?, now: Momen
     identical(self, old self)
   }
 
+  claim identical(self, old self) or match added_event(old @journal, @journal) {
+    some(:rules_set(saved)) =>
+      identical(saved, old rules) and not (old @facts).rules.has(saved.year)
+    some(:rules_revised(saved, why)) => identical(saved, old rules) and reason == why
+    else => false
+  }
+
   on_file = @facts.rules.get(rules.year) else return @record(:rules_set(rules), now)
   if on_file == rules { return }
   why = reason
@@ -129,6 +141,13 @@ pub fn Ledger.set_rules(edit self, take rules: Rules, reason: Label?, now: Momen
 pub fn Ledger.load_month(edit self, loaded: Frozen<Evidence>, reason: Label?, now: Moment) {
   claim if succeeds { @facts.months.get(loaded.month) == loaded }
   claim if fails or (old @facts).months.get(loaded.month) == loaded { identical(self, old self) }
+
+  claim identical(self, old self) or match added_event(old @journal, @journal) {
+    some(:month_loaded(saved)) =>
+      identical(saved, loaded) and not (old @facts).months.has(saved.month)
+    some(:month_corrected(saved, why)) => identical(saved, loaded) and reason == why
+    else => false
+  }
 
   on_file = @facts.months.get(loaded.month) else return @record(:month_loaded(loaded), now)
   if on_file == loaded { return }
@@ -150,6 +169,12 @@ pub fn Ledger.add_statements(edit self, statements: [Statement], now: Moment) {
     identical(self, old self)
   }
 
+  claim identical(self, old self)
+    or added_event(old @journal, @journal) is some(:statements_added(saved))
+      and every each: Statement {
+        saved.has(each) == (statements.has(each) and not (old @facts).register.holds(each))
+      }
+
   var register = copy @facts.register, added = List<Statement>()
   for done, statement in statements {
     invariant every each: Statement {
@@ -169,6 +194,10 @@ pub fn Ledger.add_statements(edit self, statements: [Statement], now: Moment) {
 pub fn Ledger.withdraw(edit self, id: Str, reason: Label, now: Moment) {
   claim if succeeds { @facts.register.is_withdrawn(id) }
   claim if fails or (old @facts).register.is_withdrawn(id) { identical(self, old self) }
+  claim identical(self, old self)
+    or added_event(old @journal, @journal) is some(:statement_withdrawn(saved, why))
+      and saved == id
+      and why == reason
 
   if not @facts.register.has(id) { fail refusal("there's no statement {id}") }
   if not @facts.register.is_withdrawn(id) { @record(:statement_withdrawn(id, reason), now) }
@@ -178,6 +207,9 @@ fn Ledger.record(edit self, take event: Event, now: Moment) {
   proved require if event is :rules_set(rules) { not @facts.rules.has(rules.year) }
   proved require if event is :month_loaded(loaded) { not @facts.months.has(loaded.month) }
   claim if succeeds { is_applied(old @facts, old event, @facts) } else { identical(self, old self) }
+  claim if succeeds {
+    identical(added_event(old @journal, @journal), some(old event))
+  }
 
   var facts = copy @facts
   facts.apply(event)

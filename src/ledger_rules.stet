@@ -39,6 +39,12 @@ spec fn withdraws(event: Event, id: Str) -> Bool {
   event is :statement_withdrawn(withdrawn, _) and withdrawn == id
 }
 
+// The event in the new entry, if there's just one.
+spec fn added_event(before: Journal, after: Journal) -> Event? {
+  if after.entries.size != before.entries.size + 1 { return none }
+  after.entries[before.entries.size].event
+}
+
 // What stands is each year's latest rules, each month's latest files, and every statement and
 // withdrawal in the journal.
 spec fn follows_from(facts: Facts, entries: [Entry]) -> Bool {
