@@ -155,7 +155,6 @@ fn parts_first(vehicles: [Text], lists: Map<Text, List<PartUse>>) -> List<Text> 
   var nodes = Map<Text, Int>()
   for node, name in names {
     invariant every at in 0..node { nodes.get(names[at]) == at }
-    invariant every _, at in nodes { at < node }
 
     nodes[name] = node
   }

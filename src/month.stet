@@ -217,6 +217,7 @@ pub fn Month.figures(self, register: Register) -> Map<Text, Figures> {
 
   var by_model = Map<Text, Figures>()
   for index, origins in @origins(register) {
+    // Each of the three totals has had the days so far.
     invariant every model: Text {
       totals_for(by_model, model).units == @days[..index].sum(day => units_in(day.builds, model))
     }
