@@ -9,6 +9,10 @@ The spec is a brief, so these are decisions that the owner should confirm.
   included. What a model or a subassembly costs beyond its parts is the carmaker's own work, and
   counts as regional with no statement. Something made outside the region has to be loaded as a
   bought part.
+- **Should there be a limit on that own work?** There's none, so a part that's left out of a parts
+  list counts as regional, with no warning. Without its gearbox's row, the example's January is 96%
+  and not 81%. The rules could give the most own work to expect, or a bought part that's priced but
+  in no list could get a warning, which would be noisy if the price list is the whole company's.
 - **What is a subassembly's status?** If the rules give it a threshold and it meets it, it's
   originating, and all of its value counts as regional. If it falls short, its regional part still
   counts, unless the rules say `roll_down`. With no threshold, it just passes its parts through.
@@ -16,10 +20,14 @@ The spec is a brief, so these are decisions that the owner should confirm.
 - **What if two statements for a part disagree?** The part is foreign on the days when either one
   names a country outside the region.
 - **How much is still to be built?** The rules give each model's planned units for the year. Those
-  not yet built are valued at the model's average in the latest month that built any.
+  not yet built are valued at the model's average in the latest month that built any, however few. If
+  the example's February builds just one 300.00 shell, the share needed falls from 74.46% to 38.64%.
+  The year's average, or a planned value in the rules, would be steadier.
 - **Is a room that rests on the forecast enough?** No figure could be safe for every way that the
   year might go, so rule 4 has conditions. The report shows the forecast, but keeps no margin for
-  its being wrong, and doesn't say how near each subassembly is to its own threshold.
+  its being wrong, and doesn't say how near each subassembly is to its own threshold. After the
+  example's January it shows 1,309.09 a vehicle, but buying the 120.00 pump abroad uses 1,320.00 and
+  misses the year. Nor does it say that statements which are about to end will use some of the room.
 - **Which year?** The calendar year.
 
 ## Rules that must always hold
@@ -68,4 +76,5 @@ The spec is a brief, so these are decisions that the owner should confirm.
 - The ledger has a checksum, and is refused once it's been damaged, edited or reformatted. That
   catches accidents, but not someone who works the checksum out again.
 - An entry's date is the day in UTC on which it was made.
-- A file in a month's folder can't be a broken link, or one that leads out of that folder.
+- A file in a month's folder can't be a broken link, or one that leads out of that folder. Other
+  files there are ignored, so statements under any name but statements.csv aren't loaded.

@@ -122,4 +122,5 @@ figures, their causes, the missing statements and the report's lines on where a 
 
 A year of 30,000 parts and 20 variants, built daily, takes under a second to load each month and
 about 4 seconds to report, and its ledger is 56 MB. Adding 9,000 late statements that revise all of
-it takes about 7 seconds.
+it takes 7 to 10 seconds. Memory grows with a month's variants times the parts in each, and is 2 GB
+for 16,000 variants of 5,000 parts.
