@@ -20,9 +20,9 @@ The spec is a brief, so these are decisions that the owner should confirm.
 - **What if two statements for a part disagree?** The part is foreign on the days when either one
   names a country outside the region.
 - **How much is still to be built?** The rules give each model's planned units for the year. Those
-  not yet built are valued at the model's average in the latest month that built any, however few. If
-  the example's February builds just one 300.00 shell, the share needed falls from 74.46% to 38.64%.
-  The year's average, or a planned value in the rules, would be steadier.
+  not yet built are valued at the model's average in the latest month that built any, however few.
+  If the example's February builds just one 300.00 shell, the share needed falls from 74.46% to
+  38.64%. The year's average, or a planned value in the rules, would be steadier.
 - **Is a room that rests on the forecast enough?** No figure could be safe for every way that the
   year might go, so rule 4 has conditions. The report shows the forecast, but keeps no margin for
   its being wrong, and doesn't say how near each subassembly is to its own threshold. After the

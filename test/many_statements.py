@@ -23,9 +23,11 @@ SHAPES = {
     "for ever later days": lambda i: (f"S{i}", "S", "p0", "US", day(0), day(i.bit_length())),
     "for the same days": lambda i: (f"S{i}", "S", "p0", "US", day(0), day(30)),
     "from two countries": lambda i: (f"S{i}", "S", "p0", ["US", "MX"][i % 2], day(0), day(30)),
-    "that overrule others": lambda i: (f"S{i}", "S", "p0", "US" if i % 62 else "CN", day(i), day(i)),
+    "that disagree": lambda i: (f"S{i}", "S", "p0", "US" if i % 62 else "CN", day(i), day(i)),
     "from a supplier each": lambda i: (f"S{i}", f"T{i}" if i else "S", "p0", "US", day(i), day(i)),
-    "for a hundred parts": lambda i: (f"S{i // 100}", "S", f"p{i % 100}", "US", day(i // 100), day(30)),
+    "for a hundred parts": lambda i: (
+        f"S{i // 100}", "S", f"p{i % 100}", "US", day(i // 100), day(30)
+    ),
     "under one id": lambda i: ("S0", "S", f"p{i}", ["US", "CN"][i % 2], day(0), day(30)),
 }
 
@@ -59,7 +61,9 @@ def costs(count, statement):
 
 with open("rules.json", "w") as file:
     json.dump({
-        "year": 2026, "region": ["US", "MX"], "models": {"Car": {"threshold": 75, "planned_units": 999}},
+        "year": 2026,
+        "region": ["US", "MX"],
+        "models": {"Car": {"threshold": 75, "planned_units": 999}},
     }, file)
 write("production.csv", "date,model,units", [(day(i), "Car", 1) for i in range(31)])
 
@@ -69,4 +73,6 @@ for count in (1_000 * 2**n for n in range(6)):
     for shape, statement in SHAPES.items():
         for command, seconds in costs(count, statement).items():
             limit = 0.5 + 5 * usual[command]
-            assert seconds < limit, f"{count} {shape}: {command} took {seconds:.1f} s, over {limit:.1f}"
+            assert seconds < limit, (
+                f"{count} {shape}: {command} took {seconds:.1f} s, over {limit:.1f}"
+            )
