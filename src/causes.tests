@@ -42,6 +42,14 @@ test "of two statements that say the same thing, the first by id is named" {
   expect causes_of(each("{first}\n{second}", "{second}\n{first}")) == ["S-a"]
 }
 
+test "a statement isn't named if one that's needed anyway covers its days" {
+  added = """
+    S-a,Fab,chip,US,2026-01-10,2026-01-10
+    S-b,Fab,chip,US,2026-01-10,2026-01-20
+    """
+  expect causes_of(added) == ["S-b"]
+}
+
 test "a statement whose gain on one day is its loss on another isn't a cause" {
   // The 4 seats in each of 60 Sedans are worth what the 6 mats in each of 40 are.
   loaded = evidence.parse(
