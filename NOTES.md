@@ -1,34 +1,10 @@
 # Notes
 
 ## Open questions about the spec
-The spec is a brief, so these are decisions that the owner should confirm.
-
-- **What is a part's date?** It's the day on which the vehicle that holds it was built. The files
-  have no purchase dates or stock.
-- **What is a model's value?** Its price in the month's price list, which is its whole cost, parts
-  included. What a model or a subassembly costs beyond its parts is the carmaker's own work, and
-  counts as regional with no statement. Something made outside the region has to be loaded as a
-  bought part.
-- **Should there be a limit on that own work?** There's none, so a part that's left out of a parts
-  list counts as regional, with no warning. Without its gearbox's row, the example's January is 96%
-  and not 81%. The rules could give the most own work to expect, or a bought part that's priced but
-  in no list could get a warning, which would be noisy if the price list is the whole company's.
-- **What is a subassembly's status?** If the rules give it a threshold and it meets it, it's
-  originating, and all of its value counts as regional. If it falls short, its regional part still
-  counts, unless the rules say `roll_down`. With no threshold, it just passes its parts through.
-- **Does a withdrawal reach back?** Yes. A withdrawn statement covers no date at all.
-- **What if two statements for a part disagree?** The part is foreign on the days when either one
-  names a country outside the region.
-- **How much is still to be built?** The rules give each model's planned units for the year. Those
-  not yet built are valued at the model's average in the latest month that built any, however few.
-  If the example's February builds just one 300.00 shell, the share needed falls from 74.46% to
-  38.64%. The year's average, or a planned value in the rules, would be steadier.
-- **Is a room that rests on the forecast enough?** No figure could be safe for every way that the
-  year might go, so rule 4 has conditions. The report shows the forecast, but keeps no margin for
-  its being wrong, and doesn't say how near each subassembly is to its own threshold. After the
-  example's January it shows 1,309.09 a vehicle, but buying the 120.00 pump abroad uses 1,320.00 and
-  misses the year. Nor does it say that statements which are about to end will use some of the room.
-- **Which year?** The calendar year.
+- **Should a skipped month count when parts stop being regional?** The forecast treats it as still
+  to come, but the table looks only at the days after the year's latest loaded month. So with
+  January and March loaded, a part that's uncovered just in February isn't listed, and once December
+  is loaded none is. The table could look at every month that isn't loaded.
 
 ## Rules that must always hold
 1. A part without a statement covering its date counts as foreign, and a withdrawn statement covers
@@ -39,13 +15,37 @@ The spec is a brief, so these are decisions that the owner should confirm.
 4. If I stay within the room, or reach the share needed from now on, the model makes its threshold,
    provided that the rest of the year is what the report says is still to build, in units and in
    value, and that the evidence for past months stands. Room and share are measured after
-   subassemblies change status, so a part that tips one uses more room than its price.
+   subassemblies change status, so a part that tips one uses more room than its price. Both start
+   from the model's basis month, and neither keeps a hidden margin.
 5. A reported month never changes without a revision that names the cause, and always agrees with
    the evidence now on file.
 6. Evidence that I've loaded is never lost or counted twice, and a command that's refused or
    interrupted is never half done.
+7. A subassembly that loses its margin still meets its threshold, and one that loses a cent more
+   doesn't.
+8. No part that belongs in the table of parts that stop being regional is missed, or dated late.
 
 ## Other rules
+- The year is the calendar year, and a part's date is the day on which its vehicle was built.
+- A model's value is its price in the month's price list, parts included. What a model or a
+  subassembly costs beyond its parts is the carmaker's own work, which counts as regional with no
+  statement and has no limit. Something made outside the region has to be loaded as a bought part.
+- A subassembly with no threshold just passes its parts through.
+- A withdrawal reaches back, so a withdrawn statement covers no date at all.
+- If two statements for a part disagree, it's foreign on the days when either one names a country
+  outside the region.
+- A model's basis month is the latest that built at least a tenth as many of it as its busiest
+  loaded month of that year. The planned units that aren't built yet are valued at that month's
+  average. A month that's passed over still counts in the year to date.
+- A model with a "Sourcing room" line, even "NONE", gets two tables before its missing statements.
+  Each shows at most `--top` rows, omits anything worth nothing, and is left out if it's empty.
+  - *Subassemblies nearest their thresholds* is for the last day of the basis month on which the
+    model was built. It has those that meet their thresholds that day, and are at any depth in any
+    of the model's vehicles of that month. The smallest margin comes first, and ties go by name.
+  - *Parts that stop being regional* has each bought part that was regional in any of those
+    vehicles, and that the statements on file leave foreign on a day of the year after the year's
+    latest loaded month. A part goes by its supplier in the basis month. The most covered comes
+    first, and ties go by supplier and then part.
 - A part has one supplier and one price in a month. For two sources, or a change in the middle of a
   month, use two part names and a variant for each.
 - Amounts are in one currency and in whole cents, quantities are whole, and a threshold has at most
@@ -60,6 +60,10 @@ The spec is a brief, so these are decisions that the owner should confirm.
 - Only what the month's vehicles use has to be priced. A row with 0 units builds nothing.
 - A parts list that's in no vehicle gets a warning, unless it's that of a model that built nothing.
   A row with 0 units for it silences the warning.
+- A price gets a warning if its name is nowhere in parts.csv, and is neither a model in the rules
+  nor a variant in production.csv, even one with 0 units. That's the last line from `load`, and from
+  `rules` for the year's latest month. It names the ten dearest, with ties by name, and counts the
+  rest. It refuses nothing and changes no figure.
 - A vehicle is never rolled up or down itself, even if its name also has a subassembly's rule.
 - A statement's id belongs to one supplier. Parts can be added to it, but what it says of a part
   can't change, and once it's withdrawn it stays so. A replacement needs a new id.
