@@ -37,7 +37,9 @@ So the report ends:
 *Gain* is the regional value that this one statement would add, if it named a country in the region.
 It includes any subassembly that would change status, so gains don't add up. For the same reason,
 moving a part inside a subassembly can use more of the room than its price. The lines about the rest
-of the year are forecasts, from the planned units and the latest month's average vehicle.
+of the year are forecasts, from the planned units and the average vehicle of the model's *basis
+month*. That's the latest month that built at least a tenth as many as its busiest of the year. A
+year's only month is its basis, however small.
 
 ## Commands
 | Command | What it does |
@@ -89,7 +91,7 @@ reaches a threshold just when those do. A model's year adds up each of its loade
 last reported. The counts of vehicles in which a subassembly was originating are only tested.
 
 **4. The rest of the year.** The room so far is right to the cent. What's still to build is the plan
-less what's been built, at the average of the latest month that built any. If the rest of the year
+less what's been built, at the average of the basis month. If the rest of the year
 is those units and is worth that, then reaching the share needed, or keeping within the foreign
 value allowed or the sourcing room, makes the threshold. The amounts are right to the cent, and the
 share is rounded up by less than a hundredth of a percent. All three are measured after

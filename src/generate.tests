@@ -38,7 +38,7 @@ pub fn random_rules(edit rng: Rng, year: Int) -> Rules {
 
   for name in models {
     threshold = rules.Hundredths.units(rng.below(10_001))
-    model_rules[name] = ModelRule { threshold, planned_units: rng.below(30) }
+    model_rules[name] = ModelRule { threshold, planned_units: rng.below([30, 500][rng.below(2)]) }
   }
 
   region: List<input.Country> = if rng.below(4) == 0 { ["US"] } else { ["US", "MX"] }
@@ -82,12 +82,15 @@ pub fn random_month(edit rng: Rng, when: YearMonth) -> Evidence {
     values[parent] = cents
   }
 
+  // Beside a busy month, the others are near a tenth of it, on either side.
+  pace = if rng.below(3) == 0 { 10 } else { 1 }
   for date in build_days(when) {
     for model in models {
-      month.production.push(Production { date, model, variant: none, units: rng.below(3) })
+      month.production.push(Production { date, model, variant: none, units: pace * rng.below(3) })
     }
 
-    month.production.push(Production { date, model: "Car", variant: "z", units: rng.below(2) })
+    units = pace * rng.below(2)
+    month.production.push(Production { date, model: "Car", variant: "z", units })
   }
 
   month

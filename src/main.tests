@@ -42,6 +42,24 @@ fn with_january(scene: fn()) {
   })
 }
 
+// The machine has the example's files, and a ledger with its rules.
+fn with_example(scene: fn()) {
+  with_files(() => {
+    for (name, contents) in example { write_file(name, contents) }
+    _ = output("rules rules.json")
+    scene()
+  })
+}
+
+fn file_text(path: Str) -> Text { read_file(path) else panic("the test wrote that file") }
+
+fn add_rows(path: Str, rows: [Str]) { write_file(path, "{file_text(path)}{rows.join("\n")}\n") }
+
+fn replace_in(path: Str, was: Str, now: Str) {
+  expect file_text(path).contains(was)
+  write_file(path, file_text(path).replace(was, now))
+}
+
 // What a command prints, with DATE for the day on which it ran. It has to succeed.
 fn output(command: Str) -> Text {
   result = run_command(command)
@@ -219,9 +237,7 @@ test "a revision names just the late statements that made a difference" with sce
 }
 
 test "a statement for a part of an engine that's originating anyway isn't named" with scenarios {
-  with_files(() => {
-    for (name, contents) in example { write_file(name, contents) }
-    _ = output("rules rules.json")
+  with_example(() => {
     _ = output("load 2026-01 2026-01")
     _ = output("load 2026-02 2026-02")
     _ = output("withdraw WI-4 --reason audit")
@@ -396,6 +412,57 @@ test "the share needed is for the plan, and is worked out again when that change
     write_file("rules.json", rules_json.replace("400", "800"))
     _ = output("rules rules.json --reason 'a second shift'")
     expect output("report").contains("Share needed from now on: 74.29%")
+  })
+}
+
+test "one small month doesn't set the forecast, but counts in the year to date" with scenarios {
+  with_example(() => {
+    write_file("2026-02/production.csv", "date,model,variant,units\n2026-02-23,Sedan,Shell,1\n")
+    add_rows("2026-02/parts.csv", ["Shell,seat,1"])
+    _ = output("load 2026-01 2026-01")
+    _ = output("load 2026-02 2026-02")
+    expect output("report") == """
+      Sedan in 2026, with a threshold of 75.00%
+
+        Month    Built          Value       Regional   Share  Year to date  Revised by
+        2026-01  1,000  20,000,000.00  16,200,000.00  81.00%        81.00%
+        2026-02      1         300.00           0.00   0.00%        80.99%
+
+        Running share: 80.99%, which meets the threshold
+        Room so far: 1,199,775.00
+        Still to build: 10,999, worth 219,980,000.00 at the average for 2026-01
+        Share needed from now on: 74.46%
+        Foreign value allowed from now on: 56,194,775.00
+        Sourcing room: 1,309.08 a vehicle more can be foreign than in 2026-01
+
+        Missing statements that matter most (2 of 2):
+        Supplier  Part        From        To             Uncovered        Gain  Share with it
+        Fab       controller  2026-01-12  2026-01-26  1,200,000.00  800,000.00         84.99%
+        Comfy     seat        2026-02-23  2026-02-23        300.00      300.00         81.00%
+      """
+  })
+}
+
+table Pace        | built: List<Int> | basis: Str {
+  only_month      | [1]              | "2026-01"
+  exactly_a_tenth | [1000, 100]      | "2026-02"
+  under_a_tenth   | [1001, 100]      | "2026-01"
+  winding_down    | [1000, 100, 99]  | "2026-02"
+  starting_up     | [1, 1000, 0]     | "2026-02"
+  after_a_pause   | [1000, 1, 100]   | "2026-03"
+}
+
+test "the basis is the latest month with a tenth of the busiest, in any order of loading"
+    with scenarios {
+  pace = each(Pace.all)
+  with_example(() => {
+    for at, units in reverse pace.built {
+      write_file("2026-01/production.csv", "date,model,units\n2026-0{at + 1}-09,Sedan,{units}\n")
+      _ = output("load 2026-0{at + 1} 2026-01")
+    }
+
+    expect output("report").contains("at the average for {pace.basis}\n")
+    expect output("report").contains("can be foreign than in {pace.basis}\n")
   })
 }
 

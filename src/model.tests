@@ -140,20 +140,27 @@ fn least(low: Int, high: Int, passes: fn(Int) -> Bool) -> Int {
   from
 }
 
+// The latest month that built at least a tenth as many as each of the year's others.
+fn World.basis(self, year: Int, model: Str) -> YearMonth? {
+  built = @months
+    .map((when, month) => (when, @figures(month, model).units))
+    .filter(((when, units)) => when.year == year and units > 0)
+  built.filter(one => built.all(other => one.1 * 10 >= other.1)).map(one => one.0).max()
+}
+
 // What the report should say of where a model stands. Each amount is found by trying numbers.
 pub fn World.position(self, year: Int, model: Str) -> List<Text> {
   rule = @rules[year].models[model]
-  var units = 0, value = 0, regional = 0, latest: YearMonth? = none
+  var units = 0, value = 0, regional = 0
   for when, month in @months {
     built = @figures(month, model)
     if when.year != year or built.units == 0 { continue }
     units += built.units
     value += built.value
     regional += built.regional
-    latest = max(latest else when, when)
   }
 
-  basis = latest else return ["Nothing has been built."]
+  basis = @basis(year, model) else return ["Nothing has been built."]
   threshold = rule.threshold.units
   room = regional - least(0, value, cents => cents * 10_000 >= value * threshold)
   verdict = if room >= 0 { "meets" } else { "is short of" }
@@ -172,9 +179,9 @@ pub fn World.position(self, year: Int, model: Str) -> List<Text> {
   so_far + rest_of_year(year_so_far, rule, basis, @figures(@months[basis], model))
 }
 
-fn rest_of_year(so_far: Figures, rule: ModelRule, basis: YearMonth, latest: Figures) -> List<Text> {
+fn rest_of_year(so_far: Figures, rule: ModelRule, basis: YearMonth, usual: Figures) -> List<Text> {
   left = rule.planned_units - so_far.units
-  worth = left * latest.value / latest.units
+  worth = left * usual.value / usual.units
   value = so_far.value + worth
   goal = value * rule.threshold.units
   lacking = least(0, value, cents => (so_far.regional + cents) * 10_000 >= goal)
@@ -192,12 +199,9 @@ fn rest_of_year(so_far: Figures, rule: ModelRule, basis: YearMonth, latest: Figu
 
   needed = least(0, 10_000, share => so_far.regional * 10_000 + worth * share >= goal)
   allowed = worth - lacking
-  foreign = latest.value - latest.regional
-  room = least(
-    -value,
-    value,
-    more => (foreign + more * latest.units) * left > allowed * latest.units,
-  ) - 1
+  foreign = usual.value - usual.regional
+  room =
+    least(-value, value, more => (foreign + more * usual.units) * left > allowed * usual.units) - 1
   [
     to_build,
     "Share needed from now on: {percent(needed)}",

@@ -94,13 +94,13 @@ pub fn Standing.future(self) -> Future {
     :remaining(rest, prospect) => @months.size < 12
       and rest.units > 0
       and built + rest.units == @planned_units
-      and @is_latest_built(rest.basis)
+      and @is_basis(rest.basis)
       and is_at_average(rest)
       and @is_sound(rest, prospect)
   }
 
   if @months.size == 12 { return :year_is_complete }
-  basis = @months.last_where(each => each.figures.units > 0) else return :nothing_built
+  basis = @basis() else return :nothing_built
   if @built() >= @planned_units { return :plan_is_used_up }
 
   units = @planned_units - @built()
@@ -113,6 +113,19 @@ pub fn Standing.future(self) -> Future {
   :remaining(remainder, @prospect(remainder))
 }
 
+// The month that the forecast rests on. A small one may be nothing like the rest of the year, so
+// this is the latest that built at least a tenth as many as the busiest.
+fn Standing.basis(self) -> read ReportedMonth? {
+  claim if result is some(basis) {
+    @is_basis(basis)
+  } else {
+    every each in @months { each.figures.units == 0 }
+  }
+
+  busiest = try @months.map(each => each.figures.units).max()
+  @months.last_where(each => each.figures.units > 0 and each.figures.units * 10 >= busiest)
+}
+
 fn Standing.prospect(self, rest: Remainder) -> Prospect {
   require rest.units > 0, rest.basis.figures.units > 0
   claim @is_sound(rest, result)
@@ -123,20 +136,26 @@ fn Standing.prospect(self, rest: Remainder) -> Prospect {
     :nothing => :secured
     :out_of_reach => :out_of_reach(-allowed)
     :share(share) => {
-      latest = rest.basis.figures
+      basis = rest.basis.figures
       room =
-        outlook.room_per_vehicle(allowed, rest.units, latest.value - latest.regional, latest.units)
+        outlook.room_per_vehicle(allowed, rest.units, basis.value - basis.regional, basis.units)
       :open(Target { share, foreign_allowed: allowed, room })
     }
   }
 }
 
-spec fn Standing.is_latest_built(self, basis: ReportedMonth) -> Bool {
+spec fn Standing.is_basis(self, basis: ReportedMonth) -> Bool {
   basis.figures.units > 0
     and @months.any(each => identical(each, basis))
+    and not @is_small(basis)
     and every each in @months {
-      if each.month > basis.month { each.figures.units == 0 }
+      if each.month > basis.month { @is_small(each) }
     }
+}
+
+// Some month built more than ten times as many.
+spec fn Standing.is_small(self, month: ReportedMonth) -> Bool {
+  any other in @months { other.figures.units > 10 * month.figures.units }
 }
 
 // The value is rounded down to a cent.
