@@ -68,6 +68,10 @@ meets its threshold counts as wholly regional. One that doesn't keeps its region
 | prices.csv | part, supplier, price | A model or subassembly has no supplier. Its price is its whole value, parts included, and the excess over its parts is regional. With no row, it's worth just its parts. |
 | statements.csv | statement, supplier, part, country, from, to | Optional. Statements are remembered. They cover vehicles built from `from` through `to`. |
 
+A part that's left out of a parts list counts as the carmaker's own work, so a price that's in no
+parts list gets a warning. A part that's dropped from only some lists, or from the prices too, gets
+none.
+
 [NOTES.md](NOTES.md) has the decisions that were made where the spec is silent.
 
 ## What's proved, and what's only tested

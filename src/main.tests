@@ -560,6 +560,40 @@ test "a model's parts list gets a warning if its variants don't include it" with
   })
 }
 
+const unlisted = "Warning: these are priced, but in no parts list:"
+
+test "a part that drops out of the parts lists gets a warning, which changes no figure"
+    with scenarios {
+  with_example(() => {
+    replace_in("2026-01/parts.csv", "Sedan,gearbox,1\n", "")
+    expect output("load 2026-01 2026-01").lines().last_items(2) == [
+      "  2026-01 Sedan: 96.00% (19,200,000.00 of 20,000,000.00, 1,000 built)",
+      "{unlisted} gearbox",
+    ]
+    expect output("load 2026-01 2026-01") == "{unchanged}\n{unlisted} gearbox"
+
+    replace_in("rules.json", "engine", "motor")
+    expect output("rules rules.json --reason rename").lines().last_items(2) == [
+      "Warning: these subassemblies are in the rules, but have no parts list: motor",
+      "{unlisted} gearbox",
+    ]
+  })
+}
+
+test "the ten dearest of the prices that are in no parts list are named" with scenarios {
+  with_example(() => {
+    replace_in("2026-01/prices.csv", "Sedan,,", "sedan,,")
+    replace_in("rules.json", `"Sedan":`, `"Van": { "threshold": 75, "planned_units": 1 }, "Sedan":`)
+    add_rows("2026-01/prices.csv", ["Van,,30000.00"])
+    for letter in "jihgfedcba".chars { add_rows("2026-01/prices.csv", ["clip-{letter},Fab,0.05"]) }
+    add_rows("2026-01/prices.csv", ["wheel,Fab,90.00"])
+    _ = output("rules rules.json --reason van")
+    _ = output("load 2026-01 2026-01")
+    names = "sedan, wheel, clip-a, clip-b, clip-c, clip-d, clip-e, clip-f, clip-g, clip-h"
+    expect output("load 2026-01 2026-01") == "{unchanged}\n{unlisted} {names} and 2 more"
+  })
+}
+
 test "a damaged ledger is left as it is" with scenarios {
   with_files(() => {
     write_file("ledger.json", `{"journal":{"entries":[`)

@@ -4,6 +4,9 @@ import ./evidence { Evidence }
 import ./rules { Rules }
 import ./statements { Register, Statement }
 
+// The price list may be the whole company's, so its warning names only this many.
+const max_prices_named = 10
+
 // A misspelled parent takes its parts out of the vehicle, and a misspelled rule never applies.
 pub fn about_month(month: Evidence, year_rules: Rules) -> List<Text> {
   parents = Set.of(month.parts.map(row => Text(row.parent)))
@@ -22,6 +25,30 @@ pub fn about_month(month: Evidence, year_rules: Rules) -> List<Text> {
     year_rules.subassemblies.keys().map(name => Text(name)).filter(name => not parents.has(name))
   naming("these parts lists aren't in any vehicle, so they aren't counted", unused)
     + naming("these subassemblies are in the rules, but have no parts list", unmatched)
+    + about_prices(month, year_rules)
+}
+
+// A part that has dropped out of the parts lists counts as the carmaker's own work.
+fn about_prices(month: Evidence, year_rules: Rules) -> List<Text> {
+  var known = Set<Text>()
+  for row in month.parts {
+    known.add(row.parent)
+    known.add(row.part)
+  }
+
+  for row in month.production {
+    if row.variant is some(variant) { known.add(variant) }
+  }
+
+  unlisted = month.prices
+    .filter(row => not known.has(row.part) and not year_rules.models.has(row.part))
+    .sorted_by(row => (-row.price.units, row.part[..]))
+  if unlisted.is_empty() { return [] }
+
+  names = unlisted.first_items(max_prices_named).map(row => Text(row.part))
+  more = unlisted.size - names.size
+  rest: Text = if more > 0 { " and {more.with_commas()} more" } else { "" }
+  ["Warning: these are priced, but in no parts list: {names.join(", ")}{rest}"]
 }
 
 // `register` already has the statements that were loaded.

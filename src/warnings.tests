@@ -2,6 +2,7 @@ import random
 import time { YearMonth }
 import ./generate { random_calendar, random_month, random_rules, random_statements }
 import ./model { made, models }
+import ./samples { january, parts_csv, prices_csv }
 
 // The names that the warning with this wording lists.
 fn named_in(warnings: [Text], wording: Str) -> List<Text> {
@@ -26,6 +27,52 @@ test "no parts list goes uncounted without a word, unless production explains it
     expect is_explained or named.any(whole => is_within(month, list, whole))
     expect not (is_explained and named.has(list))
   }
+}
+
+// The warnings for the sample January, with these rows added to its prices and its production.
+fn about_january(prices: [Text], production: [Text] = []) -> List<Text> {
+  month = evidence.parse(
+    january,
+    "date,model,variant,units\n2026-01-10,Sedan,,1\n{production.join("\n")}",
+    parts_csv,
+    "{prices_csv}\n{prices.join("\n")}",
+  )
+  about_month(month, samples.year_rules())
+}
+
+test "a variant's price needs no parts list, but that of a model outside the rules does" {
+  warnings = about_january(
+    ["Sport,,9.00", "Coupe,,8.00", "sticker,Fab,0.00"],
+    [
+      "2026-01-10,Sedan,Sport,0",
+      "2026-01-10,Coupe,,0",
+    ],
+  )
+  expect named_in(warnings, "are priced") == ["Coupe", "sticker"]
+}
+
+test "prices are counted only from the eleventh" {
+  (count, ending) = each((10, "p1, p0"), (11, "p2, p1 and 1 more"), (1010, "p1000 and 1,000 more"))
+  expect about_january(List.filled_by(count, at => "p{at},Fab,{at}"))[0].ends_with(ending)
+}
+
+test "a price is named just when no parts list, model or variant has its name" (seed: u32) {
+  var rng = random.new(seed)
+  var month = random_month(edit rng, YearMonth { year: 2027, month: 1 })
+  month.parts.retain(_ => rng.below(5) == 0)
+  month.production.retain(_ => rng.below(3) == 0)
+
+  var expected = List<Text>()
+  for price in Set.of(month.prices.map(row => row.price.units)).keys().sorted().reversed() {
+    names = month.prices.filter(row => row.price.units == price).map(row => Text(row.part))
+    expected.append(names.sorted().filter(name => {
+      month.parts.all(row => row.parent != name and row.part != name)
+        and month.production.all(row => row.variant != name)
+        and not models.has(name)
+    }))
+  }
+
+  expect named_in(about_month(month, random_rules(edit rng, 2027)), "are priced") == expected
 }
 
 test "a disagreement names just those statements that a loaded one is at odds with" (seed: u32) {
