@@ -38,7 +38,7 @@ data Correction {
 data Selection {
   year: time.Year?,  // if not that of the latest month loaded
   model: Text?,      // show only this model
-  top: Top = 10,     // how many missing statements to list for each model
+  top: Top = 10,     // how many subassemblies, parts and missing statements to list for each model
 }
 
 type Top = Int where it >= 1

@@ -345,6 +345,10 @@ test "the report follows a model through a withdrawal" with scenarios {
         Foreign value allowed from now on: 80,000.00
         Sourcing room: 66.66 a vehicle more can be foreign than in 2026-01
 
+        Subassemblies nearest their thresholds on 2026-01-20 (1 of 1):
+        Subassembly   Share  Threshold  Margin
+        engine       75.00%     75.00%    0.00
+
         Missing statements that matter most (1 of 1):
         Supplier  Part  From        To          Uncovered       Gain  Share with it
         Fab       chip  2026-01-10  2026-01-20  30,000.00  20,000.00        100.00%
@@ -415,6 +419,115 @@ test "the share needed is for the plan, and is worked out again when that change
   })
 }
 
+// The example's two months, but for more statements, and a variant that's built on one early day.
+fn with_sport(scene: fn()) {
+  with_example(() => {
+    replace_in(
+      "rules.json",
+      `"engine":`,
+      `"cooler": {"threshold": 62.51, "roll_down": true}, "spoiler": {"threshold": 50}, "engine":`,
+    )
+    replace_in("2026-01/statements.csv", "US,2026-01-01,2026-12-31", "US,2026-01-01,2026-02-28")
+    replace_in("2026-01/statements.csv", "CA,2026-01-01,2026-12-31", "CA,2026-01-01,2026-06-30")
+    add_rows("2026-01/statements.csv", [
+      "FO-3,Foundry,block,US,2026-07-01,2027-06-30",
+      "FL-10,Flow,pump,CN,2026-12-31,2027-12-31",
+    ])
+    write_file(
+      "2026-02/production.csv",
+      """
+        date,model,variant,units
+        2026-02-09,Sedan,,400
+        2026-02-09,Sedan,Sport,100
+        2026-02-23,Sedan,,500
+        2026-02-27,Sedan,,0
+        """,
+    )
+    add_rows("2026-02/parts.csv", ["Sport,Sedan,1", "Sport,cooler,1", "Sport,spoiler,1"])
+    add_rows("2026-02/parts.csv", ["cooler,hose,1", "cooler,pump,2", "spoiler,hose,3"])
+    add_rows("2026-02/prices.csv", ["hose,Tubo,60.01"])
+    _ = output("rules rules.json --reason sport")
+    _ = output("load 2026-01 2026-01")
+    _ = output("load 2026-02 2026-02")
+    scene()
+  })
+}
+
+// What a report with one model prints from its sourcing room on.
+fn from_room(command: Str) -> Text { output(command).cut_text("  Sourcing room: ").1 else "" }
+
+test "the room is followed by what could use it up, in any of the month's vehicles" with scenarios {
+  with_sport(() => {
+    expect from_room("report") == """
+      773.39 a vehicle more can be foreign than in 2026-02
+
+        Subassemblies nearest their thresholds on 2026-02-23 (2 of 2):
+        Subassembly   Share  Threshold  Margin
+        engine       76.00%     75.00%   50.00
+        cooler       79.99%     62.51%   52.46
+
+        Missing statements that matter most (3 of 3):
+        Supplier  Part        From        To             Uncovered          Gain  Share with it
+        Fab       controller  2026-01-12  2026-02-23  2,400,000.00  1,600,000.00         83.47%
+        Comfy     seat        2026-02-23  2026-02-23    600,000.00    600,000.00         80.97%
+        Tubo      hose        2026-02-09  2026-02-09     24,004.00     18,003.00         79.52%
+      """
+    expect from_room("report --top 1") == """
+      773.39 a vehicle more can be foreign than in 2026-02
+
+        Subassemblies nearest their thresholds on 2026-02-23 (1 of 2):
+        Subassembly   Share  Threshold  Margin
+        engine       76.00%     75.00%   50.00
+
+        Missing statements that matter most (1 of 3):
+        Supplier  Part        From        To             Uncovered          Gain  Share with it
+        Fab       controller  2026-01-12  2026-02-23  2,400,000.00  1,600,000.00         83.47%
+      """
+  })
+}
+
+test "a subassembly that's exactly at its threshold is listed, with no margin" with scenarios {
+  with_example(() => {
+    add_rows("2026-01/statements.csv", ["CO-4,Comfy,seat,MX,2026-03-01,2026-12-31"])
+    write_file("2026-02/production.csv", "date,model,units\n2026-02-09,Sedan,100\n")
+    replace_in("2026-02/prices.csv", "Wirbel,800.00", "Wirbel,850.00")
+    _ = output("load 2026-01 2026-01")
+    _ = output("load 2026-02 2026-02")
+    expect from_room("report") == """
+      1,321.10 a vehicle more can be foreign than in 2026-02
+
+        Subassemblies nearest their thresholds on 2026-02-09 (1 of 1):
+        Subassembly   Share  Threshold  Margin
+        engine       75.00%     75.00%    0.00
+
+        Missing statements that matter most (1 of 1):
+        Supplier  Part        From        To             Uncovered        Gain  Share with it
+        Fab       controller  2026-01-12  2026-02-09  1,320,000.00  880,000.00         85.00%
+      """
+  })
+}
+
+test "the example's engine can lose its margin of 50.00, but not a cent more" with scenarios {
+  (turbo, share) = each(("850.00", "81.00%"), ("850.01", "74.74%"))
+  with_example(() => {
+    replace_in("2026-01/prices.csv", "Wirbel,800.00", "Wirbel,{turbo}")
+    expect output("load 2026-01 2026-01").contains("2026-01 Sedan: {share}")
+    expect output("report").contains("Subassemblies") == (turbo == "850.00")
+  })
+}
+
+test "a model with no sourcing room has no tables of what could use it up" with scenarios {
+  with_example(() => {
+    replace_in("rules.json", "12000", "2100")
+    _ = output("rules rules.json --reason plan")
+    _ = output("load 2026-01 2026-01")
+    _ = output("load 2026-02 2026-02")
+    expect output("report").contains(
+      "none, even if all the rest is foreign\n\n  Missing statements that matter most (2 of 2):\n"
+    )
+  })
+}
+
 test "one small month doesn't set the forecast, but counts in the year to date" with scenarios {
   with_example(() => {
     write_file("2026-02/production.csv", "date,model,variant,units\n2026-02-23,Sedan,Shell,1\n")
@@ -434,6 +547,10 @@ test "one small month doesn't set the forecast, but counts in the year to date" 
         Share needed from now on: 74.46%
         Foreign value allowed from now on: 56,194,775.00
         Sourcing room: 1,309.08 a vehicle more can be foreign than in 2026-01
+
+        Subassemblies nearest their thresholds on 2026-01-26 (1 of 1):
+        Subassembly   Share  Threshold  Margin
+        engine       76.00%     75.00%   50.00
 
         Missing statements that matter most (2 of 2):
         Supplier  Part        From        To             Uncovered        Gain  Share with it

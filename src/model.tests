@@ -213,3 +213,43 @@ fn rest_of_year(so_far: Figures, rule: ModelRule, basis: YearMonth, usual: Figur
     },
   ]
 }
+
+// The basis month's files, if the model has a sourcing room.
+fn World.behind_room(self, year: Int, model: Str) -> Evidence? {
+  if not @position(year, model).any(line => line.starts_with("Sourcing room")) { return none }
+  @months[try @basis(year, model)]
+}
+
+fn table_of(title: Str, header: Str, rows: [Text], top: Int) -> List<Text> {
+  if rows.is_empty() { return [] }
+  var lines: List<Text> = ["{title} ({min(top, rows.size)} of {rows.size}):", header]
+  lines.extend(rows.first_items(top))
+  lines
+}
+
+// Each margin is found by taking away a cent at a time.
+pub fn World.margin_table(self, year: Int, model: Str, top: Int) -> List<Text> {
+  month = @behind_room(year, model) else return []
+  built = month.production.filter(row => row.model == model and row.units > 0)
+  date = built.map(row => row.date).max() else panic("a basis month built some")
+
+  var rows = List<(Int, Text)>()
+  for name, rule in @rules_of(month).subassemblies {
+    if not built.any(row => pieces(month, row.variant else row.model).has(name)) { continue }
+    (value, regional) = @take_apart(month, name, date)
+    threshold = rule.threshold.units
+    if value == 0 or regional * 10_000 < value * threshold { continue }
+
+    var margin = 0
+    while (regional - margin - 1) * 10_000 >= value * threshold { margin += 1 }
+    share = percent(regional * 10_000 / value)
+    rows.push((margin, "{name} {share} {percent(threshold)} {money(margin)}"))
+  }
+
+  table_of(
+    "Subassemblies nearest their thresholds on {date}",
+    "Subassembly Share Threshold Margin",
+    rows.sorted().map(row => row.1),
+    top,
+  )
+}

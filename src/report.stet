@@ -5,32 +5,47 @@ import ./content { Content }
 import ./gaps { Missing }
 import ./journal { Entry }
 import ./ledger { Ledger }
+import ./risks { Risks }
 import ./standing { Prospect, Remainder, Standing, total }
 import ./text { money, percent }
 
-// Reports on one model, or on all that the year's rules name, with each one's `top` missing
-// statements.
+// Reports on one model, or on all that the year's rules name, with at most `top` rows in each
+// ranked table.
 pub fn year_to_date(ledger: Ledger, year: Int, only_model: Text?, top: Int) -> Text {
   all_models = ledger.facts.rules_for(year).models.keys().sorted().map(name => Text(name))
   models: List<Text> = if only_model is some(model) { [model] } else { all_models }
 
   missing = gaps.missing_statements(ledger.facts, year)
+  standings = models.map(model => Standing.new(ledger, year, model))
+  risks_by_model = risks.by_model(ledger.facts, bases_of_rooms(standings))
+
   var sections = List<Text>()
   if skipped_months(ledger.facts.months_in(year)) is some(warning) { sections.push(warning) }
-  for model in models {
-    standing = Standing.new(ledger, year, model)
+  for standing in standings {
+    model = standing.model
     sections.push("{model} in {year}, with a threshold of {percent(standing.threshold)}\n")
     if not standing.months.is_empty() {
       sections.push(month_table(standing, ledger.journal.entries))
     }
 
     sections.push(text.page(position(standing).map(line => "  {line}")))
+    if risks_by_model.get(model) is some(found) { sections.append(risk_tables(found, top)) }
     if standing.built() > 0 {
       sections.push(missing_table(missing.get(model) else [], total(standing.months), top))
     }
   }
 
   sections.join("\n")
+}
+
+// The basis month of each model that has a sourcing room.
+fn bases_of_rooms(standings: [Standing]) -> Map<Text, YearMonth> {
+  var bases = Map<Text, YearMonth>()
+  for each in standings {
+    if each.future() is :remaining(rest, :open(_)) { bases[each.model] = rest.basis.month }
+  }
+
+  bases
 }
 
 fn skipped_months(loaded: [YearMonth]) -> Text? {
@@ -107,6 +122,23 @@ fn sourcing_room(room: i128, basis: YearMonth) -> Text {
   }
 }
 
+fn risk_tables(found: Risks, top: Int) -> List<Text> {
+  var tables = List<Text>()
+  if not found.margins.is_empty() { tables.push(margin_table(found, top)) }
+  tables
+}
+
+fn margin_table(found: Risks, top: Int) -> Text {
+  var rows: List<List<Text>> = [["Subassembly", "Share", "Threshold", "Margin"]]
+  for each in found.margins.first_items(top) {
+    rows.push([each.subassembly, percent(each.share), percent(each.threshold), money(each.cents)])
+  }
+
+  title: Text = "Subassemblies nearest their thresholds on {found.last_built}"
+  heading(title, rows.size - 1, found.margins.size)
+    + indented_table(rows, [:left, :right, :right, :right])
+}
+
 fn missing_table(missing: [Missing], so_far: Content, top: Int) -> Text {
   if missing.is_empty() { return "  No statements are missing.\n" }
 
@@ -125,8 +157,12 @@ fn missing_table(missing: [Missing], so_far: Content, top: Int) -> Text {
     ])
   }
 
-  "  Missing statements that matter most ({rows.size - 1} of {missing.size.with_commas()}):\n"
+  heading("Missing statements that matter most", rows.size - 1, missing.size)
     + indented_table(rows, [:left, :left, :left, :left, :right, :right, :right])
+}
+
+fn heading(title: Str, shown: Int, count: Int) -> Text {
+  "  {title} ({shown} of {count.with_commas()}):\n"
 }
 
 fn share(content: Content) -> Text { content.share().map(percent) else "-" }
