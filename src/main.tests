@@ -456,6 +456,48 @@ fn with_sport(scene: fn()) {
 // What a report with one model prints from its sourcing room on.
 fn from_room(command: Str) -> Text { output(command).cut_text("  Sourcing room: ").1 else "" }
 
+test "after the example's January, the report shows the engine and the seat" with scenarios {
+  with_example(() => {
+    _ = output("load 2026-01 2026-01")
+    expect from_room("report") == """
+      1,309.09 a vehicle more can be foreign than in 2026-01
+
+        Subassemblies nearest their thresholds on 2026-01-26 (1 of 1):
+        Subassembly   Share  Threshold  Margin
+        engine       76.00%     75.00%   50.00
+
+        Parts that stop being regional (1 of 1):
+        Supplier  Part  Foreign from  Covered in 2026-01
+        Comfy     seat  2026-02-15          1,200,000.00
+
+        Missing statements that matter most (1 of 1):
+        Supplier  Part        From        To             Uncovered        Gain  Share with it
+        Fab       controller  2026-01-12  2026-01-26  1,200,000.00  800,000.00         85.00%
+      """
+  })
+}
+
+// The example's statement for the seat ends on 2026-02-14, and this is the next.
+table Renewal      | statement: Str                        | foreign_from: Str? {
+  in_time          | "Comfy,seat,MX,2026-02-15,2026-12-31" | none
+  for_ever         | "Comfy,seat,MX,2026-02-14,9999-12-31" | none
+  a_day_late       | "Comfy,seat,MX,2026-02-16,2026-12-31" | "2026-02-15"
+  a_day_short      | "Comfy,seat,MX,2026-02-15,2026-12-30" | "2026-12-31"
+  another_supplier | "Cushy,seat,MX,2026-02-15,2026-12-31" | "2026-02-15"
+  foreign_sooner   | "Comfy,seat,CN,2026-02-03,2026-02-03" | "2026-02-03"
+  foreign_already  | "Comfy,seat,CN,2026-01-27,2026-12-31" | "2026-02-01"
+}
+
+test "a part is foreign from the first day that its statements leave it so" with scenarios {
+  renewal = each(Renewal.all)
+  with_example(() => {
+    add_rows("2026-01/statements.csv", ["CO-4,{renewal.statement}"])
+    _ = output("load 2026-01 2026-01")
+    row = output("report").cut_text("  Comfy     seat  ").1
+    expect row?.first_bytes(10) == renewal.foreign_from
+  })
+}
+
 test "the room is followed by what could use it up, in any of the month's vehicles" with scenarios {
   with_sport(() => {
     expect from_room("report") == """
@@ -465,6 +507,12 @@ test "the room is followed by what could use it up, in any of the month's vehicl
         Subassembly   Share  Threshold  Margin
         engine       76.00%     75.00%   50.00
         cooler       79.99%     62.51%   52.46
+
+        Parts that stop being regional (3 of 3):
+        Supplier     Part  Foreign from  Covered in 2026-02
+        Press Works  body  2026-03-01          6,000,000.00
+        Comfy        seat  2026-03-01            600,000.00
+        Flow         pump  2026-12-31            144,000.00
 
         Missing statements that matter most (3 of 3):
         Supplier  Part        From        To             Uncovered          Gain  Share with it
@@ -478,6 +526,10 @@ test "the room is followed by what could use it up, in any of the month's vehicl
         Subassemblies nearest their thresholds on 2026-02-23 (1 of 2):
         Subassembly   Share  Threshold  Margin
         engine       76.00%     75.00%   50.00
+
+        Parts that stop being regional (1 of 3):
+        Supplier     Part  Foreign from  Covered in 2026-02
+        Press Works  body  2026-03-01          6,000,000.00
 
         Missing statements that matter most (1 of 3):
         Supplier  Part        From        To             Uncovered          Gain  Share with it
@@ -551,6 +603,10 @@ test "one small month doesn't set the forecast, but counts in the year to date" 
         Subassemblies nearest their thresholds on 2026-01-26 (1 of 1):
         Subassembly   Share  Threshold  Margin
         engine       76.00%     75.00%   50.00
+
+        Parts that stop being regional (1 of 1):
+        Supplier  Part  Foreign from  Covered in 2026-01
+        Comfy     seat  2026-03-01          1,200,000.00
 
         Missing statements that matter most (2 of 2):
         Supplier  Part        From        To             Uncovered        Gain  Share with it

@@ -39,15 +39,17 @@ fn World.covering(self, month: Evidence, part: Str, date: Date) -> List<Statemen
   })
 }
 
+fn World.is_regional(self, month: Evidence, part: Str, date: Date) -> Bool {
+  covering = @covering(month, part, date)
+  covering.size > 0 and covering.all(each => @rules_of(month).region.has(each.country))
+}
+
 // The value of one item, and the regional part of it, before its own threshold is applied.
 fn World.take_apart(self, month: Evidence, name: Str, date: Date) -> (Int, Int) {
   price = price_of(month, name).map(row => row.price.units)
   if bought.has(name) {
-    covering = @covering(month, name, date)
-    is_regional =
-      covering.size > 0 and covering.all(each => @rules_of(month).region.has(each.country))
     value = price else panic("bought parts have prices")
-    return (value, if is_regional { value } else { 0 })
+    return (value, if @is_regional(month, name, date) { value } else { 0 })
   }
 
   var value = 0, regional = 0
@@ -249,6 +251,36 @@ pub fn World.margin_table(self, year: Int, model: Str, top: Int) -> List<Text> {
   table_of(
     "Subassemblies nearest their thresholds on {date}",
     "Subassembly Share Threshold Margin",
+    rows.sorted().map(row => row.1),
+    top,
+  )
+}
+
+// Each part is tried on every day of the year.
+pub fn World.lapse_table(self, year: Int, model: Str, top: Int) -> List<Text> {
+  month = @behind_room(year, model) else return []
+  to_come = Date { year, month: 1, day: 1 }.through(Date { year, month: 12, day: 31 })
+    .filter(date => @months.all((when, _) => when.year != year or when.last_day() < date))
+
+  var rows = List<(Int, Text)>()
+  for price in month.prices {
+    supplier = price.supplier else continue
+    var covered = 0
+    for row in month.production {
+      if row.model != model or not @is_regional(month, price.part, row.date) { continue }
+      count = pieces(month, row.variant else row.model).count(name => name == price.part)
+      covered += count * row.units * price.price.units
+    }
+
+    from = to_come.filter(date => not @is_regional(month, price.part, date)).min() else continue
+    if covered > 0 {
+      rows.push((-covered, "{supplier} {price.part} {from} {money(covered)}"))
+    }
+  }
+
+  table_of(
+    "Parts that stop being regional",
+    "Supplier Part Foreign from Covered in {month.month}",
     rows.sorted().map(row => row.1),
     top,
   )

@@ -125,6 +125,7 @@ fn sourcing_room(room: i128, basis: YearMonth) -> Text {
 fn risk_tables(found: Risks, top: Int) -> List<Text> {
   var tables = List<Text>()
   if not found.margins.is_empty() { tables.push(margin_table(found, top)) }
+  if not found.lapses.is_empty() { tables.push(lapse_table(found, top)) }
   tables
 }
 
@@ -137,6 +138,16 @@ fn margin_table(found: Risks, top: Int) -> Text {
   title: Text = "Subassemblies nearest their thresholds on {found.last_built}"
   heading(title, rows.size - 1, found.margins.size)
     + indented_table(rows, [:left, :right, :right, :right])
+}
+
+fn lapse_table(found: Risks, top: Int) -> Text {
+  var rows: List<List<Text>> = [["Supplier", "Part", "Foreign from", "Covered in {found.basis}"]]
+  for each in found.lapses.first_items(top) {
+    rows.push([each.supplier, each.part, "{each.foreign_from}", money(each.covered)])
+  }
+
+  heading("Parts that stop being regional", rows.size - 1, found.lapses.size)
+    + indented_table(rows, [:left, :left, :left, :right])
 }
 
 fn missing_table(missing: [Missing], so_far: Content, top: Int) -> Text {

@@ -51,3 +51,13 @@ test "the subassemblies nearest their thresholds agree with the model" (seed: u3
     }
   }
 }
+
+test "the parts that stop being regional agree with the model" (seed: u32) {
+  (world, ledger) = random_ledger(seed)
+  for year in years {
+    for top in [1, 9] {
+      expect tables_in(report.year_to_date(ledger, year, none, top), "Parts")
+        == models.flat_map(model => world.lapse_table(year, model, top))
+    }
+  }
+}
