@@ -6,6 +6,7 @@ import os
 import random
 import subprocess
 import time
+from datetime import date, timedelta
 
 PARTS, SUBASSEMBLIES, SYSTEMS, MODELS = 30_000, 3_000, 300, 10
 STATEMENTS = "statement,supplier,part,country,from,to"
@@ -78,6 +79,31 @@ statements = [
     for i in range(PARTS) if i % 10
 ]
 
+
+# Until the year is complete, each model has a sourcing room and the tables that go with it.
+def check_risks(month):
+    lines = run("report", "--top", str(PARTS)).splitlines()
+    assert sum("nearest their thresholds" in line for line in lines) == MODELS
+    starts = [at for at, line in enumerate(lines) if "Parts that stop being regional" in line]
+    assert len(starts) == MODELS
+
+    lists = {}
+    for parent, part, _ in parts:
+        lists.setdefault(parent, []).append(part)
+    ends = {part: to for _, _, part, country, _, to in statements if country == "MX"}
+    for model, start in zip(models, starts):
+        inside = {name for owner, name in variants if owner == model}
+        for _ in range(3):
+            inside = {part for parent in inside for part in lists[parent]}
+        expected = {
+            part: max(str(date.fromisoformat(to) + timedelta(1)), f"2026-{month + 1:02}-01")
+            for part, to in ends.items()
+            if part in inside and f"2026-{month:02}-01" <= to < "2026-12-31"
+        }
+        rows = [line.split() for line in lines[start + 2:lines.index("", start)]]
+        assert {part: day for _, part, day, _ in rows} == expected, model
+
+
 set_rules(2026, models, [f"system{i}" for i in range(SYSTEMS)])
 write("month/parts.csv", "parent,part,quantity", parts)
 write("month/statements.csv", STATEMENTS, statements)
@@ -91,6 +117,8 @@ for month in range(1, 13):
         (f"part{i}", f"supplier{i % 900}", f"0.{rng.randint(1, 99):02}") for i in range(PARTS)
     ])
     run("load", f"2026-{month:02}", "month")
+    if month in (1, 11):
+        check_risks(month)
 
 # The statement that matters most has to bring just the share that the report promised.
 report = run("report", "--model", "model0", "--top", "1")
