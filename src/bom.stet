@@ -191,22 +191,72 @@ pub proof fn only_one_tracing(bom: Bom, is_regional: [Bool], foreign: [Cents], c
   if count > 0 { only_one_tracing(bom, is_regional, foreign, count - 1) }
 }
 
+// Whether the part is in the whole, at any depth.
+pub spec fn Bom.is_inside(self, part: Int, whole: Int) -> Bool {
+  decreases whole - part
+
+  any parent in part + 1..whole + 1 {
+    @lists(parent, part) and (parent == whole or @is_inside(parent, whole))
+  }
+}
+
+spec fn Bom.lists(self, parent: Int, part: Int) -> Bool {
+  @items.get(parent)?.source is some(:made(components, _))
+    and any each in components { each.item == part }
+}
+
+// `found` has just the items that are in the vehicle and are worth something.
+pub spec fn Bom.are_contents(self, found: [Component], vehicle: Int) -> Bool {
+  every at, item in @items {
+    found.any(each => each.item == at) == (@is_inside(at, vehicle) and item.value > 0)
+  }
+}
+
 // Everything in one `vehicle` at any depth, with how many of it there are in all. What's worth
 // nothing is left out, so no quantity is more than the vehicle's value in cents.
 pub fn Bom.contents(self, vehicle: Size) -> List<Component> {
+  require vehicle < @items.size
+  claim @are_contents(result, vehicle)
+
   var quantities = List.filled(vehicle + 1, 0), found = List<Component>()
   quantities[vehicle] = 1
-  for at in reverse 0..=vehicle {
+  for at in reverse 0..vehicle + 1 {
+    invariant quantities.size == vehicle + 1, quantities[vehicle] == 1
+    invariant every quantity in quantities { quantity >= 0 }
+    invariant every part in 0..vehicle {
+      (quantities[part] > 0)
+        == (@items[part].value > 0 and any parent in at..vehicle + 1 {
+          @lists(parent, part) and (parent == vehicle or @is_inside(parent, vehicle))
+        })
+    }
+
+    invariant every part, item in @items {
+      found.any(each => each.item == part)
+        == (part >= at and @is_inside(part, vehicle) and item.value > 0)
+    }
+
     quantity = quantities[at]
     if quantity == 0 { continue }
     if at != vehicle { found.push(Component { item: at, quantity }) }
     :made(components, _) = @items[at].source else continue
-    for part in components {
-      if @items[part.item].value > 0 { quantities[part.item] += quantity * part.quantity }
-    }
+    @add_parts(edit quantities, components, quantity)
   }
 
   found
+}
+
+fn Bom.add_parts(self, edit quantities: [Int], components: [Component], quantity: Quantity) {
+  claim every at in 0..quantities.size {
+    if components.any(part => part.item == at) and @items[at].value > 0 {
+      quantities[at] > (old quantities)[at]
+    } else {
+      quantities[at] == (old quantities)[at]
+    }
+  }
+
+  for part in components {
+    if @items[part.item].value > 0 { quantities[part.item] += quantity * part.quantity }
+  }
 }
 
 // Losing a statement never makes anything more regional, whatever subassemblies change status.

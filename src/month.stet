@@ -22,6 +22,7 @@ pub type Month {
 }
   claim every day in @days { day.date.year_month() == @month }
   claim @bom.items.all_distinct(item => item.name[..])
+  claim every vehicle, found in @contents_by_vehicle { @bom.are_contents(found, vehicle) }
 
 // Every build, with its day.
 spec fn dated(days: [Day]) -> [(Date, Build)] {
@@ -88,6 +89,8 @@ fn add_build(edit days: List<Day>, date: Date, take build: Build) {
 }
 
 pub fn Month.contents(self, build: Build) -> [Component] {
+  claim @bom.are_contents(result, build.vehicle)
+
   @contents_by_vehicle.get(build.vehicle) else panic("each vehicle that was built has its contents")
 }
 
