@@ -1,9 +1,12 @@
 // What could use up a model's sourcing room, going by the vehicles of its basis month.
 import time { Date, YearMonth }
-import ./content { Cents, Content, Share }
+import ./bom { Bom, Item }
+import ./content { Cents, Content, Share, reaches }
 import ./ledger { Facts }
-import ./month { Month }
+import ./month { Build, Day, Month }
 import ./statements { Origin, Register }
+
+part risks_rules
 
 // One of the subassembly can lose `cents` of its regional value, and still meet its threshold.
 pub data Margin { subassembly: Text, share: Share, threshold: Share, cents: Cents }
@@ -16,30 +19,70 @@ pub data Risks { basis: YearMonth, last_built: Date, margins: List<Margin>, laps
 
 // `bases` gives each model's basis month. Each month is worked out once, for all of its models.
 pub fn by_model(facts: Facts, bases: Map<Text, YearMonth>) -> Map<Text, Risks> {
-  var found = Map<Text, Risks>()
-  for basis, models in bases.keys().group_by(model => bases[model]) {
-    month = facts.month(basis)
-    origins = month.origins(facts.register)
-    foreign_from = first_foreign_days(month, facts.register, days_to_come(facts, basis.year))
-    for model in models { found[model] = risks_of(model, month, origins, foreign_from) }
+  claim if succeeds {
+    every model, basis in bases {
+      if facts.month(basis) returns month {
+        result.get(model) is some(found) and are_right(found, model, month, facts)
+      }
+    }
   }
 
-  found
+  var by_name = Map<Text, Risks>()
+  months = Set.of(bases.values()).keys()
+  for done, basis in months {
+    invariant every model, its_basis in bases {
+      if months[..done].has(its_basis) and facts.month(its_basis) returns month {
+        by_name.get(model) is some(found) and are_right(found, model, month, facts)
+      }
+    }
+
+    models = bases.keys().filter(model => bases[model] == basis)
+    add_risks(edit by_name, models, facts.month(basis), facts)
+  }
+
+  by_name
 }
 
-fn risks_of(model: Str, month: Month, origins: [List<Origin?>], foreign_from: [Date?]) -> Risks {
-  last = month.days.find_last_where(day => day.builds.any(build => build.model == model))
-    else panic("a model was built in its basis month")
-  Risks {
-    basis: month.month,
-    last_built: month.days[last].date,
-    margins: margins(model, month, month.foreign_values(origins[last])),
-    lapses: lapses(month, covered_values(model, month, origins), foreign_from),
+// Adds the risks of each of these models, which all have this month as their basis.
+fn add_risks(edit by_name: Map<Text, Risks>, models: [Text], month: Month, facts: Facts) {
+  claim every model: Text {
+    if models.has(model) {
+      by_name.get(model) is some(found) and are_right(found, model, month, facts)
+    } else {
+      identical(by_name.get(model), (old by_name).get(model))
+    }
+  }
+
+  origins = month.origins(facts.register)
+  foreign_from = first_foreign_days(month, facts)
+  for model in models {
+    last = month.days.find_last_where(day => day.builds.any(build => build.model == model))
+      else panic("a model was built in its basis month")
+    covered = covered_values(model, month, origins)
+    prove every at, cents in covered {
+      (cents > 0) == was_covered(month, facts.register, model, at)
+    }
+
+    found = Risks {
+      basis: month.month,
+      last_built: month.days[last].date,
+      margins: margins(model, month, origins[last].map(origin => origin == :regional)),
+      lapses: lapses(month, covered, foreign_from),
+    }
+
+    prove are_right(found, model, month, facts)
+    by_name[model] = found
   }
 }
 
-// The model's subassemblies that meet their thresholds with these foreign values, nearest first.
-fn margins(model: Str, month: Month, foreign: [Cents]) -> List<Margin> {
+// The model's subassemblies that meet their thresholds when these parts are regional, nearest
+// first.
+fn margins(model: Str, month: Month, is_regional: [Bool]) -> List<Margin> {
+  claim every margin in result {
+    any at in 0..month.bom.items.size { is_margin_of(margin, month.bom, at, is_regional) }
+  }
+
+  foreign = month.bom.foreign_values(is_regional)
   var found = List<Margin>()
   for at, is_used in used_by(model, month) {
     item = month.bom.items[at]
@@ -73,38 +116,109 @@ fn used_by(model: Str, month: Month) -> List<Bool> {
 
 // The days of the year after its latest loaded month.
 fn days_to_come(facts: Facts, year: time.Year) -> List<Date> {
+  claim every date: Date { result.has(date) == is_to_come(date, facts, year) }
+  claim every later in 0..result.size, earlier in 0..later { result[earlier] < result[later] }
+
   latest = facts.months_in(year).last() else panic("a basis month is loaded")
   if latest.month == 12 { return [] }
   Date { year, month: latest.month + 1, day: 1 }.through(Date { year, month: 12, day: 31 })
 }
 
-// For each bought part, the first of these days on which it isn't regional.
-fn first_foreign_days(month: Month, register: Register, days: [Date]) -> List<Date?> {
+// For each bought part, the first day to come on which it isn't regional.
+fn first_foreign_days(month: Month, facts: Facts) -> List<Date?> {
+  claim result.size == month.bom.items.size
+  claim every at, first in result {
+    if first is some(date) { will_be_foreign(month, facts, at, date) }
+  }
+
+  claim every at, first in result {
+    every date: Date {
+      if will_be_foreign(month, facts, at, date) { first is some(from) and from <= date }
+    }
+  }
+
+  days = days_to_come(facts, month.month.year)
   month.bom.items.map(item => {
     :bought(supplier) = item.source else return none
-    origins = register.origins(supplier, item.name, month.region, days)
+    origins = facts.register.origins(supplier, item.name, month.region, days)
     days[try origins.find_where(origin => origin != :regional)]
   })
 }
 
 // For each bought part, its value in those of the model's vehicles in which it was regional.
 fn covered_values(model: Str, month: Month, origins: [List<Origin?>]) -> List<Cents> {
+  require origins.size == month.days.size
+  claim result.size == month.bom.items.size
+  claim every at, cents in result {
+    (cents > 0) == is_covered_on(month.days, origins, model, month.bom, at)
+  }
+
   var covered = List<Cents>.filled(month.bom.items.size, 0)
   for index, day in month.days {
-    for build in day.builds {
-      if build.model != model { continue }
-      for part in month.contents(build) {
-        if origins[index][part.item] != :regional { continue }
-        covered[part.item] += build.units * part.quantity * month.bom.items[part.item].value
-      }
+    invariant every at, cents in covered {
+      (cents > 0) == is_covered_on(month.days[..index], origins, model, month.bom, at)
     }
+
+    add_covered(edit covered, model, month, day.builds, origins[index])
   }
 
   covered
 }
 
+fn add_covered(
+  edit covered: [Cents],
+  model: Str,
+  month: Month,
+  builds: [Build],
+  origins: [Origin?],
+) {
+  require covered.size == origins.size == month.bom.items.size
+  claim every at, cents in covered {
+    (cents > 0)
+      == ((old covered)[at] > 0
+        or origins[at] == :regional and is_built_in(builds, model, month.bom, at))
+  }
+
+  for done, build in builds {
+    invariant every at, cents in covered {
+      (cents > 0)
+        == ((old covered)[at] > 0
+          or origins[at] == :regional and is_built_in(builds[..done], model, month.bom, at))
+    }
+
+    if build.model != model { continue }
+    spec before = covered
+    contents = month.contents(build)
+    for counted, part in contents {
+      invariant every at, cents in covered {
+        (cents > 0)
+          == (before[at] > 0
+            or origins[at] == :regional
+              and build.units > 0
+              and contents[..counted].any(each => each.item == at))
+      }
+
+      if origins[part.item] != :regional { continue }
+      covered[part.item] += build.units * part.quantity * month.bom.items[part.item].value
+    }
+  }
+}
+
 // The parts that were covered and will be foreign, with the most covered first.
 fn lapses(month: Month, covered: [Cents], foreign_from: [Date?]) -> List<Lapse> {
+  require covered.size == foreign_from.size == month.bom.items.size
+  claim every at, item in month.bom.items {
+    if item.source is :bought(_) and covered[at] > 0 and foreign_from[at] is some(date) {
+      any lapse in result { names(lapse, item) and lapse.foreign_from == date }
+    }
+  }
+
+  claim every lapse in result {
+    any at, item in month.bom.items {
+      names(lapse, item) and covered[at] > 0 and foreign_from[at] == lapse.foreign_from
+    }
+  }
+
   var found = List<Lapse>()
   for at, item in month.bom.items {
     if item.source is :bought(supplier) and covered[at] > 0 and foreign_from[at] is some(date) {
