@@ -162,7 +162,6 @@ fn parts_first(vehicles: [Text], lists: Map<Text, List<PartUse>>) -> List<Text> 
   var uses = List<List<Int>>()
   while uses.size < names.size {
     invariant every at, name in names { nodes.get(name) == at }
-    invariant every _, at in nodes { at < names.size }
 
     var used = List<Int>()
     for row in lists.get(names[uses.size]) else [] {

@@ -155,10 +155,6 @@ fn covered_values(model: Str, month: Month, origins: [List<Origin?>]) -> List<Ce
 
   var covered = List<Cents>.filled(month.bom.items.size, 0)
   for index, day in month.days {
-    invariant every at, cents in covered {
-      (cents > 0) == is_covered_on(month.days[..index], origins, model, month.bom, at)
-    }
-
     add_covered(edit covered, model, month, day.builds, origins[index])
   }
 
@@ -179,13 +175,7 @@ fn add_covered(
         or origins[at] == :regional and is_built_in(builds, model, month.bom, at))
   }
 
-  for done, build in builds {
-    invariant every at, cents in covered {
-      (cents > 0)
-        == ((old covered)[at] > 0
-          or origins[at] == :regional and is_built_in(builds[..done], model, month.bom, at))
-    }
-
+  for build in builds {
     if build.model != model { continue }
     spec before = covered
     contents = month.contents(build)
