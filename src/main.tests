@@ -568,6 +568,45 @@ test "the example's engine can lose its margin of 50.00, but not a cent more" wi
   })
 }
 
+test "ties go by name, and what's worth nothing is left out" with scenarios {
+  with_example(() => {
+    // Each kit is worth just its one part, and no kit, part or supplier is in the others' order.
+    kits = [
+      ("kit-b", "nut", "Zed"),
+      ("kit-c", "pin", "Ace"),
+      ("kit-a", "rod", "Zed"),
+      ("kit-d", "bar", "Zed"),
+      ("kit-0", "tag", "Ace"),
+    ]
+    for (kit, part, supplier) in kits {
+      replace_in("rules.json", `"engine":`, "\"{kit}\": \{\"threshold\": 50}, \"engine\":")
+      parent = if kit == "kit-d" { "engine" } else { "Sedan" }
+      add_rows("2026-01/parts.csv", ["{parent},{kit},1", "{kit},{part},1"])
+      add_rows("2026-01/prices.csv", ["{part},{supplier},{if part == "tag" { 0 } else { 2 }}"])
+      add_rows("2026-01/statements.csv", ["S-{part},{supplier},{part},US,2026-01-01,2026-06-30"])
+    }
+
+    _ = output("rules rules.json --reason kits")
+    _ = output("load 2026-01 2026-01")
+    expect from_room("report").split_text("\n\n").list()[1..3].join("\n") == """
+        Subassemblies nearest their thresholds on 2026-01-26 (5 of 5):
+        Subassembly    Share  Threshold  Margin
+        kit-a        100.00%     50.00%    1.00
+        kit-b        100.00%     50.00%    1.00
+        kit-c        100.00%     50.00%    1.00
+        kit-d        100.00%     50.00%    1.00
+        engine        76.00%     75.00%   50.00
+        Parts that stop being regional (5 of 5):
+        Supplier  Part  Foreign from  Covered in 2026-01
+        Comfy     seat  2026-02-15          1,200,000.00
+        Ace       pin   2026-07-01              2,000.00
+        Zed       bar   2026-07-01              2,000.00
+        Zed       nut   2026-07-01              2,000.00
+        Zed       rod   2026-07-01              2,000.00
+      """
+  })
+}
+
 test "a model with no sourcing room has no tables of what could use it up" with scenarios {
   with_example(() => {
     replace_in("rules.json", "12000", "2100")
