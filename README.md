@@ -1,8 +1,9 @@
 # regional
 
-Adds up a carmaker's regional content month by month. For each model it shows the running share,
-the share needed from now on, the sourcing room that's left, and the missing origin statements that
-matter most. When a statement is withdrawn, it reworks the months already reported and says why.
+Adds up a carmaker's regional content month by month. For each model it shows the running share, the
+share needed from now on, the sourcing room that's left, what could use it up, and the missing
+origin statements that matter most. When a statement is withdrawn, it reworks the months already
+reported and says why.
 
 Build it with `stet build -o tmp/regional`, and try the example:
 
@@ -28,6 +29,10 @@ So the report ends:
     Foreign value allowed from now on: 49,160,000.00
     Sourcing room: NONE; 804.00 a vehicle less has to be foreign than in 2026-02
 
+    Parts that stop being regional (1 of 1):
+    Supplier  Part  Foreign from  Covered in 2026-02
+    Comfy     seat  2026-03-01            600,000.00
+
     Missing statements that matter most (3 of 3):
     Supplier  Part        From        To             Uncovered          Gain  Share with it
     Fab       controller  2026-01-12  2026-02-23  2,400,000.00  4,240,000.00         83.50%
@@ -41,6 +46,19 @@ of the year are forecasts, from the planned units and the average vehicle of the
 month*. That's the latest month that built at least a tenth as many as its busiest of the year. A
 year's only month is its basis, however small.
 
+The room keeps no hidden margin, so two tables under it show what could use it up. The second is
+above. *Foreign from* is the first day after the year's latest loaded month on which the statements
+leave the part foreign, and *Covered* is its value in the basis month's vehicles in which it was
+regional. The first has the subassemblies that meet their thresholds, as the engine did before the
+withdrawal:
+
+    Subassemblies nearest their thresholds on 2026-02-23 (1 of 1):
+    Subassembly   Share  Threshold  Margin
+    engine       76.00%     75.00%   50.00
+
+*Margin* is the most regional value that one of them can lose and still meet its threshold. Like the
+room, it's measured after the subassemblies inside it change status.
+
 ## Commands
 | Command | What it does |
 |-|-|
@@ -48,7 +66,7 @@ year's only month is its basis, however small.
 | `load MONTH FOLDER` | Loads a month. Correcting one needs `--reason TEXT`. |
 | `statements FILE` | Adds statements that came between loads. |
 | `withdraw STATEMENT --reason TEXT` | Withdraws a statement, for all of its parts and dates. |
-| `report` | Shows the year to date. It takes `--year N`, `--model NAME` and `--top N`. |
+| `report` | Shows the year to date. It takes `--year N`, `--model NAME` and `--top N`, the most rows in each ranked table. |
 | `history` | Lists every load and revision, with its cause. |
 
 All evidence, including what's been corrected, is kept in ledger.json, or the file that `--ledger`
@@ -95,12 +113,12 @@ reaches a threshold just when those do. A model's year adds up each of its loade
 last reported. The counts of vehicles in which a subassembly was originating are only tested.
 
 **4. The rest of the year.** The room so far is right to the cent. What's still to build is the plan
-less what's been built, at the average of the basis month. If the rest of the year
-is those units and is worth that, then reaching the share needed, or keeping within the foreign
-value allowed or the sourcing room, makes the threshold. The amounts are right to the cent, and the
-share is rounded up by less than a hundredth of a percent. All three are measured after
-subassemblies change status. If the rest is worth more than its forecast, the foreign value allowed
-still holds. Nothing is proved of a year that's worth less.
+less what's been built, at the average of the basis month. If the rest of the year is those units
+and is worth that, then reaching the share needed, or keeping within the foreign value allowed or
+the sourcing room, makes the threshold. The amounts are right to the cent, and the share is rounded
+up by less than a hundredth of a percent. All three are measured after subassemblies change status.
+If the rest is worth more than its forecast, the foreign value allowed still holds. Nothing is
+proved of a year that's worth less.
 
 **5. Revisions.** Starting from an empty ledger, after any commands, each loaded month's reported
 units, value and regional value are those that the evidence now on file gives. A loaded month's
@@ -118,13 +136,24 @@ the new evidence that was given, and it never changes or removes an earlier one.
 command is saved entirely or not at all is only tested, with simulated crashes, power losses and
 commands that run at once.
 
+**7. Margins.** On the day that the table gives, each subassembly that's listed meets its threshold,
+still does after losing its margin, and doesn't after losing a cent more. Its share is rounded down.
+Choosing that day, which subassemblies are listed and their order are only tested.
+
+**8. Parts that stop being regional.** The parts that are found are just those that are worth
+something, were regional at any depth in one of the model's vehicles of the basis month, and are
+foreign on some day of the year after its loaded months. Each is given with the first such day. The
+amounts covered, the order, that none is listed twice, and that the report asks for the right models
+and months are only tested.
+
 **Gains.** In each month, a regional statement for the days when a part has none lowers the model's
 foreign value by just the gain that's worked out. Adding gains up over the year, the dates and the
 uncovered value, and the ranking are only tested.
 
-All printed text is only tested. Random loads, corrections, statements, withdrawals and revised
-rules over two years are compared with a slow model that takes each vehicle apart. That covers the
-figures, their causes, the missing statements and the report's lines on where a model stands.
+All printed text, with the warnings, is only tested. Random loads, corrections, statements,
+withdrawals and revised rules over two years are compared with a slow model that takes each vehicle
+apart. That covers the figures, their causes, the missing statements and the report's lines on where
+a model stands. The two tables under the room are compared with it on random months and statements.
 
 A year of 30,000 parts and 20 variants, built daily, takes under a second to load each month and
 about 4 seconds to report, and its ledger is 56 MB. Adding 9,000 late statements that revise all of
