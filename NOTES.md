@@ -1,10 +1,9 @@
 # Notes
 
 ## Open questions about the spec
-- **Should a skipped month count when parts stop being regional?** The forecast treats it as still
-  to come, but the table looks only at the days after the year's latest loaded month. So with
-  January and March loaded, a part that's uncovered just in February isn't listed, and once December
-  is loaded none is. The table could look at every month that isn't loaded.
+- **What's the status of a subassembly that's worth nothing?** An option can put a price on its free
+  parts. As things stand it's taken to be originating, since nothing in it is foreign. So it's listed
+  as changing status if the option leaves it short of its threshold, and not otherwise.
 
 ## Rules that must always hold
 1. A part without a statement covering its date counts as foreign, and a withdrawn statement covers
@@ -24,6 +23,11 @@
 7. A subassembly that loses its margin still meets its threshold, and one that loses a cent more
    doesn't.
 8. No part that belongs in the table of parts that stop being regional is missed, or dated late.
+9. If the days to come are built just as projected, with an option's origins and prices, the year
+   ends with that option's figures.
+10. An option that's held until the day shown meets the threshold, and one that's held until any
+    earlier day doesn't.
+11. Projecting never changes what's on file.
 
 ## Other rules
 - The year is the calendar year, and a part's date is the day on which its vehicle was built.
@@ -43,9 +47,25 @@
     model was built. It has those that meet their thresholds that day, and are at any depth in any
     of the model's vehicles of that month. The smallest margin comes first, and ties go by name.
   - *Parts that stop being regional* has each bought part that was regional in any of those
-    vehicles, and that the statements on file leave foreign on a day of the year after the year's
-    latest loaded month. A part goes by its supplier in the basis month. The most covered comes
-    first, and ties go by supplier and then part.
+    vehicles, and that the statements on file leave foreign on a day to come. A part goes by its
+    supplier in the basis month. The most covered comes first, and ties go by supplier and then
+    part.
+- The days to come are all the days of the year's months that aren't loaded, skipped ones included.
+- A projection works out all of a model's basis-month vehicles on each day to come, and multiplies
+  the average vehicle by the units still to build. Its value and its regional value are each rounded
+  down to a cent, once, and added to the year to date. The threshold is tested exactly on those two
+  totals. A model with no "Still to build" line gets the report's sentence instead, and no table.
+- An option gets a row for every projected model, in the order that its file first names it. Its
+  rows change a part only where that's bought, and not where a basis month makes it.
+  - Holding an option leaves its rows' dates alone, so a row that begins later still waits for its
+    own day.
+  - *Subassemblies that change status* has those with a threshold, at any depth in the model's
+    basis-month vehicles. They go by option, then by day, then by name.
+  - Refused, with the option and the part: a row with neither a country nor a price, or a price of
+    zero; a repeated option, part and date; and a part that no model buys for its basis month's
+    vehicles. That counts parts that are free, and models that are hidden or aren't projected.
+  - Also refused: an option that on any day to come takes a projected model's basis-month vehicles
+    past the limit on a month's value.
 - A part has one supplier and one price in a month. For two sources, or a change in the middle of a
   month, use two part names and a variant for each.
 - Amounts are in one currency and in whole cents, quantities are whole, and a threshold has at most
@@ -53,7 +73,7 @@
 - A price can be at most 10^15, and so can a model's value in a month. Units can be at most 10^12.
   These limits only keep the arithmetic exact.
 - Names are compared exactly, after the spaces around a cell are dropped. Extra columns are ignored,
-  but a `variant` column whose name has a capital is refused.
+  but a `variant` column, or an option's `price` column, is refused if its name has a capital.
 - Refused: a repeated row in production, parts or prices; a parts list that contains itself; a part
   with no price or no supplier; an item with both a supplier and a parts list; a made item that's
   priced below its parts; a vehicle worth nothing; and a model that the rules don't name.
