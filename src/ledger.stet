@@ -1,5 +1,5 @@
 // The changes that an analyst can make. Each goes through `record`, which works out its figures.
-import time { YearMonth }
+import time { Date, YearMonth }
 import ./causes
 import ./evidence { Evidence }
 import ./figures { Figures }
@@ -54,6 +54,20 @@ pub fn Facts.months_in(self, year: Int) -> List<YearMonth> {
   claim every later in 0..result.size, earlier in 0..later { result[earlier] < result[later] }
 
   @months.keys().filter(month => month.year == year).sorted()
+}
+
+// A day of the year that's in none of its loaded months.
+pub spec fn Facts.is_to_come(self, date: Date, year: Int) -> Bool {
+  date.year == year
+    and every loaded, _ in @months { loaded.year != year or loaded.month != date.month }
+}
+
+pub fn Facts.days_to_come(self, year: time.Year) -> List<Date> {
+  claim every date: Date { result.has(date) == @is_to_come(date, year) }
+  claim every later in 0..result.size, earlier in 0..later { result[earlier] < result[later] }
+
+  whole_year = Date { year, month: 1, day: 1 }.through(Date { year, month: 12, day: 31 })
+  whole_year.filter(date => not @months.has(date.year_month()))
 }
 
 // Next year's rules may be set early, so this goes by the months if there are any.

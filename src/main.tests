@@ -498,6 +498,31 @@ test "a part is foreign from the first day that its statements leave it so" with
   })
 }
 
+test "a part that's foreign just in a skipped month stops being regional" with scenarios {
+  later = each("2026-03", "2026-12")
+  with_example(() => {
+    add_rows("2026-01/statements.csv", ["CO-4,Comfy,seat,MX,2026-03-01,2026-12-31"])
+    replace_in("2026-02/production.csv", "2026-02", later)
+    _ = output("load 2026-01 2026-01")
+    _ = output("load {later} 2026-02")
+    expect from_room("report") == """
+      1,440.00 a vehicle more can be foreign than in {later}
+
+        Subassemblies nearest their thresholds on {later}-23 (1 of 1):
+        Subassembly   Share  Threshold  Margin
+        engine       76.00%     75.00%   50.00
+
+        Parts that stop being regional (1 of 1):
+        Supplier  Part  Foreign from  Covered in {later}
+        Comfy     seat  2026-02-15          1,200,000.00
+
+        Missing statements that matter most (1 of 1):
+        Supplier  Part        From        To             Uncovered          Gain  Share with it
+        Fab       controller  2026-01-12  {later}-23  2,400,000.00  1,600,000.00         85.00%
+      """
+  })
+}
+
 test "the room is followed by what could use it up, in any of the month's vehicles" with scenarios {
   with_sport(() => {
     expect from_room("report") == """

@@ -256,11 +256,15 @@ pub fn World.margin_table(self, year: Int, model: Str, top: Int) -> List<Text> {
   )
 }
 
+pub fn World.days_to_come(self, year: Int) -> List<Date> {
+  Date { year, month: 1, day: 1 }.through(Date { year, month: 12, day: 31 })
+    .filter(date => @months.all((when, _) => date < when.first_day() or when.last_day() < date))
+}
+
 // Each part is tried on every day of the year.
 pub fn World.lapse_table(self, year: Int, model: Str, top: Int) -> List<Text> {
   month = @behind_room(year, model) else return []
-  to_come = Date { year, month: 1, day: 1 }.through(Date { year, month: 12, day: 31 })
-    .filter(date => @months.all((when, _) => when.year != year or when.last_day() < date))
+  to_come = @days_to_come(year)
 
   var rows = List<(Int, Text)>()
   for price in month.prices {

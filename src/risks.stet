@@ -114,16 +114,6 @@ fn used_by(model: Str, month: Month) -> List<Bool> {
   is_used
 }
 
-// The days of the year after its latest loaded month.
-fn days_to_come(facts: Facts, year: time.Year) -> List<Date> {
-  claim every date: Date { result.has(date) == is_to_come(date, facts, year) }
-  claim every later in 0..result.size, earlier in 0..later { result[earlier] < result[later] }
-
-  latest = facts.months_in(year).last() else panic("a basis month is loaded")
-  if latest.month == 12 { return [] }
-  Date { year, month: latest.month + 1, day: 1 }.through(Date { year, month: 12, day: 31 })
-}
-
 // For each bought part, the first day to come on which it isn't regional.
 fn first_foreign_days(month: Month, facts: Facts) -> List<Date?> {
   claim result.size == month.bom.items.size
@@ -137,7 +127,7 @@ fn first_foreign_days(month: Month, facts: Facts) -> List<Date?> {
     }
   }
 
-  days = days_to_come(facts, month.month.year)
+  days = facts.days_to_come(month.month.year)
   month.bom.items.map(item => {
     :bought(supplier) = item.source else return none
     origins = facts.register.origins(supplier, item.name, month.region, days)

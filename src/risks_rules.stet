@@ -22,13 +22,6 @@ spec fn margins_are_exact(found: Risks, month: Month, register: Register) -> Boo
   }
 }
 
-// A day of the year that's after all of its loaded months.
-spec fn is_to_come(date: Date, facts: Facts, year: Int) -> Bool {
-  date.year == year and every loaded, _ in facts.months {
-    if loaded.year == year { loaded.month < date.month }
-  }
-}
-
 // The part is worth something, and one of these builds of the model has it.
 spec fn is_built_in(builds: [Build], model: Str, bom: Bom, at: Int) -> Bool {
   bom.items.get(at) is some(item) and item.value > 0 and any build in builds {
@@ -60,7 +53,7 @@ spec fn is_covered_on(
 spec fn will_be_foreign(month: Month, facts: Facts, at: Int, date: Date) -> Bool {
   month.bom.items.get(at) is some(item)
     and item.source is :bought(supplier)
-    and is_to_come(date, facts, month.month.year)
+    and facts.is_to_come(date, month.month.year)
     and not facts.register.is_regional(supplier, item.name, month.region, date)
 }
 
