@@ -29,6 +29,7 @@ type Command =
   | statements(file: cli.File)  // add statements that came between loads
   | withdraw(statement: Label, Withdrawal)  // withdraw a statement, and rework its months
   | report(Selection)  // show where each model stands
+  | project(Projecting)  // project the year's end
   | history  // list every load and revision
 
 data Correction {
@@ -42,6 +43,11 @@ data Selection {
 }
 
 type Top = Int where it >= 1
+
+data Projecting {
+  year: time.Year?,  // if not that of the latest month loaded
+  model: Text?,      // show only this model
+}
 
 data Withdrawal {
   reason: Label,  // why it's withdrawn
@@ -66,8 +72,15 @@ fn run(options: Options) -> Text {
       year = selection.year else ledger.facts.latest_year()
       report.year_to_date(ledger, year, selection.model, selection.top)
     }
+    :project(request) => project(path, request)
     :history => history.describe(store.read(path).journal.entries, 0)
   }
+}
+
+fn project(path: Path, request: Projecting) -> Text {
+  ledger = store.read(path)
+  year = request.year else ledger.facts.latest_year()
+  report.years_end(ledger, year, request.model)
 }
 
 fn set_rules(path: Path, file: cli.File, reason: Label?, now: Moment) -> Text {

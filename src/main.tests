@@ -772,6 +772,47 @@ test "with two years on file, a revision keeps to its own year and month" with s
   })
 }
 
+test "after the example's January, the projection counts the seat as foreign from 15 February"
+    with scenarios {
+  with_example(() => {
+    _ = output("load 2026-01 2026-01")
+    expect output("project") == """
+      Sedan in 2026, with a threshold of 75.00%
+
+        Still to build: 11,000 over 334 days, like those of 2026-01
+
+        At the year's end           Value        Regional   Share          Room  Result  Meets if held until
+        As things stand    240,000,000.00  181,753,293.41  75.73%  1,753,293.41  meets
+      """
+    expect_refused("project --model Coupe", "Coupe isn't a model in the rules for 2026")
+    expect_refused(
+      "project --year 2027",
+      "there are no rules for 2027; add them with `regional rules`",
+    )
+  })
+}
+
+test "a year that's complete isn't projected" with scenarios {
+  with_january(() => {
+    write_file(
+      "rules.json",
+      rules_json.replace(`"Sedan":`, `"Van": {"threshold": 75, "planned_units": 1}, "Sedan":`),
+    )
+    _ = output("rules rules.json --reason van")
+    write_file("feb/production.csv", "date,model,units\n")
+    for month in 2..=12 { _ = output("load 2026-{month.zero_pad(2)} feb") }
+    expect output("project") == """
+      Sedan in 2026, with a threshold of 75.00%
+
+        All twelve months are loaded, so that's the year's result.
+
+      Van in 2026, with a threshold of 75.00%
+
+        Nothing has been built.
+      """
+  })
+}
+
 test "a misspelled parent or rule gets a warning" with scenarios {
   with_january(() => {
     write_file("feb/parts.csv", parts_csv.replace("engine,chip", "engin,chip"))

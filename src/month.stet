@@ -121,7 +121,20 @@ pub fn Month.origins(self, register: Register) -> List<List<Origin?>> {
     }
   }
 
-  dates = @days.map(day => day.date)
+  @origins_on(register, @days.map(day => day.date))
+}
+
+// The same for any dates, as if the month's vehicles were built on them.
+pub fn Month.origins_on(self, register: Register, dates: [Date]) -> List<List<Origin?>> {
+  claim result.size == dates.size
+  claim every index, date in dates {
+    result[index].map(origin => origin == :regional) == @regional_parts(register, date)
+  }
+
+  claim every index, date in dates {
+    every at, origin in result[index] { (origin == :unstated) == @is_unstated(register, at, date) }
+  }
+
   var by_day = List.filled(dates.size, List<Origin?>.filled(@bom.items.size, none))
   for at, item in @bom.items {
     invariant every day in 0..dates.size, each in 0..@bom.items.size {

@@ -1,29 +1,28 @@
-// The year-to-date report.
+// The year-to-date report, and the projection of the year's end.
 import time { YearMonth }
 import unicode
-import ./content { Content }
+import ./content { Content, Share }
 import ./gaps { Missing }
 import ./journal { Entry }
 import ./ledger { Ledger }
+import ./projection { Projection }
 import ./risks { Risks }
 import ./standing { Prospect, Remainder, Standing, total }
 import ./text { money, percent }
+import ./year_end { YearEnd }
 
 // Reports on one model, or on all that the year's rules name, with at most `top` rows in each
 // ranked table.
 pub fn year_to_date(ledger: Ledger, year: Int, only_model: Text?, top: Int) -> Text {
-  all_models = ledger.facts.rules_for(year).models.keys().sorted().map(name => Text(name))
-  models: List<Text> = if only_model is some(model) { [model] } else { all_models }
-
+  standings = standings_of(ledger, year, only_model)
   missing = gaps.missing_statements(ledger.facts, year)
-  standings = models.map(model => Standing.new(ledger, year, model))
   risks_by_model = risks.by_model(ledger.facts, bases_of_rooms(standings))
 
   var sections = List<Text>()
   if skipped_months(ledger.facts.months_in(year)) is some(warning) { sections.push(warning) }
   for standing in standings {
     model = standing.model
-    sections.push("{model} in {year}, with a threshold of {percent(standing.threshold)}\n")
+    sections.push(model_heading(standing, year))
     if not standing.months.is_empty() {
       sections.push(month_table(standing, ledger.journal.entries))
     }
@@ -36,6 +35,35 @@ pub fn year_to_date(ledger: Ledger, year: Int, only_model: Text?, top: Int) -> T
   }
 
   sections.join("\n")
+}
+
+// Projects one model, or all that the year's rules name.
+pub fn years_end(ledger: Ledger, year: Int, only_model: Text?) -> Text {
+  standings = standings_of(ledger, year, only_model)
+  projections = projection.by_model(ledger.facts, standings)
+
+  var sections = List<Text>()
+  if skipped_months(ledger.facts.months_in(year)) is some(warning) { sections.push(warning) }
+  for standing in standings {
+    sections.push(model_heading(standing, year))
+    if standing.future() is :remaining(rest, _) {
+      sections.append(projected(projections[standing.model], rest, standing.threshold))
+    } else {
+      sections.push("  {why_no_forecast(standing)}\n")
+    }
+  }
+
+  sections.join("\n")
+}
+
+fn standings_of(ledger: Ledger, year: Int, only_model: Text?) -> List<Standing> {
+  all_models = ledger.facts.rules_for(year).models.keys().sorted().map(name => Text(name))
+  models: List<Text> = if only_model is some(model) { [model] } else { all_models }
+  models.map(model => Standing.new(ledger, year, model))
+}
+
+fn model_heading(standing: Standing, year: Int) -> Text {
+  "{standing.model} in {year}, with a threshold of {percent(standing.threshold)}\n"
 }
 
 // The basis month of each model that has a sourcing room.
@@ -76,7 +104,7 @@ fn month_table(standing: Standing, entries: [Entry]) -> Text {
 
 fn position(standing: Standing) -> List<Text> {
   so_far = total(standing.months)
-  if so_far.value == 0 { return ["Nothing has been built."] }
+  if so_far.value == 0 { return [why_no_forecast(standing)] }
 
   verdict = if so_far.meets(standing.threshold) { "meets" } else { "is short of" }
   room = so_far.room(standing.threshold)
@@ -85,16 +113,22 @@ fn position(standing: Standing) -> List<Text> {
     if room >= 0 { "Room so far: {money(room)}" } else { "Shortfall so far: {money(-room)}" },
   ]
 
-  match standing.future() {
-    :nothing_built => panic("only vehicles that were built have a value")
-    :year_is_complete => lines.push("All twelve months are loaded, so that's the year's result.")
-    :plan_is_used_up => lines.push(
-      "All {standing.planned_units.with_commas()} planned have been built. If more will be, raise planned_units in the rules."
-    )
-    :remaining(rest, prospect) => lines.append(needs(rest, prospect))
+  if standing.future() is :remaining(rest, prospect) {
+    lines.append(needs(rest, prospect))
+  } else {
+    lines.push(why_no_forecast(standing))
   }
 
   lines
+}
+
+fn why_no_forecast(standing: Standing) -> Text {
+  if standing.built() == 0 { return "Nothing has been built." }
+  match standing.future() {
+    :year_is_complete => "All twelve months are loaded, so that's the year's result."
+    :plan_is_used_up => "All {standing.planned_units.with_commas()} planned have been built. If more will be, raise planned_units in the rules."
+    :nothing_built | :remaining(_, _) => panic("this model has been built, and has no forecast")
+  }
 }
 
 fn needs(rest: Remainder, prospect: Prospect) -> List<Text> {
@@ -170,6 +204,34 @@ fn missing_table(missing: [Missing], so_far: Content, top: Int) -> Text {
 
   heading("Missing statements that matter most", rows.size - 1, missing.size)
     + indented_table(rows, [:left, :left, :left, :left, :right, :right, :right])
+}
+
+fn projected(found: Projection, rest: Remainder, threshold: Share) -> List<Text> {
+  [
+    "  Still to build: {rest.units.with_commas()} over {found.days} days, like those of {rest.basis.month}\n",
+    year_end_table(found, threshold),
+  ]
+}
+
+fn year_end_table(found: Projection, threshold: Share) -> Text {
+  rows: List<List<Text>> = [
+    ["At the year's end", "Value", "Regional", "Share", "Room", "Result", "Meets if held until"],
+    year_end_row("As things stand", found.as_things_stand, threshold, ""),
+  ]
+
+  indented_table(rows, [:left, :right, :right, :right, :right, :left, :left])
+}
+
+fn year_end_row(name: Str, end: YearEnd, threshold: Share, held_until: Str) -> List<Text> {
+  [
+    name,
+    money(end.value),
+    money(end.regional),
+    percent(end.share()),
+    money(end.room(threshold)),
+    if end.meets(threshold) { "meets" } else { "SHORT" },
+    held_until,
+  ]
 }
 
 fn heading(title: Str, shown: Int, count: Int) -> Text {
