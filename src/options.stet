@@ -1,0 +1,50 @@
+// The sourcing options that an analyst wants to try.
+import csv
+import time { Date }
+import ./evidence { Money }
+import ./input { Country, Label, Refusal, refusal }
+
+// From this day on, the part comes from this country at this price. What's empty is as things
+// stand.
+pub data Row { option: Label, part: Label, from: Date, country: Country?, price: Money? }
+
+pub Row is csv.Csv
+
+// Rows that are tried together. Each part's are in order of date.
+pub type Option { pub readonly name: Text, pub readonly by_part: Map<Text, List<Row>> }
+
+// The options are in the order that the file first names them.
+pub fn parse(file: Str, text: Str) -> List<Option> {
+  var found = List<Option>()
+  for name, rows in input.rows<Row>(file, text, ["price"]).group_by(row => Text(row.option)) {
+    found.push(Option.new(name, rows))
+  }
+
+  found
+}
+
+fn Option.new(name: Str, rows: [Row]) -> Option {
+  var by_part = Map<Text, List<Row>>()
+  for row in rows.sorted_by(row => row.from) {
+    if row.country is none and row.price is none {
+      fail refused(name, "{row.part} has neither a country nor a price")
+    }
+
+    if row.price?.units == 0 { fail refused(name, "{row.part} has a price of zero") }
+    edit earlier = by_part.get_or_insert(row.part, [])
+    if earlier.last()?.from == row.from {
+      fail refused(name, "{row.part} has two rows for {row.from}")
+    }
+
+    earlier.push(row)
+  }
+
+  Option { name, by_part }
+}
+
+pub fn refused(option: Str, why: Str) -> Refusal { refusal("option {option}: {why}") }
+
+// Of one part's rows, the latest that has begun.
+pub fn in_force(rows: [Row], date: Date) -> read Row? {
+  rows.get(rows.partition_point(row => row.from <= date) - 1)
+}
