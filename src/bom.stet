@@ -82,8 +82,15 @@ pub fn Bom.add_made(
 pub fn Item.is_short(self, foreign: Cents) -> Bool {
   require foreign <= @value
 
+  @is_short_at(@value, foreign)
+}
+
+// The same, if it were worth `value`.
+pub fn Item.is_short_at(self, value: Cents, foreign: Cents) -> Bool {
+  require foreign <= value
+
   @source is :made(_, some(rule))
-    and not Content { value: @value, regional: @value - foreign }.meets(rule.threshold)
+    and not Content { value, regional: value - foreign }.meets(rule.threshold)
 }
 
 // What an item with `foreign` cents inside adds to the foreign value of whatever holds it.
@@ -91,8 +98,15 @@ pub fn Item.passed_on(self, foreign: Cents) -> Cents {
   require foreign <= @value
   claim result == counted_as_foreign(self, foreign)
 
+  @passed_on_at(@value, foreign)
+}
+
+// The same, if it were worth `value`.
+pub fn Item.passed_on_at(self, value: Cents, foreign: Cents) -> Cents {
+  require foreign <= value
+
   :made(_, some(rule)) = @source else return foreign
-  if not @is_short(foreign) { 0 } else if rule.roll_down { @value } else { foreign }
+  if not @is_short_at(value, foreign) { 0 } else if rule.roll_down { value } else { foreign }
 }
 
 pub spec fn counted_as_foreign(item: Item, foreign: Int) -> Int {
