@@ -219,6 +219,19 @@ spec fn Bom.lists(self, parent: Int, part: Int) -> Bool {
     and any each in components { each.item == part }
 }
 
+// For each item, whether it's in any of these vehicles at any depth, even if it's worth nothing.
+pub fn Bom.inside(self, vehicles: [Size]) -> List<Bool> {
+  var is_vehicle = List.filled(@items.size, false), is_inside = List.filled(@items.size, false)
+  for vehicle in vehicles { is_vehicle[vehicle] = true }
+  for at, item in reverse @items {
+    if (is_vehicle[at] or is_inside[at]) and item.source is :made(components, _) {
+      for part in components { is_inside[part.item] = true }
+    }
+  }
+
+  is_inside
+}
+
 // `found` has just the items that are in the vehicle and are worth something.
 pub spec fn Bom.are_contents(self, found: [Component], vehicle: Int) -> Bool {
   every at, item in @items {

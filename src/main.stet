@@ -7,6 +7,7 @@ import ./evidence
 import ./history
 import ./input { Label, Refusal }
 import ./ledger { Ledger }
+import ./options as sourcing
 import ./report
 import ./rules
 import ./statements
@@ -29,7 +30,7 @@ type Command =
   | statements(file: cli.File)  // add statements that came between loads
   | withdraw(statement: Label, Withdrawal)  // withdraw a statement, and rework its months
   | report(Selection)  // show where each model stands
-  | project(Projecting)  // project the year's end
+  | project(Projecting)  // project the year's end, and try sourcing options
   | history  // list every load and revision
 
 data Correction {
@@ -45,8 +46,9 @@ data Selection {
 type Top = Int where it >= 1
 
 data Projecting {
-  year: time.Year?,  // if not that of the latest month loaded
-  model: Text?,      // show only this model
+  year: time.Year?,    // if not that of the latest month loaded
+  model: Text?,        // show only this model
+  options: cli.File?,  // a CSV file of sourcing options to try
 }
 
 data Withdrawal {
@@ -78,9 +80,15 @@ fn run(options: Options) -> Text {
 }
 
 fn project(path: Path, request: Projecting) -> Text {
+  tried = if request.options is some(file) {
+    sourcing.parse(file.text(), io.read_text(file.path()))
+  } else {
+    []
+  }
+
   ledger = store.read(path)
   year = request.year else ledger.facts.latest_year()
-  report.years_end(ledger, year, request.model)
+  report.years_end(ledger, year, request.model, tried)
 }
 
 fn set_rules(path: Path, file: cli.File, reason: Label?, now: Moment) -> Text {

@@ -792,6 +792,113 @@ test "after the example's January, the projection counts the seat as foreign fro
   })
 }
 
+fn write_options(rows: [Str]) {
+  write_file("options.csv", "option,part,from,country,price\n{rows.join("\n")}\n")
+}
+
+const try_options = "project --options options.csv"
+
+// Two years in which a Cart is exactly at its threshold, and only a Trike has a bell.
+fn with_carts(scene: fn()) {
+  with_files(() => {
+    write_file("jan/parts.csv", "parent,part,quantity\nCart,axle,1\nCart,clip,1\nTrike,bell,1\n")
+    write_file("jan/prices.csv", "part,supplier,price\nCart,,100\nTrike,,10\n")
+    add_rows("jan/prices.csv", ["axle,A,25", "bell,B,1", "clip,B,0.01"])
+    add_rows("jan/statements.csv", ["", "B-1,B,clip,US,2026-01-01,2027-12-31"])
+    carts = `
+      {"year": YEAR, "region": ["US"],
+       "models": {"Cart": {"threshold": 75, "planned_units": 2},
+                  "Trike": {"threshold": 50, "planned_units": 10}}}
+      `
+    for year in ["2026", "2027"] {
+      write_file("rules.json", carts.replace("YEAR", year))
+      write_file("jan/production.csv", "date,model,units\n")
+      add_rows("jan/production.csv", ["{year}-01-05,Cart,1", "{year}-01-05,Trike,1"])
+      _ = output("rules rules.json")
+      _ = output("load {year}-01 jan")
+    }
+
+    scene()
+  })
+}
+
+test "an option can miss by a cent, or be for a model that's hidden" with scenarios {
+  with_carts(() => {
+    write_file("options.csv", "option,part,from,country\n")
+    add_rows("options.csv", ["clip,clip,2026-12-31,CN", "bell,bell,2026-02-01,US"])
+    expect output("{try_options} --year 2026 --model Cart") == """
+      Cart in 2026, with a threshold of 75.00%
+
+        Still to build: 1 over 334 days, like those of 2026-01
+
+        At the year's end   Value  Regional   Share   Room  Result  Meets if held until
+        As things stand    200.00    150.00  75.00%   0.00  meets
+        clip               200.00    149.99  74.99%  -0.01  SHORT
+        bell               200.00    150.00  75.00%   0.00  meets
+      """
+  })
+}
+
+test "an option is refused if it takes a projected model past the limit on a month" with scenarios {
+  with_carts(() => {
+    // The Trike has 9.00 of own work, and its bell is only this dear for a day.
+    write_options(["gold,bell,2027-06-01,,999999999999991.00", "gold,bell,2027-06-02,US,"])
+    expect output(try_options).contains("  gold  ")
+    replace_in("options.csv", "991.00", "991.01")
+    expect_refused(
+      try_options,
+      "option gold: on 2027-06-01, the vehicles of 2027-01 would be worth too much to count",
+    )
+    expect output("{try_options} --model Cart").contains("  gold  ")
+
+    // That day isn't to come once its month is loaded.
+    write_file("jan/production.csv", "date,model,units\n")
+    _ = output("load 2027-06 jan")
+    expect output(try_options).contains("  gold  ")
+  })
+}
+
+test "the limit is on all of the basis month's vehicles together" with scenarios {
+  with_january(() => {
+    write_options(["gold,pump,2026-12-31,,9999999999010.00"])
+    expect output(try_options).contains("  gold  ")
+    replace_in("options.csv", "010.00", "010.01")
+    expect_refused(
+      try_options,
+      "option gold: on 2026-12-31, the vehicles of 2026-01 would be worth too much to count",
+    )
+  })
+}
+
+test "an option is refused unless its parts are bought for a basis month's vehicles"
+    with scenarios {
+  part = each("engine", "Sedan", "pomp", "spare", "decal")
+  with_january(() => {
+    // The decal is only in a month that's too small to be the basis.
+    write_file("feb/production.csv", "date,model,units\n2026-02-05,Sedan,9\n")
+    add_rows("feb/parts.csv", ["", "Sedan,decal,1"])
+    add_rows("feb/prices.csv", ["", "decal,Ace,1"])
+    add_rows("jan/prices.csv", ["", "spare,Ace,1"])
+    _ = output("load 2026-01 jan --reason spares")
+    _ = output("load 2026-02 feb")
+    write_options(["fine,pump,2026-03-01,CN,", "buy in,{part},2026-03-01,JP,4500.00"])
+    expect_refused(
+      try_options,
+      "option buy in: no model buys {part} for its basis month's vehicles",
+    )
+  })
+}
+
+test "options that can't be read refuse the whole command" with scenarios {
+  with_january(() => {
+    expect_refused(try_options, "options.csv: no such file or folder")
+    write_file("options.csv", "")
+    expect_refused(try_options, "options.csv: it has no header row")
+    write_options(["bid,pump,2026-03-01,CN,", "bid,pump,2026-03-01,,95.00"])
+    expect_refused(try_options, "option bid: pump has two rows for 2026-03-01")
+  })
+}
+
 test "a year that's complete isn't projected" with scenarios {
   with_january(() => {
     write_file(
@@ -801,7 +908,8 @@ test "a year that's complete isn't projected" with scenarios {
     _ = output("rules rules.json --reason van")
     write_file("feb/production.csv", "date,model,units\n")
     for month in 2..=12 { _ = output("load 2026-{month.zero_pad(2)} feb") }
-    expect output("project") == """
+    write_options(["bid,pump,2026-03-01,CN,"])
+    expect output(each("project", try_options)) == """
       Sedan in 2026, with a threshold of 75.00%
 
         All twelve months are loaded, so that's the year's result.

@@ -23,6 +23,9 @@ pub fn parse(file: Str, text: Str) -> List<Option> {
   found
 }
 
+// With no rows, an option is just as things stand.
+pub fn Option.unchanged() -> Option { Option { name: "as things stand", by_part: Map() } }
+
 fn Option.new(name: Str, rows: [Row]) -> Option {
   var by_part = Map<Text, List<Row>>()
   for row in rows.sorted_by(row => row.from) {

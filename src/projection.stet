@@ -1,17 +1,22 @@
 // Projects each model's year to its end, by building its basis month again on each day to come.
 import time { Date, YearMonth }
-import ./content { Cents, Content, Units }
-import ./figures { Figures }
+import ./content { Content, Units }
+import ./figures { Figures, TooLarge }
 import ./ledger { Facts }
 import ./month { Month }
+import ./options { Option }
 import ./standing { Standing, total }
+import ./trial { Baseline, Trial, Worth }
 import ./year_end { Plan, YearEnd }
 
-pub data Projection { days: Size, as_things_stand: YearEnd }
+pub data Outcome { option: Text, end: YearEnd }
+
+// There's an outcome for each option, in order.
+pub data Projection { days: Size, as_things_stand: YearEnd, outcomes: List<Outcome> }
 
 // The projection of each of these models that has vehicles still to build. Each basis month is
 // worked out once, for all of its models.
-pub fn by_model(facts: Facts, standings: [Standing]) -> Map<Text, Projection> {
+pub fn by_model(facts: Facts, standings: [Standing], tried: [Option]) -> Map<Text, Projection> {
   var plans = Map<YearMonth, List<(Text, Plan)>>()
   for each in standings {
     :remaining(rest, _) = each.future() else continue
@@ -30,9 +35,15 @@ pub fn by_model(facts: Facts, standings: [Standing]) -> Map<Text, Projection> {
     month = facts.month(basis)
     dates = facts.days_to_come(basis.year)
     fleets = its_plans.map(((model, _)) => fleet_of(model, month))
-    contents = work_out(month, facts, dates, fleets)
+    runs = work_out(month, facts, dates, fleets, [Option.unchanged()] + tried)
     for at, (model, plan) in its_plans {
-      by_name[model] = Projection { days: dates.size, as_things_stand: plan.year_end(contents[at]) }
+      by_name[model] = Projection {
+        days: dates.size,
+        as_things_stand: plan.year_end(runs[0].contents[at]),
+        outcomes: runs[1..].map(run => {
+          Outcome { option: run.option, end: plan.year_end(run.contents[at]) }
+        }),
+      }
     }
   }
 
@@ -53,24 +64,69 @@ fn fleet_of(model: Str, month: Month) -> Fleet {
   fleet
 }
 
-// For each fleet, its content on each of these dates.
-fn work_out(month: Month, facts: Facts, dates: [Date], fleets: [Fleet]) -> List<List<Content>> {
-  var contents = List.filled(fleets.size, List<Content>())
-  for origins in month.origins_on(facts.register, dates) {
-    foreign = month.foreign_values(origins)
-    for at, fleet in fleets { contents[at].push(content_of(fleet, month, foreign)) }
-  }
+// What an option gives: for each fleet, its content on each day.
+data Run { option: Text, contents: List<List<Content>> }
 
-  contents
-}
-
-fn content_of(fleet: Fleet, month: Month, foreign: [Cents]) -> Content {
-  var figures = Figures {}
-  for vehicle, units in fleet {
-    figures.add_vehicles(units, month.bom.items[vehicle].value, foreign[vehicle]) catch _ {
-      panic("these vehicles were counted when their month was loaded")
+// A day as things stand is worked out once, for all of the options.
+fn work_out(
+  month: Month,
+  facts: Facts,
+  dates: [Date],
+  fleets: [Fleet],
+  tried: [Option],
+) -> List<Run> {
+  trials = tried.map(option => Trial.new(month.bom, month.region, option))
+  var runs = tried.map(option => Run { option: option.name, contents: fleets.map(_ => []) })
+  for index, origins in month.origins_on(facts.register, dates) {
+    day = Baseline.new(month.bom, dates[index], origins.map(origin => origin == :regional))
+    for at, trial in trials {
+      runs[at].add_day(trial, day, fleets) catch _ {
+        why: Text = "on {day.date}, the vehicles of {month.month} would be worth too much to count"
+        fail options.refused(runs[at].option, why)
+      }
     }
   }
 
+  runs
+}
+
+fn Run.add_day(edit self, trial: Trial, day: Baseline, fleets: [Fleet]) {
+  worth = trial.on(day)
+  for at, fleet in fleets { @contents[at].push(content_of(fleet, worth)) }
+}
+
+// The fleet is counted as a month's vehicles are, and within the same limit.
+fn content_of(fleet: Fleet, worth: [Worth?]) -> Content {
+  var figures = Figures {}
+  for vehicle, units in fleet {
+    one = worth[vehicle] else fail TooLarge {}
+    figures.add_vehicles(units, one.value, one.foreign)
+  }
+
   figures.content()
+}
+
+// Refuses an option for a part that none of these models buys for its basis month's vehicles.
+pub fn check_parts(facts: Facts, standings: [Standing], tried: [Option]) {
+  if tried.is_empty() { return }
+
+  var models = Map<YearMonth, List<Text>>(), bought = Set<Text>()
+  for each in standings {
+    if each.basis() is some(basis) { models.get_or_insert(basis.month, []).push(each.model) }
+  }
+
+  for basis, its_models in models {
+    month = facts.month(basis)
+    is_inside = month.bom.inside(its_models.flat_map(model => fleet_of(model, month).keys()))
+    for at, item in month.bom.items {
+      if is_inside[at] and item.source is :bought(_) { bought.add(item.name) }
+    }
+  }
+
+  for option in tried {
+    for part, _ in option.by_part {
+      if bought.has(part) { continue }
+      fail options.refused(option.name, "no model buys {part} for its basis month's vehicles")
+    }
+  }
 }

@@ -5,6 +5,7 @@ import ./content { Content, Share }
 import ./gaps { Missing }
 import ./journal { Entry }
 import ./ledger { Ledger }
+import ./options { Option }
 import ./projection { Projection }
 import ./risks { Risks }
 import ./standing { Prospect, Remainder, Standing, total }
@@ -37,10 +38,11 @@ pub fn year_to_date(ledger: Ledger, year: Int, only_model: Text?, top: Int) -> T
   sections.join("\n")
 }
 
-// Projects one model, or all that the year's rules name.
-pub fn years_end(ledger: Ledger, year: Int, only_model: Text?) -> Text {
+// Projects one model, or all that the year's rules name, as things stand and with each option.
+pub fn years_end(ledger: Ledger, year: Int, only_model: Text?, tried: [Option]) -> Text {
   standings = standings_of(ledger, year, only_model)
-  projections = projection.by_model(ledger.facts, standings)
+  projection.check_parts(ledger.facts, standings_of(ledger, year, none), tried)
+  projections = projection.by_model(ledger.facts, standings, tried)
 
   var sections = List<Text>()
   if skipped_months(ledger.facts.months_in(year)) is some(warning) { sections.push(warning) }
@@ -214,10 +216,13 @@ fn projected(found: Projection, rest: Remainder, threshold: Share) -> List<Text>
 }
 
 fn year_end_table(found: Projection, threshold: Share) -> Text {
-  rows: List<List<Text>> = [
+  var rows: List<List<Text>> = [
     ["At the year's end", "Value", "Regional", "Share", "Room", "Result", "Meets if held until"],
     year_end_row("As things stand", found.as_things_stand, threshold, ""),
   ]
+  for each in found.outcomes {
+    rows.push(year_end_row(each.option, each.end, threshold, ""))
+  }
 
   indented_table(rows, [:left, :right, :right, :right, :right, :left, :left])
 }

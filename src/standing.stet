@@ -115,7 +115,7 @@ pub fn Standing.future(self) -> Future {
 
 // The month that the forecast rests on. A small one may be nothing like the rest of the year, so
 // this is the latest that built at least a tenth as many as the busiest.
-fn Standing.basis(self) -> read ReportedMonth? {
+pub fn Standing.basis(self) -> read ReportedMonth? {
   claim if result is some(basis) {
     @is_basis(basis)
   } else {
