@@ -798,6 +798,26 @@ fn write_options(rows: [Str]) {
 
 const try_options = "project --options options.csv"
 
+test "after the example's February, the pump can only be bought abroad from late November"
+    with scenarios {
+  with_example(() => {
+    _ = output("load 2026-01 2026-01")
+    _ = output("load 2026-02 2026-02")
+    expect output(try_options) == """
+      Sedan in 2026, with a threshold of 75.00%
+
+        Still to build: 10,000 over 306 days, like those of 2026-02
+
+        At the year's end           Value        Regional   Share            Room  Result  Meets if held until
+        As things stand    240,000,000.00  181,800,000.00  75.75%    1,800,000.00  meets
+        pump abroad        239,750,000.00  168,600,000.00  70.32%  -11,212,500.00  SHORT   2026-11-20
+        local gearbox      241,803,921.56  201,643,137.25  83.39%   20,290,196.08  meets
+        dearer turbo       240,629,084.96  171,015,686.27  71.07%   -9,456,127.45  SHORT   2026-11-19
+        swap               240,000,000.00  185,573,856.20  77.32%    5,573,856.20  meets
+      """
+  })
+}
+
 // Two years in which a Cart is exactly at its threshold, and only a Trike has a bell.
 fn with_carts(scene: fn()) {
   with_files(() => {
@@ -833,7 +853,7 @@ test "an option can miss by a cent, or be for a model that's hidden" with scenar
 
         At the year's end   Value  Regional   Share   Room  Result  Meets if held until
         As things stand    200.00    150.00  75.00%   0.00  meets
-        clip               200.00    149.99  74.99%  -0.01  SHORT
+        clip               200.00    149.99  74.99%  -0.01  SHORT   never
         bell               200.00    150.00  75.00%   0.00  meets
       """
   })

@@ -9,7 +9,8 @@ import ./standing { Standing, total }
 import ./trial { Baseline, Trial, Worth }
 import ./year_end { Plan, YearEnd }
 
-pub data Outcome { option: Text, end: YearEnd }
+// Only an option that's short has `held_until`, and only if there's a day that would do.
+pub data Outcome { option: Text, end: YearEnd, held_until: Date? }
 
 // There's an outcome for each option, in order.
 pub data Projection { days: Size, as_things_stand: YearEnd, outcomes: List<Outcome> }
@@ -37,17 +38,28 @@ pub fn by_model(facts: Facts, standings: [Standing], tried: [Option]) -> Map<Tex
     fleets = its_plans.map(((model, _)) => fleet_of(model, month))
     runs = work_out(month, facts, dates, fleets, [Option.unchanged()] + tried)
     for at, (model, plan) in its_plans {
+      usual = runs[0].contents[at]
       by_name[model] = Projection {
         days: dates.size,
-        as_things_stand: plan.year_end(runs[0].contents[at]),
-        outcomes: runs[1..].map(run => {
-          Outcome { option: run.option, end: plan.year_end(run.contents[at]) }
-        }),
+        as_things_stand: plan.year_end(usual),
+        outcomes: runs[1..].map(run => outcome(run.option, plan, dates, usual, run.contents[at])),
       }
     }
   }
 
   by_name
+}
+
+fn outcome(
+  option: Str,
+  plan: Plan,
+  dates: [Date],
+  usual: [Content],
+  with_option: [Content],
+) -> Outcome {
+  end = plan.year_end(with_option)
+  start = if end.meets(plan.threshold) { none } else { plan.earliest_start(usual, with_option) }
+  Outcome { option, end, held_until: start.map(at => dates[at]) }
 }
 
 // A model's vehicles of one month: how many were built, by position in the bill.

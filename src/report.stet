@@ -221,7 +221,12 @@ fn year_end_table(found: Projection, threshold: Share) -> Text {
     year_end_row("As things stand", found.as_things_stand, threshold, ""),
   ]
   for each in found.outcomes {
-    rows.push(year_end_row(each.option, each.end, threshold, ""))
+    held_until: Text = match each.held_until {
+      some(date) => "{date}"
+      none => if each.end.meets(threshold) { "" } else { "never" }
+    }
+
+    rows.push(year_end_row(each.option, each.end, threshold, held_until))
   }
 
   indented_table(rows, [:left, :right, :right, :right, :right, :left, :left])

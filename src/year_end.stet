@@ -19,6 +19,18 @@ pub fn Plan.year_end(self, days: [Content]) -> YearEnd {
   }
 }
 
+// The position of the first day on which an option can start with the threshold still met. An
+// option can help on some days and harm on others, so each is tried in turn.
+pub fn Plan.earliest_start(self, as_things_stand: [Content], with_option: [Content]) -> Size? {
+  require as_things_stand.size == with_option.size
+
+  for start in 0..with_option.size {
+    if @year_end(as_things_stand[..start] + with_option[start..]).meets(@threshold) { return start }
+  }
+
+  none
+}
+
 pub fn YearEnd.meets(self, threshold: Share) -> Bool {
   claim result == reaches(@regional, @value, threshold)
 

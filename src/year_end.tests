@@ -12,6 +12,20 @@ test "the totals are rounded down once, and not for each day or vehicle" {
   expect plan.year_end(days) == YearEnd { value: 119, regional: 83 }
 }
 
+test "an option starts on the first day that meets the threshold, even if a later one doesn't" {
+  daily = Plan { ..plan, to_build: 4, basis_units: 1 }
+  (regional, start) = each(
+    ([0, 75, 75, 75], some(1)),
+    ([0, 74, 76, 75], some(1)),
+    ([0, 100, 50, 75], some(1)),
+    ([0, 99, 50, 75], some(3)),
+    ([75, 75, 75, 74], none),
+  )
+  usual = List.filled(4, Content { value: 100, regional: 75 })
+  expect daily.earliest_start(usual, regional.map(cents => Content { value: 100, regional: cents }))
+    == start
+}
+
 test "share, room and result follow the report's rules" (totals: Content, threshold: Share) {
   if totals.value == 0 { return }
   end = YearEnd { value: totals.value, regional: totals.regional }
