@@ -814,6 +814,110 @@ test "after the example's February, the pump can only be bought abroad from late
         local gearbox      241,803,921.56  201,643,137.25  83.39%   20,290,196.08  meets
         dearer turbo       240,629,084.96  171,015,686.27  71.07%   -9,456,127.45  SHORT   2026-11-19
         swap               240,000,000.00  185,573,856.20  77.32%    5,573,856.20  meets
+
+        Subassemblies that change status:
+        Option        Subassembly  From        Status
+        pump abroad   engine       2026-03-01  not originating
+        dearer turbo  engine       2026-04-01  not originating
+        swap          engine       2026-03-01  not originating
+      """
+  })
+}
+
+test "options begin on any date, and a later row takes the place of an earlier one" with scenarios {
+  with_example(() => {
+    _ = output("load 2026-01 2026-01")
+    _ = output("load 2026-02 2026-02")
+    _ = output("withdraw FL-9 --reason audit")
+    write_options([
+      "stopgap,pump,2026-06-01,,110.00",
+      "new pump,pump,2026-04-01,CA,",
+      "stopgap,pump,2026-01-01,US,150.00",
+      "next year,gearbox,2027-01-01,US,",
+    ])
+    expect output(try_options) == """
+      Sedan in 2026, with a threshold of 75.00%
+
+        Still to build: 10,000 over 306 days, like those of 2026-02
+
+        At the year's end           Value        Regional   Share            Room  Result  Meets if held until
+        As things stand    240,000,000.00  165,960,000.00  69.15%  -14,040,000.00  SHORT
+        stopgap            240,020,261.43  170,018,823.52  70.83%   -9,996,372.56  SHORT   never
+        new pump           240,000,000.00  177,822,745.09  74.09%   -2,177,254.91  SHORT   never
+        next year          240,000,000.00  165,960,000.00  69.15%  -14,040,000.00  SHORT   never
+
+        Subassemblies that change status:
+        Option    Subassembly  From        Status
+        stopgap   engine       2026-03-01  originating
+        new pump  engine       2026-04-01  originating
+      """
+  })
+}
+
+const van_rules = `
+  {"year": 2028, "region": ["US", "MX"],
+   "models": {"Van": {"threshold": 60, "planned_units": 1000},
+              "Coupe": {"threshold": 60, "planned_units": 50},
+              "Pickup": {"threshold": 60, "planned_units": 20}},
+   "subassemblies": {"pack": {"threshold": 70, "roll_down": true}, "module": {"threshold": 50}}}
+  `
+
+// In a leap year, February is skipped and March is too small to be the basis.
+fn with_vans(scene: fn()) {
+  with_files(() => {
+    write_file("rules.json", van_rules)
+    write_file("jan/parts.csv", "parent,part,quantity\nPickup,bed,1\nPickup,frame,1\n")
+    add_rows("jan/parts.csv", ["Van,frame,1", "Van,pack,1", "Van XL,Van,1", "Van XL,module,2"])
+    add_rows("jan/parts.csv", ["module,board,1", "module,cell,10", "pack,case,1", "pack,module,4"])
+    write_file("jan/prices.csv", "part,supplier,price\nVan,,12000\npack,,5000\nbed,Steel,1000\n")
+    add_rows("jan/prices.csv", [
+      "board,Fab,400.10", "case,Cast,500", "cell,Volt,55", "frame,Steel,4000",
+    ])
+    write_file("jan/statements.csv", "statement,supplier,part,country,from,to\n")
+    add_rows("jan/statements.csv", [
+      "ST-1,Steel,frame,US,2028-01-01,2028-10-15",
+      "ST-1,Steel,bed,US,2028-01-01,2028-12-31",
+      "VO-1,Volt,cell,US,2028-01-01,2028-12-31",
+      "CA-1,Cast,case,MX,2028-01-01,2028-10-31",
+    ])
+    write_file("jan/production.csv", "date,model,variant,units\n2028-01-10,Van,,70\n")
+    add_rows("jan/production.csv", ["2028-01-20,Pickup,,20", "2028-01-20,Van,Van XL,33"])
+    _ = output("rules rules.json")
+    _ = output("load 2028-01 jan")
+    write_file("jan/production.csv", "date,model,units\n2028-03-06,Van,10\n")
+    _ = output("load 2028-03 jan")
+    scene()
+  })
+}
+
+test "only a model with vehicles still to build is projected, with all of its variants"
+    with scenarios {
+  with_vans(() => {
+    write_options(["imported cells,cell,2028-02-15,KR,48.00", "imported bed,bed,2028-02-01,CN,"])
+    expect output(try_options) == """
+      Not loaded, so treated as still to come: 2028-02
+
+      Coupe in 2028, with a threshold of 60.00%
+
+        Nothing has been built.
+
+      Pickup in 2028, with a threshold of 60.00%
+
+        All 20 planned have been built. If more will be, raise planned_units in the rules.
+
+      Van in 2028, with a threshold of 60.00%
+
+        Still to build: 887 over 304 days, like those of 2028-01
+
+        At the year's end          Value       Regional   Share          Room  Result  Meets if held until
+        As things stand    12,602,713.92  11,704,042.86  92.86%  4,142,414.50  meets
+        imported cells     12,327,837.97   6,958,147.72  56.44%   -438,555.07  SHORT   2028-04-14
+        imported bed       12,602,713.92  11,704,042.86  92.86%  4,142,414.50  meets
+
+        Subassemblies that change status:
+        Option          Subassembly  From        Status
+        imported cells  module       2028-02-15  not originating
+        imported cells  pack         2028-02-15  not originating
       """
   })
 }

@@ -1,5 +1,6 @@
 // Projects each model's year to its end, by building its basis month again on each day to come.
 import time { Date, YearMonth }
+import ./bom { Bom }
 import ./content { Content, Units }
 import ./figures { Figures, TooLarge }
 import ./ledger { Facts }
@@ -9,8 +10,11 @@ import ./standing { Standing, total }
 import ./trial { Baseline, Trial, Worth }
 import ./year_end { Plan, YearEnd }
 
+// The first day on which a subassembly's status isn't as things stand, and what it is instead.
+pub data StatusChange { subassembly: Text, from: Date, is_originating: Bool }
+
 // Only an option that's short has `held_until`, and only if there's a day that would do.
-pub data Outcome { option: Text, end: YearEnd, held_until: Date? }
+pub data Outcome { option: Text, end: YearEnd, held_until: Date?, changes: List<StatusChange> }
 
 // There's an outcome for each option, in order.
 pub data Projection { days: Size, as_things_stand: YearEnd, outcomes: List<Outcome> }
@@ -39,10 +43,16 @@ pub fn by_model(facts: Facts, standings: [Standing], tried: [Option]) -> Map<Tex
     runs = work_out(month, facts, dates, fleets, [Option.unchanged()] + tried)
     for at, (model, plan) in its_plans {
       usual = runs[0].contents[at]
+      is_inside = month.bom.inside(fleets[at].keys())
       by_name[model] = Projection {
         days: dates.size,
         as_things_stand: plan.year_end(usual),
-        outcomes: runs[1..].map(run => outcome(run.option, plan, dates, usual, run.contents[at])),
+        outcomes: runs[1..].map(run => Outcome {
+          option: run.option,
+          end: plan.year_end(run.contents[at]),
+          held_until: held_until(plan, dates, usual, run.contents[at]),
+          changes: run.changes_among(is_inside),
+        }),
       }
     }
   }
@@ -50,16 +60,9 @@ pub fn by_model(facts: Facts, standings: [Standing], tried: [Option]) -> Map<Tex
   by_name
 }
 
-fn outcome(
-  option: Str,
-  plan: Plan,
-  dates: [Date],
-  usual: [Content],
-  with_option: [Content],
-) -> Outcome {
-  end = plan.year_end(with_option)
-  start = if end.meets(plan.threshold) { none } else { plan.earliest_start(usual, with_option) }
-  Outcome { option, end, held_until: start.map(at => dates[at]) }
+fn held_until(plan: Plan, dates: [Date], usual: [Content], with_option: [Content]) -> Date? {
+  if plan.year_end(with_option).meets(plan.threshold) { return none }
+  dates[try plan.earliest_start(usual, with_option)]
 }
 
 // A model's vehicles of one month: how many were built, by position in the bill.
@@ -76,8 +79,8 @@ fn fleet_of(model: Str, month: Month) -> Fleet {
   fleet
 }
 
-// What an option gives: for each fleet, its content on each day.
-data Run { option: Text, contents: List<List<Content>> }
+// What an option gives: each fleet's content on each day, and the changes by position in the bill.
+data Run { option: Text, contents: List<List<Content>>, changes: Map<Size, StatusChange> = Map() }
 
 // A day as things stand is worked out once, for all of the options.
 fn work_out(
@@ -92,7 +95,7 @@ fn work_out(
   for index, origins in month.origins_on(facts.register, dates) {
     day = Baseline.new(month.bom, dates[index], origins.map(origin => origin == :regional))
     for at, trial in trials {
-      runs[at].add_day(trial, day, fleets) catch _ {
+      runs[at].add_day(trial, month.bom, day, fleets) catch _ {
         why: Text = "on {day.date}, the vehicles of {month.month} would be worth too much to count"
         fail options.refused(runs[at].option, why)
       }
@@ -102,9 +105,26 @@ fn work_out(
   runs
 }
 
-fn Run.add_day(edit self, trial: Trial, day: Baseline, fleets: [Fleet]) {
+fn Run.add_day(edit self, trial: Trial, bom: Bom, day: Baseline, fleets: [Fleet]) {
   worth = trial.on(day)
   for at, fleet in fleets { @contents[at].push(content_of(fleet, worth)) }
+  for at in trial.tipped(day, worth) {
+    if @changes.has(at) { continue }
+    item = bom.items[at]
+    was_short = item.is_short(day.worth[at].foreign)
+    @changes[at] = StatusChange {
+      subassembly: item.name,
+      from: day.date,
+      is_originating: was_short,
+    }
+  }
+}
+
+// The changes to these items, by day and then by name.
+fn Run.changes_among(self, is_wanted: [Bool]) -> List<StatusChange> {
+  var found = @changes.filter_map((at, change) => if is_wanted[at] { change } else { none })
+  found.sort_by(each => (each.from, each.subassembly[..]))
+  found
 }
 
 // The fleet is counted as a month's vehicles are, and within the same limit.

@@ -209,10 +209,12 @@ fn missing_table(missing: [Missing], so_far: Content, top: Int) -> Text {
 }
 
 fn projected(found: Projection, rest: Remainder, threshold: Share) -> List<Text> {
-  [
+  var sections: List<Text> = [
     "  Still to build: {rest.units.with_commas()} over {found.days} days, like those of {rest.basis.month}\n",
     year_end_table(found, threshold),
   ]
+  if found.outcomes.any(each => not each.changes.is_empty()) { sections.push(status_table(found)) }
+  sections
 }
 
 fn year_end_table(found: Projection, threshold: Share) -> Text {
@@ -242,6 +244,18 @@ fn year_end_row(name: Str, end: YearEnd, threshold: Share, held_until: Str) -> L
     if end.meets(threshold) { "meets" } else { "SHORT" },
     held_until,
   ]
+}
+
+fn status_table(found: Projection) -> Text {
+  var rows: List<List<Text>> = [["Option", "Subassembly", "From", "Status"]]
+  for each in found.outcomes {
+    for change in each.changes {
+      status = if change.is_originating { "originating" } else { "not originating" }
+      rows.push([each.option, change.subassembly, "{change.from}", status])
+    }
+  }
+
+  "  Subassemblies that change status:\n" + indented_table(rows, [:left, :left, :left, :left])
 }
 
 fn heading(title: Str, shown: Int, count: Int) -> Text {

@@ -62,6 +62,17 @@ pub fn Trial.on(self, day: Baseline) -> List<Worth?> {
   worth
 }
 
+// The subassemblies that the option takes across their thresholds. `worth` is what `on` gave.
+pub fn Trial.tipped(self, day: Baseline, worth: [Worth?]) -> List<Size> {
+  @steps.filter_map(step => {
+    item = @bom.items[step.item]
+    now = try worth[step.item]
+    is_tipped =
+      item.is_short_at(now.value, now.foreign) != item.is_short(day.worth[step.item].foreign)
+    if is_tipped { step.item } else { none }
+  })
+}
+
 fn bought(step: Step, region: [Country], day: Baseline) -> Worth {
   row = options.in_force(step.rows, day.date) else return day.worth[step.item]
   value = row.price?.units else day.worth[step.item].value
