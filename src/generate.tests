@@ -4,6 +4,7 @@ import time { Date, YearMonth }
 import ./evidence { Evidence, PartUse, Price, Production }
 import ./input { Label }
 import ./model { bought, made, models }
+import ./options { Row }
 import ./rules { ModelRule, Rules, SubassemblyRule }
 import ./statements { Statement }
 
@@ -156,4 +157,25 @@ pub fn random_statements(
   }
 
   added
+}
+
+// The rows of two options, mixed together, for some of these parts and dates.
+pub fn random_options(edit rng: Rng, parts: [Text], dates: [Date]) -> List<Row> {
+  var rows = List<Row>()
+  for _ in 0..rng.between(2, 8) {
+    option = pick(edit rng, ["one", "another"])
+    part = rng.choice(parts) else return []
+    from = dates[rng.below(dates.size)]
+    if rows.any(row => row.option == option and row.part == part and row.from == from) { continue }
+
+    var row = Row { option, part, from, country: none, price: none }
+    if rng.below(3) > 0 { row.country = pick(edit rng, ["US", "MX", "CN", "CN"]) }
+    if row.country is none or rng.below(2) == 0 {
+      row.price = evidence.Hundredths.units(rng.between(1, 9))
+    }
+
+    rows.push(row)
+  }
+
+  rows
 }

@@ -5,6 +5,7 @@ import ./evidence { Evidence, Price }
 import ./figures { Figures }
 import ./gaps { Gap }
 import ./input { Label }
+import ./options { Row }
 import ./rules { ModelRule, Rules }
 import ./statements { Statement }
 import ./text { money, percent }
@@ -39,7 +40,7 @@ fn World.covering(self, month: Evidence, part: Str, date: Date) -> List<Statemen
   })
 }
 
-fn World.is_regional(self, month: Evidence, part: Str, date: Date) -> Bool {
+pub fn World.is_regional(self, month: Evidence, part: Str, date: Date) -> Bool {
   covering = @covering(month, part, date)
   covering.size > 0 and covering.all(each => @rules_of(month).region.has(each.country))
 }
@@ -143,7 +144,7 @@ fn least(low: Int, high: Int, passes: fn(Int) -> Bool) -> Int {
 }
 
 // The latest month that built at least a tenth as many as each of the year's others.
-fn World.basis(self, year: Int, model: Str) -> YearMonth? {
+pub fn World.basis(self, year: Int, model: Str) -> YearMonth? {
   built = @months
     .map((when, month) => (when, @figures(month, model).units))
     .filter(((when, units)) => when.year == year and units > 0)
@@ -288,4 +289,142 @@ pub fn World.lapse_table(self, year: Int, model: Str, top: Int) -> List<Text> {
     rows.sorted().map(row => row.1),
     top,
   )
+}
+
+// The parts that are in some model's vehicles of its basis month.
+pub fn World.parts_in_bases(self, year: Int) -> List<Text> {
+  bought.filter(part => models.any(model => {
+    @basis(year, model) is some(basis) and is_used(@months[basis], model, part)
+  }))
+}
+
+fn is_used(month: Evidence, model: Str, name: Str) -> Bool {
+  month.production.any(row => {
+    row.model == model and row.units > 0 and pieces(month, row.variant else row.model).has(name)
+  })
+}
+
+// The month's files and the statements, as they would be on this day with an option's rows.
+pub fn World.with_option(self, month: Evidence, rows: [Row], date: Date) -> (World, Evidence) {
+  var world = World { rules: @rules, statements: @statements, withdrawn: @withdrawn }
+  var repriced = copy month
+  for part in bought {
+    begun = rows.filter(row => row.part == part and row.from <= date)
+    row = begun.max_by(each => each.from) else continue
+    was = price_of(month, part) else panic("bought parts have prices")
+    if row.country is some(country) {
+      supplier = was.supplier else panic("bought parts have suppliers")
+      world.statements.retain(each => each.part != part)
+      world.statements.push(Statement { id: "bid", supplier, part, country, from: date, to: date })
+    }
+
+    more = (row.price else was.price).units - was.price.units
+    for edit price in repriced.prices {
+      count = if price.part == part {
+        1
+      } else {
+        pieces(month, price.part).count(name => name == part)
+      }
+
+      price.price = evidence.Hundredths.units(price.price.units + count * more)
+    }
+  }
+
+  (world, repriced)
+}
+
+// A model's basis-month vehicles on one day, and the subassemblies that are short on it.
+data Built { value: Int = 0, regional: Int = 0, short: List<Text> = [] }
+
+fn World.build_on(self, basis: Evidence, model: Str, rows: [Row], date: Date) -> Built {
+  (world, month) = @with_option(basis, rows, date)
+  var built = Built {}
+  for row in month.production.filter(each => each.model == model and each.units > 0) {
+    (value, regional) = world.take_apart(month, row.variant else row.model, date)
+    built.value += value * row.units
+    built.regional += regional * row.units
+  }
+
+  for name, rule in @rules_of(month).subassemblies {
+    (value, regional) = world.take_apart(month, name, date)
+    if regional * 10_000 < value * rule.threshold.units { built.short.push(name) }
+  }
+
+  built
+}
+
+// `built` is the year to date, and `usual` is how many vehicles each of the days has.
+data Year { rule: ModelRule, built: Figures, usual: Int }
+
+fn Year.totals(self, days: [Built]) -> (Int, Int) {
+  left = @rule.planned_units - @built.units
+  (
+    @built.value + left * days.sum(day => day.value) / (@usual * days.size),
+    @built.regional + left * days.sum(day => day.regional) / (@usual * days.size),
+  )
+}
+
+fn Year.meets(self, days: [Built]) -> Bool {
+  (value, regional) = @totals(days)
+  regional * 10_000 >= value * @rule.threshold.units
+}
+
+fn Year.row(self, days: [Built]) -> Text {
+  (value, regional) = @totals(days)
+  room = regional - least(0, value, cents => cents * 10_000 >= value * @rule.threshold.units)
+  result = if @meets(days) { "meets" } else { "SHORT" }
+  "{money(value)} {money(regional)} {percent(regional * 10_000 / value)} {money(room)} {result}"
+}
+
+// What `project` should say of a model, with single spaces and no blank lines.
+pub fn World.projection(self, year: Int, model: Str, rows: [Row]) -> List<Text> {
+  position = @position(year, model)
+  if not position.any(line => line.starts_with("Still to build")) { return position.last_items(1) }
+
+  basis = @months[@basis(year, model) else panic("what's still to build has a basis")]
+  loaded =
+    @months.values().filter(each => each.month.year == year).map(each => @figures(each, model))
+  built = Figures {
+    units: loaded.sum(each => each.units),
+    value: loaded.sum(each => each.value),
+    regional: loaded.sum(each => each.regional),
+  }
+
+  so_far = Year { rule: @rules[year].models[model], built, usual: @figures(basis, model).units }
+  dates = @days_to_come(year)
+  standing = dates.map(date => @build_on(basis, model, [], date))
+
+  left = so_far.rule.planned_units - built.units
+  var changes = List<Text>()
+  var lines: List<Text> = [
+    "Still to build: {left} over {dates.size} days, like those of {basis.month}",
+    "At the year's end Value Regional Share Room Result Meets if held until",
+    "As things stand {so_far.row(standing)}",
+  ]
+  for option in Set.of(rows.map(row => row.option)) {
+    days =
+      dates.map(date => @build_on(basis, model, rows.filter(row => row.option == option), date))
+    var line: Text = "{option} {so_far.row(days)}"
+    if not so_far.meets(days) {
+      until = dates.first_where(start => so_far.meets(List.filled_by(dates.size, at => {
+        if dates[at] < start { standing[at] } else { days[at] }
+      })))
+
+      line.add(if until is some(date) { " {date}" } else { " never" })
+    }
+
+    lines.push(line)
+    var unlisted = made.filter(name => is_used(basis, model, name)).sorted()
+    for at, day in days {
+      for name in unlisted.filter(each => day.short.has(each) != standing[at].short.has(each)) {
+        unlisted.retain(each => each != name)
+        changes.push(
+          "{option} {name} {dates[at]} {if day.short.has(name) { "not " } else { "" }}originating"
+        )
+      }
+    }
+  }
+
+  if changes.is_empty() { return lines }
+  lines + ["Subassemblies that change status:", "Option Subassembly From Status"] + changes
 }

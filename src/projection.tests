@@ -1,0 +1,97 @@
+// Compares projections with the slow model.
+import random { Rng }
+import ./evidence { Evidence }
+import ./generate { random_month, random_options, random_rules, random_statements, through_files }
+import ./input { Refusal }
+import ./journal { Journal }
+import ./ledger { Ledger }
+import ./model { World, bought, models }
+import ./options { Row }
+import ./report
+import ./rules
+
+const now = Moment.epoch()
+const year = 2028
+
+// Two months build something, two are still to come, and the rest are loaded with nothing built.
+fn random_world(edit rng: Rng) -> World {
+  var world = World {}
+  world.rules[year] = random_rules(edit rng, year)
+  all_months = YearMonth { year, month: 1 }.through(YearMonth { year, month: 12 })
+  calendar = rng.sample(all_months, 4)
+  for when in calendar[..2] { world.months[when] = random_month(edit rng, when) }
+  for month in all_months.filter(each => not calendar.has(each)) {
+    world.months[month] = Evidence { month, production: [], parts: [], prices: [] }
+  }
+
+  for _ in 0..4 {
+    world.statements.append(random_statements(edit rng, calendar, world.statements))
+  }
+
+  if rng.choice(world.statements) is some(statement) { world.withdrawn.add(statement.id) }
+
+  // A model that's near its threshold is likelier to have a day until which an option is held.
+  for model in models {
+    built = calendar[..2].map(when => world.figures(world.months[when], model))
+    value = built.sum(each => each.value)
+    if value == 0 or rng.below(4) == 0 { continue }
+    share = built.sum(each => each.regional) * 10_000 / value
+    world.rules[year].models[model].threshold = rules.Hundredths.units(share * 9 / 10)
+  }
+
+  world
+}
+
+fn ledger_of(edit rng: Rng, world: World) -> Ledger {
+  var ledger = Ledger.new(Journal.new())
+  ledger.set_rules(world.rules[year], none, now)
+  ledger.add_statements(world.statements, now)
+  for id in world.withdrawn { ledger.withdraw(id, "an audit", now) }
+  for _, month in world.months { ledger.load_month(through_files(edit rng, month), none, now) }
+  ledger
+}
+
+fn through_file(rows: [Row]) -> List<Option> {
+  lines = rows.map(row => {
+    price = row.price.map(amount => "{amount}") else ""
+    "{row.option},{row.part},{row.from},{row.country else ""},{price}\n"
+  })
+
+  options.parse("options.csv", "option,part,from,country,price\n{lines.join("")}")
+}
+
+// A row may also begin in another year, or in a month that's loaded.
+const far_dates = [
+  Date { year: 1999, month: 12, day: 31 },
+  Date { year, month: 7, day: 1 },
+  Date { year: 9999, month: 1, day: 1 },
+]
+
+test "a projection agrees with the model" (seed: u32) {
+  set_time_limit(120s)
+  var rng = random.new(seed)
+  world = random_world(edit rng)
+  ledger = ledger_of(edit rng, world)
+  dates = rng.sample(world.days_to_come(year), 6) + far_dates
+  rows = random_options(edit rng, world.parts_in_bases(year), dates)
+
+  page = report.years_end(ledger, year, none, through_file(rows))
+  lines =
+    page.lines().filter(line => line.starts_with(" ")).map(line => line.words().list().join(" "))
+  expect lines == models.flat_map(model => world.projection(year, model, rows))
+}
+
+test "an option is refused just for the parts that no basis month's vehicles have" (seed: u32) {
+  var rng = random.new(seed)
+  world = random_world(edit rng)
+  ledger = ledger_of(edit rng, world)
+  for part in bought {
+    tried =
+      through_file([Row { option: "bid", part, from: far_dates[0], country: "US", price: none }])
+    if world.parts_in_bases(year).has(part) {
+      _ = report.years_end(ledger, year, "Van", tried)
+    } else {
+      expect report.years_end(ledger, year, "Van", tried) fails Refusal { .. }
+    }
+  }
+}
