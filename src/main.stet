@@ -80,6 +80,9 @@ fn run(options: Options) -> Text {
 }
 
 fn project(path: Path, request: Projecting) -> Text {
+  // Projecting never changes what's on file.
+  claim never uses files except [files.read]
+
   tried = if request.options is some(file) {
     sourcing.parse(file.text(), io.read_text(file.path()))
   } else {

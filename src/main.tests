@@ -1013,6 +1013,15 @@ test "an option is refused unless its parts are bought for a basis month's vehic
   })
 }
 
+test "projecting changes nothing on file" with scenarios {
+  with_january(() => {
+    write_options(["bid,pump,2026-01-01,CN,5.00"])
+    before = (read_file("ledger.json"), io.list_names("."), output("report"))
+    _ = output(try_options)
+    expect (read_file("ledger.json"), io.list_names("."), output("report")) == before
+  })
+}
+
 test "options that can't be read refuse the whole command" with scenarios {
   with_january(() => {
     expect_refused(try_options, "options.csv: no such file or folder")
@@ -1125,6 +1134,7 @@ table Concurrent | arguments: Str {
   add            | "statements late.csv"
   withdraw       | "withdraw S-pump --reason audit"
   history        | "history"
+  project        | "project"
 }
 
 test "two commands at once act as if one ran after the other" with scenarios {

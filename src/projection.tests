@@ -1,6 +1,6 @@
-// Compares projections with the slow model.
+// Compares projections with the slow model, and with years that are then built and loaded.
 import random { Rng }
-import ./evidence { Evidence }
+import ./evidence { Evidence, Production }
 import ./generate { random_month, random_options, random_rules, random_statements, through_files }
 import ./input { Refusal }
 import ./journal { Journal }
@@ -8,6 +8,7 @@ import ./ledger { Ledger }
 import ./model { World, bought, models }
 import ./options { Row }
 import ./report
+import ./statements { Statement }
 import ./rules
 
 const now = Moment.epoch()
@@ -94,4 +95,68 @@ test "an option is refused just for the parts that no basis month's vehicles hav
       expect report.years_end(ledger, year, "Van", tried) fails Refusal { .. }
     }
   }
+}
+
+// Loads a month in which all of the basis month's Cars are built on every day, with the option's
+// prices. A new supplier has a statement for each day on which the option leaves a part regional.
+fn build_as_projected(
+  edit ledger: Ledger,
+  world: World,
+  basis: Evidence,
+  rows: [Row],
+  when: YearMonth,
+) {
+  var month = world.with_option(basis, rows, when.first_day()).1, stated = List<Statement>()
+  month.month = when
+  month.production = []
+  for edit price in month.prices {
+    if price.supplier is not none { price.supplier = "New" }
+  }
+
+  for date in when.first_day().through(when.last_day()) {
+    for row in basis.production.filter(each => each.model == "Car") {
+      month.production.push(Production { ..row, date })
+    }
+
+    sourced = world.with_option(basis, rows, date).0
+    for part in bought.filter(each => sourced.is_regional(basis, each, date)) {
+      stated.push(Statement {
+        id: "{date}",
+        supplier: "New",
+        part,
+        country: "US",
+        from: date,
+        to: date,
+      })
+    }
+  }
+
+  ledger.add_statements(stated, now)
+  ledger.load_month(Frozen.of(month), none, now)
+}
+
+test "a year that's built just as projected ends with the option's figures" (seed: u32) {
+  var rng = random.new(seed), world = random_world(edit rng)
+  basis = world.months[world.basis(year, "Car") else return]
+  dates = world.days_to_come(year)
+  world.rules[year].models["Car"].planned_units = world.figures(basis, "Car").units * dates.size
+    + world.months.values().sum(month => world.figures(month, "Car").units)
+  var ledger = ledger_of(edit rng, world)
+
+  // A loaded month has one price for each part, so here a part's price only changes with the month.
+  firsts = dates.filter(date => date.day == 1)
+  parts = world.parts_in_bases(year)
+  rows = random_options(edit rng, parts.first_items(2), firsts + far_dates)
+    + random_options(edit rng, parts[min(2, parts.size)..], dates)
+      .map(row => Row { ..row, country: row.country else "CN", price: none })
+  tried = through_file(rows)
+  found = by_model(ledger.facts, [Standing.new(ledger, year, "Car")], tried)["Car"].outcomes[0]
+
+  for first in firsts {
+    its_rows = rows.filter(row => row.option == found.option)
+    build_as_projected(edit ledger, world, basis, its_rows, first.year_month())
+  }
+
+  end = total(Standing.new(ledger, year, "Car").months)
+  expect found.end == YearEnd { value: end.value, regional: end.regional }
 }
