@@ -10,6 +10,7 @@ from datetime import date, timedelta
 
 PARTS, SUBASSEMBLIES, SYSTEMS, MODELS = 30_000, 3_000, 300, 10
 STATEMENTS = "statement,supplier,part,country,from,to"
+OPTIONS = "option,part,from,country,price"
 
 
 def run(*arguments):
@@ -25,6 +26,10 @@ def write(path, header, rows):
     os.makedirs(os.path.dirname(path), exist_ok=True)
     with open(path, "w") as file:
         file.write(header + "\n" + "".join(",".join(map(str, row)) + "\n" for row in rows))
+
+
+def cents(amount):
+    return int(amount.replace(",", "").replace(".", ""))
 
 
 def set_rules(year, models, subassemblies):
@@ -46,6 +51,10 @@ def extreme(year, parts, expected):
     run("load", f"{year}-01", "extreme")
     last_line = run("report").splitlines()[-1].split()
     assert last_line[-3:] == [expected, expected, "100.00%"], last_line
+
+    write("./options.csv", OPTIONS, [("local", "leaf", f"{year}-01-01", "US", "0.02")])
+    _, value, _, share, *_ = run("project", "--options", "options.csv").splitlines()[-1].split()
+    assert (cents(value), share) == (cents(expected) * (2 * 400_000 - 1), "99.99%"), (value, share)
     os.remove("ledger.json")
 
 
@@ -104,21 +113,71 @@ def check_risks(month):
         assert {part: day for _, part, day, _ in rows} == expected, model
 
 
+# Fifty options share all of the parts between them, and their rows begin on every day of the year.
+options = [
+    (f"option{i % 50}", f"part{i}", str(date(2026, 1, 1) + timedelta(i % 365)),
+     ["CN", "MX", ""][i % 3], f"0.{i % 97 + 1:02}" if i % 3 == 2 or i % 7 else "")
+    for i in range(PARTS)
+]
+
+
+# The value and the foreign value of each item on a day, with these rows of an option.
+def work_out(prices, rows, day):
+    regional = {part for _, _, part, country, _, to in statements if country == "MX" and day <= to}
+    value = {part: cents(price) for part, _, price in prices}
+    for _, part, begins, country, price in rows:
+        if begins <= day and country:
+            (regional.add if country == "MX" else regional.discard)(part)
+        if begins <= day and price:
+            value[part] = cents(price)
+    foreign = {part: 0 if part in regional else price for part, price in value.items()}
+    for parent, part, quantity in reversed(parts):
+        is_originating = part.startswith("system") and foreign[part] * 4 <= value[part]
+        value[parent] = value.get(parent, 0) + quantity * value[part]
+        foreign[parent] = foreign.get(parent, 0) + (0 if is_originating else quantity * foreign[part])
+    return value, foreign
+
+
+# With just December to come, one of the options is worked out here too.
+def check_projection(month, production, prices):
+    write("./options.csv", OPTIONS, options)
+    lines = [line.split() for line in run("project", "--options", "options.csv").splitlines()]
+    rows = [line for line in lines if "meets" in line or "SHORT" in line]
+    assert len(rows) == 51 * MODELS
+    if month != 11:
+        return
+
+    report = [line.split() for line in run("report", "--model", "model0").splitlines()]
+    built, value, regional = (sum(cents(row[at]) for row in report[3:14]) for at in (1, 2, 3))
+    basis = [(name, units) for _, model, name, units in production if model == "model0"]
+    days = [work_out(prices, options[::50], f"2026-12-{day:02}") for day in range(1, 32)]
+    worth = sum(units * day[0][name] for day in days for name, units in basis)
+    foreign = sum(units * day[1][name] for day in days for name, units in basis)
+    vehicles = 31 * sum(units for _, units in basis)
+    assert [cents(amount) for amount in rows[1][1:3]] == [
+        value + worth * (400_000 - built) // vehicles,
+        regional + (worth - foreign) * (400_000 - built) // vehicles,
+    ], rows[1]
+
+
 set_rules(2026, models, [f"system{i}" for i in range(SYSTEMS)])
 write("month/parts.csv", "parent,part,quantity", parts)
 write("month/statements.csv", STATEMENTS, statements)
 for month in range(1, 13):
     days = range(1, calendar.monthrange(2026, month)[1] + 1)
-    write("month/production.csv", "date,model,variant,units", [
+    production = [
         (f"2026-{month:02}-{day:02}", model, name, rng.randint(1, 900))
         for day in days for model, name in variants
-    ])
-    write("month/prices.csv", "part,supplier,price", [
+    ]
+    prices = [
         (f"part{i}", f"supplier{i % 900}", f"0.{rng.randint(1, 99):02}") for i in range(PARTS)
-    ])
+    ]
+    write("month/production.csv", "date,model,variant,units", production)
+    write("month/prices.csv", "part,supplier,price", prices)
     run("load", f"2026-{month:02}", "month")
     if month in (1, 11):
         check_risks(month)
+        check_projection(month, production, prices)
 
 # The statement that matters most has to bring just the share that the report promised.
 report = run("report", "--model", "model0", "--top", "1")
