@@ -104,6 +104,7 @@ pub fn Item.passed_on(self, foreign: Cents) -> Cents {
 // The same, if it were worth `value`.
 pub fn Item.passed_on_at(self, value: Cents, foreign: Cents) -> Cents {
   require foreign <= value
+  claim result == counted_as_foreign(Item { ..self, value }, foreign)
 
   :made(_, some(rule)) = @source else return foreign
   if not @is_short_at(value, foreign) { 0 } else if rule.roll_down { value } else { foreign }

@@ -12,6 +12,11 @@ pub Row is csv.Csv
 
 // Rows that are tried together. Each part's are in order of date.
 pub type Option { pub readonly name: Text, pub readonly by_part: Map<Text, List<Row>> }
+  claim every _, rows in @by_part { are_in_order(rows) }
+
+pub spec fn are_in_order(rows: [Row]) -> Bool {
+  every later in 0..rows.size, earlier in 0..later { rows[earlier].from < rows[later].from }
+}
 
 // The options are in the order that the file first names them.
 pub fn parse(file: Str, text: Str) -> List<Option> {
@@ -28,7 +33,13 @@ pub fn Option.unchanged() -> Option { Option { name: "as things stand", by_part:
 
 fn Option.new(name: Str, rows: [Row]) -> Option {
   var by_part = Map<Text, List<Row>>()
-  for row in rows.sorted_by(row => row.from) {
+  sorted = rows.sorted_by(row => row.from)
+  for done, row in sorted {
+    invariant every _, filed in by_part { are_in_order(filed) }
+    invariant every _, filed in by_part {
+      every each in filed { done > 0 and each.from <= sorted[done - 1].from }
+    }
+
     if row.country is none and row.price is none {
       fail refused(name, "{row.part} has neither a country nor a price")
     }
@@ -49,5 +60,15 @@ pub fn refused(option: Str, why: Str) -> Refusal { refusal("option {option}: {wh
 
 // Of one part's rows, the latest that has begun.
 pub fn in_force(rows: [Row], date: Date) -> read Row? {
+  proved require are_in_order(rows)
+  claim result == latest_begun(rows, date)
+
   rows.get(rows.partition_point(row => row.from <= date) - 1)
+}
+
+pub spec fn latest_begun(rows: [Row], date: Date) -> Row? {
+  at = try rows.find_where(
+    row => row.from <= date and every other in rows { other.from <= row.from or date < other.from }
+  )
+  rows[at]
 }

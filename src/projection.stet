@@ -10,6 +10,8 @@ import ./standing { Standing, total }
 import ./trial { Baseline, Trial, Worth }
 import ./year_end { Plan, YearEnd }
 
+part projection_rules
+
 // The first day on which a subassembly's status isn't as things stand, and what it is instead.
 pub data StatusChange { subassembly: Text, from: Date, is_originating: Bool }
 
@@ -61,6 +63,10 @@ pub fn by_model(facts: Facts, standings: [Standing], tried: [Option]) -> Map<Tex
 }
 
 fn held_until(plan: Plan, dates: [Date], usual: [Content], with_option: [Content]) -> Date? {
+  require dates.size == usual.size == with_option.size
+  proved require every later in 0..dates.size, earlier in 0..later { dates[earlier] < dates[later] }
+  claim is_held_until(result, plan, dates, usual, with_option)
+
   if plan.year_end(with_option).meets(plan.threshold) { return none }
   dates[try plan.earliest_start(usual, with_option)]
 }
@@ -106,6 +112,8 @@ fn work_out(
 }
 
 fn Run.add_day(edit self, trial: Trial, bom: Bom, day: Baseline, fleets: [Fleet]) {
+  proved require day.is_of(trial.bom)
+
   worth = trial.on(day)
   for at, fleet in fleets { @contents[at].push(content_of(fleet, worth)) }
   for at in trial.tipped(day, worth) {

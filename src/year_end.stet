@@ -11,6 +11,7 @@ pub data YearEnd { value: i128, regional: i128 } where 0 <= regional <= value, v
 // `days` has the content of all of the basis month's vehicles, as if built on each day to come.
 pub fn Plan.year_end(self, days: [Content]) -> YearEnd {
   require days.size > 0
+  claim @ends_at(result, days)
 
   vehicles = i128(@basis_units) * days.size
   YearEnd {
@@ -23,8 +24,17 @@ pub fn Plan.year_end(self, days: [Content]) -> YearEnd {
 // option can help on some days and harm on others, so each is tried in turn.
 pub fn Plan.earliest_start(self, as_things_stand: [Content], with_option: [Content]) -> Size? {
   require as_things_stand.size == with_option.size
+  claim if result is some(start) {
+    start < with_option.size and @is_met_from(start, as_things_stand, with_option)
+  }
+
+  claim every earlier in 0..(result else with_option.size) {
+    not @is_met_from(earlier, as_things_stand, with_option)
+  }
 
   for start in 0..with_option.size {
+    invariant every earlier in 0..start { not @is_met_from(earlier, as_things_stand, with_option) }
+
     if @year_end(as_things_stand[..start] + with_option[start..]).meets(@threshold) { return start }
   }
 
@@ -52,4 +62,43 @@ pub fn YearEnd.room(self, threshold: Share) -> i128 {
   claim not reaches(@regional - result - 1, @value, threshold)
 
   @regional - (@value * threshold + whole - 1) / whole
+}
+
+// The year to date, and the average vehicle times those still to build, rounded down once.
+spec fn Plan.year_total(self, so_far: Int, all_days: Int, day_count: Int) -> Int {
+  if day_count <= 0 { so_far } else { so_far + all_days * @to_build / (@basis_units * day_count) }
+}
+
+spec fn Plan.value_with(self, days: [Content]) -> Int {
+  @year_total(@so_far.value, days.sum(day => day.value), days.size)
+}
+
+spec fn Plan.regional_with(self, days: [Content]) -> Int {
+  @year_total(@so_far.regional, days.sum(day => day.regional), days.size)
+}
+
+pub spec fn Plan.ends_at(self, end: YearEnd, days: [Content]) -> Bool {
+  end.value == @value_with(days) and end.regional == @regional_with(days)
+}
+
+// Whether the threshold is met if the days before `start` go as things stand.
+pub spec fn Plan.is_met_from(
+  self,
+  start: Int,
+  as_things_stand: [Content],
+  with_option: [Content],
+) -> Bool {
+  if not (0 <= start <= with_option.size == as_things_stand.size) { return false }
+  days = as_things_stand[..start] + with_option[start..]
+  reaches(@regional_with(days), @value_with(days), @threshold)
+}
+
+// If the plan is to build the basis month's vehicles so many times on each day to come, nothing is
+// rounded: the year ends with just what's been built.
+pub proof fn ends_as_built(plan: Plan, days: [Content], times: Int, end: YearEnd) {
+  require days.size > 0,
+    plan.to_build == times * plan.basis_units * days.size,
+    plan.ends_at(end, days)
+  claim end.value == plan.so_far.value + times * days.sum(day => day.value)
+  claim end.regional == plan.so_far.regional + times * days.sum(day => day.regional)
 }
