@@ -1,13 +1,13 @@
 // Projects each model's year to its end, by building its basis month again on each day to come.
 import time { Date, YearMonth }
-import ./bom { Bom }
 import ./content { Content, Units }
 import ./figures { Figures, TooLarge }
 import ./ledger { Facts }
-import ./month { Month }
+import ./month { Build, Day, Month }
 import ./options { Option }
 import ./standing { Standing, total }
-import ./trial { Baseline, Trial, Worth }
+import ./statements { Register }
+import ./trial { Baseline, Exactly, Trial, Worth, is_worth, terms_of, worth_on }
 import ./year_end { Plan, YearEnd }
 
 part projection_rules
@@ -39,27 +39,64 @@ pub fn by_model(facts: Facts, standings: [Standing], tried: [Option]) -> Map<Tex
 
   var by_name = Map<Text, Projection>()
   for basis, its_plans in plans {
-    month = facts.month(basis)
-    dates = facts.days_to_come(basis.year)
-    fleets = its_plans.map(((model, _)) => fleet_of(model, month))
-    runs = work_out(month, facts, dates, fleets, [Option.unchanged()] + tried)
-    for at, (model, plan) in its_plans {
-      usual = runs[0].contents[at]
-      is_inside = month.bom.inside(fleets[at].keys())
-      by_name[model] = Projection {
-        days: dates.size,
-        as_things_stand: plan.year_end(usual),
-        outcomes: runs[1..].map(run => Outcome {
-          option: run.option,
-          end: plan.year_end(run.contents[at]),
-          held_until: held_until(plan, dates, usual, run.contents[at]),
-          changes: run.changes_among(is_inside),
-        }),
-      }
+    for at, found in from_month(facts.month(basis), facts, its_plans, tried) {
+      by_name[its_plans[at].0] = found
     }
   }
 
   by_name
+}
+
+// The projections of models that all have this month as their basis, in order.
+fn from_month(
+  month: Month,
+  facts: Facts,
+  plans: [(Text, Plan)],
+  tried: [Option],
+) -> List<Projection> {
+  claim if succeeds {
+    result.size == plans.size and every at, found in result {
+      is_projected(
+        found,
+        plans[at].0,
+        plans[at].1,
+        month,
+        facts.register,
+        facts.days_to_come(month.month.year),
+        tried,
+      )
+    }
+  }
+
+  dates = facts.days_to_come(month.month.year)
+  fleets = plans.map(((model, _)) => fleet_of(model, month))
+  runs = work_out(month, facts.register, dates, fleets, [Option.unchanged()] + tried)
+  var found = List<Projection>()
+  for at, (model, plan) in plans {
+    invariant found.size == at,
+      every done, each in found {
+        is_projected(each, plans[done].0, plans[done].1, month, facts.register, dates, tried)
+      }
+
+    usual = runs[0].contents[at]
+    is_inside = month.bom.inside(fleets[at].keys())
+    outcomes = runs[1..].map(run => Outcome {
+      option: run.option,
+      end: plan.year_end(run.contents[at]),
+      held_until: held_until(plan, dates, usual, run.contents[at]),
+      changes: run.changes_among(is_inside),
+    })
+
+    prove are_days(usual, model, Option.unchanged(), month, facts.register, dates)
+    prove every index, option in tried {
+      are_days(runs[index + 1].contents[at], model, option, month, facts.register, dates)
+        and is_outcome(outcomes[index], option, plan, dates, usual, runs[index + 1].contents[at])
+    }
+
+    found.push(Projection { days: dates.size, as_things_stand: plan.year_end(usual), outcomes })
+  }
+
+  found
 }
 
 fn held_until(plan: Plan, dates: [Date], usual: [Content], with_option: [Content]) -> Date? {
@@ -75,14 +112,53 @@ fn held_until(plan: Plan, dates: [Date], usual: [Content], with_option: [Content
 type Fleet = Map<Size, Units>
 
 fn fleet_of(model: Str, month: Month) -> Fleet {
+  claim every exact: [Exactly] {
+    fleet_value(result, exact) == built_value(month.days, model, exact)
+  }
+
+  claim every exact: [Exactly] {
+    fleet_foreign(result, exact) == built_foreign(month.days, model, exact)
+  }
+
   var fleet = Fleet()
-  for day in month.days {
-    for build in day.builds {
-      if build.model == model { fleet.get_or_insert(build.vehicle, 0) += build.units }
+  for done, day in month.days {
+    invariant every exact: [Exactly] {
+      fleet_value(fleet, exact) == built_value(month.days[..done], model, exact)
     }
+
+    invariant every exact: [Exactly] {
+      fleet_foreign(fleet, exact) == built_foreign(month.days[..done], model, exact)
+    }
+
+    add_builds(edit fleet, model, day.builds)
   }
 
   fleet
+}
+
+fn add_builds(edit fleet: Fleet, model: Str, builds: [Build]) {
+  claim every exact: [Exactly] {
+    fleet_value(fleet, exact) == fleet_value(old fleet, exact) + value_in(builds, model, exact)
+  }
+
+  claim every exact: [Exactly] {
+    fleet_foreign(fleet, exact)
+      == fleet_foreign(old fleet, exact) + foreign_in(builds, model, exact)
+  }
+
+  for done, build in builds {
+    invariant every exact: [Exactly] {
+      fleet_value(fleet, exact)
+        == fleet_value(old fleet, exact) + value_in(builds[..done], model, exact)
+    }
+
+    invariant every exact: [Exactly] {
+      fleet_foreign(fleet, exact)
+        == fleet_foreign(old fleet, exact) + foreign_in(builds[..done], model, exact)
+    }
+
+    if build.model == model { fleet.get_or_insert(build.vehicle, 0) += build.units }
+  }
 }
 
 // What an option gives: each fleet's content on each day, and the changes by position in the bill.
@@ -91,34 +167,83 @@ data Run { option: Text, contents: List<List<Content>>, changes: Map<Size, Statu
 // A day as things stand is worked out once, for all of the options.
 fn work_out(
   month: Month,
-  facts: Facts,
+  register: Register,
   dates: [Date],
   fleets: [Fleet],
   tried: [Option],
 ) -> List<Run> {
+  claim if succeeds {
+    result.size == tried.size and every at, run in result {
+      is_run(run, tried[at], month, register, dates, dates.size, fleets)
+    }
+  }
+
   trials = tried.map(option => Trial.new(month.bom, month.region, option))
   var runs = tried.map(option => Run { option: option.name, contents: fleets.map(_ => []) })
-  for index, origins in month.origins_on(facts.register, dates) {
+  for index, origins in month.origins_on(register, dates) {
+    invariant runs.size == tried.size,
+      every at, run in runs {
+        is_run(run, tried[at], month, register, dates, index, fleets)
+      }
+
     day = Baseline.new(month.bom, dates[index], origins.map(origin => origin == :regional))
     for at, trial in trials {
-      runs[at].add_day(trial, month.bom, day, fleets) catch _ {
+      invariant runs.size == tried.size,
+        every each, run in runs {
+          is_run(
+            run,
+            tried[each],
+            month,
+            register,
+            dates,
+            if each < at { index + 1 } else { index },
+            fleets,
+          )
+        }
+
+      spec before = runs[at]
+      runs[at].add_day(trial, day, fleets) catch _ {
         why: Text = "on {day.date}, the vehicles of {month.month} would be worth too much to count"
         fail options.refused(runs[at].option, why)
       }
+
+      prove has_one_more_day(
+        runs[at],
+        before,
+        fleets,
+        worth_with(tried[at], month, register, dates[index]),
+      )
+      prove is_run(runs[at], tried[at], month, register, dates, index + 1, fleets)
     }
   }
 
   runs
 }
 
-fn Run.add_day(edit self, trial: Trial, bom: Bom, day: Baseline, fleets: [Fleet]) {
-  proved require day.is_of(trial.bom)
+fn Run.add_day(edit self, trial: Trial, day: Baseline, fleets: [Fleet]) {
+  proved require day.is_of(trial.bom), @contents.size == fleets.size
+  spec terms = terms_of(trial.option, trial.bom, trial.region, day.date, day.is_regional)
+  claim if succeeds {
+    has_one_more_day(self, old self, fleets, worth_on(terms, trial.bom))
+  }
 
   worth = trial.on(day)
-  for at, fleet in fleets { @contents[at].push(content_of(fleet, worth)) }
+  for at, fleet in fleets {
+    invariant @contents.size == fleets.size, @option == old @option
+    invariant every each, days in @contents {
+      if each < at {
+        is_extended(days, (old @contents)[each], fleets[each], worth_on(terms, trial.bom))
+      } else {
+        days == (old @contents)[each]
+      }
+    }
+
+    @contents[at].push(content_of(fleet, worth))
+  }
+
   for at in trial.tipped(day, worth) {
     if @changes.has(at) { continue }
-    item = bom.items[at]
+    item = trial.bom.items[at]
     was_short = item.is_short(day.worth[at].foreign)
     @changes[at] = StatusChange {
       subassembly: item.name,
@@ -137,6 +262,12 @@ fn Run.changes_among(self, is_wanted: [Bool]) -> List<StatusChange> {
 
 // The fleet is counted as a month's vehicles are, and within the same limit.
 fn content_of(fleet: Fleet, worth: [Worth?]) -> Content {
+  claim if succeeds {
+    every exact: [Exactly] {
+      if are_worth(worth, exact) { is_content(result, fleet, exact) }
+    }
+  }
+
   var figures = Figures {}
   for vehicle, units in fleet {
     one = worth[vehicle] else fail TooLarge {}
