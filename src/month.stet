@@ -238,6 +238,7 @@ pub fn Month.figures(self, register: Register) -> Map<Text, Figures> {
       totals_for(by_model, model).units == @days[..index].sum(day => units_in(day.builds, model))
     }
 
+    // A vehicle's value is the same on every day of its month.
     invariant every model: Text {
       totals_for(by_model, model).value
         == @days[..index].sum(day => value_in(day.builds, model, @bom))

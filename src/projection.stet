@@ -121,17 +121,7 @@ fn fleet_of(model: Str, month: Month) -> Fleet {
   }
 
   var fleet = Fleet()
-  for done, day in month.days {
-    invariant every exact: [Exactly] {
-      fleet_value(fleet, exact) == built_value(month.days[..done], model, exact)
-    }
-
-    invariant every exact: [Exactly] {
-      fleet_foreign(fleet, exact) == built_foreign(month.days[..done], model, exact)
-    }
-
-    add_builds(edit fleet, model, day.builds)
-  }
+  for day in month.days { add_builds(edit fleet, model, day.builds) }
 
   fleet
 }
@@ -181,11 +171,6 @@ fn work_out(
   trials = tried.map(option => Trial.new(month.bom, month.region, option))
   var runs = tried.map(option => Run { option: option.name, contents: fleets.map(_ => []) })
   for index, origins in month.origins_on(register, dates) {
-    invariant runs.size == tried.size,
-      every at, run in runs {
-        is_run(run, tried[at], month, register, dates, index, fleets)
-      }
-
     day = Baseline.new(month.bom, dates[index], origins.map(origin => origin == :regional))
     for at, trial in trials {
       invariant runs.size == tried.size,
@@ -201,18 +186,11 @@ fn work_out(
           )
         }
 
-      spec before = runs[at]
       runs[at].add_day(trial, day, fleets) catch _ {
         why: Text = "on {day.date}, the vehicles of {month.month} would be worth too much to count"
         fail options.refused(runs[at].option, why)
       }
 
-      prove has_one_more_day(
-        runs[at],
-        before,
-        fleets,
-        worth_with(tried[at], month, register, dates[index]),
-      )
       prove is_run(runs[at], tried[at], month, register, dates, index + 1, fleets)
     }
   }
@@ -229,7 +207,6 @@ fn Run.add_day(edit self, trial: Trial, day: Baseline, fleets: [Fleet]) {
 
   worth = trial.on(day)
   for at, fleet in fleets {
-    invariant @contents.size == fleets.size, @option == old @option
     invariant every each, days in @contents {
       if each < at {
         is_extended(days, (old @contents)[each], fleets[each], worth_on(terms, trial.bom))

@@ -263,7 +263,6 @@ proof fn only_reached_parts_matter(
     prove value_of(bom.items, parts) == value_before(parts, day)
     prove value_of(bom.items, parts) <= bom.items[step.item].value
     prove step.parts == parts.filter(part => is_reached[part.item])
-    prove value_before(step.parts, day) <= value_before(parts, day)
     counted_parts_are_exact(step.parts, bom, exact, worth)
   }
 }

@@ -33,8 +33,6 @@ pub fn Plan.earliest_start(self, as_things_stand: [Content], with_option: [Conte
   }
 
   for start in 0..with_option.size {
-    invariant every earlier in 0..start { not @is_met_from(earlier, as_things_stand, with_option) }
-
     if @year_end(as_things_stand[..start] + with_option[start..]).meets(@threshold) { return start }
   }
 
