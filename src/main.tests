@@ -854,6 +854,26 @@ test "options begin on any date, and a later row takes the place of an earlier o
   })
 }
 
+test "a free part can be given a price, which can leave its subassembly short" with scenarios {
+  with_january(() => {
+    replace_in("rules.json", `"engine":`, `"kit": {"threshold": 50}, "engine":`)
+    add_rows("feb/parts.csv", ["", "Sedan,kit,1", "kit,tag,2"])
+    add_rows("feb/prices.csv", ["", "tag,Ace,0"])
+    _ = output("rules rules.json --reason kit")
+    _ = output("load 2026-02 feb")
+    write_options(["unstated,tag,2026-01-01,,5.00", "local,tag,2026-01-01,US,5.00"])
+    expect output(try_options).lines()[5..] == [
+      "  As things stand    400,000.00  320,000.00  80.00%  20,000.00  meets",
+      "  unstated           402,000.00  320,000.00  79.60%  18,500.00  meets",
+      "  local              402,000.00  322,000.00  80.09%  20,500.00  meets",
+      "",
+      "  Subassemblies that change status:",
+      "  Option    Subassembly  From        Status",
+      "  unstated  kit          2026-03-01  not originating",
+    ]
+  })
+}
+
 const van_rules = `
   {"year": 2028, "region": ["US", "MX"],
    "models": {"Van": {"threshold": 60, "planned_units": 1000},
