@@ -3,7 +3,7 @@
 Adds up a carmaker's regional content month by month. For each model it shows the running share, the
 share needed from now on, the sourcing room that's left, what could use it up, and the missing
 origin statements that matter most. When a statement is withdrawn, it reworks the months already
-reported and says why.
+reported and says why. It also projects the year's end, and tries sourcing options on it.
 
 Build it with `stet build -o tmp/regional`, and try the example:
 
@@ -47,10 +47,10 @@ month*. That's the latest month that built at least a tenth as many as its busie
 year's only month is its basis, however small.
 
 The room keeps no hidden margin, so two tables under it show what could use it up. The second is
-above. *Foreign from* is the first day after the year's latest loaded month on which the statements
-leave the part foreign, and *Covered* is its value in the basis month's vehicles in which it was
-regional. The first has the subassemblies that meet their thresholds, as the engine did before the
-withdrawal:
+above. *Foreign from* is the first *day to come* on which the statements leave the part foreign.
+Those are all the days of the year's months that aren't loaded, skipped ones included. *Covered* is
+the part's value in the basis month's vehicles in which it was regional. The first table has the
+subassemblies that meet their thresholds, as the engine did before the withdrawal:
 
     Subassemblies nearest their thresholds on 2026-02-23 (1 of 1):
     Subassembly   Share  Threshold  Margin
@@ -58,6 +58,50 @@ withdrawal:
 
 *Margin* is the most regional value that one of them can lose and still meet its threshold. Like the
 room, it's measured after the subassemblies inside it change status.
+
+## Projecting the year's end
+Before the withdrawal, the example's report offers 780.00 of room a vehicle, yet buying the 120.00
+pump abroad misses the year. To see that, put the options in a file, as in example/options.csv:
+
+    option,part,from,country,price
+    pump abroad,pump,2026-03-01,CN,95.00
+    local gearbox,gearbox,2026-07-01,US,3300.00
+    dearer turbo,turbo,2026-04-01,,870.00
+    swap,pump,2026-03-01,CN,
+    swap,controller,2026-05-01,MX,
+
+With just the two months loaded, `tmp/regional project --options example/options.csv` prints:
+
+    Sedan in 2026, with a threshold of 75.00%
+
+      Still to build: 10,000 over 306 days, like those of 2026-02
+
+      At the year's end           Value        Regional   Share            Room  Result  Meets if held until
+      As things stand    240,000,000.00  181,800,000.00  75.75%    1,800,000.00  meets
+      pump abroad        239,750,000.00  168,600,000.00  70.32%  -11,212,500.00  SHORT   2026-11-20
+      local gearbox      241,803,921.56  201,643,137.25  83.39%   20,290,196.08  meets
+      dearer turbo       240,629,084.96  171,015,686.27  71.07%   -9,456,127.45  SHORT   2026-11-19
+      swap               240,000,000.00  185,573,856.20  77.32%    5,573,856.20  meets
+
+      Subassemblies that change status:
+      Option        Subassembly  From        Status
+      pump abroad   engine       2026-03-01  not originating
+      dearer turbo  engine       2026-04-01  not originating
+      swap          engine       2026-03-01  not originating
+
+**Building is taken to be even over calendar days,** with no weekends or shutdowns. The basis
+month's vehicles are worked out as if built on each day to come, by the statements on file. Their
+average is multiplied by the units still to build, and added to the year to date.
+
+Rows with the same `option` are tried together, and apart from the other options. A row says that
+from that day on, wherever the part is bought, it comes from that country at that price, whatever
+its statements say. Of a part's rows only the latest that has begun counts, and an empty country or
+price is as things stand. Own work stays as it was, so a new price changes the value of all that
+holds the part, and thresholds are tested on the new values. Loaded months never change.
+
+*Meets if held until* is the earliest day to which an option that's short can be put off, with the
+threshold still met. A later day needn't meet it, if the option helps on some days and harms on
+others. The last table gives the first day on which a subassembly's status isn't as things stand.
 
 ## Commands
 | Command | What it does |
@@ -67,6 +111,7 @@ room, it's measured after the subassemblies inside it change status.
 | `statements FILE` | Adds statements that came between loads. |
 | `withdraw STATEMENT --reason TEXT` | Withdraws a statement, for all of its parts and dates. |
 | `report` | Shows the year to date. It takes `--year N`, `--model NAME` and `--top N`, the most rows in each ranked table. |
+| `project` | Projects the year's end. It takes `--year N`, `--model NAME` and `--options FILE`, a CSV file with the columns option, part, from, country, and optionally price. |
 | `history` | Lists every load and revision, with its cause. |
 
 All evidence, including what's been corrected, is kept in ledger.json, or the file that `--ledger`
@@ -142,9 +187,23 @@ Choosing that day, which subassemblies are listed and their order are only teste
 
 **8. Parts that stop being regional.** The parts that are found are just those that are worth
 something, were regional at any depth in one of the model's vehicles of the basis month, and are
-foreign on some day of the year after its loaded months. Each is given with the first such day. The
-amounts covered, the order, that none is listed twice, and that the report asks for the right models
-and months are only tested.
+foreign on some day to come. Each is given with the first such day. The amounts covered, the order,
+that none is listed twice, and that the report asks for the right models and months are only tested.
+
+**9. Projections.** As things stand and with each option, the totals are the year to date plus the
+average of the basis month's vehicles over the days to come, times the units still to build, rounded
+down once. Each day's vehicles are worth what working out the whole bill gives, by that day's
+statements and the option's latest rows. A vehicle that's loaded with those prices and origins, and
+the same parts and own work, is counted the same. If the plan is a whole number of basis months on
+each day, nothing is rounded. Share, room and result are exact for the two totals. Loading a whole
+projected year is only tested. So are reading the options, the refusals, the subassemblies that
+change status, and that each model is given its own basis month, plan and year to date.
+
+**10. Holding an option.** By those projections, an option that's short meets the threshold if it's
+held until the day given, and not if it's held until any earlier day to come. No day is given just
+when it isn't short, or none would do.
+
+**11. Projecting** only reads files, which the compiler checks.
 
 **Gains.** In each month, a regional statement for the days when a part has none lowers the model's
 foreign value by just the gain that's worked out. Adding gains up over the year, the dates and the
@@ -153,9 +212,13 @@ uncovered value, and the ranking are only tested.
 All printed text, with the warnings, is only tested. Random loads, corrections, statements,
 withdrawals and revised rules over two years are compared with a slow model that takes each vehicle
 apart. That covers the figures, their causes, the missing statements and the report's lines on where
-a model stands. The two tables under the room are compared with it on random months and statements.
+a model stands. The two tables under the room are compared with it on random months and statements,
+and so are projections, with random options.
 
 A year of 30,000 parts and 20 variants, built daily, takes under a second to load each month and
 about 4 seconds to report, and its ledger is 56 MB. Adding 9,000 late statements that revise all of
 it takes 7 to 10 seconds. Memory grows with a month's variants times the parts in each, and is 2 GB
 for 16,000 variants of 5,000 parts.
+
+Projecting that year from January takes under a second with fifty options of one part each, and
+about 2 seconds with 600 parts each. If each of the fifty names all 30,000, it takes 25 seconds.
