@@ -1,9 +1,9 @@
 # Notes
 
 ## Open questions about the spec
-- **What's the status of a subassembly that's worth nothing?** An option can put a price on its free
-  parts. As things stand it's taken to be originating, since nothing in it is foreign. So it's listed
-  as changing status if the option leaves it short of its threshold, and not otherwise.
+- **What's the status of a subassembly that's worth nothing?** An option can put a price on its
+  free parts. As things stand it's taken to be originating, since nothing in it is foreign. So it's
+  listed as changing status if the option leaves it short of its threshold, and not otherwise.
 
 ## Rules that must always hold
 1. A part without a statement covering its date counts as foreign, and a withdrawn statement covers

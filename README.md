@@ -194,10 +194,10 @@ that none is listed twice, and that the report asks for the right models and mon
 average of the basis month's vehicles over the days to come, times the units still to build, rounded
 down once. Each day's vehicles are worth what working out the whole bill gives, by that day's
 statements and the option's latest rows. A vehicle that's loaded with those prices and origins, and
-the same parts and own work, is counted the same. If the plan is a whole number of basis months on
-each day, nothing is rounded. Share, room and result are exact for the two totals. Loading a whole
-projected year is only tested. So are reading the options, the refusals, the subassemblies that
-change status, and that each model is given its own basis month, plan and year to date.
+the same parts, rules and own work, is counted the same. If the plan is a whole number of basis
+months on each day, nothing is rounded. Share, room and result are exact for the two totals. Loading
+a whole projected year is only tested. So are reading the options, the refusals, the subassemblies
+that change status, and that each model is given its own basis month, plan and year to date.
 
 **10. Holding an option.** By those projections, an option that's short meets the threshold if it's
 held until the day given, and not if it's held until any earlier day to come. No day is given just

@@ -134,7 +134,8 @@ def work_out(prices, rows, day):
     for parent, part, quantity in reversed(parts):
         is_originating = part.startswith("system") and foreign[part] * 4 <= value[part]
         value[parent] = value.get(parent, 0) + quantity * value[part]
-        foreign[parent] = foreign.get(parent, 0) + (0 if is_originating else quantity * foreign[part])
+        passed_on = 0 if is_originating else foreign[part]
+        foreign[parent] = foreign.get(parent, 0) + quantity * passed_on
     return value, foreign
 
 
