@@ -1,9 +1,11 @@
 # Notes
 
 ## Open questions about the spec
-- **What's the status of a subassembly that's worth nothing?** An option can put a price on its
-  free parts. As things stand it's taken to be originating, since nothing in it is foreign. So it's
-  listed as changing status if the option leaves it short of its threshold, and not otherwise.
+- **Should `end` be able to lengthen a statement?** The ticket makes DATE the last day for all of
+  its parts, and DATE may be after the `to` that the supplier gave for one. That part would then be
+  regional on days that its supplier never vouched for, against rule 1. So it keeps its own `to`.
+  The command is still carried out, and names such parts in a warning on standard error. Longer
+  cover needs a new statement.
 
 ## Rules that must always hold
 1. A part without a statement covering its date counts as foreign, and a withdrawn statement covers
@@ -28,6 +30,8 @@
 10. An option that's held until the day shown meets the threshold, and one that's held until any
     earlier day doesn't.
 11. Projecting never changes what's on file.
+12. An ended statement covers no day after its last.
+13. A ledger that was written before `end` was added still opens, and gives the same answers.
 
 ## Other rules
 - The year is the calendar year, and a part's date is the day on which its vehicle was built.
@@ -35,7 +39,19 @@
   subassembly costs beyond its parts is the carmaker's own work, which counts as regional with no
   statement and has no limit. Something made outside the region has to be loaded as a bought part.
 - A subassembly with no threshold just passes its parts through.
+- A subassembly that's worth nothing is originating. So an option that puts a price on its free
+  parts lists it as changing status if it's left short of its threshold, and not otherwise. It's
+  left out of a month's counts of the vehicles in which each subassembly was originating.
 - A withdrawal reaches back, so a withdrawn statement covers no date at all.
+- The day that `end` gives is for all of the statement's parts, even those that are added later, and
+  from any country. A part whose cover would start after it gets none.
+  - Ending it again replaces that day, with an earlier or a later one. The same day changes nothing,
+    whatever the reason.
+  - If that changes a loaded month, the month is revised. `end` still prints just its one line, so
+    the revision and its cause are seen in `history`, and its number in the report.
+  - Its rows stay on file with their first dates. Loading those again changes nothing, and a row
+    with other dates is refused, even if its `to` is the new last day.
+  - It can still be withdrawn. One that's withdrawn, or isn't on file, can't be ended.
 - If two statements for a part disagree, it's foreign on the days when either one names a country
   outside the region.
 - A model's basis month is the latest that built at least a tenth as many of it as its busiest
@@ -86,9 +102,9 @@
   rest. It refuses nothing and changes no figure.
 - A vehicle is never rolled up or down itself, even if its name also has a subassembly's rule.
 - A statement's id belongs to one supplier. Parts can be added to it, but what it says of a part
-  can't change, and once it's withdrawn it stays so. A replacement needs a new id.
+  can't change except by `end`, and once it's withdrawn it stays so. A replacement needs a new id.
 - Statements that name different countries for the same days get a warning when any of them is
-  loaded. It lists them by part, each once.
+  loaded. It lists them by part, each once. Days after an ended statement's last don't count.
 - A part with a statement from outside the region is foreign, but isn't listed as missing one.
 - A month counts as reported once it's loaded. Months can come in any order. One that's skipped is
   flagged and treated as still to come, and a year is complete only when all twelve are loaded.
