@@ -1133,6 +1133,18 @@ test "the ten dearest of the prices that are in no parts list are named" with sc
   })
 }
 
+// A ledger with each kind of entry that there was before `end`, and what the program then printed.
+const old_ledger = embed "../test/old_ledger/"
+
+test "a ledger from before statements could be ended gives the same answers" with scenarios {
+  command = each("history", "report", "project")
+  with_files(() => {
+    for (name, contents) in old_ledger { write_file(name, contents) }
+    expect run_command(command)
+      == CommandResult { exit_code: 0, stdout: file_text("{command}.txt") }
+  })
+}
+
 test "a damaged ledger is left as it is" with scenarios {
   with_files(() => {
     write_file("ledger.json", `{"journal":{"entries":[`)
