@@ -27,6 +27,7 @@ pub type Register {
   by_source: Map<Source, Map<Text, Statement>> = Map(),
   supplier_by_id: Map<Text, Text> = Map(),
   withdrawn: Set<Text> = Set(),
+  last_days: Map<Text, Date> = Map(),
 }
   // Each statement is filed under its own supplier, part and id, and so just once.
   claim every source, filed in @by_source {
@@ -50,17 +51,21 @@ spec fn is_among(by_source: Map<Source, Map<Text, Statement>>, statement: Statem
 
 pub fn Register.new() -> Register {
   claim every statement: Statement { not result.holds(statement) }
-  claim every id: Text { not result.is_withdrawn(id) }
+  claim every id: Text { not result.is_withdrawn(id) and result.last_day(id) is none }
 
   Register {}
 }
 
-// Whether the statement is on file, withdrawn or not.
+// Whether the statement is on file, with the dates that it was loaded with. It may have been
+// withdrawn or ended since.
 pub spec fn Register.holds(self, statement: Statement) -> Bool { is_among(@by_source, statement) }
 
 pub fn Register.has(self, id: Str) -> Bool { @supplier_by_id.has(id) }
 
 pub fn Register.is_withdrawn(self, id: Str) -> Bool { @withdrawn.has(id) }
+
+// The day on which the statement was last said to end, if it's been ended.
+pub fn Register.last_day(self, id: Str) -> Date? { @last_days.get(id) }
 
 spec fn is_at_odds(a: Statement, b: Statement) -> Bool {
   a.id == b.id and (a.supplier != b.supplier or a.part == b.part and a != b)
@@ -82,8 +87,9 @@ pub fn Register.add(edit self, statement: Statement) -> Bool {
   // It's refused just when its id already means something else.
   claim fails == any each: Statement { (old self).holds(each) and is_at_odds(each, statement) }
 
-  // Loading a withdrawn statement again doesn't bring it back.
+  // Loading a withdrawn or ended statement again doesn't bring it back.
   claim every id: Text { @is_withdrawn(id) == (old self).is_withdrawn(id) }
+  claim every id: Text { @last_day(id) == (old self).last_day(id) }
 
   if @supplier_by_id.get(statement.id) is some(supplier) and supplier != statement.supplier {
     fail refusal("statement {statement.id} is from both {supplier} and {statement.supplier}")
@@ -108,8 +114,22 @@ pub fn Register.withdraw(edit self, id: Str) {
   }
 
   claim every each: Statement { @holds(each) == (old self).holds(each) }
+  claim every each: Text { @last_day(each) == (old self).last_day(each) }
 
   @withdrawn.add(id)
+}
+
+// The statement's rows are left as they were loaded, so that they can be loaded again, and so that
+// a later day gives back what an earlier one took.
+pub fn Register.end(edit self, id: Str, last_day: Date) {
+  claim every each: Text {
+    @last_day(each) == if each == id { some(last_day) } else { (old self).last_day(each) }
+  }
+
+  claim every each: Statement { @holds(each) == (old self).holds(each) }
+  claim every each: Text { @is_withdrawn(each) == (old self).is_withdrawn(each) }
+
+  @last_days[id] = last_day
 }
 
 pub spec fn Register.covers(
@@ -124,6 +144,7 @@ pub spec fn Register.covers(
     and statement.part == part
     and not @is_withdrawn(statement.id)
     and statement.from <= date <= statement.to
+    and not (@last_day(statement.id) is some(last) and last < date)
 }
 
 // Some statement on file covers the part on this date, and none that does is from outside.
@@ -160,18 +181,28 @@ pub fn Register.origins(
   dates.map(date => cover(standing, region, date).origin())
 }
 
-// The supplier's statements about the part that haven't been withdrawn.
+// The supplier's statements about the part that still cover some day, each with just those days.
 pub fn Register.standing(self, supplier: Str, part: Str) -> List<Statement> {
   claim every each: Statement {
-    result.has(each)
-      == (@holds(each)
-        and each.supplier == supplier
-        and each.part == part
-        and not @is_withdrawn(each.id))
+    result.has(each) == any loaded: Statement {
+      @holds(loaded)
+        and loaded.supplier == supplier
+        and loaded.part == part
+        and @as_it_stands(loaded) == each
+    }
   }
 
   filed = @by_source.get((supplier, part)) else return []
-  filed.values().filter(each => not @withdrawn.has(each.id))
+  filed.filter_map((_, each) => @as_it_stands(each))
+}
+
+// What's left of a statement after any withdrawal or end. An end never lengthens it, since its
+// supplier has said nothing of the days after `to`.
+pub fn Register.as_it_stands(self, statement: Statement) -> Statement? {
+  if @withdrawn.has(statement.id) { return none }
+  last_day = @last_days.get(statement.id) else return statement
+  if last_day < statement.from { return none }
+  Statement { ..statement, to: min(statement.to, last_day) }
 }
 
 pub fn Statement.is_in_force(self, date: Date) -> Bool { @from <= date <= @to }
@@ -180,7 +211,7 @@ pub fn Statement.is_in_force(self, date: Date) -> Bool { @from <= date <= @to }
 // how many name one outside it.
 pub data Cover { inside: Int = 0, outside: Int = 0 }
 
-// `standing` are all from a part's supplier, and none is withdrawn.
+// `standing` are all from a part's supplier, and are as they stand.
 pub fn cover(standing: [Statement], region: [Country], date: Date) -> Cover {
   claim (result.inside > 0)
     == any each in standing { each.from <= date <= each.to and region.has(each.country) }

@@ -13,9 +13,10 @@ fn register_of(rows: Str) -> Register {
   register
 }
 
+fn january(day: Int) -> Date { Date.of(2026, 1, day) else panic("January has that day") }
+
 fn Register.in_january(self, supplier: Str, part: Str, days: [Int]) -> List<Origin> {
-  dates = days.map(day => Date.of(2026, 1, day) else panic("January has that day"))
-  @origins(supplier, part, ["US", "MX"], dates)
+  @origins(supplier, part, ["US", "MX"], days.map(january))
 }
 
 test "a statement covers its first and last days, and none outside them" {
@@ -41,6 +42,41 @@ test "a withdrawn statement covers none of its parts, even if it's loaded again"
   register.withdraw("S1")
   register.add_rows(mexican_chip + "S1,Fab,wire,MX,2026-01-10,2026-01-20\n")
   expect register.in_january("Fab", each("chip", "wire"), [15]) == [:unstated]
+}
+
+test "an ended statement covers its last day and none after, even for a part that's added later" {
+  var register = register_of(mexican_chip)
+  register.end("S1", january(15))
+  register.add_rows(mexican_chip + "S1,Fab,wire,MX,2026-01-10,2026-01-20\n")
+  expect register.in_january("Fab", each("chip", "wire"), [9, 10, 15, 16])
+    == [:unstated, :regional, :regional, :unstated]
+}
+
+test "a part whose cover would start after the last day gets none" {
+  (last, origin) = each((9, Origin.unstated), (10, Origin.regional))
+  var register = register_of(mexican_chip)
+  register.end("S1", january(last))
+  expect register.in_january("Fab", "chip", [9, 10, 11]) == [:unstated, origin, :unstated]
+}
+
+test "ending a statement again replaces its last day, with an earlier or a later one" {
+  var register = register_of(mexican_chip)
+  register.end("S1", january(each(1, 12, 18, 31)))
+  register.end("S1", january(15))
+  expect register.in_january("Fab", "chip", [15, 16]) == [:regional, :unstated]
+}
+
+test "an end doesn't cover a part for longer than its supplier said" {
+  var register = register_of(mexican_chip + "S1,Fab,wire,MX,2026-01-10,2026-01-31\n")
+  register.end("S1", january(25))
+  expect register.in_january("Fab", "chip", [20, 21]) == [:regional, :unstated]
+  expect register.in_january("Fab", "wire", [25, 26]) == [:regional, :unstated]
+}
+
+test "a statement from outside the region overrules another only until it ends" {
+  var register = register_of(mexican_chip + "S2,Fab,chip,TW,2026-01-01,2026-01-31\n")
+  register.end("S2", january(15))
+  expect register.in_january("Fab", "chip", [15, 16, 21]) == [:foreign, :regional, :unstated]
 }
 
 test "an id can't be given a second meaning" {
