@@ -119,7 +119,7 @@ fn shuffled(edit rng: Rng, header: Str, take rows: List<Text>) -> Text {
 }
 
 // A day on which vehicles are built, or one beside it, which may be in another month or year.
-fn random_date(edit rng: Rng, calendar: [YearMonth]) -> Date {
+pub fn random_date(edit rng: Rng, calendar: [YearMonth]) -> Date {
   days = calendar.flat_map(build_days)
   days[rng.below(days.size)].plus_days([-1, 0, 0, 1][rng.below(4)]) else panic("that's a date")
 }

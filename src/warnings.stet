@@ -54,7 +54,7 @@ fn about_prices(month: Evidence, year_rules: Rules) -> List<Text> {
 // `register` already has the statements that were loaded.
 pub fn about_statements(loaded: [Statement], register: Register) -> List<Text> {
   withdrawn = loaded.filter(each => register.is_withdrawn(each.id)).map(each => Text(each.id))
-  live = loaded.filter(each => not register.is_withdrawn(each.id))
+  live = loaded.filter_map(each => register.as_it_stands(each))
 
   var disagreements = List<Text>()
   for (supplier, part), given in live.group_by(each => (each.supplier, each.part)) {

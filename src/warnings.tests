@@ -1,6 +1,6 @@
 import random
 import time { YearMonth }
-import ./generate { random_calendar, random_month, random_rules, random_statements }
+import ./generate { random_calendar, random_date, random_month, random_rules, random_statements }
 import ./model { made, models }
 import ./samples { january, parts_csv, prices_csv }
 
@@ -82,9 +82,14 @@ test "a disagreement names just those statements that a loaded one is at odds wi
     on_file.append(random_statements(edit rng, calendar, on_file))
   }
 
+  var last_days = Map<Text, Date>()
   for statement in on_file {
     _ = register.add(statement)
     if rng.below(10) == 0 { register.withdraw(statement.id) }
+    if rng.below(5) == 0 {
+      last_days[statement.id] = random_date(edit rng, calendar)
+      register.end(statement.id, last_days[statement.id])
+    }
   }
 
   loaded = on_file.filter(_ => rng.below(2) == 0)
@@ -95,6 +100,7 @@ test "a disagreement names just those statements that a loaded one is at odds wi
       a.country != b.country
         and a.from <= b.to
         and b.from <= a.to
+        and last_days.all((id, last) => id != a.id and id != b.id or max(a.from, b.from) <= last)
         and (loaded.has(a) or loaded.has(b))
     }))
 
