@@ -34,6 +34,7 @@ fn headline(event: Event) -> Text {
     :statements_added(added) =>
       "Added {Set.of(added.map(each => Text(each.id))).size.with_noun("statement", "statements")}"
     :statement_withdrawn(id, reason) => "Withdrew statement {id}: {reason}"
+    :statement_ended(id, last_day, reason) => "Ended statement {id} on {last_day}: {reason}"
   }
 }
 
@@ -49,7 +50,7 @@ fn corrections(earlier: [Entry], event: Event) -> List<Text> {
           and now.month == was.month {
         return differences.between_evidence(was, now)
       }
-      :statements_added(_) | :statement_withdrawn(_, _) => {}
+      :statements_added(_) | :statement_withdrawn(_, _) | :statement_ended(_, _, _) => {}
     }
   }
 
@@ -85,6 +86,7 @@ fn cause(event: Event, posting: Posting) -> Text {
       "{noun} {posting.statements.join(", ")}"
     }
     :statement_withdrawn(id, _) => "the withdrawal of {id}"
+    :statement_ended(id, last_day, _) => "the ending of {id} on {last_day}"
   }
 }
 

@@ -1,7 +1,7 @@
 // All that's saved: each piece of evidence in the order it came, with the figures that it led to.
 // A figure has nowhere to live but beside the event that caused it, and entries are only added.
 import json { Json }
-import time { YearMonth }
+import time { Date, YearMonth }
 import ./evidence { Evidence }
 import ./figures { Figures }
 import ./input { Label }
@@ -15,6 +15,7 @@ pub type Event =
   | month_corrected(evidence: Frozen<Evidence>, reason: Label)
   | statements_added(List<Statement>)
   | statement_withdrawn(id: Text, reason: Label)
+  | statement_ended(id: Text, last_day: Date, reason: Label)
 
 // A model's figures for a month, which take the place of any earlier ones. If the event added
 // statements, `statements` has the ids of those that made the difference.

@@ -26,6 +26,7 @@ fn Facts.apply(edit self, event: Event) {
     :month_loaded(loaded) | :month_corrected(loaded, _) => @months[loaded.month] = loaded
     :statements_added(added) => add_all(edit @register, added)
     :statement_withdrawn(id, _) => @register.withdraw(id)
+    :statement_ended(id, last_day, _) => @register.end(id, last_day)
   }
 }
 
@@ -37,6 +38,7 @@ fn add_all(edit register: Register, added: [Statement]) {
   }
 
   claim every id: Text { register.is_withdrawn(id) == (old register).is_withdrawn(id) }
+  claim every id: Text { register.last_day(id) == (old register).last_day(id) }
 
   for statement in added { _ = register.add(statement) }
 }
@@ -91,6 +93,8 @@ fn touches(event: Event, month: YearMonth) -> Bool {
     :statements_added(added) =>
       added.any(each => each.from.year_month() <= month <= each.to.year_month())
     :statement_withdrawn(_, _) => true
+    // Months before the new last day can change too, if it replaces an earlier one.
+    :statement_ended(_, _, _) => true
   }
 }
 
@@ -215,6 +219,23 @@ pub fn Ledger.withdraw(edit self, id: Str, reason: Label, now: Moment) {
 
   if not @facts.register.has(id) { fail refusal("there's no statement {id}") }
   if not @facts.register.is_withdrawn(id) { @record(:statement_withdrawn(id, reason), now) }
+}
+
+pub fn Ledger.end(edit self, id: Str, last_day: Date, reason: Label, now: Moment) {
+  claim if succeeds { @facts.register.last_day(id) == last_day }
+  claim if not (old @facts).register.has(id) or (old @facts).register.is_withdrawn(id) { fails }
+  claim if fails or (old @facts).register.last_day(id) == last_day { identical(self, old self) }
+  claim identical(self, old self)
+    or added_event(old @journal, @journal) is some(:statement_ended(saved, day, why))
+      and saved == id
+      and day == last_day
+      and why == reason
+
+  if not @facts.register.has(id) { fail refusal("there's no statement {id}") }
+  if @facts.register.is_withdrawn(id) { fail refusal("statement {id} has been withdrawn") }
+  if @facts.register.last_day(id) != last_day {
+    @record(:statement_ended(id, last_day, reason), now)
+  }
 }
 
 fn Ledger.record(edit self, take event: Event, now: Moment) {

@@ -1,8 +1,10 @@
-// Compares the ledger with the slow model, over random loads, corrections and withdrawals.
+// Compares the ledger with the slow model, over random loads, corrections, withdrawals and ends.
 import json
 import random { Rng }
 import ./gaps
-import ./generate { random_month, random_rules, random_statements, through_files, years }
+import ./generate {
+  random_date, random_month, random_rules, random_statements, through_files, years,
+}
 import ./history
 import ./report
 import ./standing
@@ -29,7 +31,7 @@ fn expect_causes(before: World, added: [Statement], entry: Entry) {
 }
 
 fn take_step(edit rng: Rng, calendar: [YearMonth], edit world: World, edit ledger: Ledger) {
-  match rng.below(9) {
+  match rng.below(11) {
     0 => {
       year = years[rng.below(2)]
       rules = random_rules(edit rng, year)
@@ -51,6 +53,17 @@ fn take_step(edit rng: Rng, calendar: [YearMonth], edit world: World, edit ledge
     4 | 5 => if rng.choice(world.statements) is some(statement) {
       world.withdrawn.add(statement.id)
       ledger.withdraw(statement.id, "an audit", now)
+    }
+    6 | 7 => if rng.choice(world.statements) is some(statement) {
+      last_day = random_date(edit rng, calendar)
+      if world.withdrawn.has(statement.id) {
+        before = copy ledger
+        expect ledger.end(statement.id, last_day, "a move", now) fails input.Refusal { .. }
+        expect ledger == before
+      } else {
+        world.last_days[statement.id] = last_day
+        ledger.end(statement.id, last_day, "a move", now)
+      }
     }
     else => {
       added = random_statements(edit rng, calendar, world.statements)
@@ -132,6 +145,7 @@ fn expect_causes_are_printed(entries: [Entry]) {
         :rules_revised(_, _) => "the revised rules"
         :month_corrected(_, _) => "the corrected files"
         :statement_withdrawn(id, _) => "the withdrawal of {id}"
+        :statement_ended(id, last_day, _) => "the ending of {id} on {last_day}"
         :statements_added(_) if posting.statements.size == 1 => "statement {posting.statements[0]}"
         :statements_added(_) => "statements {posting.statements.join(", ")}"
       }
@@ -165,6 +179,10 @@ fn expect_repeats_change_nothing(edit rng: Rng, world: World, ledger: Ledger) {
 
   again.add_statements(world.statements.reversed(), now)
   for id in world.withdrawn { again.withdraw(id, "again", now) }
+  for id, last_day in world.last_days {
+    if not world.withdrawn.has(id) { again.end(id, last_day, "again", now) }
+  }
+
   expect again == ledger
 }
 
@@ -180,7 +198,7 @@ test "figures, causes, missing statements and the outlook agree with the model" 
     ledger.set_rules(world.rules[year], none, now)
   }
 
-  for _ in 0..16 {
+  for _ in 0..20 {
     first = ledger.journal.entries.size
     take_step(edit rng, calendar, edit world, edit ledger)
     expect_postings(ledger.journal.entries[..first], ledger.journal.entries[first..], world)

@@ -15,6 +15,9 @@ spec fn is_applied(before: Facts, event: Event, after: Facts) -> Bool {
     and (every id: Text {
       after.register.is_withdrawn(id) == (before.register.is_withdrawn(id) or withdraws(event, id))
     })
+    and (every id: Text {
+      after.register.last_day(id) == (last_day_in(event, id) else before.register.last_day(id))
+    })
 }
 
 spec fn rules_in(event: Event, year: Int) -> Rules? {
@@ -39,14 +42,21 @@ spec fn withdraws(event: Event, id: Str) -> Bool {
   event is :statement_withdrawn(withdrawn, _) and withdrawn == id
 }
 
+spec fn last_day_in(event: Event, id: Str) -> Date? {
+  match event {
+    :statement_ended(ended, last_day, _) if ended == id => last_day
+    else => none
+  }
+}
+
 // The event in the new entry, if there's just one.
 spec fn added_event(before: Journal, after: Journal) -> Event? {
   if after.entries.size != before.entries.size + 1 { return none }
   after.entries[before.entries.size].event
 }
 
-// What stands is each year's latest rules, each month's latest files, and every statement and
-// withdrawal in the journal.
+// What stands is each year's latest rules, each month's latest files, every statement and
+// withdrawal in the journal, and each statement's latest end.
 spec fn follows_from(facts: Facts, entries: [Entry]) -> Bool {
   (every year: Int {
     identical(facts.rules.get(year), latest_rules(entries, year))
@@ -60,6 +70,7 @@ spec fn follows_from(facts: Facts, entries: [Entry]) -> Bool {
     and (every id: Text {
       facts.register.is_withdrawn(id) == entries.any(entry => withdraws(entry.event, id))
     })
+    and (every id: Text { facts.register.last_day(id) == latest_last_day(entries, id) })
 }
 
 spec fn latest_rules(entries: [Entry], year: Int) -> Rules? {
@@ -72,6 +83,11 @@ spec fn latest_evidence(entries: [Entry], month: YearMonth) -> Frozen<Evidence>?
 
   entry = entries.last() else return none
   evidence_in(entry.event, month) else latest_evidence(entries[..entries.size - 1], month)
+}
+
+spec fn latest_last_day(entries: [Entry], id: Str) -> Date? {
+  entry = entries.last() else return none
+  last_day_in(entry.event, id) else latest_last_day(entries[..entries.size - 1], id)
 }
 
 // The units, value and foreign value that were last posted for each loaded month are those that its

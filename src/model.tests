@@ -20,6 +20,7 @@ pub data World {
   months: Map<YearMonth, Evidence> = Map(),
   statements: List<Statement> = [],
   withdrawn: Set<Text> = Set(),
+  last_days: Map<Text, Date> = Map(),
 }
 
 fn World.rules_of(self, month: Evidence) -> read Rules {
@@ -36,6 +37,7 @@ fn World.covering(self, month: Evidence, part: Str, date: Date) -> List<Statemen
       and each.supplier == price_of(month, part)?.supplier
       and each.from <= date
       and date <= each.to
+      and date <= (@last_days.get(each.id) else date)
       and not @withdrawn.has(each.id)
   })
 }
@@ -306,7 +308,13 @@ fn is_used(month: Evidence, model: Str, name: Str) -> Bool {
 
 // The month's files and the statements, as they would be on this day with an option's rows.
 pub fn World.with_option(self, month: Evidence, rows: [Row], date: Date) -> (World, Evidence) {
-  var world = World { rules: @rules, statements: @statements, withdrawn: @withdrawn }
+  var world = World {
+    rules: @rules,
+    statements: @statements,
+    withdrawn: @withdrawn,
+    last_days: @last_days,
+  }
+
   var repriced = copy month
   for part in bought {
     begun = rows.filter(row => row.part == part and row.from <= date)

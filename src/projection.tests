@@ -30,6 +30,9 @@ fn random_world(edit rng: Rng) -> World {
   }
 
   if rng.choice(world.statements) is some(statement) { world.withdrawn.add(statement.id) }
+  for statement in rng.sample(world.statements, 2) {
+    world.last_days[statement.id] = generate.random_date(edit rng, calendar)
+  }
 
   // A model that's near its threshold is likelier to have a day until which an option is held.
   for model in models {
@@ -47,6 +50,7 @@ fn ledger_of(edit rng: Rng, world: World) -> Ledger {
   var ledger = Ledger.new(Journal.new())
   ledger.set_rules(world.rules[year], none, now)
   ledger.add_statements(world.statements, now)
+  for id, last_day in world.last_days { ledger.end(id, last_day, "a move", now) }
   for id in world.withdrawn { ledger.withdraw(id, "an audit", now) }
   for _, month in world.months { ledger.load_month(through_files(edit rng, month), none, now) }
   ledger

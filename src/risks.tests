@@ -27,6 +27,11 @@ fn random_ledger(seed: u32) -> (World, Ledger) {
   }
 
   ledger.add_statements(world.statements, now)
+  for statement in rng.sample(world.statements, 2) {
+    world.last_days[statement.id] = generate.random_date(edit rng, calendar)
+    ledger.end(statement.id, world.last_days[statement.id], "a move", now)
+  }
+
   if rng.choice(world.statements) is some(statement) {
     world.withdrawn.add(statement.id)
     ledger.withdraw(statement.id, "an audit", now)
