@@ -2,7 +2,7 @@
 import cli
 import io
 import system
-import time { YearMonth }
+import time { Date, YearMonth }
 import ./evidence
 import ./history
 import ./input { Label, Refusal }
@@ -29,6 +29,7 @@ type Command =
   | load(month: YearMonth, folder: cli.File, Correction)  // load a month, such as 2026-01
   | statements(file: cli.File)  // add statements that came between loads
   | withdraw(statement: Label, Withdrawal)  // withdraw a statement, and rework its months
+  | end(statement: Label, date: Date, Ending)  // give a statement a new last day
   | report(Selection)  // show where each model stands
   | project(Projecting)  // project the year's end, and try sourcing options
   | history  // list every load and revision
@@ -55,6 +56,10 @@ data Withdrawal {
   reason: Label,  // why it's withdrawn
 }
 
+data Ending {
+  reason: Label,  // why it ends on that day
+}
+
 Options is cli.Cli { command as "COMMAND" }
 
 // Carries out the command, and returns what to print.
@@ -69,6 +74,7 @@ fn run(options: Options) -> Text {
       ledger.withdraw(id, withdrawal.reason, now)
       []
     })
+    :end(id, last_day, ending) => end_statement(path, id, last_day, ending.reason, now)
     :report(selection) => {
       ledger = store.read(path)
       year = selection.year else ledger.facts.latest_year()
@@ -134,6 +140,18 @@ fn add_statements(path: Path, file: cli.File, now: Moment) -> Text {
   })
 }
 
+const nothing_changed = "Nothing has changed: that's already on file.\n"
+
+// This prints one line, so any revisions are left for the history to show.
+fn end_statement(path: Path, id: Label, last_day: Date, reason: Label, now: Moment) -> Text {
+  store.change(path, may_create: false, ledger => {
+    first = ledger.journal.entries.size
+    ledger.end(id, last_day, reason, now)
+    if ledger.journal.entries.size == first { return nothing_changed }
+    "Statement {id} now ends on {last_day}.\n"
+  })
+}
+
 // Saves a change, and describes the entries that it added. `apply` returns any warnings.
 fn change(
   path: Path,
@@ -143,9 +161,7 @@ fn change(
   store.change(path, may_create, ledger => {
     first = ledger.journal.entries.size
     warning_lines = text.page(apply(edit ledger))
-    if ledger.journal.entries.size == first {
-      return "Nothing has changed: that's already on file.\n{warning_lines}"
-    }
+    if ledger.journal.entries.size == first { return nothing_changed + warning_lines }
 
     history.describe(ledger.journal.entries, first) + warning_lines
   })
