@@ -142,14 +142,16 @@ fn add_statements(path: Path, file: cli.File, now: Moment) -> Text {
 
 const nothing_changed = "Nothing has changed: that's already on file.\n"
 
-// This prints one line, so any revisions are left for the history to show.
+// Its output is one line, so revisions are left to the history, and warnings go to standard error.
 fn end_statement(path: Path, id: Label, last_day: Date, reason: Label, now: Moment) -> Text {
-  store.change(path, may_create: false, ledger => {
+  (is_changed, warning_lines) = store.change(path, may_create: false, ledger => {
     first = ledger.journal.entries.size
     ledger.end(id, last_day, reason, now)
-    if ledger.journal.entries.size == first { return nothing_changed }
-    "Statement {id} now ends on {last_day}.\n"
+    (ledger.journal.entries.size > first, warnings.about_end(id, last_day, ledger.facts.register))
   })
+
+  for line in warning_lines { io.print_error(line) }
+  if is_changed { "Statement {id} now ends on {last_day}.\n" } else { nothing_changed }
 }
 
 // Saves a change, and describes the entries that it added. `apply` returns any warnings.

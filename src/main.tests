@@ -313,6 +313,24 @@ test "an end in a loaded month revises it, and so does putting that end off" wit
   })
 }
 
+test "an end doesn't lengthen a part's cover, and warns of that" with scenarios {
+  last_day = each("2026-02-15", "2026-12-31")
+  with_example(() => {
+    add_rows("2026-01/statements.csv", ["CO-3,Comfy,mat,MX,2026-01-01,2026-12-31"])
+    _ = output("load 2026-01 2026-01")
+    _ = output("load 2026-02 2026-02")
+    before = (output("report"), output("project"))
+    expect run_command("end CO-3 {last_day} --reason moved") == CommandResult {
+      exit_code: 0,
+      stdout: "Statement CO-3 now ends on {last_day}.\n",
+      stderr: "Warning: a statement can't be lengthened, so CO-3 still ends sooner for these parts: seat\n",
+    }
+
+    expect (output("report"), output("project")) == before
+    expect output("end CO-3 2026-02-14 --reason moved") == "Statement CO-3 now ends on 2026-02-14."
+  })
+}
+
 test "an ended statement can be withdrawn, and then can't be ended again" with scenarios {
   with_january(() => {
     _ = output("end S-pump 2026-06-30 --reason moved")

@@ -64,6 +64,11 @@ pub fn Register.has(self, id: Str) -> Bool { @supplier_by_id.has(id) }
 
 pub fn Register.is_withdrawn(self, id: Str) -> Bool { @withdrawn.has(id) }
 
+// What the statement said of each of its parts when it was loaded.
+pub fn Register.rows_of(self, id: Str) -> List<Statement> {
+  @by_source.filter_map((_, filed) => filed.get(id))
+}
+
 // The day on which the statement was last said to end, if it's been ended.
 pub fn Register.last_day(self, id: Str) -> Date? { @last_days.get(id) }
 

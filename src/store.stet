@@ -37,12 +37,12 @@ pub fn read(path: Path) -> Ledger {
 }
 
 // Other runs wait their turn. `edit_ledger` returns what to print once the change is saved.
-pub fn change(
+pub fn change<T: Owned>(
   path: Path,
   may_create: Bool,
-  edit_ledger: readonly fn(edit Ledger) -> Text fails input.Refusal,
-) -> Text {
-  var output = ""
+  edit_ledger: readonly fn(edit Ledger) -> T fails input.Refusal,
+) -> T {
+  var output: T? = none
   io.update(path, saved => {
     if saved is none and not may_create { fail no_ledger() }
     var ledger = if saved is some(bytes) { decode(bytes) } else { Ledger.new(Journal.new()) }
@@ -50,5 +50,5 @@ pub fn change(
     encode(ledger)
   })
 
-  output
+  output else panic("an update that succeeds has made the change")
 }

@@ -67,6 +67,12 @@ pub fn about_statements(loaded: [Statement], register: Register) -> List<Text> {
     + naming("these statements name different countries for the same days", disagreements)
 }
 
+// The analyst may think that these parts are now covered until `last_day`.
+pub fn about_end(id: Str, last_day: Date, register: Register) -> List<Text> {
+  sooner = register.rows_of(id).filter(each => each.to < last_day).map(each => Text(each.part))
+  naming("a statement can't be lengthened, so {id} still ends sooner for these parts", sooner)
+}
+
 // The ids of the `given` statements that share a day with one of `others` from another country.
 // A part may have thousands, so they aren't compared in pairs.
 fn disputed(given: [Statement], others: [Statement]) -> Set<Text> {
