@@ -75,6 +75,7 @@ pub proof fn statement_brings_its_gain(
   require month.bom.items[part].name == statement.part,
     month.bom.items[part].source is :bought(supplier) and supplier == statement.supplier
   require month.region.has(statement.country), not before.is_withdrawn(statement.id)
+  require before.last_day(statement.id) is none
   require every day in month.days {
     if month.is_unstated(before, part, day.date) { statement.from <= day.date <= statement.to }
   }
@@ -84,6 +85,7 @@ pub proof fn statement_brings_its_gain(
   }
 
   require every id: Text { after.is_withdrawn(id) == before.is_withdrawn(id) }
+  require every id: Text { after.last_day(id) == before.last_day(id) }
   claim month.totals(after, model).foreign
     == month.totals(before, model).foreign - gain_over(month.days, month, before, model, part)
 

@@ -188,6 +188,7 @@ pub spec fn Month.totals(self, register: Register, model: Str) -> Totals {
 // Only the statements that are in force on a day when vehicles were built bear on the totals.
 pub proof fn other_statements_are_ignored(month: Month, a: Register, b: Register, model: Str) {
   require every id: Text { a.is_withdrawn(id) == b.is_withdrawn(id) }
+  require every id: Text { a.last_day(id) == b.last_day(id) }
   require every each: Statement {
     if month.days.any(day => each.from <= day.date <= each.to) { a.holds(each) == b.holds(each) }
   }

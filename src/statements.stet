@@ -134,6 +134,14 @@ pub fn Register.end(edit self, id: Str, last_day: Date) {
   claim every each: Statement { @holds(each) == (old self).holds(each) }
   claim every each: Text { @is_withdrawn(each) == (old self).is_withdrawn(each) }
 
+  // No part's origin changes on a day up to the last, unless an earlier end had taken that day.
+  claim every supplier: Text, part: Text, region: List<Country>, date: Date {
+    if date <= last_day and date <= ((old self).last_day(id) else date) {
+      @is_regional(supplier, part, region, date)
+        == (old self).is_regional(supplier, part, region, date)
+    }
+  }
+
   @last_days[id] = last_day
 }
 
@@ -183,6 +191,25 @@ pub fn Register.origins(
   }
 
   standing = @standing(supplier, part)
+
+  // Those that stand name the same countries on each day as those that cover it.
+  prove every date: Date, loaded: Statement {
+    if @covers(loaded, supplier, part, date) {
+      @as_it_stands(loaded) is some(left)
+        and standing.has(left)
+        and left.is_in_force(date)
+        and left.country == loaded.country
+    }
+  }
+
+  prove every each in standing {
+    any loaded: Statement {
+      loaded.country == each.country and every date: Date {
+        if each.is_in_force(date) { @covers(loaded, supplier, part, date) }
+      }
+    }
+  }
+
   dates.map(date => cover(standing, region, date).origin())
 }
 
@@ -197,6 +224,11 @@ pub fn Register.standing(self, supplier: Str, part: Str) -> List<Statement> {
     }
   }
 
+  // An ended statement covers no day after its last.
+  claim every each in result {
+    if @last_day(each.id) is some(last) { each.to <= last }
+  }
+
   filed = @by_source.get((supplier, part)) else return []
   filed.filter_map((_, each) => @as_it_stands(each))
 }
@@ -204,6 +236,11 @@ pub fn Register.standing(self, supplier: Str, part: Str) -> List<Statement> {
 // What's left of a statement after any withdrawal or end. An end never lengthens it, since its
 // supplier has said nothing of the days after `to`.
 pub fn Register.as_it_stands(self, statement: Statement) -> Statement? {
+  // Whatever day it's been given, it never vouches for more than its supplier did.
+  claim if result is some(left) {
+    left.to <= statement.to and left == Statement { ..statement, to: left.to }
+  }
+
   if @withdrawn.has(statement.id) { return none }
   last_day = @last_days.get(statement.id) else return statement
   if last_day < statement.from { return none }
