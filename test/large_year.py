@@ -186,6 +186,12 @@ supplier, part, *_, promised = report.splitlines()[-1].split()
 write("./late.csv", STATEMENTS, [("late", supplier, part, "US", "2026-01-01", "2026-12-31")])
 assert "model0 is revised, because of statement late" in run("statements", "late.csv")
 assert f"Running share: {promised}," in run("report", "--model", "model0")
+
+# Ending it before the year takes that share away, and putting the end off gives it back.
+for last_day, is_kept in [("2025-12-31", False), ("2026-12-31", True)]:
+    run("end", "late", last_day, "--reason", "a move")
+    assert f"model0 is revised, because of the ending of late on {last_day}" in run("history")
+    assert (f"Running share: {promised}," in run("report", "--model", "model0")) == is_kept
 assert "because of the withdrawal of late" in run("withdraw", "late", "--reason", "audit")
 
 # Thousands of statements at once revise every month, and each revision's causes have to be found.

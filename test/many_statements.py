@@ -52,6 +52,7 @@ def costs(count, statement):
         "adding the first half": cost("statements", "early.csv"),
         "adding the rest": cost("statements", "late.csv"),
         "repeating them": cost("statements", "late.csv"),
+        "ending one": cost("end", "S0", day(0), "--reason", "a move"),
         "withdrawing one": cost("withdraw", "S0", "--reason", "audit"),
         "reporting": cost("report"),
     }

@@ -26,6 +26,10 @@ expect_text out '2026-01 Sedan: 81.00%'
 expect_exit 0 "$PROGRAM" load 2026-02 example/2026-02
 expect_exit 0 "$PROGRAM" project --options example/options.csv
 expect_text out '70.32%  -11,212,500.00  SHORT   2026-11-20'
+expect_exit 0 "$PROGRAM" end FL-9 2026-06-30 --reason "the pump moves abroad"
+expect_text out 'Statement FL-9 now ends on 2026-06-30.'
+expect_exit 0 "$PROGRAM" report
+expect_text out 'Flow      pump  2026-07-01'
 expect_exit 0 "$PROGRAM" withdraw FL-9 --reason "failed its audit"
 expect_text out '2026-01 Sedan is revised, because of the withdrawal of FL-9'
 expect_exit 0 "$PROGRAM" report
