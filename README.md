@@ -103,6 +103,23 @@ holds the part, and thresholds are tested on the new values. Loaded months never
 threshold still met. A later day needn't meet it, if the option helps on some days and harms on
 others. The last table gives the first day on which a subassembly's status isn't as things stand.
 
+## Ending a statement, or withdrawing it
+Use `withdraw` when a statement was never right, as when it fails an audit. Use `end` when it was
+right up to some day, as when its supplier moves the part. With just the two months loaded:
+
+    tmp/regional end FL-9 2026-06-30 --reason "the pump moves abroad"
+    Statement FL-9 now ends on 2026-06-30.
+
+January and February stay as they were, and the report lists the pump as foreign from 2026-07-01.
+The day is for all of the statement's parts, even those that are added later. If the move is put off
+or brought forward, end it again. Your export can go on listing it with its first dates, and it can
+still be withdrawn.
+
+- **An end can revise a loaded month,** if it changes what was covered there. The command doesn't
+  print that, so look in `history`, or under *Revised by* in the report.
+- **An end never lengthens a statement.** A part whose `to` is earlier keeps that day, and is named
+  in a warning on standard error. Longer cover needs a new statement.
+
 ## Commands
 | Command | What it does |
 |-|-|
@@ -110,6 +127,7 @@ others. The last table gives the first day on which a subassembly's status isn't
 | `load MONTH FOLDER` | Loads a month. Correcting one needs `--reason TEXT`. |
 | `statements FILE` | Adds statements that came between loads. |
 | `withdraw STATEMENT --reason TEXT` | Withdraws a statement, for all of its parts and dates. |
+| `end STATEMENT DATE --reason TEXT` | Gives a statement a new last day, for all of its parts. |
 | `report` | Shows the year to date. It takes `--year N`, `--model NAME` and `--top N`, the most rows in each ranked table. |
 | `project` | Projects the year's end. It takes `--year N`, `--model NAME` and `--options FILE`, a CSV file with the columns option, part, from, country, and optionally price. |
 | `history` | Lists every load and revision, with its cause. |
@@ -129,7 +147,7 @@ meets its threshold counts as wholly regional. One that doesn't keeps its region
 | production.csv | date, model, units, and optionally variant | A variant has its own whole parts list, which can name the model as a part. It's averaged with its model. |
 | parts.csv | parent, part, quantity | Give each parent's list once, however often it's used. |
 | prices.csv | part, supplier, price | A model or subassembly has no supplier. Its price is its whole value, parts included, and the excess over its parts is regional. With no row, it's worth just its parts. |
-| statements.csv | statement, supplier, part, country, from, to | Optional. Statements are remembered. They cover vehicles built from `from` through `to`. |
+| statements.csv | statement, supplier, part, country, from, to | Optional. Statements are remembered. They cover vehicles built from `from` through `to`, unless they're ended sooner. |
 
 A part that's left out of a parts list counts as the carmaker's own work, so a price that's in no
 parts list gets a warning. A part that's dropped from only some lists, or from the prices too, gets
@@ -141,10 +159,12 @@ none.
 The numbers are those of the rules in NOTES.md. Each proof is for every input, and covers the
 commands that finish. That a valid command is accepted, and doesn't panic, is only tested.
 
-**1. Statements.** A statement that's accepted is filed once, under its part, and nothing else on
+**1 and 12. Statements.** A statement that's accepted is filed once, under its part, and nothing else on
 file changes. It's refused just when its id already means something else. A part is regional on a
 day just when a statement on file from its supplier covers that day and hasn't been withdrawn, and
-none that does is from outside the region.
+none that does is from outside the region. An ended statement covers no day after its last, and none
+that its supplier's dates don't. Ending it changes no part's being regional on a day up to that one,
+unless an earlier end had taken the day.
 
 **2. Counting.** A month keeps every row that's read from its files, and no two are about the same
 thing. Each item is in the bill once, with just the parts list, price and rule that it was given.
@@ -167,19 +187,20 @@ proved of a year that's worth less.
 
 **5. Revisions.** Starting from an empty ledger, after any commands, each loaded month's reported
 units, value and regional value are those that the evidence now on file gives. A loaded month's
-figures change only in a new entry that holds a correction, revised rules, new statements or a
-withdrawal. Corrections, revised rules and withdrawals are each saved with the reason that was
-given, and never without one. The proof takes it that the journal that's read is the one that was
-saved, which is tested, and is checked at run time by the checksum. *Which* of the statements that
-were added together are named is only tested: they're enough, and each one matters. That there's at
-least one is checked at run time.
+figures change only in a new entry that holds a correction, revised rules, new statements, a
+withdrawal or an end. Corrections, revised rules, withdrawals and ends are each saved with the
+reason that was given, and never without one. The proof takes it that the journal that's read is the
+one that was saved, which is tested, and is checked at run time by the checksum. *Which* of the
+statements that were added together are named is only tested: they're enough, and each one matters.
+That there's at least one is checked at run time.
 
-**6. Evidence.** What stands is each year's latest rules, each month's latest files, and every
-statement and withdrawal in the journal. Each of those four changes takes effect if it's accepted,
-and changes nothing if it's refused or already on file. It adds at most one entry, which holds just
-the new evidence that was given, and it never changes or removes an earlier one. That a whole
-command is saved entirely or not at all is only tested, with simulated crashes, power losses and
-commands that run at once.
+**6. Evidence.** What stands is each year's latest rules, each month's latest files, every statement
+and withdrawal in the journal, and each statement's latest end. Each of those five changes takes
+effect if it's accepted, and changes nothing if it's refused or already on file. It adds at most one
+entry, which holds just the new evidence that was given, and it never changes or removes an earlier
+one. A statement that's withdrawn or isn't on file can't be ended. That a whole command is saved
+entirely or not at all is only tested, with simulated crashes, power losses and commands that run at
+once.
 
 **7. Margins.** On the day that the table gives, each subassembly that's listed meets its threshold,
 still does after losing its margin, and doesn't after losing a cent more. Its share is rounded down.
@@ -205,15 +226,18 @@ when it isn't short, or none would do.
 
 **11. Projecting** only reads files, which the compiler checks.
 
+**13. Older ledgers.** The compiler checks that what was saved can still be read. That it gives the
+same answers is only tested, on a ledger that was written before `end` was added.
+
 **Gains.** In each month, a regional statement for the days when a part has none lowers the model's
 foreign value by just the gain that's worked out. Adding gains up over the year, the dates and the
 uncovered value, and the ranking are only tested.
 
 All printed text, with the warnings, is only tested. Random loads, corrections, statements,
-withdrawals and revised rules over two years are compared with a slow model that takes each vehicle
-apart. That covers the figures, their causes, the missing statements and the report's lines on where
-a model stands. The two tables under the room are compared with it on random months and statements,
-and so are projections, with random options.
+withdrawals, ends and revised rules over two years are compared with a slow model that takes each
+vehicle apart. That covers the figures, their causes, the missing statements and the report's lines
+on where a model stands. The two tables under the room are compared with it on random months,
+statements and ends, and so are projections, with random options.
 
 A year of 30,000 parts and 20 variants, built daily, takes under a second to load each month and
 about 4 seconds to report, and its ledger is 56 MB. Adding 9,000 late statements that revise all of
