@@ -163,8 +163,8 @@ commands that finish. That a valid command is accepted, and doesn't panic, is on
 file changes. It's refused just when its id already means something else. A part is regional on a
 day just when a statement on file from its supplier covers that day and hasn't been withdrawn, and
 none that does is from outside the region. An ended statement covers no day after its last, and none
-that its supplier's dates don't. Ending it changes no part's being regional on a day up to that one,
-unless an earlier end had taken the day.
+outside the dates that its supplier gave. Up to that last day, the same parts are regional as
+before, except on days that an earlier end had taken away.
 
 **2. Counting.** A month keeps every row that's read from its files, and no two are about the same
 thing. Each item is in the bill once, with just the parts list, price and rule that it was given.
