@@ -157,87 +157,93 @@ none.
 
 ## What's proved, and what's only tested
 The numbers are those of the rules in NOTES.md. Each proof is for every input, and covers the
-commands that finish. That a valid command is accepted, and doesn't panic, is only tested.
+commands that finish. The proofs are about working the figures out, so these are only tested, for
+all of the rules:
+- reading CSV and JSON, accepting a valid command without a panic, and refusing bad files;
+- that a part with a supplier is taken as bought, and not as the carmaker's own work;
+- that the tables and projections are given the right models, basis months, plans and totals so far;
+- all that's printed, with the warnings, and the order of each table's rows.
 
-**1 and 12. Statements.** A statement that's accepted is filed once, under its part, and nothing else on
-file changes. It's refused just when its id already means something else. A part is regional on a
-day just when a statement on file from its supplier covers that day and hasn't been withdrawn, and
-none that does is from outside the region. An ended statement covers no day after its last, and none
-outside the dates that its supplier gave. Up to that last day, the same parts are regional as
-before, except on days that an earlier end had taken away.
+**1 and 12. Statements.** A bought part is regional on a day just when a statement from its supplier
+covers that day, and none that does is from outside the region. A withdrawn statement covers no day.
+An ended one covers no day after its last, and none outside the dates that its supplier gave. Ending
+it leaves the days up to its last as they were, except for any that an earlier end had taken away.
+A statement that's read is refused just when its id already means something else. Otherwise it's
+filed once, and no other statement changes.
 
-**2. Counting.** A month keeps every row that's read from its files, and no two are about the same
-thing. Each item is in the bill once, with just the parts list, price and rule that it was given.
-Its foreign value is the sum of what its direct parts pass on, each times its quantity, and is never
-more than it's worth. Turning a part foreign never makes anything more regional. A model's units,
-value and regional value count each row of production once, with the statements for its own day.
-Reading CSV and JSON is only tested.
+**2. Counting.** Every row that's read from a month's files is kept, and no two are about the same
+thing. Only what the month's vehicles use is counted, so nothing is proved of a parts list that's in
+none of them. Each subassembly and vehicle has just the parts, price and rule that it was given. Its
+foreign value is what its direct parts count as foreign, each times its quantity, and is never more
+than it's worth. Turning a part foreign never makes anything more regional. A model's units, value
+and regional value count each row of production once, by the statements for that row's day.
 
-**3. Thresholds.** They're tested on exact amounts, and the share that's worked out for showing
-reaches a threshold just when those do. A model's year adds up each of its loaded months once, as
-last reported. The counts of vehicles in which a subassembly was originating are only tested.
+**3. Thresholds.** Exact amounts are compared with a threshold, and a rounded share reaches it just
+when they do. A model's year adds up each of its loaded months once, as last reported. The counts of
+vehicles in which a subassembly was originating are only tested.
 
-**4. The rest of the year.** The room so far is right to the cent. What's still to build is the plan
-less what's been built, at the average of the basis month. If the rest of the year is those units
-and is worth that, then reaching the share needed, or keeping within the foreign value allowed or
-the sourcing room, makes the threshold. The amounts are right to the cent, and the share is rounded
-up by less than a hundredth of a percent. All three are measured after subassemblies change status.
-If the rest is worth more than its forecast, the foreign value allowed still holds. Nothing is
-proved of a year that's worth less.
+**4. The rest of the year.** What's still to build is the plan less what's been built, valued at the
+basis month's average. If the rest of the year is just those units and is worth just that, any one
+of these makes the threshold: reaching the share needed, keeping within the foreign value allowed,
+or keeping within the sourcing room. Each is measured after subassemblies change status, and takes
+it that the loaded months aren't revised. The amounts, with the room so far, are right to the cent,
+and the share is rounded up by less than a hundredth of a percent.
 
-**5. Revisions.** Starting from an empty ledger, after any commands, each loaded month's reported
-units, value and regional value are those that the evidence now on file gives. A loaded month's
-figures change only in a new entry that holds a correction, revised rules, new statements, a
-withdrawal or an end. Corrections, revised rules, withdrawals and ends are each saved with the
-reason that was given, and never without one. The proof takes it that the journal that's read is the
-one that was saved, which is tested, and is checked at run time by the checksum. *Which* of the
-statements that were added together are named is only tested: they're enough, and each one matters.
-That there's at least one is checked at run time.
+If the rest of the year is worth more than its forecast, only the foreign value allowed is proved to
+hold. The share needed may then be too low, even when it's "none". If it's worth less, nothing is
+proved.
 
-**6. Evidence.** What stands is each year's latest rules, each month's latest files, every statement
-and withdrawal in the journal, and each statement's latest end. Each of those five changes takes
-effect if it's accepted, and changes nothing if it's refused or already on file. It adds at most one
-entry, which holds just the new evidence that was given, and it never changes or removes an earlier
-one. A statement that's withdrawn or isn't on file can't be ended. That a whole command is saved
-entirely or not at all is only tested, with simulated crashes, power losses and commands that run at
-once.
+**5. Revisions.** After any commands, each loaded month's reported units, value and regional value
+are those that the evidence now on file gives. They change only with a new entry in the history: a
+correction, revised rules, new statements, a withdrawal or an end. All but new statements need a
+reason, which is saved as it was given. The proof takes it that the ledger is read back as it was
+saved. That's tested, and a checksum checks it on every command. When statements are added together,
+it's only tested that those which a revision names are enough, and that each one matters. That it
+names at least one is checked on every revision.
+
+**6. Evidence.** What counts is each year's latest rules, each month's latest files, every statement
+and withdrawal, and each statement's latest end. A change to any of those takes effect if it's
+accepted, and does nothing if it's refused or already on file. It adds at most one entry to the
+history, with just the new evidence, and never changes or removes an earlier one. A statement that's
+withdrawn or isn't on file can't be ended. That a whole command is saved entirely or not at all is
+only tested, with simulated crashes, power losses and commands that run at once.
 
 **7. Margins.** On the day that the table gives, each subassembly that's listed meets its threshold,
 still does after losing its margin, and doesn't after losing a cent more. Its share is rounded down.
-Choosing that day, which subassemblies are listed and their order are only tested.
+Choosing that day, and which subassemblies are listed, is only tested.
 
 **8. Parts that stop being regional.** The parts that are found are just those that are worth
 something, were regional at any depth in one of the model's vehicles of the basis month, and are
-foreign on some day to come. Each is given with the first such day. The amounts covered, the order,
-that none is listed twice, and that the report asks for the right models and months are only tested.
+foreign on some day to come. Each is given with the first such day, going by its supplier in the
+basis month. The report shows only the first `--top` of them, and only for a model that has a
+"Sourcing room" line. The amounts covered, and that none is listed twice, are only tested.
 
 **9. Projections.** As things stand and with each option, the totals are the year to date plus the
-average of the basis month's vehicles over the days to come, times the units still to build, rounded
-down once. Each day's vehicles are worth what working out the whole bill gives, by that day's
-statements and the option's latest rows. A vehicle that's loaded with those prices and origins, and
-the same parts, rules and own work, is counted the same. If the plan is a whole number of basis
-months on each day, nothing is rounded. Share, room and result are exact for the two totals. Loading
-a whole projected year is only tested. So are reading the options, the refusals, the subassemblies
-that change status, and that each model is given its own basis month, plan and year to date.
+average vehicle times the units still to build, rounded down once to a cent. The average is of the
+basis month's vehicles on every day to come, by that day's statements and the option's latest rows.
+A vehicle that's later loaded with those prices and origins, and the same parts, rules and own work,
+is counted just as it was projected. Share, room and result are exact for the two totals. It's only
+tested that building and loading a whole year as projected gives those totals, and that the table of
+subassemblies that change status is right.
 
 **10. Holding an option.** By those projections, an option that's short meets the threshold if it's
-held until the day given, and not if it's held until any earlier day to come. No day is given just
-when it isn't short, or none would do.
+held until the day given, and not if it's held until any earlier day to come. If it's short and some
+day would do, a day is given.
 
 **11. Projecting** only reads files, which the compiler checks.
 
 **13. Older ledgers.** The compiler checks that what was saved can still be read. That it gives the
 same answers is only tested, on a ledger that was written before `end` was added.
 
-**Gains.** In each month, a regional statement for the days when a part has none lowers the model's
-foreign value by just the gain that's worked out. Adding gains up over the year, the dates and the
-uncovered value, and the ranking are only tested.
+**Gains.** In each month, a new regional statement for the days when a part has none lowers the
+model's foreign value by just the gain that's worked out. Which parts are listed as missing one,
+their dates and uncovered value, and adding gains up over the year are only tested.
 
-All printed text, with the warnings, is only tested. Random loads, corrections, statements,
-withdrawals, ends and revised rules over two years are compared with a slow model that takes each
-vehicle apart. That covers the figures, their causes, the missing statements and the report's lines
-on where a model stands. The two tables under the room are compared with it on random months,
-statements and ends, and so are projections, with random options.
+In the tests, random loads, corrections, statements, withdrawals, ends and revised rules over two
+years are compared with a slow model that takes each vehicle apart. That covers the figures, their
+causes, the missing statements and the report's lines on where a model stands. The two tables under
+the room are compared with it on random months, statements and ends, and so are projections, with
+random options.
 
 A year of 30,000 parts and 20 variants, built daily, takes under a second to load each month and
 about 4 seconds to report, and its ledger is 56 MB. Adding 9,000 late statements that revise all of
