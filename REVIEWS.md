@@ -62,3 +62,49 @@ are from the example.
 No claim says that a part with a supplier is counted as bought. In a copy, I made the program take
 the gearbox for the carmaker's own work. January came out at 96.00%, and `stet prove` still passed.
 The committed program gets this right, and README.md now says that it's only tested.
+
+## 2027-01-09, a second review of the same code
+**I found no new bug.** The two above are still open. I tried these through the built program:
+- 1,500 random histories over two years, with odd names, free parts, the largest amounts and
+  quantities, and variants inside one another. Each gave the same reports and projections as a new
+  ledger loaded with just its final evidence, in another order. Nothing panicked, no refusal changed
+  the ledger, and `report --model` agreed with the whole report.
+- What spreadsheets write: times in dates, exponents, lone CRs, stray marks and spaces, and repeated
+  columns. Also repeated and reordered keys in the rules, and odd command lines.
+- 300 loads that were sent a signal, of which 102 were stopped by it, a limit on file size, and 90
+  commands at once through different links to one ledger. Nothing was lost or half done.
+- README.md's year of 30,000 parts, grown in other ways. With five such years on file, `end` takes
+  18 s. With 100 models, 3,000 late statements take 22 s over six months. Projecting 3,000 options
+  takes 46 s. A ledger of over 2 GB still opens.
+
+### More for the owner to decide
+These too are as README.md or NOTES.md says, or neither clearly rules them out. The figures are from
+the example unless another input is given.
+
+10. **Should two models be able to share a variant's name?** Sedan is worth 20,000.00 with 8,000.00
+    foreign, Truck is worth 40,000.00 with 4,000.00 foreign, and each has a variant LX. With the
+    rows `LX,Sedan,1` and `LX,Truck,1`, every LX holds both cars. Both models come out at 80.00% of
+    60,000.00 each, with no warning. With two names, Sedan is 60.00%, which is short of 75%.
+11. **Should a variant with 0 units silence the warning for its model's list?** Build 1,000 of
+    Sport, priced at 22,000.00, whose list has a seat but leaves out `Sport,Sedan,1`. January is
+    100.00%, with a warning that Sedan's list isn't counted. Add `Base,Sedan,1` and a row of 0 units
+    for Base, and it's still 100.00%, with no warning at all.
+12. **Should a load's warnings be kept?** With `Sedna,gearbox,1`, January is 96.00% and not 81.00%.
+    `load` warns and exits with 0, but neither `report` nor `history` ever mentions it.
+13. **Should an option's new price undo its move?** With the rows `pump,2026-03-01,CN,` and
+    `pump,2026-04-01,,100`, the pump is regional again from April, and the option "meets" at 75.17%.
+    With CN in both rows it's short, at 70.30%. The status table shows the engine falling short on
+    1 March in both cases, and never coming back. A row that's dated 2027 by mistake also "meets".
+14. **Should a suspect amount get a warning?** A gearbox priced 0.00 makes January 96.00%, though an
+    option's price of zero is refused. One priced `3.000`, meaning 3,000, is read as 3.00. With the
+    engine's threshold written as 0.75, withdrawing FL-9 revises nothing, and January "meets" at
+    81.00% and not 74.40%.
+15. **Should a month be able to be partly loaded, or unloaded?** A production.csv with only its
+    header loads with no warning, and a month that stops on its 2nd day counts as whole. Its days
+    are never to come again, and once it's the twelfth, the report gives "the year's result".
+16. **Should a skipped month hide a part's real last day?** Skip January, and let FL-9 run from
+    1 February to 30 June. The pump is listed as foreign from 2026-01-01, and 1 July isn't shown.
+17. **How large may the ledger grow?** Take eleven months of README.md's large year, with a
+    threshold on each of its 3,300 subassemblies. Each late statement of one row then adds about
+    6 MB, so 40 of them took the ledger from 59 MB to 286 MB. With 40 models, 92 of them took it from
+    93 MB to 2.1 GB, and adding the last took 29 s and 12 GB of memory. It never shrinks.
