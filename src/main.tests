@@ -1280,6 +1280,55 @@ test "a ledger from before statements could be ended gives the same answers" wit
   })
 }
 
+// A ledger from when these were accepted, and what the program then printed. January's gearbox
+// contains itself, February's LX is both a Sedan and a Truck, and CO-3 is ended after its `to`.
+const ledger_with_mistakes = embed "../test/ledger_with_mistakes/"
+
+fn with_mistakes_on_file(scene: fn()) {
+  with_example(() => {
+    for (name, contents) in ledger_with_mistakes { write_file(name, contents) }
+    scene()
+  })
+}
+
+test "a ledger that holds what's now refused gives the same answers" with scenarios {
+  command = each("history", "report", "project")
+  with_mistakes_on_file(() => {
+    expect run_command(command)
+      == CommandResult { exit_code: 0, stdout: file_text("{command}.txt") }
+  })
+}
+
+test "a ledger that holds what's now refused can be revised" with scenarios {
+  command = each(
+    "withdraw CO-3 --reason audit",
+    "end CO-3 2026-01-20 --reason moved",
+    "statements late.csv",
+    "rules rules.json --reason ruling",
+  )
+  with_mistakes_on_file(() => {
+    add_rows("late.csv", ["", "FA-1,Fab,controller,US,2026-01-01,2026-12-31"])
+    replace_in("rules.json", `"Sedan":`, `"Truck": {"threshold": 75, "planned_units": 1}, "Sedan":`)
+    replace_in("rules.json", `75, "roll_down"`, `80, "roll_down"`)
+    _ = output(command)
+    for month in ["2026-01", "2026-02"] {
+      expect output("history").contains("{month} Sedan is revised")
+    }
+  })
+}
+
+test "a ledger that holds what's now refused can be corrected, a month at a time" with scenarios {
+  corrections = [("2026-01", "now 81.00%"), ("2026-02", "now 78.00%")]
+  first = each(0, 1)
+  with_mistakes_on_file(() => {
+    for (month, share) in [corrections[first], corrections[1 - first]] {
+      expect output("load {month} {month} --reason typo").contains(share)
+    }
+
+    expect output("report").contains("Running share: 79.50%")
+  })
+}
+
 test "a damaged ledger is left as it is" with scenarios {
   with_files(() => {
     write_file("ledger.json", `{"journal":{"entries":[`)
