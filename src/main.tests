@@ -1234,6 +1234,14 @@ test "a model's parts list gets a warning if its variants don't include it" with
   })
 }
 
+test "a parts list that contains itself is refused, though it's in no vehicle" with scenarios {
+  part = each("gearbox", "engine")
+  with_example(() => {
+    replace_in("2026-01/parts.csv", "Sedan,{part},1", "{part},{part},1")
+    expect_refused("load 2026-01 2026-01", "parts.csv: {part} contains itself: {part} > {part}")
+  })
+}
+
 const unlisted = "Warning: these are priced, but in no parts list:"
 
 test "a part that drops out of the parts lists gets a warning, which changes no figure"
