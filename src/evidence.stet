@@ -130,3 +130,19 @@ spec fn no_part_twice(rows: [PartUse]) -> Bool {
 spec fn no_price_twice(rows: [Price]) -> Bool {
   every a in 0..rows.size, b in 0..a { rows[a].part != rows[b].part }
 }
+
+// No parts list contains itself, directly or through others.
+pub spec fn has_no_circle(rows: [PartUse]) -> Bool {
+  every circle: List<PartUse> {
+    if is_circle(circle) {
+      any row in circle { not rows.has(row) }
+    }
+  }
+}
+
+// Each row's part is the next one's parent, and the last one's part is the first one's parent.
+pub spec fn is_circle(rows: [PartUse]) -> Bool {
+  rows.size > 0
+    and rows[rows.size - 1].part == rows[0].parent
+    and every at in 1..rows.size { rows[at - 1].part == rows[at].parent }
+}

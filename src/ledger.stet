@@ -241,6 +241,10 @@ pub fn Ledger.end(edit self, id: Str, last_day: Date, reason: Label, now: Moment
 fn Ledger.record(edit self, take event: Event, now: Moment) {
   proved require if event is :rules_set(rules) { not @facts.rules.has(rules.year) }
   proved require if event is :month_loaded(loaded) { not @facts.months.has(loaded.month) }
+  proved require if event is :month_loaded(loaded) | :month_corrected(loaded, _) {
+    evidence.has_no_circle(loaded.parts)
+  }
+
   claim if succeeds { is_applied(old @facts, old event, @facts) } else { identical(self, old self) }
   claim if succeeds {
     identical(added_event(old @journal, @journal), some(old event))

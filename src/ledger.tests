@@ -214,3 +214,49 @@ test "figures, causes, missing statements and the outlook agree with the model" 
     expect_same_position(world, reopened, year)
   }
 }
+
+// A ledger with the rules for this month, which may have been loaded already.
+fn ready_for(edit rng: Rng, month: Evidence) -> Ledger {
+  var ledger = Ledger.new(Journal.new())
+  ledger.set_rules(random_rules(edit rng, month.month.year), none, now)
+  if rng.below(2) == 0 { ledger.load_month(through_files(edit rng, month), none, now) }
+  ledger
+}
+
+// Why the month is refused, if it is.
+fn refusal_of(edit rng: Rng, month: Evidence, edit ledger: Ledger) -> Text? {
+  ledger.load_month(through_files(edit rng, month), "a correction", now) catch e {
+    return e.message
+  }
+
+  none
+}
+
+// Whether the part is in the whole, through at most `depth` lists.
+fn is_in(month: Evidence, part: Str, whole: Str, depth: Int) -> Bool {
+  depth > 0 and month.parts.any(row => {
+    row.parent == whole and (row.part == part or is_in(month, part, row.part, depth - 1))
+  })
+}
+
+test "a month is refused just when some parts list contains itself, wherever that is" (seed: u32) {
+  var rng = random.new(seed), month = random_month(edit rng, generate.random_calendar(edit rng)[0])
+  var ledger = ready_for(edit rng, month)
+
+  // No vehicle uses these lists, but they may use a vehicle's.
+  spares: List<Text> = ["k", "l", "m", "n"]
+  for parent in spares {
+    for part in spares + ["a", "Car"] {
+      if rng.below(6) == 0 {
+        month.parts.push(evidence.PartUse { parent, part, quantity: 1 })
+      }
+    }
+  }
+
+  in_themselves = spares.filter(name => is_in(month, name, name, spares.size))
+  if refusal_of(edit rng, month, edit ledger) is some(message) {
+    expect in_themselves.any(name => message.starts_with("parts.csv: {name} contains itself"))
+  } else {
+    expect in_themselves.is_empty()
+  }
+}
