@@ -32,6 +32,9 @@
 11. Projecting never changes what's on file.
 12. An ended statement covers no day after its last.
 13. A ledger that was written before `end` was added still opens, and gives the same answers.
+14. A parts list that contains itself is never loaded, wherever it is.
+15. A ledger that already holds what's now refused still opens, gives the same figures, and can be
+    revised and corrected.
 
 ## Other rules
 - The year is the calendar year, and a part's date is the day on which its vehicle was built.
@@ -90,9 +93,10 @@
   These limits only keep the arithmetic exact.
 - Names are compared exactly, after the spaces around a cell are dropped. Extra columns are ignored,
   but a `variant` column, or an option's `price` column, is refused if its name has a capital.
-- Refused: a repeated row in production, parts or prices; a parts list that contains itself; a part
-  with no price or no supplier; an item with both a supplier and a parts list; a made item that's
-  priced below its parts; a vehicle worth nothing; and a model that the rules don't name.
+- Refused: a repeated row in production, parts or prices; a part with no price or no supplier; an
+  item with both a supplier and a parts list; a made item that's priced below its parts; a vehicle
+  worth nothing; and a model that the rules don't name.
+- What's now refused is refused even if it only repeats what an older ledger has on file.
 - Only what the month's vehicles use has to be priced. A row with 0 units builds nothing.
 - A parts list that's in no vehicle gets a warning, unless it's that of a model that built nothing.
   A row with 0 units for it silences the warning.

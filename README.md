@@ -145,7 +145,7 @@ meets its threshold counts as wholly regional. One that doesn't keeps its region
 | File | Columns | |
 |-|-|-|
 | production.csv | date, model, units, and optionally variant | A variant has its own whole parts list, which can name the model as a part. It's averaged with its model. |
-| parts.csv | parent, part, quantity | Give each parent's list once, however often it's used. |
+| parts.csv | parent, part, quantity | Give each parent's list once, however often it's used. A list can't contain itself, directly or through others, even if it's in no vehicle. |
 | prices.csv | part, supplier, price | A model or subassembly has no supplier. Its price is its whole value, parts included, and the excess over its parts is regional. With no row, it's worth just its parts. |
 | statements.csv | statement, supplier, part, country, from, to | Optional. Statements are remembered. They cover vehicles built from `from` through `to`, unless they're ended sooner. |
 
@@ -172,11 +172,11 @@ A statement that's read is refused just when its id already means something else
 filed once, and no other statement changes.
 
 **2. Counting.** Every row that's read from a month's files is kept, and no two are about the same
-thing. Only what the month's vehicles use is counted, so nothing is proved of a parts list that's in
-none of them. Each subassembly and vehicle has just the parts, price and rule that it was given. Its
-foreign value is what its direct parts count as foreign, each times its quantity, and is never more
-than it's worth. Turning a part foreign never makes anything more regional. A model's units, value
-and regional value count each row of production once, by the statements for that row's day.
+thing. Only what the month's vehicles use is counted. Each subassembly and vehicle has just the
+parts, price and rule that it was given. Its foreign value is what its direct parts count as
+foreign, each times its quantity, and is never more than it's worth. Turning a part foreign never
+makes anything more regional. A model's units, value and regional value count each row of production
+once, by the statements for that row's day.
 
 **3. Thresholds.** Exact amounts are compared with a threshold, and a rounded share reaches it just
 when they do. A model's year adds up each of its loaded months once, as last reported. The counts of
@@ -232,8 +232,11 @@ day would do, a day is given.
 
 **11. Projecting** only reads files, which the compiler checks.
 
-**13. Older ledgers.** The compiler checks that what was saved can still be read. That it gives the
-same answers is only tested, on a ledger that was written before `end` was added.
+**13 and 15. Older ledgers.** The compiler checks that what was saved can still be read. The rest is
+only tested, on a ledger from before `end` was added, and on one that holds what's now refused.
+
+**14. Refused months.** No month is loaded or corrected with a parts list that contains itself, at
+any depth, whether or not it's in a vehicle.
 
 **Gains.** In each month, a new regional statement for the days when a part has none lowers the
 model's foreign value by just the gain that's worked out. Which parts are listed as missing one,

@@ -89,6 +89,21 @@ pub fn assemble(month: Evidence, year_rules: Rules) -> Assembled {
   assembled
 }
 
+// Refuses a parts list that contains itself, even if it's in no vehicle.
+pub fn check_parts_lists(month: Evidence) {
+  claim if succeeds { evidence.has_no_circle(month.parts) }
+
+  lists = month.parts.group_by(row => Text(row.parent))
+  _order = parts_first(lists.keys(), lists)
+  prove every circle: List<PartUse> {
+    if evidence.is_circle(circle) {
+      any row in circle { not month.parts.has(row) }
+    }
+  } by {
+    circle_has_no_place(circle, month.parts, _order, _order.size)
+  }
+}
+
 pub fn Assembled.position(self, name: Str) -> Size {
   claim result < @bom.items.size and @bom.items[result].name == name
 
@@ -147,11 +162,45 @@ fn Assembled.add_made(
   }
 }
 
-// Lists the vehicles and all that's in them, each after its own parts.
-fn parts_first(vehicles: [Text], lists: Map<Text, List<PartUse>>) -> List<Text> {
+// Lists these items and all that's in them, each after its own parts.
+fn parts_first(wholes: [Text], lists: Map<Text, List<PartUse>>) -> List<Text> {
   claim if succeeds { result.all_distinct(name => name[..]) }
+  claim if succeeds {
+    every name in wholes { result.has(name) }
+  }
 
-  var names = Set.of(vehicles).keys()
+  claim if succeeds {
+    every at, name in result {
+      every row in lists.get(name) else [] { result[..at].has(row.part) }
+    }
+  }
+
+  (names, edges) = uses_in(wholes, lists)
+  uses = Graph.from_edges(names.size, edges) else panic("each use is between two of the names")
+  order = uses.reverse_toposort() catch cycle {
+    circle = cycle.nodes.map(node => names[node])
+    fail refusal("parts.csv: {circle[0]} contains itself: {circle.join(" > ")} > {circle[0]}")
+  }
+
+  proof each_node_once(order)
+  prove every at, node in order {
+    every edge in edges {
+      if edge.0 == node { order[..at].has(u32(edge.1)) }
+    }
+  }
+
+  order.map(node => names[node])
+}
+
+// The names of these items and all that's in them, and the positions of each parent and its part.
+fn uses_in(wholes: [Text], lists: Map<Text, List<PartUse>>) -> (List<Text>, List<(Int, Int)>) {
+  claim result.0.all_distinct(name => name[..])
+  claim every name in wholes { result.0.has(name) }
+  claim every parent, name in result.0 {
+    every row in lists.get(name) else [] { has_use(result.0, result.1, parent, row.part) }
+  }
+
+  var names = Set.of(wholes).keys()
   var nodes = Map<Text, Int>()
   for node, name in names {
     invariant every at in 0..node { nodes.get(names[at]) == at }
@@ -159,32 +208,58 @@ fn parts_first(vehicles: [Text], lists: Map<Text, List<PartUse>>) -> List<Text> 
     nodes[name] = node
   }
 
-  var uses = List<List<Int>>()
-  while uses.size < names.size {
+  var edges = List<(Int, Int)>(), parent = 0
+  while parent < names.size {
     invariant every at, name in names { nodes.get(name) == at }
-
-    var used = List<Int>()
-    for row in lists.get(names[uses.size]) else [] {
-      node = nodes.get_or_insert(row.part, names.size)
-      if node == names.size { names.push(row.part) }
-      used.push(node)
+    invariant every name, at in nodes { names.get(at) == name }
+    invariant every name in wholes { nodes.has(name) }
+    invariant every earlier in 0..parent {
+      every row in lists.get(names[earlier]) else [] { has_use(names, edges, earlier, row.part) }
     }
 
-    uses.push(used)
+    spec before = (names, edges)
+    list = lists.get(names[parent]) else []
+    for done, row in list {
+      invariant every each in list[..done] { has_use(names, edges, parent, each.part) }
+      invariant every at, name in before.0 { names.get(at) == name }
+      invariant every edge in before.1 { edges.has(edge) }
+
+      node = nodes.get_or_insert(row.part, names.size)
+      if node == names.size { names.push(row.part) }
+      edges.push((parent, node))
+    }
+
+    parent += 1
   }
 
-  order = Graph.of_lists(uses).reverse_toposort() catch cycle {
-    circle = cycle.nodes.map(node => names[node])
-    fail refusal("parts.csv: {circle[0]} contains itself: {circle.join(" > ")} > {circle[0]}")
-  }
+  (names, edges)
+}
 
-  proof each_node_once(order)
-  order.map(node => names[node])
+spec fn has_use(names: [Text], edges: [(Int, Int)], parent: Int, part: Str) -> Bool {
+  any edge in edges { edge.0 == parent and names.get(edge.1) == part }
 }
 
 proof fn stays_as_listed(before: Bom, after: Bom, at: Int, month: Evidence, year_rules: Rules) {
   require after.has_one_more_than(before), is_as_listed(before.items, at, month, year_rules)
   claim is_as_listed(after.items, at, month, year_rules)
+}
+
+// If each parent comes after its parts, no parent in a circle can be the first of them.
+proof fn circle_has_no_place(circle: [PartUse], rows: [PartUse], order: [Text], count: Int) {
+  require 0 <= count <= order.size
+  require every at, name in order {
+    every row in rows {
+      if row.parent == name { order[..at].has(row.part) }
+    }
+  }
+
+  claim if evidence.is_circle(circle) and every row in circle { rows.has(row) } {
+    every row in circle { not order[..count].has(row.parent) }
+  }
+
+  decreases count
+
+  if count > 0 { circle_has_no_place(circle, rows, order, count - 1) }
 }
 
 proof fn each_node_once(order: [u32]) {

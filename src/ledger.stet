@@ -1,5 +1,6 @@
 // The changes that an analyst can make. Each goes through `record`, which works out its figures.
 import time { Date, YearMonth }
+import ./assembly
 import ./causes
 import ./evidence { Evidence }
 import ./figures { Figures }
@@ -166,6 +167,9 @@ pub fn Ledger.load_month(edit self, loaded: Frozen<Evidence>, reason: Label?, no
     some(:month_corrected(saved, why)) => identical(saved, loaded) and reason == why
     else => false
   }
+
+  // This isn't checked when a month is reworked, since an older ledger may hold one that fails it.
+  assembly.check_parts_lists(loaded)
 
   on_file = @facts.months.get(loaded.month) else return @record(:month_loaded(loaded), now)
   if on_file == loaded { return }
