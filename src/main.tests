@@ -1234,6 +1234,21 @@ test "a model's parts list gets a warning if its variants don't include it" with
   })
 }
 
+test "a variant with 0 units doesn't silence the warning for its model's list" with scenarios {
+  with_example(() => {
+    write_file("2026-01/production.csv", "date,model,variant,units\n")
+    add_rows("2026-01/production.csv", ["2026-01-12,Sedan,Sport,1000", "2026-01-12,Sedan,Base,0"])
+    add_rows("2026-01/parts.csv", ["Sport,seat,1", "Base,Sedan,1"])
+    add_rows("2026-01/prices.csv", ["Sport,,22000.00"])
+    warning = "Warning: these parts lists aren't in any vehicle, so they aren't counted: Sedan"
+    expect output("load 2026-01 2026-01").ends_with("1,000 built)\n{warning}")
+    expect output(each("load 2026-01 2026-01", "rules rules.json")) == "{unchanged}\n{warning}"
+
+    add_rows("2026-01/production.csv", ["2026-01-12,Sedan,,0"])
+    expect not output("load 2026-01 2026-01 --reason meant").contains("Warning")
+  })
+}
+
 test "a parts list that contains itself is refused, though it's in no vehicle" with scenarios {
   part = each("gearbox", "engine")
   with_example(() => {
