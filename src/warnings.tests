@@ -1,5 +1,6 @@
 import random
 import time { YearMonth }
+import ./evidence { PartUse, Production }
 import ./generate { random_calendar, random_date, random_month, random_rules, random_statements }
 import ./model { made, models }
 import ./samples { january, parts_csv, prices_csv }
@@ -14,6 +15,44 @@ fn is_within(month: Evidence, name: Str, whole: Str) -> Bool {
   name == whole or month.parts.any(row => row.parent == whole and is_within(month, name, row.part))
 }
 
+// The model built something, but not from its own list, and has no row without a variant.
+fn is_left_out(month: Evidence, model: Str) -> Bool {
+  built = month.production.filter(row => row.units > 0)
+  built.any(row => row.model == model)
+    and not built.any(row => is_within(month, model, row.variant else row.model))
+    and not month.production.any(row => row.model == model and row.variant is none)
+}
+
+test "a model is named just when it's left out of all that was built" (seed: u32) {
+  var rng = random.new(seed)
+  var month = random_month(edit rng, YearMonth { year: 2027, month: 1 })
+  month.production.retain(_ => rng.below(6) == 0)
+
+  // A variant may hold either model, at any depth, or have a model's name.
+  var names = copy models
+  for variant in ["Base", "Sport", "Tourer"] {
+    for part in names + ["a"] {
+      if part == "a" or rng.below(3) == 0 {
+        month.parts.push(PartUse { parent: variant, part, quantity: 1 })
+      }
+    }
+
+    names.push(variant)
+  }
+
+  for variant in rng.sample(names, 3) {
+    month.production.push(Production {
+      date: month.month.first_day(),
+      model: models[rng.below(2)],
+      variant,
+      units: rng.below(2),
+    })
+  }
+
+  named = named_in(about_month(month, random_rules(edit rng, 2027)), "aren't counted")
+  expect models.filter(name => named.has(name)) == models.filter(name => is_left_out(month, name))
+}
+
 test "no parts list goes uncounted without a word, unless production explains it" (seed: u32) {
   var rng = random.new(seed)
   var month = random_month(edit rng, YearMonth { year: 2027, month: 1 })
@@ -23,7 +62,8 @@ test "no parts list goes uncounted without a word, unless production explains it
   listed = month.production.map(row => Text(row.vehicle()))
   idle = models.filter(name => not month.production.any(row => row.model == name and row.units > 0))
   for list in made {
-    is_explained = (listed + idle).any(whole => is_within(month, list, whole))
+    is_explained =
+      (listed + idle).any(whole => is_within(month, list, whole)) and not is_left_out(month, list)
     expect is_explained or named.any(whole => is_within(month, list, whole))
     expect not (is_explained and named.has(list))
   }
