@@ -98,8 +98,10 @@
   worth nothing; and a model that the rules don't name.
 - What's now refused is refused even if it only repeats what an older ledger has on file.
 - Only what the month's vehicles use has to be priced. A row with 0 units builds nothing.
-- A parts list that's in no vehicle gets a warning, unless it's that of a model that built nothing.
-  A row with 0 units for it silences the warning.
+- A model's parts list gets a warning if the model built something, and the list is in no vehicle
+  that was built, of any model. Only a production row for the model itself, with no variant,
+  silences that. Any other list gets the warning if no list has it as a part, and no production row
+  is for it, even with 0 units.
 - A price gets a warning if its name is nowhere in parts.csv, and is neither a model in the rules
   nor a variant in production.csv, even one with 0 units. That's the last line from `load`, and from
   `rules` for the year's latest month. It names the ten dearest, with ties by name, and counts the

@@ -151,7 +151,8 @@ meets its threshold counts as wholly regional. One that doesn't keeps its region
 
 A part that's left out of a parts list counts as the carmaker's own work, so a price that's in no
 parts list gets a warning. A part that's dropped from only some lists, or from the prices too, gets
-none.
+none. A model that built only variants gets a warning if its own list is in nothing that was built.
+If that's meant, give the model a production row with no variant and 0 units.
 
 [NOTES.md](NOTES.md) has the decisions that were made where the spec is silent.
 

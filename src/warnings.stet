@@ -1,6 +1,7 @@
 // Things in the analysts' files that are allowed, but are often mistakes that would go unseen.
+import graph
 import time { Date }
-import ./evidence { Evidence }
+import ./evidence { Evidence, PartUse, Production }
 import ./rules { Rules }
 import ./statements { Register, Statement }
 
@@ -9,23 +10,33 @@ const max_prices_named = 10
 
 // A misspelled parent takes its parts out of the vehicle, and a misspelled rule never applies.
 pub fn about_month(month: Evidence, year_rules: Rules) -> List<Text> {
-  parents = Set.of(month.parts.map(row => Text(row.parent)))
+  lists = month.parts.group_by(row => Text(row.parent))
   used = Set.of(
     month.parts.map(row => Text(row.part)) + month.production.map(row => Text(row.vehicle()))
   )
 
-  // A model that built nothing can keep its list. If it built only variants, they may have been
-  // meant to include it.
-  built = Set.of(month.production.filter(row => row.units > 0).map(row => Text(row.model)))
-  unused = parents.keys().filter(name => {
-    not used.has(name) and (built.has(name) or not year_rules.models.has(name))
-  })
-
+  // A model that built nothing can keep its list.
+  unused = lists.keys().filter(name => not used.has(name) and not year_rules.models.has(name))
+    + models_left_out(month.production, lists)
   unmatched =
-    year_rules.subassemblies.keys().map(name => Text(name)).filter(name => not parents.has(name))
+    year_rules.subassemblies.keys().map(name => Text(name)).filter(name => not lists.has(name))
   naming("these parts lists aren't in any vehicle, so they aren't counted", unused)
     + naming("these subassemblies are in the rules, but have no parts list", unmatched)
     + about_prices(month, year_rules)
+}
+
+// The models that built only variants, and whose own lists are in nothing that was built. The
+// variants may have been meant to include them.
+fn models_left_out(production: [Production], lists: Map<Text, List<PartUse>>) -> List<Text> {
+  built = production.filter(row => row.units > 0)
+  counted = graph.reachable(built.map(row => Text(row.vehicle())), name => {
+    (lists.get(name) else []).map(row => Text(row.part))
+  })
+
+  with_own_row = Set.of(production.filter(row => row.variant is none).map(row => Text(row.model)))
+  built.map(row => Text(row.model)).filter(model => {
+    lists.has(model) and not counted.has(model) and not with_own_row.has(model)
+  })
 }
 
 // A part that has dropped out of the parts lists counts as the carmaker's own work.
