@@ -1257,6 +1257,22 @@ test "a parts list that contains itself is refused, though it's in no vehicle" w
   })
 }
 
+test "two models can't share a variant's name, even with 0 units" with scenarios {
+  units = each(0, 100)
+  with_example(() => {
+    replace_in("rules.json", `"Sedan":`, `"Truck": {"threshold": 75, "planned_units": 1}, "Sedan":`)
+    _ = output("rules rules.json --reason truck")
+    write_file("2026-01/production.csv", "date,model,variant,units\n")
+    add_rows("2026-01/production.csv", ["2026-01-12,Sedan,LX,100", "2026-01-26,Truck,LX,{units}"])
+    add_rows("2026-01/parts.csv", ["Truck,body,2", "LX,Sedan,1", "LX,Truck,1"])
+    add_rows("2026-01/prices.csv", ["Truck,,40000.00"])
+    expect_refused(
+      "load 2026-01 2026-01",
+      "production.csv: LX is a variant of both Sedan and Truck; give each its own name",
+    )
+  })
+}
+
 const unlisted = "Warning: these are priced, but in no parts list:"
 
 test "a part that drops out of the parts lists gets a warning, which changes no figure"
