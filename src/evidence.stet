@@ -131,6 +131,13 @@ spec fn no_price_twice(rows: [Price]) -> Bool {
   every a in 0..rows.size, b in 0..a { rows[a].part != rows[b].part }
 }
 
+// No variant's name is given to two models.
+pub spec fn has_no_shared_variant(rows: [Production]) -> Bool {
+  every a in rows, b in rows {
+    if a.variant is not none and a.variant == b.variant { a.model == b.model }
+  }
+}
+
 // No parts list contains itself, directly or through others.
 pub spec fn has_no_circle(rows: [PartUse]) -> Bool {
   every circle: List<PartUse> {

@@ -246,7 +246,7 @@ fn Ledger.record(edit self, take event: Event, now: Moment) {
   proved require if event is :rules_set(rules) { not @facts.rules.has(rules.year) }
   proved require if event is :month_loaded(loaded) { not @facts.months.has(loaded.month) }
   proved require if event is :month_loaded(loaded) | :month_corrected(loaded, _) {
-    evidence.has_no_circle(loaded.parts)
+    evidence.has_no_circle(loaded.parts) and evidence.has_no_shared_variant(loaded.production)
   }
 
   claim if succeeds { is_applied(old @facts, old event, @facts) } else { identical(self, old self) }

@@ -260,3 +260,30 @@ test "a month is refused just when some parts list contains itself, wherever tha
     expect in_themselves.is_empty()
   }
 }
+
+test "a month is refused just when it gives a variant's name to two models" (seed: u32) {
+  var rng = random.new(seed), month = random_month(edit rng, generate.random_calendar(edit rng)[0])
+  var ledger = ready_for(edit rng, month)
+
+  // Each of these has a list that's worth something, and the Car has z as a variant already.
+  variants: List<Text> = ["z", "Car", "Van"]
+  for day in 2..5 {
+    month.production.push(evidence.Production {
+      date: month.month.first_day().with_day(day),
+      model: models[rng.below(2)],
+      variant: variants[rng.below(3)],
+      units: rng.below(2),
+    })
+  }
+
+  shared = variants.filter(name => {
+    models.all(model => month.production.any(row => row.variant == name and row.model == model))
+  })
+
+  if refusal_of(edit rng, month, edit ledger) is some(message) {
+    expect shared.any(name => message.starts_with("production.csv: {name} is a variant of both"))
+    expect models.all(model => message.cut_text("of both").1?.contains(model) == true)
+  } else {
+    expect shared.is_empty()
+  }
+}
