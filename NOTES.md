@@ -96,6 +96,8 @@
 - Refused: a repeated row in production, parts or prices; a part with no price or no supplier; an
   item with both a supplier and a parts list; a made item that's priced below its parts; a vehicle
   worth nothing; and a model that the rules don't name.
+- A variant's name is refused for two models only within one month. A variant can have another
+  model's name, and is then built from that model's list.
 - What's now refused is refused even if it only repeats what an older ledger has on file.
 - Only what the month's vehicles use has to be priced. A row with 0 units builds nothing.
 - A model's parts list gets a warning if the model built something, and the list is in no vehicle

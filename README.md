@@ -144,7 +144,7 @@ meets its threshold counts as wholly regional. One that doesn't keeps its region
 
 | File | Columns | |
 |-|-|-|
-| production.csv | date, model, units, and optionally variant | A variant has its own whole parts list, which can name the model as a part. It's averaged with its model. |
+| production.csv | date, model, units, and optionally variant | A variant has its own whole parts list, which can name the model as a part. It's averaged with its model. Each model's variants need their own names, such as Sedan LX and Truck LX, and a month that gives one name to two models is refused. |
 | parts.csv | parent, part, quantity | Give each parent's list once, however often it's used. A list can't contain itself, directly or through others, even if it's in no vehicle. |
 | prices.csv | part, supplier, price | A model or subassembly has no supplier. Its price is its whole value, parts included, and the excess over its parts is regional. With no row, it's worth just its parts. |
 | statements.csv | statement, supplier, part, country, from, to | Optional. Statements are remembered. They cover vehicles built from `from` through `to`, unless they're ended sooner. |
@@ -237,7 +237,7 @@ day would do, a day is given.
 only tested, on a ledger from before `end` was added, and on one that holds what's now refused.
 
 **14. Refused months.** No month is loaded or corrected with a parts list that contains itself, at
-any depth, whether or not it's in a vehicle.
+any depth, whether or not it's in a vehicle. Nor is one that gives a variant's name to two models.
 
 **Gains.** In each month, a new regional statement for the days when a part has none lowers the
 model's foreign value by just the gain that's worked out. Which parts are listed as missing one,

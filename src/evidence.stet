@@ -58,6 +58,30 @@ pub fn parse(month: YearMonth, production_csv: Str, parts_csv: Str, prices_csv: 
   }
 }
 
+// A name has just one parts list, so two models that shared a variant would be merged.
+pub fn Evidence.check_variants(self) {
+  claim succeeds == has_no_shared_variant(@production)
+
+  var models = Map<Text, Text>()
+  for done, row in @production {
+    invariant every each in @production[..done] {
+      if each.variant is some(name) { models.get(name) == each.model }
+    }
+
+    invariant every name, model in models {
+      any each in @production { each.variant == name and each.model == model }
+    }
+
+    variant = row.variant else continue
+    first = models.get_or_insert(variant, row.model)
+    if first != row.model {
+      fail refusal(
+        "production.csv: {variant} is a variant of both {first} and {row.model}; give each its own name"
+      )
+    }
+  }
+}
+
 fn checked_production(month: YearMonth, take rows: List<Production>) -> List<Production> {
   claim if succeeds { is_permutation(result, old rows) }
   claim if succeeds {

@@ -168,7 +168,8 @@ pub fn Ledger.load_month(edit self, loaded: Frozen<Evidence>, reason: Label?, no
     else => false
   }
 
-  // This isn't checked when a month is reworked, since an older ledger may hold one that fails it.
+  // These aren't checked when a month is reworked, since an older ledger's months may fail them.
+  loaded.check_variants()
   assembly.check_parts_lists(loaded)
 
   on_file = @facts.months.get(loaded.month) else return @record(:month_loaded(loaded), now)
