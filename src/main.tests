@@ -288,6 +288,24 @@ test "a move can be put off, and the export can go on listing the first dates" w
   })
 }
 
+test "an end prints its revisions after its own line" with scenarios {
+  with_example(() => {
+    _ = output("load 2026-01 2026-01")
+    _ = output("load 2026-02 2026-02")
+    expect output("end FL-9 2026-01-20 --reason 'the pump moved abroad'") == """
+      Statement FL-9 now ends on 2026-01-20.
+        2026-01 Sedan is revised, because of the ending of FL-9 on 2026-01-20
+          was 81.00% (16,200,000.00 of 20,000,000.00, 1,000 built)
+          now 77.37% (15,474,000.00 of 20,000,000.00, 1,000 built)
+          engine was originating in 1,000 of 1,000, and is now originating in 450 of 1,000
+        2026-02 Sedan is revised, because of the ending of FL-9 on 2026-01-20
+          was 78.00% (15,600,000.00 of 20,000,000.00, 1,000 built)
+          now 71.40% (14,280,000.00 of 20,000,000.00, 1,000 built)
+          engine was originating in 1,000 of 1,000, and is now originating in 0 of 1,000
+      """
+  })
+}
+
 test "an end in a loaded month revises it, and so does putting that end off" with scenarios {
   with_january(() => {
     expect output("end S-pump 2026-01-10 --reason moved")
