@@ -18,6 +18,9 @@ import ./warnings
 // Nothing is written but the ledger, and that only by `store.change`.
 claim never uses files except [files.read, store.change]
 
+// No command changes the ledger except by `change`, which describes any revisions.
+claim never uses store.change except [change]
+
 // Tracks each model's regional content through the year.
 data Options {
   ledger: cli.File?,  // where the evidence is kept (default: ledger.json)

@@ -1417,6 +1417,43 @@ test "two commands at once act as if one ran after the other" with scenarios {
   with_january(() => check_concurrent(first.arguments, second.arguments, reads: ["history"]))
 }
 
+// Each of these revises January, once `with_revisions_ready` has changed the files.
+const revising_commands = [
+  "withdraw S-pump --reason audit",
+  "end S-seat 2026-01-15 --reason moved",
+  "end S-seat 2026-01-05 --reason 'brought forward'",
+  "statements late.csv",
+  "rules rules.json --reason ruling",
+  "load 2026-01 jan --reason invoices",
+  "load 2026-02 feb",
+]
+
+fn with_revisions_ready(scene: fn()) {
+  with_january(() => {
+    write_file("rules.json", rules_json.replace("75}}", "80}}"))
+    write_file("jan/prices.csv", prices_csv.replace("1000.00", "1100.00"))
+    write_file("feb/statements.csv", late_statements)
+    scene()
+  })
+}
+
+// What's under the entries' headings.
+fn indented(page: Str) -> Text {
+  page.lines().filter(line => line.starts_with(" ")).join("\n")
+}
+
+test "every command prints just the revisions that it adds to the history" with scenarios {
+  commands = [each(revising_commands), each(revising_commands)]
+  with_revisions_ready(() => {
+    for at, command in commands {
+      before = output("history")
+      printed = output(command)
+      expect indented(printed) == indented(output("history").trim_prefix(before))
+      expect at > 0 or printed.contains("2026-01 Sedan is revised")
+    }
+  })
+}
+
 test "whatever fails, a load is saved whole or not at all" with scenarios {
   with_january(() => {
     write_file("feb/statements.csv", late_statements)
