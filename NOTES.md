@@ -4,7 +4,7 @@
 - **Should `end` be able to lengthen a statement?** The ticket makes DATE the last day for all of
   its parts, and DATE may be after the `to` that the supplier gave for one. That part would then be
   regional on days that its supplier never vouched for, against rule 1. So it keeps its own `to`.
-  The command is still carried out, and names such parts in a warning on standard error. Longer
+  The command is still carried out, and names such parts in a warning. Longer
   cover needs a new statement.
 
 ## Rules that must always hold
@@ -35,6 +35,7 @@
 14. A parts list that contains itself is never loaded, wherever it is.
 15. A ledger that already holds what's now refused still opens, gives the same figures, and can be
     revised and corrected.
+16. A command that revises a reported month always prints that revision.
 
 ## Other rules
 - The year is the calendar year, and a part's date is the day on which its vehicle was built.
@@ -50,8 +51,6 @@
   from any country. A part whose cover would start after it gets none.
   - Ending it again replaces that day, with an earlier or a later one. The same day changes nothing,
     whatever the reason.
-  - If that changes a loaded month, the month is revised. `end` still prints just its one line, so
-    the revision and its cause are seen in `history`, and its number in the report.
   - Its rows stay on file with their first dates. Loading those again changes nothing, and a row
     with other dates is refused, even if its `to` is the new last day.
   - It can still be withdrawn. One that's withdrawn, or isn't on file, can't be ended.

@@ -115,10 +115,10 @@ The day is for all of the statement's parts, even those that are added later. If
 or brought forward, end it again. Your export can go on listing it with its first dates, and it can
 still be withdrawn.
 
-- **An end can revise a loaded month,** if it changes what was covered there. The command doesn't
-  print that, so look in `history`, or under *Revised by* in the report.
+- **An end can revise a loaded month,** if it changes what was covered there. The revisions are
+  printed after that line, just as `history` shows them.
 - **An end never lengthens a statement.** A part whose `to` is earlier keeps that day, and is named
-  in a warning on standard error. Longer cover needs a new statement.
+  in a warning. Longer cover needs a new statement.
 
 ## Commands
 | Command | What it does |
@@ -238,6 +238,9 @@ only tested, on a ledger from before `end` was added, and on one that holds what
 
 **14. Refused months.** No month is loaded or corrected with a parts list that contains itself, at
 any depth, whether or not it's in a vehicle. Nor is one that gives a variant's name to two models.
+
+**16. Printing revisions.** The compiler checks that every command that changes the ledger does so
+through one function. That this prints each revision is only tested.
 
 **Gains.** In each month, a new regional statement for the days when a part has none lowers the
 model's foreign value by just the gain that's worked out. Which parts are listed as missing one,

@@ -5,12 +5,22 @@ import ./figures { Figures, Status }
 import ./journal { Entry, Event, Posting }
 import ./text { money, percent }
 
-// Describes the entries from position `first` on.
-pub fn describe(entries: [Entry], first: Size) -> Text {
+pub fn describe(entries: [Entry]) -> Text { page_from(entries, 0, heading) }
+
+// What a command prints of the entries that it added, from position `first` on. They're as in the
+// history, except that an end has a heading of its own.
+pub fn announce(entries: [Entry], first: Size) -> Text {
+  page_from(entries, first, (at, entry) => match entry.event {
+    :statement_ended(id, last_day, _) => "Statement {id} now ends on {last_day}."
+    else => heading(at, entry)
+  })
+}
+
+fn page_from(entries: [Entry], first: Size, heading_of: fn(Size, Entry) -> Text) -> Text {
   var lines = List<Text>()
   for at in first..entries.size {
     entry = entries[at]
-    lines.push("#{at + 1} {time.date(entry.at)} {headline(entry.event)}")
+    lines.push(heading_of(at, entry))
     for change in corrections(entries[..at], entry.event) { lines.push("  {change}") }
     for posting in entry.postings {
       if entry.event is :month_loaded(_) {
@@ -23,6 +33,10 @@ pub fn describe(entries: [Entry], first: Size) -> Text {
   }
 
   text.page(lines)
+}
+
+fn heading(at: Size, entry: Entry) -> Text {
+  "#{at + 1} {time.date(entry.at)} {headline(entry.event)}"
 }
 
 fn headline(event: Event) -> Text {

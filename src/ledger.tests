@@ -154,7 +154,7 @@ fn expect_causes_are_printed(entries: [Entry]) {
     }
   }
 
-  expect history.describe(entries, 0).lines().filter(line => line.contains("is revised")).join("\n")
+  expect history.describe(entries).lines().filter(line => line.contains("is revised")).join("\n")
     == expected.join("\n")
 }
 

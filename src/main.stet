@@ -84,7 +84,7 @@ fn run(options: Options) -> Text {
       report.year_to_date(ledger, year, selection.model, selection.top)
     }
     :project(request) => project(path, request)
-    :history => history.describe(store.read(path).journal.entries, 0)
+    :history => history.describe(store.read(path).journal.entries)
   }
 }
 
@@ -143,19 +143,14 @@ fn add_statements(path: Path, file: cli.File, now: Moment) -> Text {
   })
 }
 
-const nothing_changed = "Nothing has changed: that's already on file.\n"
-
-// Its output is one line, so revisions are left to the history, and warnings go to standard error.
 fn end_statement(path: Path, id: Label, last_day: Date, reason: Label, now: Moment) -> Text {
-  (is_changed, warning_lines) = store.change(path, may_create: false, ledger => {
-    first = ledger.journal.entries.size
+  change(path, ledger => {
     ledger.end(id, last_day, reason, now)
-    (ledger.journal.entries.size > first, warnings.about_end(id, last_day, ledger.facts.register))
+    warnings.about_end(id, last_day, ledger.facts.register)
   })
-
-  for line in warning_lines { io.print_error(line) }
-  if is_changed { "Statement {id} now ends on {last_day}.\n" } else { nothing_changed }
 }
+
+const nothing_changed = "Nothing has changed: that's already on file.\n"
 
 // Saves a change, and describes the entries that it added. `apply` returns any warnings.
 fn change(
@@ -168,7 +163,7 @@ fn change(
     warning_lines = text.page(apply(edit ledger))
     if ledger.journal.entries.size == first { return nothing_changed + warning_lines }
 
-    history.describe(ledger.journal.entries, first) + warning_lines
+    history.announce(ledger.journal.entries, first) + warning_lines
   })
 }
 

@@ -308,12 +308,14 @@ test "an end prints its revisions after its own line" with scenarios {
 
 test "an end in a loaded month revises it, and so does putting that end off" with scenarios {
   with_january(() => {
-    expect output("end S-pump 2026-01-10 --reason moved")
-      == "Statement S-pump now ends on 2026-01-10."
+    ended = output("end S-pump 2026-01-10 --reason moved")
     expect output("load 2026-02 feb").contains("2026-02 Sedan: 69.00%")
-    expect output("end S-pump 2026-02-04 --reason 'put off'")
-      == "Statement S-pump now ends on 2026-02-04."
-    expect output("history").lines()[4..].join("\n") == """
+    put_off = output("end S-pump 2026-02-04 --reason 'put off'")
+    entries = output("history")
+    lines = entries.lines()
+    expect ended == "Statement S-pump now ends on 2026-01-10.\n{lines[5..9].join("\n")}"
+    expect put_off == "Statement S-pump now ends on 2026-02-04.\n{lines[12..].join("\n")}"
+    expect lines[4..].join("\n") == """
       #4 DATE Ended statement S-pump on 2026-01-10: moved
         2026-01 Sedan is revised, because of the ending of S-pump on 2026-01-10
           was 80.00% (80,000.00 of 100,000.00, 100 built)
@@ -338,12 +340,11 @@ test "an end doesn't lengthen a part's cover, and warns of that" with scenarios 
     _ = output("load 2026-01 2026-01")
     _ = output("load 2026-02 2026-02")
     before = (output("report"), output("project"))
-    expect run_command("end CO-3 {last_day} --reason moved") == CommandResult {
-      exit_code: 0,
-      stdout: "Statement CO-3 now ends on {last_day}.\n",
-      stderr: "Warning: a statement can't be lengthened, so CO-3 still ends sooner for these parts: seat\n",
-    }
-
+    warning =
+      "Warning: a statement can't be lengthened, so CO-3 still ends sooner for these parts: seat"
+    expect output("end CO-3 {last_day} --reason moved")
+      == "Statement CO-3 now ends on {last_day}.\n{warning}"
+    expect output("end CO-3 {last_day} --reason again") == "{unchanged}\n{warning}"
     expect (output("report"), output("project")) == before
     expect output("end CO-3 2026-02-14 --reason moved") == "Statement CO-3 now ends on 2026-02-14."
   })
@@ -1367,10 +1368,22 @@ test "a ledger that holds what's now refused can be revised" with scenarios {
     add_rows("late.csv", ["", "FA-1,Fab,controller,US,2026-01-01,2026-12-31"])
     replace_in("rules.json", `"Sedan":`, `"Truck": {"threshold": 75, "planned_units": 1}, "Sedan":`)
     replace_in("rules.json", `75, "roll_down"`, `80, "roll_down"`)
-    _ = output(command)
-    for month in ["2026-01", "2026-02"] {
-      expect output("history").contains("{month} Sedan is revised")
-    }
+    printed = output(command)
+    for month in ["2026-01", "2026-02"] { expect printed.contains("{month} Sedan is revised") }
+  })
+}
+
+test "a variant that's on file for two models is revised for both" with scenarios {
+  with_mistakes_on_file(() => {
+    expect output("end PW-1 2026-01-31 --reason 'the press shop closed'") == """
+      Statement PW-1 now ends on 2026-01-31.
+        2026-02 Sedan is revised, because of the ending of PW-1 on 2026-01-31
+          was 88.12% (14,100,000.00 of 16,000,000.00, 500 built)
+          now 31.87% (5,100,000.00 of 16,000,000.00, 500 built)
+        2026-02 Truck is revised, because of the ending of PW-1 on 2026-01-31
+          was 84.37% (2,700,000.00 of 3,200,000.00, 100 built)
+          now 28.12% (900,000.00 of 3,200,000.00, 100 built)
+      """
   })
 }
 
