@@ -350,6 +350,18 @@ test "an end doesn't lengthen a part's cover, and warns of that" with scenarios 
   })
 }
 
+test "an end that's after the `to` of all of a statement's parts is refused" with scenarios {
+  last_day = each("2026-02-15", "2026-12-31")
+  with_example(() => {
+    add_rows("2026-01/statements.csv", ["CO-3,Comfy,mat,MX,2026-01-01,2026-01-31"])
+    _ = output("load 2026-01 2026-01")
+    expect_refused(
+      "end CO-3 {last_day} --reason renewed",
+      "statement CO-3 covers no part after 2026-02-14, and can't be lengthened; add a new one",
+    )
+  })
+}
+
 test "an ended statement can be withdrawn, and then can't be ended again" with scenarios {
   with_january(() => {
     _ = output("end S-pump 2026-06-30 --reason moved")
