@@ -228,6 +228,14 @@ pub fn Ledger.withdraw(edit self, id: Str, reason: Label, now: Moment) {
 
 pub fn Ledger.end(edit self, id: Str, last_day: Date, reason: Label, now: Moment) {
   claim if succeeds { @facts.register.last_day(id) == last_day }
+
+  // The day is one that the supplier's own dates reach, for at least one part.
+  claim if succeeds {
+    any each: Statement {
+      (old @facts).register.holds(each) and each.id == id and last_day <= each.to
+    }
+  }
+
   claim if not (old @facts).register.has(id) or (old @facts).register.is_withdrawn(id) { fails }
   claim if fails or (old @facts).register.last_day(id) == last_day { identical(self, old self) }
   claim identical(self, old self)

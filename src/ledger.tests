@@ -56,7 +56,7 @@ fn take_step(edit rng: Rng, calendar: [YearMonth], edit world: World, edit ledge
     }
     6 | 7 => if rng.choice(world.statements) is some(statement) {
       last_day = random_date(edit rng, calendar)
-      if world.withdrawn.has(statement.id) {
+      if not world.can_end(statement.id, last_day) {
         before = copy ledger
         expect ledger.end(statement.id, last_day, "a move", now) fails input.Refusal { .. }
         expect ledger == before

@@ -42,6 +42,10 @@ fn World.covering(self, month: Evidence, part: Str, date: Date) -> List<Statemen
   })
 }
 
+pub fn World.can_end(self, id: Str, last_day: Date) -> Bool {
+  not @withdrawn.has(id) and not @statements.all(each => each.id != id or each.to < last_day)
+}
+
 pub fn World.is_regional(self, month: Evidence, part: Str, date: Date) -> Bool {
   covering = @covering(month, part, date)
   covering.size > 0 and covering.all(each => @rules_of(month).region.has(each.country))
