@@ -1,11 +1,7 @@
 # Notes
 
 ## Open questions about the spec
-- **Should `end` be able to lengthen a statement?** The ticket makes DATE the last day for all of
-  its parts, and DATE may be after the `to` that the supplier gave for one. That part would then be
-  regional on days that its supplier never vouched for, against rule 1. So it keeps its own `to`.
-  The command is still carried out, and names such parts in a warning. Longer
-  cover needs a new statement.
+None.
 
 ## Rules that must always hold
 1. A part without a statement covering its date counts as foreign, and a withdrawn statement covers
@@ -36,6 +32,7 @@
 15. A ledger that already holds what's now refused still opens, gives the same figures, and can be
     revised and corrected.
 16. A command that revises a reported month always prints that revision.
+17. `end` never lengthens a statement.
 
 ## Other rules
 - The year is the calendar year, and a part's date is the day on which its vehicle was built.

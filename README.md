@@ -117,8 +117,9 @@ still be withdrawn.
 
 - **An end can revise a loaded month,** if it changes what was covered there. The revisions are
   printed after that line, just as `history` shows them.
-- **An end never lengthens a statement.** A part whose `to` is earlier keeps that day, and is named
-  in a warning. Longer cover needs a new statement.
+- **An end never lengthens a statement.** A day that's after the `to` of all its parts is refused.
+  If it's after only some, those keep their own last days, and are named in a warning. Longer cover
+  needs a new statement.
 
 ## Commands
 | Command | What it does |
@@ -165,10 +166,11 @@ all of the rules:
 - that the tables and projections are given the right models, basis months, plans and totals so far;
 - all that's printed, with the warnings, and the order of each table's rows.
 
-**1 and 12. Statements.** A bought part is regional on a day just when a statement from its supplier
+**1, 12 and 17. Statements.** A bought part is regional on a day just when a statement from its supplier
 covers that day, and none that does is from outside the region. A withdrawn statement covers no day.
 An ended one covers no day after its last, and none outside the dates that its supplier gave. Ending
 it leaves the days up to its last as they were, except for any that an earlier end had taken away.
+An end is never accepted for a day that's after the `to` of all the statement's parts.
 A statement that's read is refused just when its id already means something else. Otherwise it's
 filed once, and no other statement changes.
 

@@ -246,6 +246,15 @@ pub fn Ledger.end(edit self, id: Str, last_day: Date, reason: Label, now: Moment
 
   if not @facts.register.has(id) { fail refusal("there's no statement {id}") }
   if @facts.register.is_withdrawn(id) { fail refusal("statement {id} has been withdrawn") }
+
+  latest = @facts.register.rows_of(id).map(each => each.to).max()
+    else panic("a statement that's on file has a part")
+  if last_day > latest {
+    fail refusal(
+      "statement {id} covers no part after {latest}, and can't be lengthened; add a new one"
+    )
+  }
+
   if @facts.register.last_day(id) != last_day {
     @record(:statement_ended(id, last_day, reason), now)
   }

@@ -29,10 +29,12 @@ fn random_world(edit rng: Rng) -> World {
     world.statements.append(random_statements(edit rng, calendar, world.statements))
   }
 
-  if rng.choice(world.statements) is some(statement) { world.withdrawn.add(statement.id) }
   for statement in rng.sample(world.statements, 2) {
-    world.last_days[statement.id] = generate.random_date(edit rng, calendar)
+    last_day = generate.random_date(edit rng, calendar)
+    if world.can_end(statement.id, last_day) { world.last_days[statement.id] = last_day }
   }
+
+  if rng.choice(world.statements) is some(statement) { world.withdrawn.add(statement.id) }
 
   // A model that's near its threshold is likelier to have a day until which an option is held.
   for model in models {

@@ -28,8 +28,10 @@ fn random_ledger(seed: u32) -> (World, Ledger) {
 
   ledger.add_statements(world.statements, now)
   for statement in rng.sample(world.statements, 2) {
-    world.last_days[statement.id] = generate.random_date(edit rng, calendar)
-    ledger.end(statement.id, world.last_days[statement.id], "a move", now)
+    last_day = generate.random_date(edit rng, calendar)
+    if not world.can_end(statement.id, last_day) { continue }
+    world.last_days[statement.id] = last_day
+    ledger.end(statement.id, last_day, "a move", now)
   }
 
   if rng.choice(world.statements) is some(statement) {

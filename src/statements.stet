@@ -66,6 +66,8 @@ pub fn Register.is_withdrawn(self, id: Str) -> Bool { @withdrawn.has(id) }
 
 // What the statement said of each of its parts when it was loaded.
 pub fn Register.rows_of(self, id: Str) -> List<Statement> {
+  claim every each: Statement { result.has(each) == (@holds(each) and each.id == id) }
+
   @by_source.filter_map((_, filed) => filed.get(id))
 }
 
