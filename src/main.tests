@@ -362,6 +362,25 @@ test "an end that's after the `to` of all of a statement's parts is refused" wit
   })
 }
 
+test "putting an end off warns of different countries, after any parts that end sooner"
+    with scenarios {
+  with_example(() => {
+    add_rows("2026-01/statements.csv", ["FL-9,Flow,hose,MX,2026-01-01,2026-07-31"])
+    _ = output("load 2026-01 2026-01")
+    _ = output("end FL-9 2026-06-30 --reason 'the pump moves abroad'")
+    add_rows("2026-01/statements.csv", ["FL-10,Flow,pump,CN,2026-07-01,2026-12-31"])
+    expect not output("statements 2026-01/statements.csv").contains("Warning")
+
+    both = """
+      Warning: a statement can't be lengthened, so FL-9 still ends sooner for these parts: hose
+      Warning: these statements name different countries for the same days: FL-10 and FL-9 for pump
+      """
+    put_off = "end FL-9 2026-08-31 --reason 'the move is put off'"
+    expect output(put_off) == "Statement FL-9 now ends on 2026-08-31.\n{both}"
+    expect output(put_off) == "{unchanged}\n{both}"
+  })
+}
+
 test "an ended statement can be withdrawn, and then can't be ended again" with scenarios {
   with_january(() => {
     _ = output("end S-pump 2026-06-30 --reason moved")
