@@ -115,9 +115,11 @@ test "a price is named just when no parts list, model or variant has its name" (
   expect named_in(about_month(month, random_rules(edit rng, 2027)), "are priced") == expected
 }
 
-test "a disagreement names just those statements that a loaded one is at odds with" (seed: u32) {
-  var rng = random.new(seed), register = Register.new(), on_file = List<Statement>()
-  calendar = random_calendar(edit rng)
+// A register, with the statements that it was given and the days on which some were ended.
+data Filed { register: Register, on_file: List<Statement>, last_days: Map<Text, Date> }
+
+fn random_filed(edit rng: random.Rng, calendar: [YearMonth]) -> Filed {
+  var register = Register.new(), on_file = List<Statement>()
   for _ in 0..rng.between(1, 5) {
     on_file.append(random_statements(edit rng, calendar, on_file))
   }
@@ -132,21 +134,48 @@ test "a disagreement names just those statements that a loaded one is at odds wi
     }
   }
 
-  loaded = on_file.filter(_ => rng.below(2) == 0)
-  live = on_file.filter(each => not register.is_withdrawn(each.id))
-  var expected = List<Text>()
+  Filed { register, on_file, last_days }
+}
+
+// Every pair is tried in which one is among `given`.
+fn Filed.disagreements(self, given: [Statement]) -> List<Text> {
+  live = @on_file.filter(each => not @register.is_withdrawn(each.id))
+  var found = List<Text>()
   for (_, part), filed in live.group_by(each => (each.supplier, each.part)) {
     at_odds = filed.filter(a => filed.any(b => {
       a.country != b.country
         and a.from <= b.to
         and b.from <= a.to
-        and last_days.all((id, last) => id != a.id and id != b.id or max(a.from, b.from) <= last)
-        and (loaded.has(a) or loaded.has(b))
+        and @last_days.all((id, last) => id != a.id and id != b.id or max(a.from, b.from) <= last)
+        and (given.has(a) or given.has(b))
     }))
 
     if at_odds.is_empty() { continue }
-    expected.push_unique("{at_odds.map(each => Text(each.id)).sorted().join(" and ")} for {part}")
+    found.push_unique("{at_odds.map(each => Text(each.id)).sorted().join(" and ")} for {part}")
   }
 
-  expect named_in(about_statements(loaded, register), "different countries") == expected.sorted()
+  found.sorted()
+}
+
+test "a disagreement names just those statements that a loaded one is at odds with" (seed: u32) {
+  var rng = random.new(seed)
+  calendar = random_calendar(edit rng)
+  filed = random_filed(edit rng, calendar)
+  loaded = filed.on_file.filter(_ => rng.below(2) == 0)
+  expect named_in(about_statements(loaded, filed.register), "different countries")
+    == filed.disagreements(loaded)
+}
+
+test "an end names just those statements that the ended one is then at odds with" (seed: u32) {
+  var rng = random.new(seed)
+  calendar = random_calendar(edit rng)
+  var filed = random_filed(edit rng, calendar)
+  for id in Set.of(filed.on_file.map(each => Text(each.id))) {
+    if filed.register.is_withdrawn(id) { continue }
+    last_day = random_date(edit rng, calendar)
+    filed.last_days[id] = last_day
+    filed.register.end(id, last_day)
+    expect named_in(about_end(id, last_day, filed.register), "different countries")
+      == filed.disagreements(filed.on_file.filter(each => each.id == id))
+  }
 }
