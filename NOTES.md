@@ -108,7 +108,8 @@ None.
 - A statement's id belongs to one supplier. Parts can be added to it, but what it says of a part
   can't change except by `end`, and once it's withdrawn it stays so. A replacement needs a new id.
 - Statements that name different countries for the same days get a warning when any of them is
-  loaded. It lists them by part, each once. Days after an ended statement's last don't count.
+  loaded or ended. It lists them by part, each once. Days after an ended statement's last don't
+  count.
 - A part with a statement from outside the region is foreign, but isn't listed as missing one.
 - A month counts as reported once it's loaded. Months can come in any order. One that's skipped is
   flagged and treated as still to come, and a year is complete only when all twelve are loaded.

@@ -120,6 +120,8 @@ still be withdrawn.
 - **An end never lengthens a statement.** A day that's after the `to` of all its parts is refused.
   If it's after only some, those keep their own last days, and are named in a warning. Longer cover
   needs a new statement.
+- **Putting an end off can overlap a later statement.** If the two name different countries, `end`
+  gives the warning that loading its rows would. Its warnings come last, even if nothing has changed.
 
 ## Commands
 | Command | What it does |

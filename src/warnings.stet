@@ -78,10 +78,13 @@ pub fn about_statements(loaded: [Statement], register: Register) -> List<Text> {
     + naming("these statements name different countries for the same days", disagreements)
 }
 
-// The analyst may think that these parts are now covered until `last_day`.
+// A part may not be regional until `last_day`, if it ends sooner or another statement overrules it.
+// `register` already has the end.
 pub fn about_end(id: Str, last_day: Date, register: Register) -> List<Text> {
-  sooner = register.rows_of(id).filter(each => each.to < last_day).map(each => Text(each.part))
+  rows = register.rows_of(id)
+  sooner = rows.filter(each => each.to < last_day).map(each => Text(each.part))
   naming("a statement can't be lengthened, so {id} still ends sooner for these parts", sooner)
+    + about_statements(rows, register)
 }
 
 // The ids of the `given` statements that share a day with one of `others` from another country.
