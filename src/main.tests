@@ -1039,6 +1039,53 @@ test "options begin on any date, and a later row takes the place of an earlier o
   })
 }
 
+test "an option's new price can't undo its move" with scenarios {
+  with_example(() => {
+    _ = output("load 2026-01 2026-01")
+    _ = output("load 2026-02 2026-02")
+    write_options(["abroad,pump,2026-03-01,CN,", "abroad,pump,2026-04-01,,100"])
+    expect_refused(
+      try_options,
+      "option abroad: pump needs a country on 2026-04-01, since an earlier row gives one",
+    )
+  })
+}
+
+test "a later row can give what an earlier one left empty" with scenarios {
+  with_example(() => {
+    _ = output("load 2026-01 2026-01")
+    _ = output("load 2026-02 2026-02")
+    write_options([
+      "price first,pump,2026-03-01,,100.00",
+      "price first,pump,2026-04-01,CN,100.00",
+      "move first,pump,2026-04-01,CN,100.00",
+      "move first,pump,2026-03-01,CN,",
+      "stopgap,pump,2026-01-01,CN,150.00",
+      "stopgap,pump,2026-06-01,MX,110.00",
+      "stopgap,turbo,2026-09-01,,790.00",
+      "next year,gearbox,2027-01-01,US,",
+    ])
+    expect output(try_options) == """
+      Sedan in 2026, with a threshold of 75.00%
+
+        Still to build: 10,000 over 306 days, like those of 2026-02
+
+        At the year's end           Value        Regional   Share            Room  Result  Meets if held until
+        As things stand    240,000,000.00  181,800,000.00  75.75%    1,800,000.00  meets
+        price first        239,800,000.00  169,916,993.46  70.85%   -9,933,006.54  SHORT   2026-11-20
+        move first         239,820,261.43  168,600,000.00  70.30%  -11,265,196.08  SHORT   2026-11-20
+        stopgap            239,980,392.15  177,721,568.62  74.05%   -2,263,725.50  SHORT   2026-04-22
+        next year          240,000,000.00  181,800,000.00  75.75%    1,800,000.00  meets
+
+        Subassemblies that change status:
+        Option       Subassembly  From        Status
+        price first  engine       2026-04-01  not originating
+        move first   engine       2026-03-01  not originating
+        stopgap      engine       2026-03-01  not originating
+      """
+  })
+}
+
 test "a free part can be given a price, which can leave its subassembly short" with scenarios {
   with_january(() => {
     replace_in("rules.json", `"engine":`, `"kit": {"threshold": 50}, "engine":`)
