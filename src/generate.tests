@@ -4,7 +4,7 @@ import time { Date, YearMonth }
 import ./evidence { Evidence, PartUse, Price, Production }
 import ./input { Label }
 import ./model { bought, made, models }
-import ./options { Row }
+import ./options { Option, Row }
 import ./rules { ModelRule, Rules, SubassemblyRule }
 import ./statements { Statement }
 
@@ -178,4 +178,14 @@ pub fn random_options(edit rng: Rng, parts: [Text], dates: [Date]) -> List<Row> 
   }
 
   rows
+}
+
+// The options as the program gets them: from a CSV file.
+pub fn through_file(rows: [Row]) -> List<Option> {
+  lines = rows.map(row => {
+    price = row.price.map(amount => "{amount}") else ""
+    "{row.option},{row.part},{row.from},{row.country else ""},{price}\n"
+  })
+
+  options.parse("options.csv", "option,part,from,country,price\n{lines.join("")}")
 }

@@ -310,6 +310,18 @@ fn is_used(month: Evidence, model: Str, name: Str) -> Bool {
   })
 }
 
+// The rows that leave a cell empty where an earlier-dated one of their option and part gives it.
+pub fn unclear_rows(rows: [Row]) -> List<Row> {
+  rows.filter(row => {
+    earlier = rows.filter(each => {
+      each.option == row.option and each.part == row.part and each.from < row.from
+    })
+
+    row.country is none and earlier.any(each => each.country is not none)
+      or row.price is none and earlier.any(each => each.price is not none)
+  })
+}
+
 // The month's files and the statements, as they would be on this day with an option's rows.
 pub fn World.with_option(self, month: Evidence, rows: [Row], date: Date) -> (World, Evidence) {
   var world = World {

@@ -13,6 +13,15 @@ pub Row is csv.Csv
 // Rows that are tried together. Each part's are in order of date.
 pub type Option { pub readonly name: Text, pub readonly by_part: Map<Text, List<Row>> }
   claim every _, rows in @by_part { are_in_order(rows) }
+  claim every _, rows in @by_part { undo_nothing(rows) }
+
+// Once a part has been given a country or a price, it never goes back to how things stand.
+spec fn undo_nothing(rows: [Row]) -> Bool {
+  every later in 0..rows.size, earlier in 0..later {
+    (rows[earlier].country is none or rows[later].country is not none)
+      and (rows[earlier].price is none or rows[later].price is not none)
+  }
+}
 
 pub spec fn are_in_order(rows: [Row]) -> Bool {
   every later in 0..rows.size, earlier in 0..later { rows[earlier].from < rows[later].from }

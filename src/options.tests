@@ -1,3 +1,7 @@
+import random
+import ./generate
+import ./model
+
 const header = "option,part,from,country,price"
 
 fn read_rows(rows: [Str]) -> List<Option> { parse("options.csv", "{header}\n{rows.join("\n")}") }
@@ -50,4 +54,17 @@ test "the price column is optional, but isn't taken for an extra one if it has a
     "options.csv",
     "option,part,from,country,Price\nbid,pump,2026-03-01,CN,95",
   ) fails Refusal { message: "options.csv: the column Price has to be named price" }
+}
+
+test "a file is refused just when a row leaves empty what an earlier-dated one gives" (seed: u32) {
+  var rng = random.new(seed)
+  dates = List.filled_by(4, at => Date { year: 2026, month: at + 1, day: 1 })
+  rows = generate.random_options(edit rng, ["pump", "seat"], dates)
+  unclear = model.unclear_rows(rows)
+  _ = generate.through_file(rows) catch e {
+    expect unclear.any(row => e.message.starts_with("option {row.option}: {row.part} needs"))
+    return
+  }
+
+  expect unclear.is_empty()
 }

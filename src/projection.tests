@@ -1,7 +1,9 @@
 // Compares projections with the slow model, and with years that are then built and loaded.
 import random { Rng }
 import ./evidence { Evidence, Production }
-import ./generate { random_month, random_options, random_rules, random_statements, through_files }
+import ./generate {
+  random_month, random_options, random_rules, random_statements, through_file, through_files,
+}
 import ./input { Refusal }
 import ./journal { Journal }
 import ./ledger { Ledger }
@@ -56,15 +58,6 @@ fn ledger_of(edit rng: Rng, world: World) -> Ledger {
   for id in world.withdrawn { ledger.withdraw(id, "an audit", now) }
   for _, month in world.months { ledger.load_month(through_files(edit rng, month), none, now) }
   ledger
-}
-
-fn through_file(rows: [Row]) -> List<Option> {
-  lines = rows.map(row => {
-    price = row.price.map(amount => "{amount}") else ""
-    "{row.option},{row.part},{row.from},{row.country else ""},{price}\n"
-  })
-
-  options.parse("options.csv", "option,part,from,country,price\n{lines.join("")}")
 }
 
 // A row may also begin in another year, or in a month that's loaded.
