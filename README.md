@@ -99,6 +99,10 @@ its statements say. Of a part's rows only the latest that has begun counts, and 
 price is as things stand. Own work stays as it was, so a new price changes the value of all that
 holds the part, and thresholds are tested on the new values. Loaded months never change.
 
+**Once an option has given a part a country or a price, its later-dated rows for that part have to
+give one too.** An empty cell there could mean "as before" or "as things stand", so it's refused. To
+change just the price after a move, repeat the country.
+
 *Meets if held until* is the earliest day to which an option that's short can be put off, with the
 threshold still met. A later day needn't meet it, if the option helps on some days and harms on
 others. The last table gives the first day on which a subassembly's status isn't as things stand.
@@ -229,7 +233,8 @@ basis month's vehicles on every day to come, by that day's statements and the op
 A vehicle that's later loaded with those prices and origins, and the same parts, rules and own work,
 is counted just as it was projected. Share, room and result are exact for the two totals. It's only
 tested that building and loading a whole year as projected gives those totals, and that the table of
-subassemblies that change status is right.
+subassemblies that change status is right. No option is projected that leaves a part's country or
+price empty after giving one.
 
 **10. Holding an option.** By those projections, an option that's short meets the threshold if it's
 held until the day given, and not if it's held until any earlier day to come. If it's short and some

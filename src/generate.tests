@@ -160,7 +160,7 @@ pub fn random_statements(
 }
 
 // The rows of two options, mixed together, for some of these parts and dates.
-pub fn random_options(edit rng: Rng, parts: [Text], dates: [Date]) -> List<Row> {
+pub fn random_rows(edit rng: Rng, parts: [Text], dates: [Date]) -> List<Row> {
   var rows = List<Row>()
   for _ in 0..rng.between(2, 8) {
     option = pick(edit rng, ["one", "another"])
@@ -175,6 +175,18 @@ pub fn random_options(edit rng: Rng, parts: [Text], dates: [Date]) -> List<Row> 
     }
 
     rows.push(row)
+  }
+
+  rows
+}
+
+// The same, with both cells filled in any row that would be refused for an empty one.
+pub fn random_options(edit rng: Rng, parts: [Text], dates: [Date]) -> List<Row> {
+  var rows = random_rows(edit rng, parts, dates)
+  while model.unclear_rows(rows) is [unclear, ..] {
+    edit row = rows.first_where(each => each == unclear) else panic("it's one of the rows")
+    row.country = row.country else "CN"
+    row.price = row.price else evidence.Hundredths.units(rng.between(1, 9))
   }
 
   rows

@@ -1020,6 +1020,12 @@ test "options begin on any date, and a later row takes the place of an earlier o
       "stopgap,pump,2026-01-01,US,150.00",
       "next year,gearbox,2027-01-01,US,",
     ])
+    expect_refused(
+      try_options,
+      "option stopgap: pump needs a country on 2026-06-01, since an earlier row gives one",
+    )
+
+    replace_in("options.csv", ",,110.00", ",CN,110.00")
     expect output(try_options) == """
       Sedan in 2026, with a threshold of 75.00%
 
@@ -1218,7 +1224,7 @@ test "an option can miss by a cent, or be for a model that's hidden" with scenar
 test "an option is refused if it takes a projected model past the limit on a month" with scenarios {
   with_carts(() => {
     // The Trike has 9.00 of own work, and its bell is only this dear for a day.
-    write_options(["gold,bell,2027-06-01,,999999999999991.00", "gold,bell,2027-06-02,US,"])
+    write_options(["gold,bell,2027-06-01,,999999999999991.00", "gold,bell,2027-06-02,US,1.00"])
     expect output(try_options).contains("  gold  ")
     replace_in("options.csv", "991.00", "991.01")
     expect_refused(

@@ -45,6 +45,7 @@ fn Option.new(name: Str, rows: [Row]) -> Option {
   sorted = rows.sorted_by(row => row.from)
   for done, row in sorted {
     invariant every _, filed in by_part { are_in_order(filed) }
+    invariant every _, filed in by_part { undo_nothing(filed) }
     invariant every _, filed in by_part {
       every each in filed { done > 0 and each.from <= sorted[done - 1].from }
     }
@@ -55,14 +56,28 @@ fn Option.new(name: Str, rows: [Row]) -> Option {
 
     if row.price?.units == 0 { fail refused(name, "{row.part} has a price of zero") }
     edit earlier = by_part.get_or_insert(row.part, [])
-    if earlier.last()?.from == row.from {
-      fail refused(name, "{row.part} has two rows for {row.from}")
-    }
-
+    if earlier.last() is some(previous) { check_follows(name, previous, row) }
     earlier.push(row)
   }
 
   Option { name, by_part }
+}
+
+// After a cell that was given, an empty one could mean either "as before" or "as things stand".
+fn check_follows(option: Str, previous: Row, row: Row) {
+  if previous.from == row.from {
+    fail refused(option, "{row.part} has two rows for {row.from}")
+  }
+
+  cell = if previous.country is not none and row.country is none {
+    "country"
+  } else if previous.price is not none and row.price is none {
+    "price"
+  } else {
+    return
+  }
+
+  fail refused(option, "{row.part} needs a {cell} on {row.from}, since an earlier row gives one")
 }
 
 pub fn refused(option: Str, why: Str) -> Refusal { refusal("option {option}: {why}") }

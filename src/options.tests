@@ -32,6 +32,8 @@ table Mistake | row: Str                     | message: Str {
   empty       | "bid,seat,2026-04-01,,"      | "option bid: seat has neither a country nor a price"
   free        | "bid,seat,2026-04-01,US,0.0" | "option bid: seat has a price of zero"
   repeated    | "bid,pump,2026-03-01,,95.00" | "option bid: pump has two rows for 2026-03-01"
+  no_country  | "bid,pump,2026-04-01,,95.00" | "option bid: pump needs a country on 2026-04-01, since an earlier row gives one"
+  no_price    | "bid,pump,2026-04-01,CN,95"  | "option bid: pump needs a price on 2026-05-01, since an earlier row gives one"
 }
 
 test "a row that's refused is named by its option and its part" {
@@ -59,7 +61,7 @@ test "the price column is optional, but isn't taken for an extra one if it has a
 test "a file is refused just when a row leaves empty what an earlier-dated one gives" (seed: u32) {
   var rng = random.new(seed)
   dates = List.filled_by(4, at => Date { year: 2026, month: at + 1, day: 1 })
-  rows = generate.random_options(edit rng, ["pump", "seat"], dates)
+  rows = generate.random_rows(edit rng, ["pump", "seat"], dates)
   unclear = model.unclear_rows(rows)
   _ = generate.through_file(rows) catch e {
     expect unclear.any(row => e.message.starts_with("option {row.option}: {row.part} needs"))

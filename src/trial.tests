@@ -34,7 +34,7 @@ table Bid        | rows: Str                                  | value: Cents | f
   smaller_engine | "block,2026-03-01,,49.99"                  | 999_99       | 40_00
   abroad         | "block,2026-03-01,CN,"                     | 1000_00      | 90_00
   both           | "chip,2026-03-01,,11 block,2026-03-01,,58" | 1012_00      | 22_00
-  overtaken      | "chip,2026-01-01,US, chip,2026-02-01,,9"   | 996_00       | 18_00
+  overtaken      | "chip,2026-01-01,US, chip,2026-02-01,CN,9" | 996_00       | 18_00
   no_longer_free | "tag,2026-03-01,,1"                        | 1003_00      | 23_00
   not_bought     | "engine,2026-03-01,CN,1"                   | 1000_00      | 20_00
 }
