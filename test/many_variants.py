@@ -1,0 +1,76 @@
+#!/usr/bin/env python3
+# A model may have thousands of variants, and thousands of parts that lack statements. Together they
+# mustn't cost the built program, $PROGRAM, much more than the variants alone do.
+import json
+import os
+import resource
+import subprocess
+
+PARTS, MISSING, EXTRAS = 5_000, 1_500, 14
+STATEMENTS = "statement,supplier,part,country,from,to"
+NAMES = [f"p{i}" for i in range(PARTS)] + [f"x{bit}" for bit in range(EXTRAS)]
+
+
+def write(path, header, rows):
+    with open(path, "w") as file:
+        file.write(header + "\n" + "".join(",".join(map(str, row)) + "\n" for row in rows))
+
+
+# What a command prints, and the seconds of processor time that it takes.
+def run(*arguments):
+    before = resource.getrusage(resource.RUSAGE_CHILDREN)
+    output = subprocess.run(
+        [os.environ["PROGRAM"], *arguments], check=True, stdout=subprocess.PIPE, text=True
+    ).stdout
+    after = resource.getrusage(resource.RUSAGE_CHILDREN)
+    return output, after.ru_utime + after.ru_stime - before.ru_utime - before.ru_stime
+
+
+def extras(v):
+    return [(f"v{v}", f"x{bit}", 1) for bit in range(EXTRAS) if v >> bit & 1]
+
+
+def on_car(v):
+    return [(f"v{v}", "Car", 1)] + extras(v)
+
+
+# Loads the months, and then adds the missing statements. Returns the report and the revisions.
+def check(variants, months):
+    with open("rules.json", "w") as file:
+        json.dump({
+            "year": 2026,
+            "region": ["US"],
+            "models": {"Car": {"threshold": 75, "planned_units": 999_999}},
+        }, file)
+    run("rules", "rules.json")
+
+    statements = [(f"S-{name}", "S", name, "US", "2026-01-01", "2026-12-31") for name in NAMES]
+    write("late.csv", STATEMENTS, statements[:MISSING])
+    write("statements.csv", STATEMENTS, statements[MISSING:])
+    write("prices.csv", "part,supplier,price", [(name, "S", 1) for name in NAMES])
+    write("parts.csv", "parent,part,quantity", [("Car", name, 1) for name in NAMES[:PARTS]] + [
+        row for v in range(variants) for row in on_car(v)
+    ])
+    for month in range(1, months + 1):
+        write("production.csv", "date,model,variant,units", [
+            (f"2026-{month:02}-{v % 28 + 1:02}", "Car", f"v{v}", 1) for v in range(variants)
+        ])
+        run("load", f"2026-{month:02}", ".")
+
+    report, reporting = run("report")
+    revisions, adding = run("statements", "late.csv")
+    _, usual_reporting = run("report")
+    _, withdrawing = run("withdraw", "S-p0", "--reason", "audit")
+    os.remove("ledger.json")
+    print(f"{variants} variants: {reporting:.1f} s to report, and {adding:.1f} s to add")
+    assert reporting < 0.5 + 4 * usual_reporting, f"with none missing, {usual_reporting:.1f} s"
+    assert adding < 0.5 + 4 * withdrawing, f"a withdrawal took {withdrawing:.1f} s"
+    return report, revisions
+
+
+# Each part is worth 1.00, so its statement gains that much in every vehicle.
+report, revisions = check(16_000, 12)
+assert "(10 of 1,500)" in report
+assert report.splitlines()[-1].split()[2:6] == ["2026-01-01", "2026-12-28"] + ["192,000.00"] * 2
+causes = ", ".join(sorted(f"S-{name}" for name in NAMES[:MISSING]))
+assert revisions.count(f"Car is revised, because of statements {causes}\n") == 12
