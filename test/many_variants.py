@@ -34,26 +34,39 @@ def on_car(v):
     return [(f"v{v}", "Car", 1)] + extras(v)
 
 
+def on_a_plainer_one(v):
+    return [(f"v{v}", f"v{v & v - 1}", 1), extras(v)[0]] if v else on_car(v)
+
+
+def on_its_own_trim(v):
+    return [(f"v{v}", f"trim{v}", 1), (f"trim{v}", "Car", 1)] + extras(v)
+
+
 # Loads the months, and then adds the missing statements. Returns the report and the revisions.
-def check(variants, months):
+def check(variants, months, rows_of=on_car, models=("Car",), with_threshold=(), lapsing=False):
     with open("rules.json", "w") as file:
         json.dump({
             "year": 2026,
             "region": ["US"],
-            "models": {"Car": {"threshold": 75, "planned_units": 999_999}},
+            "models": {name: {"threshold": 75, "planned_units": 999_999} for name in models},
+            "subassemblies": {name: {"threshold": 100} for name in with_threshold},
         }, file)
     run("rules", "rules.json")
 
     statements = [(f"S-{name}", "S", name, "US", "2026-01-01", "2026-12-31") for name in NAMES]
     write("late.csv", STATEMENTS, statements[:MISSING])
-    write("statements.csv", STATEMENTS, statements[MISSING:])
+    write("statements.csv", STATEMENTS, statements[MISSING:] + [
+        (f"T-{name}", "S", name, "US", "2026-01-01", f"2026-01-{i % 28 + 1:02}")
+        for i, name in enumerate(NAMES[:MISSING]) if lapsing
+    ])
     write("prices.csv", "part,supplier,price", [(name, "S", 1) for name in NAMES])
     write("parts.csv", "parent,part,quantity", [("Car", name, 1) for name in NAMES[:PARTS]] + [
-        row for v in range(variants) for row in on_car(v)
+        row for v in range(variants) for row in rows_of(v)
     ])
     for month in range(1, months + 1):
         write("production.csv", "date,model,variant,units", [
-            (f"2026-{month:02}-{v % 28 + 1:02}", "Car", f"v{v}", 1) for v in range(variants)
+            (f"2026-{month:02}-{v % 28 + 1:02}", models[v % len(models)], f"v{v}", 1)
+            for v in range(variants)
         ])
         run("load", f"2026-{month:02}", ".")
 
@@ -67,6 +80,18 @@ def check(variants, months):
     assert adding < 0.5 + 4 * withdrawing, f"a withdrawal took {withdrawing:.1f} s"
     return report, revisions
 
+
+SHAPES = {
+    "built on one another": {"rows_of": on_a_plainer_one},
+    "with a trim each": {"rows_of": on_its_own_trim},
+    "on a model with a threshold": {"with_threshold": ["Car"]},
+    "with a threshold each": {"with_threshold": [f"v{v}" for v in range(5_000)]},
+    "shared out among models": {"models": [f"model{i}" for i in range(9)]},
+    "with cover that lapses on every day": {"lapsing": True},
+}
+for shape, settings in SHAPES.items():
+    print(shape, end=", ")
+    check(5_000, 1, **settings)
 
 # Each part is worth 1.00, so its statement gains that much in every vehicle.
 report, revisions = check(16_000, 12)
