@@ -273,7 +273,7 @@ pub fn Bom.contents(self, vehicle: Size) -> List<Component> {
   found
 }
 
-fn Bom.add_parts(self, edit quantities: [Int], components: [Component], quantity: Quantity) {
+pub fn Bom.add_parts(self, edit quantities: [Int], components: [Component], quantity: Quantity) {
   claim every at in 0..quantities.size {
     if components.any(part => part.item == at) and @items[at].value > 0 {
       quantities[at] > (old quantities)[at]
