@@ -23,7 +23,7 @@ pub fn by_model(
   all_suspects = suspects_in(month, before, after)
   covers_by_day = covers_in(month, after)
   foreign_by_day = month.origins(after).map(origins => month.foreign_values(origins))
-  var what_if = WhatIf.new(month.bom), causes = List<List<Text>>()
+  var what_if = WhatIf.new(month.bom, month.bom.items.map(_ => true)), causes = List<List<Text>>()
   for model in models {
     var trial = Trial.new(month, model, covers_by_day, foreign_by_day, all_suspects)
 

@@ -1,9 +1,10 @@
 // Finds the statements that are missing, and what each is worth to each model.
 import time { Date }
-import ./content { Cents, Units, YearCents }
+import ./content { Cents, YearCents }
 import ./ledger { Facts }
-import ./bom { Bom }
+import ./bom { Bom, Quantity }
 import ./month { Build, Day, Month, foreign_in }
+import ./pool
 import ./statements { Origin, Register, Statement }
 import ./what_if { Saving, WhatIf, saved }
 
@@ -55,48 +56,32 @@ fn gaps_in(month: Month, register: Register) -> Map<Text, List<Gap?>> {
     gain_for(result, model, part) == gain_over(month.days, month, register, model, part)
   }
 
-  var by_model = Map<Text, List<Gap?>>(), what_if = WhatIf.new(month.bom)
+  var by_model = Map<Text, List<Gap?>>()
   for index, origins in month.origins(register) {
     invariant every model: Text, part: Int {
       gain_for(by_model, model, part)
         == gain_over(month.days[..index], month, register, model, part)
     }
 
-    day = month.days[index]
-    gains = gains_by_vehicle(day.builds, origins, edit what_if)
-    add_day(edit by_model, month, day, origins, gains)
-    prove every model: Text, part: Int {
-      gains_of(day.builds, gains, model, part) == gain_on(day, month, register, model, part)
-    } by {
-      gains_add_up(day, month, register, gains, model, part)
-    }
+    if origins.has(:unstated) { add_day(edit by_model, month, month.days[index], origins) }
   }
 
   by_model
 }
 
-fn add_day(
-  edit by_model: Map<Text, List<Gap?>>,
-  month: Month,
-  day: Day,
-  origins: [Origin?],
-  gains: [List<Gain>],
-) {
-  claim every model: Text, part: Int {
-    gain_for(by_model, model, part)
-      == gain_for(old by_model, model, part) + gains_of(day.builds, gains, model, part)
-  }
-
-  for done, build in day.builds {
-    invariant every model: Text, part: Int {
-      gain_for(by_model, model, part)
-        == gain_for(old by_model, model, part) + gains_of(day.builds[..done], gains, model, part)
-    }
-
+fn add_day(edit by_model: Map<Text, List<Gap?>>, month: Month, day: Day, origins: [Origin?]) {
+  for build in day.builds {
     edit gaps =
       by_model.get_or_insert_by(build.model, () => List<Gap?>.filled(month.bom.items.size, none))
     add_uncovered(edit gaps, month, day.date, build, origins)
-    add_gains(edit gaps, build.units, gains[build.vehicle])
+  }
+
+  models = Set.of(day.builds.map(build => build.model)).keys()
+  pools = models.map(model => pool.of_builds(day.builds, model, month.bom))
+  gains = gains_by_item(month.bom, pool.members(pools, month.bom), origins)
+  for at, model in models {
+    edit gaps = by_model[model]
+    for each in pools[at] { add_gains(edit gaps, each.quantity, gains[each.item]) }
   }
 }
 
@@ -112,80 +97,50 @@ fn add_uncovered(edit gaps: [Gap?], month: Month, date: Date, build: Build, orig
   }
 }
 
-fn add_gains(edit gaps: [Gap?], units: Units, gains: [Gain]) {
+fn add_gains(edit gaps: [Gap?], quantity: Quantity, gains: [Gain]) {
   claim every at: Int {
-    gain_at(gaps, at) == gain_at(old gaps, at) + units * gained(gains, at)
+    gain_at(gaps, at) == gain_at(old gaps, at) + quantity * gained(gains, at)
   }
 
   for gain in gains {
     edit gap = gaps[gain.part] else panic("a part that a vehicle gains from is in it")
-    gap.gain += units * gain.cents
+    gap.gain += quantity * gain.cents
   }
 }
 
-// What one vehicle would gain from a statement for this part.
+// How much less foreign value one of an item would pass on, with a statement for this part.
 data Gain { part: Size, cents: Cents }
 
-// Indexed by position in the bill. It's empty for all but the vehicles of these builds.
-fn gains_by_vehicle(builds: [Build], origins: [Origin?], edit what_if: WhatIf) -> List<List<Gain>> {
-  spec regional_parts = origins.map(origin => origin == :regional)
-  claim identical(what_if.bom, old what_if.bom), result.size == origins.size
-  claim every build in builds {
-    every part: Int {
-      build.vehicle < result.size
-        and gained(result[build.vehicle], part)
-          == if 0 <= part < origins.size and origins[part] == :unstated {
-            gain_in(what_if.bom, regional_parts, build.vehicle, part)
-          } else {
-            0
-          }
-    }
-  }
-
-  var is_built = List.filled(origins.size, false)
-  for done, build in builds {
-    invariant every each in builds[..done] {
-      each.vehicle < is_built.size and is_built[each.vehicle]
-    }
-
-    is_built[build.vehicle] = true
-  }
-
+// Indexed by position in the bill. It's empty for all but the items that are wanted.
+fn gains_by_item(bom: Bom, is_wanted: [Bool], origins: [Origin?]) -> List<List<Gain>> {
   is_regional = origins.map(origin => origin == :regional)
-  var foreign = what_if.bom.foreign_values(is_regional)
+  var what_if = WhatIf.new(bom, is_wanted), foreign = bom.foreign_values(is_regional)
   var gains = List.filled(origins.size, List<Gain>())
   for part, origin in origins {
-    invariant every vehicle in 0..gains.size, each: Int {
-      gained(gains[vehicle], each)
-        == if is_built[vehicle] and 0 <= each < part and origins[each] == :unstated {
-          gain_in(what_if.bom, is_regional, vehicle, each)
-        } else {
-          0
-        }
-    }
-
     if origin != :unstated { continue }
-    add_savings(edit gains, part, what_if.savings(edit foreign, is_regional, part), is_built)
+    add_savings(edit gains, part, what_if.savings(edit foreign, is_regional, part), is_wanted)
   }
 
   gains
 }
 
-fn add_savings(edit gains: [List<Gain>], part: Size, savings: [Saving], is_built: [Bool]) {
-  require is_built.size == gains.size
-  claim every vehicle in 0..gains.size, each: Int {
-    gained(gains[vehicle], each)
-      == gained((old gains)[vehicle], each)
-        + if is_built[vehicle] and each == part { saved(savings, vehicle) } else { 0 }
+fn add_savings(edit gains: [List<Gain>], part: Size, savings: [Saving], is_wanted: [Bool]) {
+  require is_wanted.size == gains.size
+  claim every item in 0..gains.size, each: Int {
+    gained(gains[item], each)
+      == gained((old gains)[item], each)
+        + if is_wanted[item] and each == part { saved(savings, item) } else { 0 }
   }
 
   for done, saving in savings {
-    invariant every vehicle in 0..gains.size, each: Int {
-      gained(gains[vehicle], each)
-        == gained((old gains)[vehicle], each)
-          + if is_built[vehicle] and each == part { saved(savings[..done], vehicle) } else { 0 }
+    invariant every item in 0..gains.size, each: Int {
+      gained(gains[item], each)
+        == gained((old gains)[item], each)
+          + if is_wanted[item] and each == part { saved(savings[..done], item) } else { 0 }
     }
 
-    if is_built[saving.item] { gains[saving.item].push(Gain { part, cents: saving.cents }) }
+    if is_wanted[saving.item] {
+      gains[saving.item].push(Gain { part, cents: saving.passed_on })
+    }
   }
 }

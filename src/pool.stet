@@ -28,3 +28,13 @@ pub fn of_builds(builds: [Build], model: Str, bom: Bom) -> List<Component> {
 
   pooled
 }
+
+// For each item of the bill, whether it's in any of these pools.
+pub fn members(pools: [List<Component>], bom: Bom) -> List<Bool> {
+  var is_pooled = List.filled(bom.items.size, false)
+  for pooled in pools {
+    for each in pooled { is_pooled[each.item] = true }
+  }
+
+  is_pooled
+}

@@ -1,39 +1,70 @@
-// What would change if one bought part turned regional or foreign. Only the items that hold the
-// part are worked out again, so this can be asked of every part in a month.
+// What would change if one bought part turned regional or foreign. It's followed only into the
+// items that hold it, and no higher than those that are wanted, so this can be asked of every part.
 import ./bom { Bom, Component, counted_as_foreign, is_traced, only_one_tracing }
 import ./content { Cents }
 
 part what_if_rules
 
-// The foreign value inside one of an item fell by this much. It's negative if that rose.
-pub data Saving { item: Size, cents: Int }
+// The foreign value inside one of an item fell by `cents`, and what it passes on to whatever holds
+// it fell by `passed_on`. They're negative if those rose.
+pub data Saving { item: Size, cents: Int, passed_on: Int }
 
 pub type WhatIf {
   pub readonly bom: read Bom,
-  // For each item, those that use it directly, and how many each uses.
+  // The items that are wanted, and all that's in them.
+  pub readonly is_followed: List<Bool>,
+  // For each item, those that are followed and use it directly, and how many each uses.
   users: List<List<Component>>,
   // The savings that have reached each item so far. Between calls these are all 0.
   pending: List<Int>,
 }
-  claim @users.size == @pending.size == @bom.items.size
+  claim @is_followed.size == @users.size == @pending.size == @bom.items.size
+  claim has_all_parts(@bom, @is_followed)
   claim every cents in @pending { cents == 0 }
   claim every part in 0..@users.size, user in 0..@users.size {
-    uses(@users[part], user) == uses(parts_of(@bom, user), part)
+    uses(@users[part], user)
+      == if @is_followed[user] { uses(parts_of(@bom, user), part) } else { 0 }
   }
 
-pub fn WhatIf.new(bom: Bom) -> WhatIf {
+pub fn WhatIf.new(bom: Bom, is_wanted: [Bool]) -> WhatIf {
+  require is_wanted.size == bom.items.size
   claim identical(result.bom, bom)
+  claim every at, wanted in is_wanted {
+    if wanted { result.is_followed[at] }
+  }
 
+  is_followed = with_parts(bom, is_wanted)
   var users = List.filled(bom.items.size, List<Component>())
   for at, item in bom.items {
     invariant every part in 0..users.size, user in 0..users.size {
-      uses(users[part], user) == if user < at { uses(parts_of(bom, user), part) } else { 0 }
+      uses(users[part], user)
+        == if user < at and is_followed[user] { uses(parts_of(bom, user), part) } else { 0 }
     }
 
-    if item.source is :made(components, _) { add_user(edit users, at, components) }
+    if is_followed[at] and item.source is :made(components, _) {
+      add_user(edit users, at, components)
+    }
   }
 
-  WhatIf { bom, users, pending: List.filled(bom.items.size, 0) }
+  WhatIf { bom, is_followed, users, pending: List.filled(bom.items.size, 0) }
+}
+
+// Marks these items, and all that's in them.
+fn with_parts(bom: Bom, is_wanted: [Bool]) -> List<Bool> {
+  require is_wanted.size == bom.items.size
+  claim has_all_parts(bom, result)
+  claim every at, wanted in is_wanted {
+    if wanted { result[at] }
+  }
+
+  var is_marked = copy is_wanted
+  for at, item in reverse bom.items {
+    if is_marked[at] and item.source is :made(components, _) {
+      for part in components { is_marked[part.item] = true }
+    }
+  }
+
+  is_marked
 }
 
 fn add_user(edit users: [List<Component>], user: Size, components: [Component]) {
@@ -53,8 +84,8 @@ fn add_user(edit users: [List<Component>], user: Size, components: [Component]) 
   }
 }
 
-// `foreign` is what `bom.foreign_values` gives as things stand. This changes it to what that would
-// give with the part turned.
+// For the items that are followed, `foreign` is what `bom.foreign_values` gives as things stand.
+// This changes it to what that would give with the part turned.
 pub fn WhatIf.turn(
   edit self,
   edit foreign: [Cents],
@@ -102,7 +133,7 @@ pub fn WhatIf.turn(
       one_part_changes(@bom, parts_of(@bom, each), before, foreign, at)
     }
 
-    savings.push(Saving { item: at, cents })
+    savings.push(Saving { item: at, cents, passed_on })
     if passed_on != 0 { pass_on(passed_on, @users[at], edit @pending, edit due) }
   }
 
@@ -127,7 +158,7 @@ fn pass_on(cents: Int, users: [Component], edit pending: [Int], edit due: Heap<S
   }
 }
 
-// What each item would save if the part were regional. `foreign` is left as it was.
+// What each item that's followed would save if the part were regional. `foreign` is left as it was.
 pub fn WhatIf.savings(
   edit self,
   edit foreign: [Cents],

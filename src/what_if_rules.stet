@@ -69,3 +69,12 @@ proof fn tracing_follows_from_parts(bom: Bom, is_regional: [Bool], foreign: [Cen
         })
   }
 }
+
+// Whatever is marked has all of its parts marked too.
+spec fn has_all_parts(bom: Bom, is_marked: [Bool]) -> Bool {
+  is_marked.size == bom.items.size and every at, marked in is_marked {
+    if marked {
+      every part in parts_of(bom, at) { is_marked.get(part.item) == true }
+    }
+  }
+}
