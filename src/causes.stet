@@ -1,8 +1,10 @@
 // Of the statements that were added together, finds those that a revision is owed to. They give the
 // revised figures without the rest, and wouldn't if any one of them were left out too.
 import time { Date }
-import ./content { Cents }
+import ./bom { Component }
+import ./content { Cents, Units }
 import ./month { Build, Month }
+import ./pool
 import ./statements { Cover, Register, Statement }
 import ./what_if { Saving, WhatIf, undo }
 
@@ -23,7 +25,7 @@ pub fn by_model(
   all_suspects = suspects_in(month, before, after)
   covers_by_day = covers_in(month, after)
   foreign_by_day = month.origins(after).map(origins => month.foreign_values(origins))
-  var what_if = WhatIf.new(month.bom, month.bom.items.map(_ => true)), causes = List<List<Text>>()
+  var causes = List<List<Text>>()
   for model in models {
     var trial = Trial.new(month, model, covers_by_day, foreign_by_day, all_suspects)
 
@@ -32,7 +34,7 @@ pub fn by_model(
     loop {
       count = trial.named.size
       for suspect in reverse all_suspects {
-        if trial.named.has(suspect.id) { trial.leave_out_if_idle(suspect, edit what_if) }
+        if trial.named.has(suspect.id) { trial.leave_out_if_idle(suspect) }
       }
 
       if trial.named.size == count { break }
@@ -77,16 +79,17 @@ fn covers_in(month: Month, register: Register) -> List<List<Cover>> {
   by_day
 }
 
-// One model's builds on a day, with each item's cover and the foreign value inside it on that day.
-data TrialDay { date: Date, builds: List<Build>, covers: List<Cover>, foreign: List<Cents> }
+// A day on which one model was built. Each list has an entry for each item.
+data TrialDay {
+  date: Date,
+  pooled: List<Int>,     // how many of it are in the day's pool
+  holders: List<Units>,  // how many of the day's vehicles have it, at any depth
+  covers: List<Cover>,
+  foreign: List<Cents>,
+}
 
 // One model's month, as it would be if just the `named` statements had been added.
-type Trial {
-  month: read Month,
-  named: Set<Text>,
-  days: List<TrialDay>,
-  contents_by_vehicle: Map<Int, Set<Int>>,
-}
+type Trial { named: Set<Text>, days: List<TrialDay>, what_if: WhatIf }
 
 // What it takes to put a statement back for one part on one day. `cover` is what the part had.
 data Turn { day: Size, item: Size, cover: Cover, savings: List<Saving> }
@@ -105,39 +108,45 @@ fn Trial.new(
   foreign_by_day: [List<Cents>],
   suspects: [Suspect],
 ) -> Trial {
-  var days = List<TrialDay>(), contents_by_vehicle = Map<Int, Set<Int>>()
+  var days = List<TrialDay>(), pools = List<List<Component>>()
   for index, day in month.days {
     builds = day.builds.filter(build => build.model == model)
-    for build in builds {
-      _ = contents_by_vehicle.get_or_insert_by(build.vehicle, () => {
-        Set.of(month.contents(build).map(part => Int(part.item)))
-      })
-    }
+    if builds.is_empty() { continue }
 
-    if not builds.is_empty() {
-      days.push(TrialDay {
-        date: day.date,
-        builds,
-        covers: covers_by_day[index],
-        foreign: foreign_by_day[index],
-      })
-    }
+    its_pool = pool.of_builds(builds, model, month.bom)
+    var pooled = List.filled(month.bom.items.size, 0)
+    for each in its_pool { pooled[each.item] = each.quantity }
+    pools.push(its_pool)
+    days.push(TrialDay {
+      date: day.date,
+      pooled,
+      holders: holders_among(builds, month),
+      covers: covers_by_day[index],
+      foreign: foreign_by_day[index],
+    })
   }
 
   var named = Set<Text>()
   for suspect in suspects {
-    if suspect.parts.any(
-      part => contents_by_vehicle.any((_, contents) => contents.has(part.item))
-    ) {
+    if suspect.parts.any(part => days.any(day => day.holders[part.item] > 0)) {
       named.add(suspect.id)
     }
   }
 
-  Trial { month, named, days, contents_by_vehicle }
+  Trial { named, days, what_if: WhatIf.new(month.bom, pool.members(pools, month.bom)) }
+}
+
+fn holders_among(builds: [Build], month: Month) -> List<Units> {
+  var holders = List<Units>.filled(month.bom.items.size, 0)
+  for build in builds {
+    for part in month.contents(build) { holders[part.item] += build.units }
+  }
+
+  holders
 }
 
 // Takes the statement away, and puts it back if that changed the model's figures.
-fn Trial.leave_out_if_idle(edit self, suspect: Suspect, edit what_if: WhatIf) {
+fn Trial.leave_out_if_idle(edit self, suspect: Suspect) {
   var effect = Effect {}, turns = List<Turn>()
   for index in 0..@days.size {
     for part in suspect.parts {
@@ -146,7 +155,7 @@ fn Trial.leave_out_if_idle(edit self, suspect: Suspect, edit what_if: WhatIf) {
       cover = day.covers[part.item]
       day.covers[part.item] = cover.without(part.is_inside)
       is_regional = day.covers[part.item].origin() == :regional
-      savings = what_if.turn(edit day.foreign, part.item, is_regional)
+      savings = @what_if.turn(edit day.foreign, part.item, is_regional)
       @add_effect(edit effect, @days[index], savings)
       turns.push(Turn { day: index, item: part.item, cover, savings })
     }
@@ -168,15 +177,13 @@ fn Trial.leave_out_if_idle(edit self, suspect: Suspect, edit what_if: WhatIf) {
 // `day` already has the savings.
 fn Trial.add_effect(self, edit effect: Effect, day: TrialDay, savings: [Saving]) {
   for saving in savings {
-    item = @month.bom.items[saving.item]
+    effect.regional += day.pooled[saving.item] * saving.passed_on
+
+    item = @what_if.bom.items[saving.item]
     foreign = day.foreign[saving.item]
     fell_short = Int(item.is_short(foreign)) - Int(item.is_short(foreign + saving.cents))
-    for build in day.builds {
-      if saving.item == build.vehicle {
-        effect.regional += build.units * saving.cents
-      } else if fell_short != 0 and @contents_by_vehicle[build.vehicle].has(saving.item) {
-        effect.short.get_or_insert(saving.item, 0) += build.units * fell_short
-      }
+    if fell_short != 0 {
+      effect.short.get_or_insert(saving.item, 0) += day.holders[saving.item] * fell_short
     }
   }
 }
