@@ -163,6 +163,17 @@ pub spec fn Bom.foreign_inside(self, is_regional: [Bool], at: Int) -> Int {
   traced_up_to(@items, is_regional, @items.size).get(at) else 0
 }
 
+// The foreign value that one of an item passes on to whatever holds it.
+pub spec fn Bom.foreign_passed_on(self, is_regional: [Bool], at: Int) -> Int {
+  item = @items.get(at) else return 0
+  counted_as_foreign(item, @foreign_inside(is_regional, at))
+}
+
+// The same for all of these components together.
+pub spec fn Bom.foreign_among(self, is_regional: [Bool], components: [Component]) -> Int {
+  components.sum(part => part.quantity * @foreign_passed_on(is_regional, part.item))
+}
+
 // The foreign value inside one of each item, before its own threshold is applied. `is_regional`
 // has an entry for each item, but only those of bought parts are read.
 pub fn Bom.foreign_values(self, is_regional: [Bool]) -> List<Cents> {
@@ -204,6 +215,39 @@ pub proof fn only_one_tracing(bom: Bom, is_regional: [Bool], foreign: [Cents], c
   decreases count
 
   if count > 0 { only_one_tracing(bom, is_regional, foreign, count - 1) }
+}
+
+// An item has the foreign value that its parts pass on, which is never more than it's worth.
+pub proof fn follows_its_parts(bom: Bom, is_regional: [Bool], at: Int) {
+  require 0 <= at < bom.items.size
+  claim bom.foreign_inside(is_regional, at) == match bom.items[at].source {
+    :bought(_) => if is_regional.get(at) == true { 0 } else { bom.items[at].value }
+    :made(components, _) => bom.foreign_among(is_regional, components)
+  }
+
+  claim 0 <= bom.foreign_inside(is_regional, at) <= bom.items[at].value
+  decreases at
+
+  stays_traced(bom.items, is_regional, at + 1, bom.items.size)
+  stays_traced(bom.items, is_regional, at, bom.items.size)
+  if bom.items[at].source is :made(components, _) {
+    prove every part in components {
+      0 <= bom.foreign_passed_on(is_regional, part.item) <= bom.items[part.item].value
+    } by {
+      follows_its_parts(bom, is_regional, part.item)
+    }
+  }
+}
+
+proof fn stays_traced(items: [Item], is_regional: [Bool], count: Int, more: Int) {
+  require 0 <= count <= more
+  claim every at in 0..count {
+    traced_up_to(items, is_regional, more)[at] == traced_up_to(items, is_regional, count)[at]
+  }
+
+  decreases more
+
+  if count < more { stays_traced(items, is_regional, count, more - 1) }
 }
 
 // Whether the part is in the whole, at any depth.
@@ -273,7 +317,7 @@ pub fn Bom.contents(self, vehicle: Size) -> List<Component> {
   found
 }
 
-pub fn Bom.add_parts(self, edit quantities: [Int], components: [Component], quantity: Quantity) {
+fn Bom.add_parts(self, edit quantities: [Int], components: [Component], quantity: Quantity) {
   claim every at in 0..quantities.size {
     if components.any(part => part.item == at) and @items[at].value > 0 {
       quantities[at] > (old quantities)[at]
