@@ -2,11 +2,11 @@
 import time { Date }
 import ./content { Cents, YearCents }
 import ./ledger { Facts }
-import ./bom { Bom, Quantity }
+import ./bom { Bom, Component, Quantity }
 import ./month { Build, Day, Month, foreign_in }
 import ./pool
 import ./statements { Origin, Register, Statement }
-import ./what_if { Saving, WhatIf, saved }
+import ./what_if { Saving, WhatIf, saved_outside }
 
 part gaps_rules
 
@@ -63,14 +63,29 @@ fn gaps_in(month: Month, register: Register) -> Map<Text, List<Gap?>> {
         == gain_over(month.days[..index], month, register, model, part)
     }
 
-    if origins.has(:unstated) { add_day(edit by_model, month, month.days[index], origins) }
+    day = month.days[index]
+    if origins.has(:unstated) { add_day(edit by_model, month, day, origins) }
+    prove every model: Text, part: Int {
+      gain_among(day.builds, model, month.bom, origins, part)
+        == gain_on(day, month, register, model, part)
+    }
   }
 
   by_model
 }
 
 fn add_day(edit by_model: Map<Text, List<Gap?>>, month: Month, day: Day, origins: [Origin?]) {
+  claim every model: Text, part: Int {
+    gain_for(by_model, model, part)
+      == gain_for(old by_model, model, part)
+        + gain_among(day.builds, model, month.bom, origins, part)
+  }
+
   for build in day.builds {
+    invariant every model: Text, part: Int {
+      gain_for(by_model, model, part) == gain_for(old by_model, model, part)
+    }
+
     edit gaps =
       by_model.get_or_insert_by(build.model, () => List<Gap?>.filled(month.bom.items.size, none))
     add_uncovered(edit gaps, month, day.date, build, origins)
@@ -79,9 +94,27 @@ fn add_day(edit by_model: Map<Text, List<Gap?>>, month: Month, day: Day, origins
   models = Set.of(day.builds.map(build => build.model)).keys()
   pools = models.map(model => pool.of_builds(day.builds, model, month.bom))
   gains = gains_by_item(month.bom, pool.members(pools, month.bom), origins)
-  for at, model in models {
-    edit gaps = by_model[model]
-    for each in pools[at] { add_gains(edit gaps, each.quantity, gains[each.item]) }
+  for done, model in models {
+    invariant every each: Text, part: Int {
+      gain_for(by_model, each, part)
+        == gain_for(old by_model, each, part)
+          + if models[..done].has(each) {
+            gain_among(day.builds, each, month.bom, origins, part)
+          } else {
+            0
+          }
+    }
+
+    add_pool(edit by_model[model], pools[done], gains)
+    prove every part: Int {
+      gains_of(pools[done], gains, part) == gain_among(day.builds, model, month.bom, origins, part)
+    } by {
+      gains_add_up(pools[done], gains, month.bom, origins, part)
+    }
+  }
+
+  prove every model: Text, part: Int {
+    models.has(model) or gain_among(day.builds, model, month.bom, origins, part) == 0
   }
 }
 
@@ -94,6 +127,20 @@ fn add_uncovered(edit gaps: [Gap?], month: Month, date: Date, build: Build, orig
     gap.last = date
     gap.uncovered += build.units * part.quantity * month.bom.items[part.item].value
     gaps[part.item] = gap
+  }
+}
+
+fn add_pool(edit gaps: [Gap?], pooled: [Component], gains: [List<Gain>]) {
+  claim every at: Int {
+    gain_at(gaps, at) == gain_at(old gaps, at) + gains_of(pooled, gains, at)
+  }
+
+  for done, each in pooled {
+    invariant every at: Int {
+      gain_at(gaps, at) == gain_at(old gaps, at) + gains_of(pooled[..done], gains, at)
+    }
+
+    add_gains(edit gaps, each.quantity, gains[each.item])
   }
 }
 
@@ -113,10 +160,27 @@ data Gain { part: Size, cents: Cents }
 
 // Indexed by position in the bill. It's empty for all but the items that are wanted.
 fn gains_by_item(bom: Bom, is_wanted: [Bool], origins: [Origin?]) -> List<List<Gain>> {
+  claim result.size == origins.size == is_wanted.size
+  claim every item in 0..result.size, part: Int {
+    if is_wanted[item] {
+      gained(result[item], part) == gain_in(bom, origins, item, part)
+    }
+  }
+
   is_regional = origins.map(origin => origin == :regional)
   var what_if = WhatIf.new(bom, is_wanted), foreign = bom.foreign_values(is_regional)
   var gains = List.filled(origins.size, List<Gain>())
   for part, origin in origins {
+    invariant identical(what_if.bom, bom), bom.is_tracing(is_regional, foreign)
+    invariant every item, wanted in is_wanted {
+      if wanted { what_if.is_followed[item] }
+    }
+
+    invariant every item in 0..gains.size, each: Int {
+      gained(gains[item], each)
+        == if is_wanted[item] and each < part { gain_in(bom, origins, item, each) } else { 0 }
+    }
+
     if origin != :unstated { continue }
     add_savings(edit gains, part, what_if.savings(edit foreign, is_regional, part), is_wanted)
   }
@@ -129,14 +193,14 @@ fn add_savings(edit gains: [List<Gain>], part: Size, savings: [Saving], is_wante
   claim every item in 0..gains.size, each: Int {
     gained(gains[item], each)
       == gained((old gains)[item], each)
-        + if is_wanted[item] and each == part { saved(savings, item) } else { 0 }
+        + if is_wanted[item] and each == part { saved_outside(savings, item) } else { 0 }
   }
 
   for done, saving in savings {
     invariant every item in 0..gains.size, each: Int {
       gained(gains[item], each)
         == gained((old gains)[item], each)
-          + if is_wanted[item] and each == part { saved(savings[..done], item) } else { 0 }
+          + if is_wanted[item] and each == part { saved_outside(savings[..done], item) } else { 0 }
     }
 
     if is_wanted[saving.item] {

@@ -1,11 +1,24 @@
 // What a gain means, and the proof that a statement brings just the gain that's promised for it.
 part of gaps
 
-// The foreign value that one vehicle would lose if the part were regional.
-spec fn gain_in(bom: Bom, is_regional: [Bool], vehicle: Int, part: Int) -> Int {
-  if not (0 <= part < is_regional.size) { return 0 }
-  bom.foreign_inside(is_regional, vehicle)
-    - bom.foreign_inside(is_regional.with_item_at(part, true), vehicle)
+spec fn is_unstated(origins: [Origin?], part: Int) -> Bool {
+  0 <= part < origins.size and origins[part] == :unstated
+}
+
+spec fn regional_in(origins: [Origin?]) -> [Bool] { origins.map(origin => origin == :regional) }
+
+// How much less foreign value one of the item would pass on, if the part had a regional statement.
+spec fn gain_in(bom: Bom, origins: [Origin?], item: Int, part: Int) -> Int {
+  if not is_unstated(origins, part) { return 0 }
+  bom.foreign_passed_on(regional_in(origins), item)
+    - bom.foreign_passed_on(regional_in(origins).with_item_at(part, true), item)
+}
+
+// How much less there would be in the model's builds.
+spec fn gain_among(builds: [Build], model: Str, bom: Bom, origins: [Origin?], part: Int) -> Int {
+  if not is_unstated(origins, part) { return 0 }
+  foreign_in(builds, model, bom, regional_in(origins))
+    - foreign_in(builds, model, bom, regional_in(origins).with_item_at(part, true))
 }
 
 spec fn gain_on(day: Day, month: Month, register: Register, model: Str, part: Int) -> Int {
@@ -24,9 +37,9 @@ spec fn gained(gains: [Gain], part: Int) -> Int {
   gains.sum(gain => if gain.part == part { gain.cents } else { 0 })
 }
 
-spec fn gains_of(builds: [Build], gains: [List<Gain>], model: Str, part: Int) -> Int {
-  builds.sum(build => if build.model == model and build.vehicle < gains.size {
-    build.units * gained(gains[build.vehicle], part)
+spec fn gains_of(pooled: [Component], gains: [List<Gain>], part: Int) -> Int {
+  pooled.sum(each => if each.item < gains.size {
+    each.quantity * gained(gains[each.item], part)
   } else {
     0
   })
@@ -41,24 +54,24 @@ spec fn gain_for(by_model: Map<Text, List<Gap?>>, model: Str, part: Int) -> Int 
 }
 
 proof fn gains_add_up(
-  day: Day,
-  month: Month,
-  register: Register,
+  pooled: [Component],
   gains: [List<Gain>],
-  model: Str,
+  bom: Bom,
+  origins: [Origin?],
   part: Int,
 ) {
-  require every build in day.builds {
-    build.vehicle < gains.size
-      and gained(gains[build.vehicle], part)
-        == if month.is_unstated(register, part, day.date) {
-          gain_in(month.bom, month.regional_parts(register, day.date), build.vehicle, part)
-        } else {
-          0
-        }
+  require every each in pooled {
+    each.item < gains.size
+      and gained(gains[each.item], part) == gain_in(bom, origins, each.item, part)
   }
 
-  claim gains_of(day.builds, gains, model, part) == gain_on(day, month, register, model, part)
+  claim gains_of(pooled, gains, part)
+    == if is_unstated(origins, part) {
+      bom.foreign_among(regional_in(origins), pooled)
+        - bom.foreign_among(regional_in(origins).with_item_at(part, true), pooled)
+    } else {
+      0
+    }
 }
 
 // `after` is `before` with one more statement, which puts a supplier's part in the region on all of

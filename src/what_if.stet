@@ -1,6 +1,6 @@
 // What would change if one bought part turned regional or foreign. It's followed only into the
 // items that hold it, and no higher than those that are wanted, so this can be asked of every part.
-import ./bom { Bom, Component, counted_as_foreign, is_traced, only_one_tracing }
+import ./bom { Bom, Component, counted_as_foreign, follows_its_parts, only_one_tracing }
 import ./content { Cents }
 
 part what_if_rules
@@ -94,9 +94,16 @@ pub fn WhatIf.turn(
 ) -> List<Saving> {
   require part < foreign.size == @bom.items.size, @bom.items[part].source is :bought(_)
   spec turned = if is_regional { 0 } else { (old @bom).items[part].value }
-  claim identical(@bom, old @bom)
+  claim identical(@bom, old @bom), @is_followed == old @is_followed
   claim every at in 0..foreign.size { foreign[at] == (old foreign)[at] - saved(result, at) }
-  claim if follows_from_parts(@bom, old foreign) { follows_from_parts(@bom, foreign) }
+  claim every at in 0..foreign.size {
+    counted(@bom, foreign, at) == counted(@bom, old foreign, at) - saved_outside(result, at)
+  }
+
+  claim if follows_from_parts(@bom, @is_followed, old foreign) {
+    follows_from_parts(@bom, @is_followed, foreign)
+  }
+
   claim every at, item in @bom.items {
     if item.source is :bought(_) {
       foreign[at] == if at == part { turned } else { (old foreign)[at] }
@@ -112,11 +119,16 @@ pub fn WhatIf.turn(
     invariant every each in 0..foreign.size { @pending[each] == 0 or due.items().has(each) }
 
     invariant every each in 0..foreign.size {
-      foreign[each] - @pending[each] - from_parts(@bom, foreign, each)
+      counted(@bom, foreign, each)
+        == counted(@bom, old foreign, each) - saved_outside(savings, each)
+    }
+
+    invariant every each in 0..foreign.size {
+      foreign[each] - @pending[each] - from_parts(@bom, @is_followed, foreign, each)
         == if each == part {
           turned
         } else {
-          (old foreign)[each] - from_parts(@bom, old foreign, each)
+          (old foreign)[each] - from_parts(@bom, @is_followed, old foreign, each)
         }
     }
 
@@ -127,8 +139,8 @@ pub fn WhatIf.turn(
     spec before = foreign
     foreign[at] -= cents
     prove every each in 0..foreign.size {
-      from_parts(@bom, foreign, each)
-        == from_parts(@bom, before, each) - uses(@users[at], each) * passed_on
+      from_parts(@bom, @is_followed, foreign, each)
+        == from_parts(@bom, @is_followed, before, each) - uses(@users[at], each) * passed_on
     } by {
       one_part_changes(@bom, parts_of(@bom, each), before, foreign, at)
     }
@@ -166,18 +178,24 @@ pub fn WhatIf.savings(
   part: Size,
 ) -> List<Saving> {
   proved require @bom.is_tracing(is_regional, foreign)
-  claim identical(@bom, old @bom), foreign == old foreign
+  spec with_part = is_regional.with_item_at(part, true)
+  claim identical(@bom, old @bom), @is_followed == old @is_followed, foreign == old foreign
   claim every at in 0..foreign.size {
-    saved(result, at)
-      == @bom.foreign_inside(is_regional, at)
-        - @bom.foreign_inside(is_regional.with_item_at(part, true), at)
+    if @is_followed[at] {
+      saved_outside(result, at)
+        == @bom.foreign_passed_on(is_regional, at) - @bom.foreign_passed_on(with_part, at)
+    }
   }
 
-  proof tracing_follows_from_parts(@bom, is_regional, foreign)
+  proof tracing_follows_from_parts(@bom, @is_followed, is_regional, foreign)
   proof only_one_tracing(@bom, is_regional, foreign, foreign.size)
   savings = @turn(edit foreign, part, is_regional: true)
-  proof tracing_follows_from_parts(@bom, is_regional.with_item_at(part, true), foreign)
-  proof only_one_tracing(@bom, is_regional.with_item_at(part, true), foreign, foreign.size)
+  prove every at in 0..foreign.size {
+    if @is_followed[at] { foreign[at] == @bom.foreign_inside(with_part, at) }
+  } by {
+    followed_is_traced(@bom, @is_followed, with_part, foreign, at)
+  }
+
   undo(edit foreign, savings)
   savings
 }

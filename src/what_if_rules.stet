@@ -5,6 +5,10 @@ pub spec fn saved(savings: [Saving], item: Int) -> Int {
   savings.sum(saving => if saving.item == item { saving.cents } else { 0 })
 }
 
+pub spec fn saved_outside(savings: [Saving], item: Int) -> Int {
+  savings.sum(saving => if saving.item == item { saving.passed_on } else { 0 })
+}
+
 // How many of the item the list has in all.
 spec fn uses(list: [Component], item: Int) -> Int {
   list.sum(each => if each.item == item { each.quantity } else { 0 })
@@ -14,9 +18,18 @@ spec fn parts_of(bom: Bom, at: Int) -> [Component] {
   if bom.items.get(at)?.source is some(:made(components, _)) { components } else { [] }
 }
 
-// The foreign value that an item's direct parts pass on to it.
-spec fn from_parts(bom: Bom, foreign: [Cents], at: Int) -> Int {
-  passed_on_by(bom, parts_of(bom, at), foreign)
+// Whatever is marked has all of its parts marked too.
+spec fn has_all_parts(bom: Bom, is_marked: [Bool]) -> Bool {
+  is_marked.size == bom.items.size and every at, marked in is_marked {
+    if marked {
+      every part in parts_of(bom, at) { is_marked.get(part.item) == true }
+    }
+  }
+}
+
+// The foreign value that an item's direct parts pass on to it, if it's followed.
+spec fn from_parts(bom: Bom, is_followed: [Bool], foreign: [Cents], at: Int) -> Int {
+  if is_followed.get(at) == true { passed_on_by(bom, parts_of(bom, at), foreign) } else { 0 }
 }
 
 spec fn passed_on_by(bom: Bom, parts: [Component], foreign: [Cents]) -> Int {
@@ -31,9 +44,19 @@ spec fn counted(bom: Bom, foreign: [Cents], at: Int) -> Int {
   }
 }
 
-pub spec fn follows_from_parts(bom: Bom, foreign: [Cents]) -> Bool {
-  foreign.size == bom.items.size and every at, item in bom.items {
-    item.source is :bought(_) or foreign[at] == from_parts(bom, foreign, at)
+pub spec fn follows_from_parts(bom: Bom, is_followed: [Bool], foreign: [Cents]) -> Bool {
+  foreign.size == is_followed.size == bom.items.size and every at, item in bom.items {
+    if is_followed[at] and item.source is :made(_, _) {
+      foreign[at] == from_parts(bom, is_followed, foreign, at)
+    }
+  }
+}
+
+spec fn are_bought_right(bom: Bom, is_regional: [Bool], foreign: [Cents]) -> Bool {
+  foreign.size == is_regional.size == bom.items.size and every at, item in bom.items {
+    if item.source is :bought(_) {
+      foreign[at] == if is_regional[at] { 0 } else { item.value }
+    }
   }
 }
 
@@ -50,31 +73,35 @@ proof fn one_part_changes(bom: Bom, parts: [Component], before: [Cents], after: 
   }
 }
 
-proof fn tracing_follows_from_parts(bom: Bom, is_regional: [Bool], foreign: [Cents]) {
-  require foreign.size == is_regional.size == bom.items.size
-  claim bom.is_tracing(is_regional, foreign)
-    == (follows_from_parts(bom, foreign) and every at, item in bom.items {
-      if item.source is :bought(_) {
-        foreign[at] == if is_regional[at] { 0 } else { item.value }
-      }
-    })
-
-  prove every at, item in bom.items {
-    is_traced(bom.items, is_regional, foreign, at)
-      == (foreign[at]
-        == if item.source is :bought(_) {
-          if is_regional[at] { 0 } else { item.value }
-        } else {
-          from_parts(bom, foreign, at)
-        })
-  }
+proof fn tracing_follows_from_parts(
+  bom: Bom,
+  is_followed: [Bool],
+  is_regional: [Bool],
+  foreign: [Cents],
+) {
+  require is_followed.size == bom.items.size, bom.is_tracing(is_regional, foreign)
+  claim follows_from_parts(bom, is_followed, foreign), are_bought_right(bom, is_regional, foreign)
 }
 
-// Whatever is marked has all of its parts marked too.
-spec fn has_all_parts(bom: Bom, is_marked: [Bool]) -> Bool {
-  is_marked.size == bom.items.size and every at, marked in is_marked {
-    if marked {
-      every part in parts_of(bom, at) { is_marked.get(part.item) == true }
+// What isn't followed has no bearing on what is.
+proof fn followed_is_traced(
+  bom: Bom,
+  is_followed: [Bool],
+  is_regional: [Bool],
+  foreign: [Cents],
+  at: Int,
+) {
+  require has_all_parts(bom, is_followed), 0 <= at < bom.items.size
+  require follows_from_parts(bom, is_followed, foreign), are_bought_right(bom, is_regional, foreign)
+  claim if is_followed[at] { foreign[at] == bom.foreign_inside(is_regional, at) }
+  decreases at
+
+  follows_its_parts(bom, is_regional, at)
+  if is_followed[at] {
+    prove every part in parts_of(bom, at) {
+      counted(bom, foreign, part.item) == bom.foreign_passed_on(is_regional, part.item)
+    } by {
+      followed_is_traced(bom, is_followed, is_regional, foreign, part.item)
     }
   }
 }
