@@ -229,7 +229,6 @@ pub proof fn follows_its_parts(bom: Bom, is_regional: [Bool], at: Int) {
   decreases at
 
   stays_traced(bom.items, is_regional, at + 1, bom.items.size)
-  stays_traced(bom.items, is_regional, at, bom.items.size)
   if bom.items[at].source is :made(components, _) {
     prove every part in components {
       0 <= bom.foreign_passed_on(is_regional, part.item) <= bom.items[part.item].value

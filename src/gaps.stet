@@ -135,13 +135,7 @@ fn add_pool(edit gaps: [Gap?], pooled: [Component], gains: [List<Gain>]) {
     gain_at(gaps, at) == gain_at(old gaps, at) + gains_of(pooled, gains, at)
   }
 
-  for done, each in pooled {
-    invariant every at: Int {
-      gain_at(gaps, at) == gain_at(old gaps, at) + gains_of(pooled[..done], gains, at)
-    }
-
-    add_gains(edit gaps, each.quantity, gains[each.item])
-  }
+  for each in pooled { add_gains(edit gaps, each.quantity, gains[each.item]) }
 }
 
 fn add_gains(edit gaps: [Gap?], quantity: Quantity, gains: [Gain]) {
@@ -172,10 +166,6 @@ fn gains_by_item(bom: Bom, is_wanted: [Bool], origins: [Origin?]) -> List<List<G
   var gains = List.filled(origins.size, List<Gain>())
   for part, origin in origins {
     invariant identical(what_if.bom, bom), bom.is_tracing(is_regional, foreign)
-    invariant every item, wanted in is_wanted {
-      if wanted { what_if.is_followed[item] }
-    }
-
     invariant every item in 0..gains.size, each: Int {
       gained(gains[item], each)
         == if is_wanted[item] and each < part { gain_in(bom, origins, item, each) } else { 0 }

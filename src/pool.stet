@@ -13,9 +13,7 @@ pub fn of_builds(builds: [Build], model: Str, bom: Bom) -> List<Component> {
   }
 
   var quantities = List.filled(bom.items.size, 0), pooled = List<Component>()
-  prove every is_regional: [Bool] { foreign_of(quantities, bom, is_regional) == 0 }
   for done, build in builds {
-    invariant quantities.size == bom.items.size
     invariant every is_regional: [Bool] {
       foreign_of(quantities, bom, is_regional)
         == foreign_in(builds[..done], model, bom, is_regional)

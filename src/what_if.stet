@@ -1,6 +1,6 @@
 // What would change if one bought part turned regional or foreign. It's followed only into the
 // items that hold it, and no higher than those that are wanted, so this can be asked of every part.
-import ./bom { Bom, Component, counted_as_foreign, follows_its_parts, only_one_tracing }
+import ./bom { Bom, Component, counted_as_foreign, follows_its_parts }
 import ./content { Cents }
 
 part what_if_rules
@@ -119,11 +119,6 @@ pub fn WhatIf.turn(
     invariant every each in 0..foreign.size { @pending[each] == 0 or due.items().has(each) }
 
     invariant every each in 0..foreign.size {
-      counted(@bom, foreign, each)
-        == counted(@bom, old foreign, each) - saved_outside(savings, each)
-    }
-
-    invariant every each in 0..foreign.size {
       foreign[each] - @pending[each] - from_parts(@bom, @is_followed, foreign, each)
         == if each == part {
           turned
@@ -188,7 +183,6 @@ pub fn WhatIf.savings(
   }
 
   proof tracing_follows_from_parts(@bom, @is_followed, is_regional, foreign)
-  proof only_one_tracing(@bom, is_regional, foreign, foreign.size)
   savings = @turn(edit foreign, part, is_regional: true)
   prove every at in 0..foreign.size {
     if @is_followed[at] { foreign[at] == @bom.foreign_inside(with_part, at) }
