@@ -125,7 +125,8 @@ still be withdrawn.
   If it's after only some, those keep their own last days, and are named in a warning. Longer cover
   needs a new statement.
 - **Putting an end off can overlap a later statement.** If the two name different countries, `end`
-  gives the warning that loading its rows would. Its warnings come last, even if nothing has changed.
+  gives the warning that loading its rows would. Its warnings come last, even if nothing has
+  changed.
 
 ## Commands
 | Command | What it does |
@@ -172,13 +173,13 @@ all of the rules:
 - that the tables and projections are given the right models, basis months, plans and totals so far;
 - all that's printed, with the warnings, and the order of each table's rows.
 
-**1, 12 and 17. Statements.** A bought part is regional on a day just when a statement from its supplier
-covers that day, and none that does is from outside the region. A withdrawn statement covers no day.
-An ended one covers no day after its last, and none outside the dates that its supplier gave. Ending
-it leaves the days up to its last as they were, except for any that an earlier end had taken away.
-An end is never accepted for a day that's after the `to` of all the statement's parts.
-A statement that's read is refused just when its id already means something else. Otherwise it's
-filed once, and no other statement changes.
+**1, 12 and 17. Statements.** A bought part is regional on a day just when a statement from its
+supplier covers that day, and none that does is from outside the region. A withdrawn statement
+covers no day. An ended one covers no day after its last, and none outside the dates that its
+supplier gave. Ending it leaves the days up to its last as they were, except for any that an earlier
+end had taken away. An end is never accepted for a day that's after the `to` of all the statement's
+parts. A statement that's read is refused just when its id already means something else. Otherwise
+it's filed once, and no other statement changes.
 
 **2. Counting.** Every row that's read from a month's files is kept, and no two are about the same
 thing. Only what the month's vehicles use is counted. Each subassembly and vehicle has just the
@@ -264,7 +265,9 @@ random options.
 A year of 30,000 parts and 20 variants, built daily, takes under a second to load each month and
 about 4 seconds to report, and its ledger is 56 MB. Adding 9,000 late statements that revise all of
 it takes 7 to 10 seconds. Memory grows with a month's variants times the parts in each, and is 2 GB
-for 16,000 variants of 5,000 parts.
+for 16,000 variants of 5,000 parts. If 1,500 of those parts lack statements, such a year takes about
+8 seconds to report, and as long to add them. Adding them is slower if each is inside thousands of
+subassemblies that have thresholds: 3 seconds for each month with 5,000 of those.
 
 Projecting that year from January takes under a second with fifty options of one part each, and
 about 2 seconds with 600 parts each. If each of the fifty names all 30,000, it takes 25 seconds.

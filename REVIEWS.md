@@ -1,4 +1,6 @@
 # Reviews
+Both bugs below have since been fixed, and the owner has settled questions 1, 2, 3, 10, 11 and 13.
+README.md and NOTES.md have the rules that came of them.
 
 ## 2027-01-09, after `end` was added
 I tried these through the built program:
