@@ -1,10 +1,12 @@
 // These tests run the real main on a simulated machine.
 import file_details
 import io
+import json
 import time
 import server/scenarios {
   CommandResult, check_all_or_nothing, check_concurrent, read_file, run_command, write_file,
 }
+import ./rules { ModelRule, Rules, SubassemblyRule }
 import ./samples { parts_csv, prices_csv, production_csv, rules_json, statements_csv }
 
 const example = embed "../example/"
@@ -51,13 +53,68 @@ fn with_example(scene: fn()) {
   })
 }
 
+fn load_both_months() {
+  _ = output("load 2026-01 2026-01")
+  _ = output("load 2026-02 2026-02")
+}
+
+// The same, with the example's January and February loaded as they are.
+fn with_both_months(scene: fn()) {
+  with_example(() => {
+    load_both_months()
+    scene()
+  })
+}
+
 fn file_text(path: Str) -> Text { read_file(path) else panic("the test wrote that file") }
 
-fn add_rows(path: Str, rows: [Str]) { write_file(path, "{file_text(path)}{rows.join("\n")}\n") }
+fn write_rows(path: Str, rows: [Str]) { write_file(path, "{rows.join("\n")}\n") }
+
+fn add_rows(path: Str, rows: [Str]) { write_rows(path, [file_text(path).trim_end()] + rows) }
 
 fn replace_in(path: Str, was: Str, now: Str) {
   expect file_text(path).contains(was)
   write_file(path, file_text(path).replace(was, now))
+}
+
+fn set_price(folder: Str, part: Str, price: Str) {
+  path: Text = "{folder}/prices.csv"
+  rows = file_text(path)
+  row = rows.lines().first_where(each => each.starts_with("{part},")) else panic("it has a price")
+  replace_in(path, row, "{row.cut_last(',').0},{price}")
+}
+
+// Changes rules.json, and leaves it to the test to put that on file.
+fn edit_rules(change: fn(edit Rules)) {
+  var edited = rules.parse("rules.json", file_text("rules.json"))
+  change(edit edited)
+  write_file("rules.json", json.encode(edited))
+}
+
+fn set_sedan_plan(units: Int) {
+  edit_rules(given => { given.models["Sedan"].planned_units = units })
+}
+
+fn set_subassembly_rule(name: Str, threshold: rules.Percent, roll_down: Bool = false) {
+  edit_rules(given => {
+    given.subassemblies[name] = SubassemblyRule { threshold, roll_down }
+  })
+}
+
+fn add_model_to_rules(name: Str) {
+  edit_rules(given => {
+    given.models[name] = ModelRule { threshold: 75, planned_units: 1 }
+  })
+}
+
+// Loads a month from a folder of its own, with this production and the other files of `like`.
+fn load_month(month: Str, production: [Str], like: Str) {
+  write_rows("{month}/production.csv", ["date,model,units"] + production)
+  for name in ["parts.csv", "prices.csv", "statements.csv"] {
+    if read_file("{like}/{name}") is some(contents) { write_file("{month}/{name}", contents) }
+  }
+
+  _ = output("load {month} {month}")
 }
 
 // What a command prints, with DATE for the day on which it ran. It has to succeed.
@@ -223,8 +280,7 @@ test "a withdrawal reworks the subassembly in every month, and names itself" wit
 fn with_turbo_moving(scene: fn()) {
   with_example(() => {
     add_rows("2026-01/statements.csv", ["WI-5,Wirbel,turbo,US,2026-12-01,2026-12-31"])
-    _ = output("load 2026-01 2026-01")
-    _ = output("load 2026-02 2026-02")
+    load_both_months()
     scene()
   })
 }
@@ -289,9 +345,7 @@ test "a move can be put off, and the export can go on listing the first dates" w
 }
 
 test "an end prints its revisions after its own line" with scenarios {
-  with_example(() => {
-    _ = output("load 2026-01 2026-01")
-    _ = output("load 2026-02 2026-02")
+  with_both_months(() => {
     expect output("end FL-9 2026-01-20 --reason 'the pump moved abroad'") == """
       Statement FL-9 now ends on 2026-01-20.
         2026-01 Sedan is revised, because of the ending of FL-9 on 2026-01-20
@@ -337,8 +391,7 @@ test "an end doesn't lengthen a part's cover, and warns of that" with scenarios 
   last_day = each("2026-02-15", "2026-12-31")
   with_example(() => {
     add_rows("2026-01/statements.csv", ["CO-3,Comfy,mat,MX,2026-01-01,2026-12-31"])
-    _ = output("load 2026-01 2026-01")
-    _ = output("load 2026-02 2026-02")
+    load_both_months()
     before = (output("report"), output("project"))
     warning =
       "Warning: a statement can't be lengthened, so CO-3 still ends sooner for these parts: seat"
@@ -422,9 +475,7 @@ test "a revision names just the late statements that made a difference" with sce
 }
 
 test "a statement for a part of an engine that's originating anyway isn't named" with scenarios {
-  with_example(() => {
-    _ = output("load 2026-01 2026-01")
-    _ = output("load 2026-02 2026-02")
+  with_both_months(() => {
     _ = output("withdraw WI-4 --reason audit")
     write_file(
       "late.csv",
@@ -453,10 +504,8 @@ test "a month that's refused doesn't leave its statements behind" with scenarios
 
 test "a correction needs a reason, and says what it changed" with scenarios {
   with_january(() => {
-    write_file(
-      "jan/prices.csv",
-      prices_csv.replace("Fab,100.00", "Fab,100.01").replace("190", "180"),
-    )
+    set_price("jan", "chip", "100.01")
+    set_price("jan", "block", "180.00")
     expect_refused(
       "load 2026-01 jan",
       "2026-01 was reported from other files; to correct it, give a --reason",
@@ -495,10 +544,9 @@ test "revised rules need a reason, and rework the year" with scenarios {
       "Sedan was built in 2026-01, but isn't a model in the rules",
     )
 
-    write_file(
-      "rules.json",
-      rules_json.replace(`75}}`, `80, "roll_down": true}}`).replace("400", "500"),
-    )
+    write_file("rules.json", rules_json)
+    set_subassembly_rule("engine", threshold: 80, roll_down: true)
+    set_sedan_plan(500)
     expect_refused(
       "rules rules.json",
       "2026 already has other rules; to revise them, give a --reason",
@@ -539,7 +587,7 @@ test "the report follows a model through a withdrawal" with scenarios {
         Fab       chip  2026-01-10  2026-01-20  30,000.00  20,000.00        100.00%
       """
     _ = output("withdraw S-pump --reason audit")
-    write_file("feb/prices.csv", prices_csv.replace("1000.00", "1100.00"))
+    set_price("feb", "Sedan", "1100.00")
     _ = output("load 2026-02 feb")
     expect output("report --model Sedan --year 2026") == """
       Sedan in 2026, with a threshold of 75.00%
@@ -598,7 +646,7 @@ test "the room is in foreign value, of which a part that tips a subassembly uses
 test "the share needed is for the plan, and is worked out again when that changes" with scenarios {
   with_january(() => {
     expect output("report").contains("Share needed from now on: 73.34%")
-    write_file("rules.json", rules_json.replace("400", "800"))
+    set_sedan_plan(800)
     _ = output("rules rules.json --reason 'a second shift'")
     expect output("report").contains("Share needed from now on: 74.29%")
   })
@@ -607,11 +655,8 @@ test "the share needed is for the plan, and is worked out again when that change
 // The example's two months, but for more statements, and a variant that's built on one early day.
 fn with_sport(scene: fn()) {
   with_example(() => {
-    replace_in(
-      "rules.json",
-      `"engine":`,
-      `"cooler": {"threshold": 62.51, "roll_down": true}, "spoiler": {"threshold": 50}, "engine":`,
-    )
+    set_subassembly_rule("cooler", threshold: 62.51, roll_down: true)
+    set_subassembly_rule("spoiler", threshold: 50)
     replace_in("2026-01/statements.csv", "US,2026-01-01,2026-12-31", "US,2026-01-01,2026-02-28")
     replace_in("2026-01/statements.csv", "CA,2026-01-01,2026-12-31", "CA,2026-01-01,2026-06-30")
     add_rows("2026-01/statements.csv", [
@@ -632,8 +677,7 @@ fn with_sport(scene: fn()) {
     add_rows("2026-02/parts.csv", ["cooler,hose,1", "cooler,pump,2", "spoiler,hose,3"])
     add_rows("2026-02/prices.csv", ["hose,Tubo,60.01"])
     _ = output("rules rules.json --reason sport")
-    _ = output("load 2026-01 2026-01")
-    _ = output("load 2026-02 2026-02")
+    load_both_months()
     scene()
   })
 }
@@ -687,9 +731,8 @@ test "a part that's foreign just in a skipped month stops being regional" with s
   later = each("2026-03", "2026-12")
   with_example(() => {
     add_rows("2026-01/statements.csv", ["CO-4,Comfy,seat,MX,2026-03-01,2026-12-31"])
-    replace_in("2026-02/production.csv", "2026-02", later)
     _ = output("load 2026-01 2026-01")
-    _ = output("load {later} 2026-02")
+    load_month(later, ["{later}-09,Sedan,500", "{later}-23,Sedan,500"], like: "2026-02")
     expect from_room("report") == """
       1,440.00 a vehicle more can be foreign than in {later}
 
@@ -752,9 +795,8 @@ test "a subassembly that's exactly at its threshold is listed, with no margin" w
   with_example(() => {
     add_rows("2026-01/statements.csv", ["CO-4,Comfy,seat,MX,2026-03-01,2026-12-31"])
     write_file("2026-02/production.csv", "date,model,units\n2026-02-09,Sedan,100\n")
-    replace_in("2026-02/prices.csv", "Wirbel,800.00", "Wirbel,850.00")
-    _ = output("load 2026-01 2026-01")
-    _ = output("load 2026-02 2026-02")
+    set_price("2026-02", "turbo", "850.00")
+    load_both_months()
     expect from_room("report") == """
       1,321.10 a vehicle more can be foreign than in 2026-02
 
@@ -772,7 +814,7 @@ test "a subassembly that's exactly at its threshold is listed, with no margin" w
 test "the example's engine can lose its margin of 50.00, but not a cent more" with scenarios {
   (turbo, share) = each(("850.00", "81.00%"), ("850.01", "74.74%"))
   with_example(() => {
-    replace_in("2026-01/prices.csv", "Wirbel,800.00", "Wirbel,{turbo}")
+    set_price("2026-01", "turbo", turbo)
     expect output("load 2026-01 2026-01").contains("2026-01 Sedan: {share}")
     expect output("report").contains("Subassemblies") == (turbo == "850.00")
   })
@@ -789,7 +831,7 @@ test "ties go by name, and what's worth nothing is left out" with scenarios {
       ("kit-0", "tag", "Ace"),
     ]
     for (kit, part, supplier) in kits {
-      replace_in("rules.json", `"engine":`, "\"{kit}\": \{\"threshold\": 50}, \"engine\":")
+      set_subassembly_rule(kit, threshold: 50)
       parent = if kit == "kit-d" { "engine" } else { "Sedan" }
       add_rows("2026-01/parts.csv", ["{parent},{kit},1", "{kit},{part},1"])
       add_rows("2026-01/prices.csv", ["{part},{supplier},{if part == "tag" { 0 } else { 2 }}"])
@@ -819,10 +861,9 @@ test "ties go by name, and what's worth nothing is left out" with scenarios {
 
 test "a model with no sourcing room has no tables of what could use it up" with scenarios {
   with_example(() => {
-    replace_in("rules.json", "12000", "2100")
+    set_sedan_plan(2100)
     _ = output("rules rules.json --reason plan")
-    _ = output("load 2026-01 2026-01")
-    _ = output("load 2026-02 2026-02")
+    load_both_months()
     expect output("report").contains(
       "none, even if all the rest is foreign\n\n  Missing statements that matter most (2 of 2):\n"
     )
@@ -833,8 +874,7 @@ test "one small month doesn't set the forecast, but counts in the year to date" 
   with_example(() => {
     write_file("2026-02/production.csv", "date,model,variant,units\n2026-02-23,Sedan,Shell,1\n")
     add_rows("2026-02/parts.csv", ["Shell,seat,1"])
-    _ = output("load 2026-01 2026-01")
-    _ = output("load 2026-02 2026-02")
+    load_both_months()
     expect output("report") == """
       Sedan in 2026, with a threshold of 75.00%
 
@@ -879,8 +919,8 @@ test "the basis is the latest month with a tenth of the busiest, in any order of
   pace = each(Pace.all)
   with_example(() => {
     for at, units in reverse pace.built {
-      write_file("2026-01/production.csv", "date,model,units\n2026-0{at + 1}-09,Sedan,{units}\n")
-      _ = output("load 2026-0{at + 1} 2026-01")
+      month: Text = "2026-0{at + 1}"
+      load_month(month, ["{month}-09,Sedan,{units}"], like: "2026-01")
     }
 
     expect output("report").contains("at the average for {pace.basis}\n")
@@ -889,18 +929,20 @@ test "the basis is the latest month with a tenth of the busiest, in any order of
 }
 
 // January built 100 Sedans at 80%.
-table Plan    | threshold: Str | planned: Int | line: Str {
-  secured     | "40"           | 200          | "Share needed from now on: none, even if all the rest is foreign"
-  lost        | "90.01"        | 200          | "Share needed from now on: OUT OF REACH, by 20.00 even if all the rest is regional"
-  last_chance | "90"           | 200          | "Share needed from now on: 100.00%"
-  exceeded    | "75"           | 90           | "All 90 planned have been built. If more will be, raise planned_units in the rules."
+table Plan    | threshold: rules.Percent | planned: Int | line: Str {
+  secured     | 40                       | 200          | "Share needed from now on: none, even if all the rest is foreign"
+  lost        | 90.01                    | 200          | "Share needed from now on: OUT OF REACH, by 20.00 even if all the rest is regional"
+  last_chance | 90                       | 200          | "Share needed from now on: 100.00%"
+  exceeded    | 75                       | 90           | "All 90 planned have been built. If more will be, raise planned_units in the rules."
 }
 
 test "the report says when the year is decided" with scenarios {
   plan = each(Plan.all)
   with_january(() => {
-    model_rule = "{plan.threshold}, \"planned_units\": {plan.planned}"
-    write_file("rules.json", rules_json.replace(`75, "planned_units": 400`, model_rule))
+    edit_rules(given => {
+      given.models["Sedan"] = ModelRule { threshold: plan.threshold, planned_units: plan.planned }
+    })
+
     _ = output("rules rules.json --reason plan")
     expect output("report").lines().has("  {plan.line}")
   })
@@ -909,13 +951,15 @@ test "the report says when the year is decided" with scenarios {
 test "a year is complete only with all twelve months, and the next starts from nothing"
     with scenarios {
   with_january(() => {
-    write_file("feb/production.csv", "date,model,units\n")
-    for month in 3..=12 { _ = output("load 2026-{month.zero_pad(2)} feb") }
+    for month in 3..=12 {
+      load_month("2026-{month.zero_pad(2)}", production: [], like: "feb")
+    }
+
     expect output("report").starts_with("Not loaded, so treated as still to come: 2026-02\n")
     expect output("report").contains("300, worth 300,000.00 at the average for 2026-01")
 
-    _ = output("load 2026-02 feb")
-    write_file("rules.json", rules_json.replace("2026", "2027"))
+    load_month("2026-02", production: [], like: "feb")
+    edit_rules(given => { given.year = 2027 })
     _ = output("rules rules.json")
     expect output("report").contains("All twelve months are loaded, so that's the year's result.")
     expect output("report --year 2027")
@@ -925,12 +969,13 @@ test "a year is complete only with all twelve months, and the next starts from n
 
 test "with two years on file, a revision keeps to its own year and month" with scenarios {
   with_january(() => {
-    write_file("next.json", rules_json.replace("2026", "2027").replace("400", "900"))
-    write_file("feb/production.csv", "date,model,units\n2027-01-05,Sedan,100\n")
-    _ = output("rules next.json")
-    _ = output("load 2027-01 feb")
+    edit_rules(given => { given.year = 2027 })
+    set_sedan_plan(900)
+    _ = output("rules rules.json")
+    load_month("2027-01", ["2027-01-05,Sedan,100"], like: "feb")
 
-    write_file("rules.json", rules_json.replace("75}}", "80}}"))
+    write_file("rules.json", rules_json)
+    set_subassembly_rule("engine", threshold: 80)
     expect output("rules rules.json --reason ruling") == """
       #6 DATE Revised the rules for 2026: ruling
         the rule for engine was 75.00%, and is now 80.00%
@@ -940,7 +985,7 @@ test "with two years on file, a revision keeps to its own year and month" with s
           engine was originating in 100 of 100, and is now originating in 0 of 100
       """
 
-    write_file("jan/prices.csv", prices_csv.replace("1000.00", "1200.00"))
+    set_price("jan", "Sedan", "1200.00")
     expect output("load 2026-01 jan --reason invoices") == """
       #7 DATE Corrected 2026-01: invoices
         changed price or supplier: Sedan
@@ -978,16 +1023,14 @@ test "after the example's January, the projection counts the seat as foreign fro
 }
 
 fn write_options(rows: [Str]) {
-  write_file("options.csv", "option,part,from,country,price\n{rows.join("\n")}\n")
+  write_rows("options.csv", ["option,part,from,country,price"] + rows)
 }
 
 const try_options = "project --options options.csv"
 
 test "after the example's February, the pump can only be bought abroad from late November"
     with scenarios {
-  with_example(() => {
-    _ = output("load 2026-01 2026-01")
-    _ = output("load 2026-02 2026-02")
+  with_both_months(() => {
     expect output(try_options) == """
       Sedan in 2026, with a threshold of 75.00%
 
@@ -1010,9 +1053,7 @@ test "after the example's February, the pump can only be bought abroad from late
 }
 
 test "options begin on any date, and a later row takes the place of an earlier one" with scenarios {
-  with_example(() => {
-    _ = output("load 2026-01 2026-01")
-    _ = output("load 2026-02 2026-02")
+  with_both_months(() => {
     _ = output("withdraw FL-9 --reason audit")
     write_options([
       "stopgap,pump,2026-06-01,,110.00",
@@ -1046,9 +1087,7 @@ test "options begin on any date, and a later row takes the place of an earlier o
 }
 
 test "an option's new price can't undo its move" with scenarios {
-  with_example(() => {
-    _ = output("load 2026-01 2026-01")
-    _ = output("load 2026-02 2026-02")
+  with_both_months(() => {
     write_options(["abroad,pump,2026-03-01,CN,", "abroad,pump,2026-04-01,,100"])
     expect_refused(
       try_options,
@@ -1058,9 +1097,7 @@ test "an option's new price can't undo its move" with scenarios {
 }
 
 test "a later row can give what an earlier one left empty" with scenarios {
-  with_example(() => {
-    _ = output("load 2026-01 2026-01")
-    _ = output("load 2026-02 2026-02")
+  with_both_months(() => {
     write_options([
       "price first,pump,2026-03-01,,100.00",
       "price first,pump,2026-04-01,CN,100.00",
@@ -1094,9 +1131,9 @@ test "a later row can give what an earlier one left empty" with scenarios {
 
 test "a free part can be given a price, which can leave its subassembly short" with scenarios {
   with_january(() => {
-    replace_in("rules.json", `"engine":`, `"kit": {"threshold": 50}, "engine":`)
-    add_rows("feb/parts.csv", ["", "Sedan,kit,1", "kit,tag,2"])
-    add_rows("feb/prices.csv", ["", "tag,Ace,0"])
+    set_subassembly_rule("kit", threshold: 50)
+    add_rows("feb/parts.csv", ["Sedan,kit,1", "kit,tag,2"])
+    add_rows("feb/prices.csv", ["tag,Ace,0"])
     _ = output("rules rules.json --reason kit")
     _ = output("load 2026-02 feb")
     write_options(["unstated,tag,2026-01-01,,5.00", "local,tag,2026-01-01,US,5.00"])
@@ -1124,26 +1161,57 @@ const van_rules = `
 fn with_vans(scene: fn()) {
   with_files(() => {
     write_file("rules.json", van_rules)
-    write_file("jan/parts.csv", "parent,part,quantity\nPickup,bed,1\nPickup,frame,1\n")
-    add_rows("jan/parts.csv", ["Van,frame,1", "Van,pack,1", "Van XL,Van,1", "Van XL,module,2"])
-    add_rows("jan/parts.csv", ["module,board,1", "module,cell,10", "pack,case,1", "pack,module,4"])
-    write_file("jan/prices.csv", "part,supplier,price\nVan,,12000\npack,,5000\nbed,Steel,1000\n")
-    add_rows("jan/prices.csv", [
-      "board,Fab,400.10", "case,Cast,500", "cell,Volt,55", "frame,Steel,4000",
-    ])
-    write_file("jan/statements.csv", "statement,supplier,part,country,from,to\n")
-    add_rows("jan/statements.csv", [
-      "ST-1,Steel,frame,US,2028-01-01,2028-10-15",
-      "ST-1,Steel,bed,US,2028-01-01,2028-12-31",
-      "VO-1,Volt,cell,US,2028-01-01,2028-12-31",
-      "CA-1,Cast,case,MX,2028-01-01,2028-10-31",
-    ])
-    write_file("jan/production.csv", "date,model,variant,units\n2028-01-10,Van,,70\n")
-    add_rows("jan/production.csv", ["2028-01-20,Pickup,,20", "2028-01-20,Van,Van XL,33"])
+    write_file(
+      "2028-01/parts.csv",
+      """
+        parent,part,quantity
+        Pickup,bed,1
+        Pickup,frame,1
+        Van,frame,1
+        Van,pack,1
+        Van XL,Van,1
+        Van XL,module,2
+        module,board,1
+        module,cell,10
+        pack,case,1
+        pack,module,4
+        """,
+    )
+    write_file(
+      "2028-01/prices.csv",
+      """
+        part,supplier,price
+        Van,,12000
+        pack,,5000
+        bed,Steel,1000
+        board,Fab,400.10
+        case,Cast,500
+        cell,Volt,55
+        frame,Steel,4000
+        """,
+    )
+    write_file(
+      "2028-01/statements.csv",
+      """
+        statement,supplier,part,country,from,to
+        ST-1,Steel,frame,US,2028-01-01,2028-10-15
+        ST-1,Steel,bed,US,2028-01-01,2028-12-31
+        VO-1,Volt,cell,US,2028-01-01,2028-12-31
+        CA-1,Cast,case,MX,2028-01-01,2028-10-31
+        """,
+    )
+    write_file(
+      "2028-01/production.csv",
+      """
+        date,model,variant,units
+        2028-01-10,Van,,70
+        2028-01-20,Pickup,,20
+        2028-01-20,Van,Van XL,33
+        """,
+    )
     _ = output("rules rules.json")
-    _ = output("load 2028-01 jan")
-    write_file("jan/production.csv", "date,model,units\n2028-03-06,Van,10\n")
-    _ = output("load 2028-03 jan")
+    _ = output("load 2028-01 2028-01")
+    load_month("2028-03", ["2028-03-06,Van,10"], like: "2028-01")
     scene()
   })
 }
@@ -1183,10 +1251,15 @@ test "only a model with vehicles still to build is projected, with all of its va
 // Two years in which a Cart is exactly at its threshold, and only a Trike has a bell.
 fn with_carts(scene: fn()) {
   with_files(() => {
-    write_file("jan/parts.csv", "parent,part,quantity\nCart,axle,1\nCart,clip,1\nTrike,bell,1\n")
-    write_file("jan/prices.csv", "part,supplier,price\nCart,,100\nTrike,,10\n")
-    add_rows("jan/prices.csv", ["axle,A,25", "bell,B,1", "clip,B,0.01"])
-    add_rows("jan/statements.csv", ["", "B-1,B,clip,US,2026-01-01,2027-12-31"])
+    write_rows("carts/parts.csv", [
+      "parent,part,quantity", "Cart,axle,1", "Cart,clip,1", "Trike,bell,1",
+    ])
+    write_rows("carts/prices.csv", ["part,supplier,price", "Cart,,100", "Trike,,10"])
+    add_rows("carts/prices.csv", ["axle,A,25", "bell,B,1", "clip,B,0.01"])
+    write_rows("carts/statements.csv", [
+      "statement,supplier,part,country,from,to",
+      "B-1,B,clip,US,2026-01-01,2027-12-31",
+    ])
     carts = `
       {"year": YEAR, "region": ["US"],
        "models": {"Cart": {"threshold": 75, "planned_units": 2},
@@ -1194,10 +1267,8 @@ fn with_carts(scene: fn()) {
       `
     for year in ["2026", "2027"] {
       write_file("rules.json", carts.replace("YEAR", year))
-      write_file("jan/production.csv", "date,model,units\n")
-      add_rows("jan/production.csv", ["{year}-01-05,Cart,1", "{year}-01-05,Trike,1"])
       _ = output("rules rules.json")
-      _ = output("load {year}-01 jan")
+      load_month("{year}-01", ["{year}-01-05,Cart,1", "{year}-01-05,Trike,1"], like: "carts")
     }
 
     scene()
@@ -1234,8 +1305,7 @@ test "an option is refused if it takes a projected model past the limit on a mon
     expect output("{try_options} --model Cart").contains("  gold  ")
 
     // That day isn't to come once its month is loaded.
-    write_file("jan/production.csv", "date,model,units\n")
-    _ = output("load 2027-06 jan")
+    load_month("2027-06", production: [], like: "carts")
     expect output(try_options).contains("  gold  ")
   })
 }
@@ -1258,9 +1328,9 @@ test "an option is refused unless its parts are bought for a basis month's vehic
   with_january(() => {
     // The decal is only in a month that's too small to be the basis.
     write_file("feb/production.csv", "date,model,units\n2026-02-05,Sedan,9\n")
-    add_rows("feb/parts.csv", ["", "Sedan,decal,1"])
-    add_rows("feb/prices.csv", ["", "decal,Ace,1"])
-    add_rows("jan/prices.csv", ["", "spare,Ace,1"])
+    add_rows("feb/parts.csv", ["Sedan,decal,1"])
+    add_rows("feb/prices.csv", ["decal,Ace,1"])
+    add_rows("jan/prices.csv", ["spare,Ace,1"])
     _ = output("load 2026-01 jan --reason spares")
     _ = output("load 2026-02 feb")
     write_options(["fine,pump,2026-03-01,CN,", "buy in,{part},2026-03-01,JP,4500.00"])
@@ -1292,13 +1362,12 @@ test "options that can't be read refuse the whole command" with scenarios {
 
 test "a year that's complete isn't projected" with scenarios {
   with_january(() => {
-    write_file(
-      "rules.json",
-      rules_json.replace(`"Sedan":`, `"Van": {"threshold": 75, "planned_units": 1}, "Sedan":`),
-    )
+    add_model_to_rules("Van")
     _ = output("rules rules.json --reason van")
-    write_file("feb/production.csv", "date,model,units\n")
-    for month in 2..=12 { _ = output("load 2026-{month.zero_pad(2)} feb") }
+    for month in 2..=12 {
+      load_month("2026-{month.zero_pad(2)}", production: [], like: "feb")
+    }
+
     write_options(["bid,pump,2026-03-01,CN,"])
     expect output(each("project", try_options)) == """
       Sedan in 2026, with a threshold of 75.00%
@@ -1363,7 +1432,7 @@ test "a parts list that contains itself is refused, though it's in no vehicle" w
 test "two models can't share a variant's name, even with 0 units" with scenarios {
   units = each(0, 100)
   with_example(() => {
-    replace_in("rules.json", `"Sedan":`, `"Truck": {"threshold": 75, "planned_units": 1}, "Sedan":`)
+    add_model_to_rules("Truck")
     _ = output("rules rules.json --reason truck")
     write_file("2026-01/production.csv", "date,model,variant,units\n")
     add_rows("2026-01/production.csv", ["2026-01-12,Sedan,LX,100", "2026-01-26,Truck,LX,{units}"])
@@ -1399,7 +1468,7 @@ test "a part that drops out of the parts lists gets a warning, which changes no 
 test "the ten dearest of the prices that are in no parts list are named" with scenarios {
   with_example(() => {
     replace_in("2026-01/prices.csv", "Sedan,,", "sedan,,")
-    replace_in("rules.json", `"Sedan":`, `"Van": { "threshold": 75, "planned_units": 1 }, "Sedan":`)
+    add_model_to_rules("Van")
     add_rows("2026-01/prices.csv", ["Van,,30000.00"])
     for letter in "jihgfedcba".chars { add_rows("2026-01/prices.csv", ["clip-{letter},Fab,0.05"]) }
     add_rows("2026-01/prices.csv", ["wheel,Fab,90.00"])
@@ -1449,9 +1518,9 @@ test "a ledger that holds what's now refused can be revised" with scenarios {
     "rules rules.json --reason ruling",
   )
   with_mistakes_on_file(() => {
-    add_rows("late.csv", ["", "FA-1,Fab,controller,US,2026-01-01,2026-12-31"])
-    replace_in("rules.json", `"Sedan":`, `"Truck": {"threshold": 75, "planned_units": 1}, "Sedan":`)
-    replace_in("rules.json", `75, "roll_down"`, `80, "roll_down"`)
+    add_rows("late.csv", ["FA-1,Fab,controller,US,2026-01-01,2026-12-31"])
+    add_model_to_rules("Truck")
+    set_subassembly_rule("engine", threshold: 80)
     printed = output(command)
     for month in ["2026-01", "2026-02"] { expect printed.contains("{month} Sedan is revised") }
   })
@@ -1527,8 +1596,8 @@ const revising_commands = [
 
 fn with_revisions_ready(scene: fn()) {
   with_january(() => {
-    write_file("rules.json", rules_json.replace("75}}", "80}}"))
-    write_file("jan/prices.csv", prices_csv.replace("1000.00", "1100.00"))
+    set_subassembly_rule("engine", threshold: 80)
+    set_price("jan", "Sedan", "1100.00")
     write_file("feb/statements.csv", late_statements)
     scene()
   })
@@ -1567,7 +1636,7 @@ test "whatever fails, a revision is saved whole or not at all" with scenarios {
     "load 2026-01 jan --reason invoices",
   )
   with_january(() => {
-    write_file("rules.json", rules_json.replace("75}}", "80}}"))
+    set_subassembly_rule("engine", threshold: 80)
     write_file("jan/prices.csv", prices_csv.replace("190", "180"))
     check_all_or_nothing(command, reads: ["history"])
   })
