@@ -1056,17 +1056,11 @@ test "options begin on any date, and a later row takes the place of an earlier o
   with_both_months(() => {
     _ = output("withdraw FL-9 --reason audit")
     write_options([
-      "stopgap,pump,2026-06-01,,110.00",
+      "stopgap,pump,2026-06-01,CN,110.00",
       "new pump,pump,2026-04-01,CA,",
       "stopgap,pump,2026-01-01,US,150.00",
       "next year,gearbox,2027-01-01,US,",
     ])
-    expect_refused(
-      try_options,
-      "option stopgap: pump needs a country on 2026-06-01, since an earlier row gives one",
-    )
-
-    replace_in("options.csv", ",,110.00", ",CN,110.00")
     expect output(try_options) == """
       Sedan in 2026, with a threshold of 75.00%
 
@@ -1087,8 +1081,12 @@ test "options begin on any date, and a later row takes the place of an earlier o
 }
 
 test "an option's new price can't undo its move" with scenarios {
+  rows = each(
+    ["abroad,pump,2026-03-01,CN,", "abroad,pump,2026-04-01,,100"],
+    ["abroad,pump,2026-04-01,,100", "abroad,pump,2026-01-01,CN,150"],
+  )
   with_both_months(() => {
-    write_options(["abroad,pump,2026-03-01,CN,", "abroad,pump,2026-04-01,,100"])
+    write_options(rows)
     expect_refused(
       try_options,
       "option abroad: pump needs a country on 2026-04-01, since an earlier row gives one",
@@ -1620,24 +1618,7 @@ test "every command prints just the revisions that it adds to the history" with 
   })
 }
 
-test "whatever fails, a load is saved whole or not at all" with scenarios {
-  with_january(() => {
-    write_file("feb/statements.csv", late_statements)
-    check_all_or_nothing("load 2026-02 feb", reads: ["history"])
-  })
-}
-
-test "whatever fails, a revision is saved whole or not at all" with scenarios {
-  command = each(
-    "withdraw S-pump --reason audit",
-    "end S-pump 2026-01-15 --reason moved",
-    "statements late.csv",
-    "rules rules.json --reason ruling",
-    "load 2026-01 jan --reason invoices",
-  )
-  with_january(() => {
-    set_subassembly_rule("engine", threshold: 80)
-    write_file("jan/prices.csv", prices_csv.replace("190", "180"))
-    check_all_or_nothing(command, reads: ["history"])
-  })
+test "whatever fails, a load or a revision is saved whole or not at all" with scenarios {
+  command = each(revising_commands)
+  with_revisions_ready(() => check_all_or_nothing(command, reads: ["history"]))
 }
