@@ -1,26 +1,28 @@
 // These tests run the real main on a simulated machine.
-import file_details
 import io
-import json
-import time
 import server/scenarios {
   CommandResult, check_all_or_nothing, check_concurrent, read_file, run_command, write_file,
 }
-import ./rules { ModelRule, Rules, SubassemblyRule }
+import ./rules { ModelRule }
 import ./samples { parts_csv, prices_csv, production_csv, rules_json, statements_csv }
+import ./commands/steps {
+  add_model_to_rules, add_rows, edit_rules, expect_refused, file_text, load_month, output,
+  replace_in, set_price, set_sedan_plan, set_subassembly_rule, try_options, unchanged,
+  write_options, write_rows,
+}
 
 const example = embed "../example/"
 
 // Only the first of these changes anything that was built in January.
-const late_statements = """
+pub const late_statements = """
   statement,supplier,part,country,from,to
   S-chip,Fab,chip,US,2026-01-15,2026-01-31
   S-idle,Fab,chip,US,2026-01-11,2026-01-14
   S-again,Comfy,seat,US,2026-01-01,2026-12-31
   """
 
-// The machine has the rules and two months' files, and no ledger yet.
-fn with_files(scene: fn()) {
+// The machine has the files of the small carmaker in samples.tests, and no ledger yet.
+pub fn with_files(scene: fn()) {
   files: [(Str, [u8])] = [
     ("rules.json", rules_json),
     ("jan/production.csv", production_csv),
@@ -36,7 +38,8 @@ fn with_files(scene: fn()) {
   scenarios.run(main, autostart: false, files: files, scene)
 }
 
-fn with_january(scene: fn()) {
+// The same, with the rules and January on file.
+pub fn with_january(scene: fn()) {
   with_files(() => {
     _ = output("rules rules.json")
     _ = output("load 2026-01 jan")
@@ -45,7 +48,7 @@ fn with_january(scene: fn()) {
 }
 
 // The machine has the example's files, and a ledger with its rules.
-fn with_example(scene: fn()) {
+pub fn with_example(scene: fn()) {
   with_files(() => {
     for (name, contents) in example { write_file(name, contents) }
     _ = output("rules rules.json")
@@ -53,95 +56,16 @@ fn with_example(scene: fn()) {
   })
 }
 
-fn load_both_months() {
+pub fn load_both_months() {
   _ = output("load 2026-01 2026-01")
   _ = output("load 2026-02 2026-02")
 }
 
 // The same, with the example's January and February loaded as they are.
-fn with_both_months(scene: fn()) {
+pub fn with_both_months(scene: fn()) {
   with_example(() => {
     load_both_months()
     scene()
-  })
-}
-
-fn file_text(path: Str) -> Text { read_file(path) else panic("the test wrote that file") }
-
-fn write_rows(path: Str, rows: [Str]) { write_file(path, "{rows.join("\n")}\n") }
-
-fn add_rows(path: Str, rows: [Str]) { write_rows(path, [file_text(path).trim_end()] + rows) }
-
-fn replace_in(path: Str, was: Str, now: Str) {
-  expect file_text(path).contains(was)
-  write_file(path, file_text(path).replace(was, now))
-}
-
-fn set_price(folder: Str, part: Str, price: Str) {
-  path: Text = "{folder}/prices.csv"
-  rows = file_text(path)
-  row = rows.lines().first_where(each => each.starts_with("{part},")) else panic("it has a price")
-  replace_in(path, row, "{row.cut_last(',').0},{price}")
-}
-
-// Changes rules.json, and leaves it to the test to put that on file.
-fn edit_rules(change: fn(edit Rules)) {
-  var edited = rules.parse("rules.json", file_text("rules.json"))
-  change(edit edited)
-  write_file("rules.json", json.encode(edited))
-}
-
-fn set_sedan_plan(units: Int) {
-  edit_rules(given => { given.models["Sedan"].planned_units = units })
-}
-
-fn set_subassembly_rule(name: Str, threshold: rules.Percent, roll_down: Bool = false) {
-  edit_rules(given => {
-    given.subassemblies[name] = SubassemblyRule { threshold, roll_down }
-  })
-}
-
-fn add_model_to_rules(name: Str) {
-  edit_rules(given => {
-    given.models[name] = ModelRule { threshold: 75, planned_units: 1 }
-  })
-}
-
-// Loads a month from a folder of its own, with this production and the other files of `like`.
-fn load_month(month: Str, production: [Str], like: Str) {
-  write_rows("{month}/production.csv", ["date,model,units"] + production)
-  for name in ["parts.csv", "prices.csv", "statements.csv"] {
-    if read_file("{like}/{name}") is some(contents) { write_file("{month}/{name}", contents) }
-  }
-
-  _ = output("load {month} {month}")
-}
-
-// What a command prints, with DATE for the day on which it ran. It has to succeed.
-fn output(command: Str) -> Text {
-  result = run_command(command)
-  expect (result.exit_code, result.stderr) == (0, "")
-  result.stdout.replace("{time.date(Clock.now())} ", "DATE ").trim_end()
-}
-
-fn expect_refused(command: Str, message: Str) {
-  before = read_file("ledger.json")
-  expect run_command(command) == CommandResult { exit_code: 1, stderr: "regional: {message}\n" }
-  expect read_file("ledger.json") == before
-}
-
-const unchanged = "Nothing has changed: that's already on file."
-
-test "a month is remembered, and loading it again doesn't count it twice" with scenarios {
-  with_january(() => {
-    expect output("load 2026-01 jan") == unchanged
-    expect output("rules rules.json") == unchanged
-    expect output("history") == """
-      #1 DATE Set the rules for 2026
-      #2 DATE Added 3 statements
-      #3 DATE Loaded 2026-01
-        2026-01 Sedan: 80.00% (80,000.00 of 100,000.00, 100 built)
-      """
   })
 }
 
@@ -152,102 +76,6 @@ test "only rules start a ledger, and it can be anywhere" with scenarios {
     expect output("--ledger other.json rules rules.json") == "#1 DATE Set the rules for 2026"
     expect_refused("history", missing)
     expect output("history --ledger other.json") == "#1 DATE Set the rules for 2026"
-  })
-}
-
-test "a load that's refused changes nothing" with scenarios {
-  with_january(() => {
-    expect_refused("load 2026-02 nowhere", "nowhere/production.csv: no such file or folder")
-    expect_refused("load 2026-03 feb", "production.csv: 2026-02-05 isn't in 2026-03")
-    write_file("feb/production.csv", "date,model,units\n2027-02-05,Sedan,100\n")
-    expect_refused(
-      "load 2027-02 feb",
-      "there are no rules for 2027; add them with `regional rules`",
-    )
-  })
-}
-
-test "a broken link isn't taken for a month with no statements" with scenarios {
-  with_january(() => {
-    file_details.make_symlink("moved.csv", "feb/statements.csv")
-    expect_refused("load 2026-02 feb", "feb/statements.csv: no such file or folder")
-  })
-}
-
-test "a variant column with a capital isn't taken for an extra one" with scenarios {
-  with_january(() => {
-    write_file("feb/production.csv", "date,model,Variant,units\n2026-02-05,Sedan,Sport,100\n")
-    write_file("feb/parts.csv", parts_csv + "\nSport,Sedan,1\nSport,chip,5")
-    expect_refused("load 2026-02 feb", "production.csv: the column Variant has to be named variant")
-  })
-}
-
-// A February that has every file and every column, and whose figures need them all.
-const full_february = [
-  ("production.csv", "date,model,variant,units\n2026-02-05,Sedan,Sport,100\n"),
-  ("parts.csv", "{parts_csv}\nSport,Sedan,1\nSport,chip,5"),
-  ("prices.csv", prices_csv),
-  ("statements.csv", "{statements_csv}\nS-tw,Comfy,seat,TW,2026-02-01,2026-02-28"),
-]
-
-fn with_full_february(scene: fn()) {
-  with_january(() => {
-    for (name, contents) in full_february { write_file("feb/{name}", contents) }
-    scene()
-  })
-}
-
-fn expect_february_is_refused_for(file: Str) {
-  before = read_file("ledger.json")
-  result = run_command("load 2026-02 feb")
-  expect (result.exit_code, result.stdout) == (1, "")
-  expect result.stderr.contains("{file}: ")
-  expect read_file("ledger.json") == before
-}
-
-type Unreadable = broken_link | circular_link | folder | denied | empty | not_utf8
-
-test "a month is refused if any of its files is there but can't be read" with scenarios {
-  (name, _) = each(full_february)
-  how = each(Unreadable.all)
-  with_full_february(() => {
-    path: Path = "feb/{name}"
-    io.remove(path)
-    match how {
-      :broken_link => file_details.make_symlink("moved.csv", path)
-      :circular_link => {
-        file_details.make_symlink("circle.csv", "feb/circle.csv")
-        file_details.make_symlink("circle.csv", path)
-      }
-      :folder => io.make_folders(path)
-      :denied => {
-        io.save(path, statements_csv)
-        file_details.chmod(path, 0)
-      }
-      :empty => io.save(path, "")
-      :not_utf8 => io.save(path, [0xff, 0xfe])
-    }
-
-    expect_february_is_refused_for(name)
-  })
-}
-
-test "a month is refused if any of its columns is named in capitals" with scenarios {
-  (name, contents) = each(full_february)
-  header = contents.lines()[0]
-  column = each(header.split(',').list())
-  renamed = each(column.upper_ascii(), " {column[..1].upper_ascii()}{column[1..]} ")
-  with_full_february(() => {
-    new_header = header.split(',').map(each => if each == column { renamed } else { Text(each) })
-    write_file("feb/{name}", contents.replace(header, new_header.join(",")))
-    expect_february_is_refused_for(name)
-  })
-}
-
-test "a month with every file and every column counts them all" with scenarios {
-  with_full_february(() => {
-    expect output("load 2026-02 feb")
-      .contains("2026-02 Sedan: 40.00% (60,000.00 of 150,000.00, 100 built)")
   })
 }
 
@@ -491,14 +319,6 @@ test "a statement for a part of an engine that's originating anyway isn't named"
           was 78.00% (15,600,000.00 of 20,000,000.00, 1,000 built)
           now 81.00% (16,200,000.00 of 20,000,000.00, 1,000 built)
       """
-  })
-}
-
-test "a month that's refused doesn't leave its statements behind" with scenarios {
-  with_january(() => {
-    write_file("feb/statements.csv", late_statements)
-    write_file("feb/prices.csv", prices_csv.replace("pump", "pomp"))
-    expect_refused("load 2026-02 feb", "prices.csv: pump has no price and no parts list")
   })
 }
 
@@ -1022,12 +842,6 @@ test "after the example's January, the projection counts the seat as foreign fro
   })
 }
 
-fn write_options(rows: [Str]) {
-  write_rows("options.csv", ["option,part,from,country,price"] + rows)
-}
-
-const try_options = "project --options options.csv"
-
 test "after the example's February, the pump can only be bought abroad from late November"
     with scenarios {
   with_both_months(() => {
@@ -1376,104 +1190,6 @@ test "a year that's complete isn't projected" with scenarios {
 
         Nothing has been built.
       """
-  })
-}
-
-test "a misspelled parent or rule gets a warning" with scenarios {
-  with_january(() => {
-    write_file("feb/parts.csv", parts_csv.replace("engine,chip", "engin,chip"))
-    expect output("load 2026-02 feb").ends_with(
-      "\nWarning: these parts lists aren't in any vehicle, so they aren't counted: engin"
-    )
-    write_file("rules.json", rules_json.replace("engine", "motor"))
-    expect output("rules rules.json --reason rename")
-      .ends_with("\nWarning: these subassemblies are in the rules, but have no parts list: motor")
-  })
-}
-
-test "a model's parts list gets a warning if its variants don't include it" with scenarios {
-  with_january(() => {
-    write_file("feb/production.csv", "date,model,variant,units\n2026-02-05,Sedan,Sport,100\n")
-    write_file("feb/parts.csv", parts_csv + "\nSport,seat,1")
-    write_file("feb/prices.csv", prices_csv + "\nSport,,1050.00")
-    expect output("load 2026-02 feb") == """
-      #4 DATE Loaded 2026-02
-        2026-02 Sedan: 100.00% (105,000.00 of 105,000.00, 100 built)
-      Warning: these parts lists aren't in any vehicle, so they aren't counted: Sedan
-      """
-  })
-}
-
-test "a variant with 0 units doesn't silence the warning for its model's list" with scenarios {
-  with_example(() => {
-    write_file("2026-01/production.csv", "date,model,variant,units\n")
-    add_rows("2026-01/production.csv", ["2026-01-12,Sedan,Sport,1000", "2026-01-12,Sedan,Base,0"])
-    add_rows("2026-01/parts.csv", ["Sport,seat,1", "Base,Sedan,1"])
-    add_rows("2026-01/prices.csv", ["Sport,,22000.00"])
-    warning = "Warning: these parts lists aren't in any vehicle, so they aren't counted: Sedan"
-    expect output("load 2026-01 2026-01").ends_with("1,000 built)\n{warning}")
-    expect output(each("load 2026-01 2026-01", "rules rules.json")) == "{unchanged}\n{warning}"
-
-    add_rows("2026-01/production.csv", ["2026-01-12,Sedan,,0"])
-    expect not output("load 2026-01 2026-01 --reason meant").contains("Warning")
-  })
-}
-
-test "a parts list that contains itself is refused, though it's in no vehicle" with scenarios {
-  part = each("gearbox", "engine")
-  with_example(() => {
-    replace_in("2026-01/parts.csv", "Sedan,{part},1", "{part},{part},1")
-    expect_refused("load 2026-01 2026-01", "parts.csv: {part} contains itself: {part} > {part}")
-  })
-}
-
-test "two models can't share a variant's name, even with 0 units" with scenarios {
-  units = each(0, 100)
-  with_example(() => {
-    add_model_to_rules("Truck")
-    _ = output("rules rules.json --reason truck")
-    write_file("2026-01/production.csv", "date,model,variant,units\n")
-    add_rows("2026-01/production.csv", ["2026-01-12,Sedan,LX,100", "2026-01-26,Truck,LX,{units}"])
-    add_rows("2026-01/parts.csv", ["Truck,body,2", "LX,Sedan,1", "LX,Truck,1"])
-    add_rows("2026-01/prices.csv", ["Truck,,40000.00"])
-    expect_refused(
-      "load 2026-01 2026-01",
-      "production.csv: LX is a variant of both Sedan and Truck; give each its own name",
-    )
-  })
-}
-
-const unlisted = "Warning: these are priced, but in no parts list:"
-
-test "a part that drops out of the parts lists gets a warning, which changes no figure"
-    with scenarios {
-  with_example(() => {
-    replace_in("2026-01/parts.csv", "Sedan,gearbox,1\n", "")
-    expect output("load 2026-01 2026-01").lines().last_items(2) == [
-      "  2026-01 Sedan: 96.00% (19,200,000.00 of 20,000,000.00, 1,000 built)",
-      "{unlisted} gearbox",
-    ]
-    expect output("load 2026-01 2026-01") == "{unchanged}\n{unlisted} gearbox"
-
-    replace_in("rules.json", "engine", "motor")
-    expect output("rules rules.json --reason rename").lines().last_items(2) == [
-      "Warning: these subassemblies are in the rules, but have no parts list: motor",
-      "{unlisted} gearbox",
-    ]
-  })
-}
-
-test "the ten dearest of the prices that are in no parts list are named" with scenarios {
-  with_example(() => {
-    replace_in("2026-01/prices.csv", "Sedan,,", "sedan,,")
-    add_model_to_rules("Van")
-    add_rows("2026-01/prices.csv", ["Van,,30000.00"])
-    for letter in "jihgfedcba".chars { add_rows("2026-01/prices.csv", ["clip-{letter},Fab,0.05"]) }
-    add_rows("2026-01/prices.csv", ["wheel,Fab,90.00"])
-    _ = output("rules rules.json --reason van")
-    _ = output("load 2026-01 2026-01")
-    names = "sedan, wheel, clip-a, clip-b, clip-c, clip-d, clip-e, clip-f, clip-g, clip-h"
-    expect output("load 2026-01 2026-01") == "{unchanged}\n{unlisted} {names} and 2 more"
   })
 }
 
