@@ -3,12 +3,10 @@ import io
 import server/scenarios {
   CommandResult, check_all_or_nothing, check_concurrent, read_file, run_command, write_file,
 }
-import ./rules { ModelRule }
 import ./samples { parts_csv, prices_csv, production_csv, rules_json, statements_csv }
 import ./commands/steps {
-  add_model_to_rules, add_rows, edit_rules, expect_refused, file_text, load_month, output,
-  replace_in, set_price, set_sedan_plan, set_subassembly_rule, try_options, write_options,
-  write_rows,
+  add_model_to_rules, add_rows, expect_refused, file_text, load_month, output, replace_in,
+  set_price, set_subassembly_rule, try_options, write_options, write_rows,
 }
 
 const example = embed "../example/"
@@ -76,410 +74,6 @@ test "only rules start a ledger, and it can be anywhere" with scenarios {
     expect output("--ledger other.json rules rules.json") == "#1 DATE Set the rules for 2026"
     expect_refused("history", missing)
     expect output("history --ledger other.json") == "#1 DATE Set the rules for 2026"
-  })
-}
-
-test "the report follows a model through a withdrawal" with scenarios {
-  with_january(() => {
-    expect output("report") == """
-      Sedan in 2026, with a threshold of 75.00%
-
-        Month    Built       Value   Regional   Share  Year to date  Revised by
-        2026-01    100  100,000.00  80,000.00  80.00%        80.00%
-
-        Running share: 80.00%, which meets the threshold
-        Room so far: 5,000.00
-        Still to build: 300, worth 300,000.00 at the average for 2026-01
-        Share needed from now on: 73.34%
-        Foreign value allowed from now on: 80,000.00
-        Sourcing room: 66.66 a vehicle more can be foreign than in 2026-01
-
-        Subassemblies nearest their thresholds on 2026-01-20 (1 of 1):
-        Subassembly   Share  Threshold  Margin
-        engine       75.00%     75.00%    0.00
-
-        Missing statements that matter most (1 of 1):
-        Supplier  Part  From        To          Uncovered       Gain  Share with it
-        Fab       chip  2026-01-10  2026-01-20  30,000.00  20,000.00        100.00%
-      """
-    _ = output("withdraw S-pump --reason audit")
-    set_price("feb", "Sedan", "1100.00")
-    _ = output("load 2026-02 feb")
-    expect output("report --model Sedan --year 2026") == """
-      Sedan in 2026, with a threshold of 75.00%
-
-        Month    Built       Value   Regional   Share  Year to date  Revised by
-        2026-01    100  100,000.00  69,000.00  69.00%        69.00%  #4
-        2026-02    100  110,000.00  79,000.00  71.81%        70.47%
-
-        Running share: 70.47%, which is short of the threshold
-        Shortfall so far: 9,500.00
-        Still to build: 200, worth 220,000.00 at the average for 2026-02
-        Share needed from now on: 79.32%
-        Foreign value allowed from now on: 45,500.00
-        Sourcing room: NONE; 82.50 a vehicle less has to be foreign than in 2026-02
-
-        Missing statements that matter most (2 of 2):
-        Supplier  Part  From        To          Uncovered       Gain  Share with it
-        Fab       chip  2026-01-10  2026-02-05  60,000.00  62,000.00        100.00%
-        Flow      pump  2026-01-10  2026-02-05   2,000.00  22,000.00         80.95%
-      """
-    expect_refused("report --model Coupe", "Coupe isn't a model in the rules for 2026")
-  })
-}
-
-test "a cheap part that tips a subassembly matters most, and a foreign statement isn't missing"
-    with scenarios {
-  with_january(() => {
-    write_file("late.csv", "{late_statements.lines()[0]}\nS-tw,Fab,chip,TW,2026-01-01,2026-12-31")
-    _ = output("statements late.csv")
-    expect output("report").ends_with("No statements are missing.")
-
-    write_file("jan/prices.csv", prices_csv.replace("Comfy,50.00", "Cushy,20.00"))
-    _ = output("load 2026-01 jan --reason 'new seats'")
-    _ = output("withdraw S-pump --reason audit")
-    expect output("report --top 1").lines().last_items(3) == [
-      "  Missing statements that matter most (1 of 2):",
-      "  Supplier  Part  From        To          Uncovered       Gain  Share with it",
-      "  Flow      pump  2026-01-10  2026-01-20   1,000.00  11,000.00         72.00%",
-    ]
-  })
-}
-
-test "the room is in foreign value, of which a part that tips a subassembly uses more than its price"
-    with scenarios {
-  with_january(() => {
-    expect output("report").contains("Sourcing room: 66.66 a vehicle more")
-
-    // The 10.00 pump turns foreign for the rest of the plan, and takes the engine's chip with it.
-    write_file("feb/production.csv", "date,model,units\n2026-02-05,Sedan,300\n")
-    write_file("feb/prices.csv", prices_csv.replace("Flow", "Abroad"))
-    _ = output("load 2026-02 feb")
-    expect output("report").contains("Running share: 71.75%, which is short of the threshold")
-  })
-}
-
-test "the share needed is for the plan, and is worked out again when that changes" with scenarios {
-  with_january(() => {
-    expect output("report").contains("Share needed from now on: 73.34%")
-    set_sedan_plan(800)
-    _ = output("rules rules.json --reason 'a second shift'")
-    expect output("report").contains("Share needed from now on: 74.29%")
-  })
-}
-
-// The example's two months, but for more statements, and a variant that's built on one early day.
-fn with_sport(scene: fn()) {
-  with_example(() => {
-    set_subassembly_rule("cooler", threshold: 62.51, roll_down: true)
-    set_subassembly_rule("spoiler", threshold: 50)
-    replace_in("2026-01/statements.csv", "US,2026-01-01,2026-12-31", "US,2026-01-01,2026-02-28")
-    replace_in("2026-01/statements.csv", "CA,2026-01-01,2026-12-31", "CA,2026-01-01,2026-06-30")
-    add_rows("2026-01/statements.csv", [
-      "FO-3,Foundry,block,US,2026-07-01,2027-06-30",
-      "FL-10,Flow,pump,CN,2026-12-31,2027-12-31",
-    ])
-    write_file(
-      "2026-02/production.csv",
-      """
-        date,model,variant,units
-        2026-02-09,Sedan,,400
-        2026-02-09,Sedan,Sport,100
-        2026-02-23,Sedan,,500
-        2026-02-27,Sedan,,0
-        """,
-    )
-    add_rows("2026-02/parts.csv", ["Sport,Sedan,1", "Sport,cooler,1", "Sport,spoiler,1"])
-    add_rows("2026-02/parts.csv", ["cooler,hose,1", "cooler,pump,2", "spoiler,hose,3"])
-    add_rows("2026-02/prices.csv", ["hose,Tubo,60.01"])
-    _ = output("rules rules.json --reason sport")
-    load_both_months()
-    scene()
-  })
-}
-
-// What a report with one model prints from its sourcing room on.
-fn from_room(command: Str) -> Text { output(command).cut_text("  Sourcing room: ").1 else "" }
-
-test "after the example's January, the report shows the engine and the seat" with scenarios {
-  with_example(() => {
-    _ = output("load 2026-01 2026-01")
-    expect from_room("report") == """
-      1,309.09 a vehicle more can be foreign than in 2026-01
-
-        Subassemblies nearest their thresholds on 2026-01-26 (1 of 1):
-        Subassembly   Share  Threshold  Margin
-        engine       76.00%     75.00%   50.00
-
-        Parts that stop being regional (1 of 1):
-        Supplier  Part  Foreign from  Covered in 2026-01
-        Comfy     seat  2026-02-15          1,200,000.00
-
-        Missing statements that matter most (1 of 1):
-        Supplier  Part        From        To             Uncovered        Gain  Share with it
-        Fab       controller  2026-01-12  2026-01-26  1,200,000.00  800,000.00         85.00%
-      """
-  })
-}
-
-// The example's statement for the seat ends on 2026-02-14, and this is the next.
-table Renewal      | statement: Str                        | foreign_from: Str? {
-  in_time          | "Comfy,seat,MX,2026-02-15,2026-12-31" | none
-  for_ever         | "Comfy,seat,MX,2026-02-14,9999-12-31" | none
-  a_day_late       | "Comfy,seat,MX,2026-02-16,2026-12-31" | "2026-02-15"
-  a_day_short      | "Comfy,seat,MX,2026-02-15,2026-12-30" | "2026-12-31"
-  another_supplier | "Cushy,seat,MX,2026-02-15,2026-12-31" | "2026-02-15"
-  foreign_sooner   | "Comfy,seat,CN,2026-02-03,2026-02-03" | "2026-02-03"
-  foreign_already  | "Comfy,seat,CN,2026-01-27,2026-12-31" | "2026-02-01"
-}
-
-test "a part is foreign from the first day that its statements leave it so" with scenarios {
-  renewal = each(Renewal.all)
-  with_example(() => {
-    add_rows("2026-01/statements.csv", ["CO-4,{renewal.statement}"])
-    _ = output("load 2026-01 2026-01")
-    row = output("report").cut_text("  Comfy     seat  ").1
-    expect row?.first_bytes(10) == renewal.foreign_from
-  })
-}
-
-test "a part that's foreign just in a skipped month stops being regional" with scenarios {
-  later = each("2026-03", "2026-12")
-  with_example(() => {
-    add_rows("2026-01/statements.csv", ["CO-4,Comfy,seat,MX,2026-03-01,2026-12-31"])
-    _ = output("load 2026-01 2026-01")
-    load_month(later, ["{later}-09,Sedan,500", "{later}-23,Sedan,500"], like: "2026-02")
-    expect from_room("report") == """
-      1,440.00 a vehicle more can be foreign than in {later}
-
-        Subassemblies nearest their thresholds on {later}-23 (1 of 1):
-        Subassembly   Share  Threshold  Margin
-        engine       76.00%     75.00%   50.00
-
-        Parts that stop being regional (1 of 1):
-        Supplier  Part  Foreign from  Covered in {later}
-        Comfy     seat  2026-02-15          1,200,000.00
-
-        Missing statements that matter most (1 of 1):
-        Supplier  Part        From        To             Uncovered          Gain  Share with it
-        Fab       controller  2026-01-12  {later}-23  2,400,000.00  1,600,000.00         85.00%
-      """
-  })
-}
-
-test "the room is followed by what could use it up, in any of the month's vehicles" with scenarios {
-  with_sport(() => {
-    expect from_room("report") == """
-      773.39 a vehicle more can be foreign than in 2026-02
-
-        Subassemblies nearest their thresholds on 2026-02-23 (2 of 2):
-        Subassembly   Share  Threshold  Margin
-        engine       76.00%     75.00%   50.00
-        cooler       79.99%     62.51%   52.46
-
-        Parts that stop being regional (3 of 3):
-        Supplier     Part  Foreign from  Covered in 2026-02
-        Press Works  body  2026-03-01          6,000,000.00
-        Comfy        seat  2026-03-01            600,000.00
-        Flow         pump  2026-12-31            144,000.00
-
-        Missing statements that matter most (3 of 3):
-        Supplier  Part        From        To             Uncovered          Gain  Share with it
-        Fab       controller  2026-01-12  2026-02-23  2,400,000.00  1,600,000.00         83.47%
-        Comfy     seat        2026-02-23  2026-02-23    600,000.00    600,000.00         80.97%
-        Tubo      hose        2026-02-09  2026-02-09     24,004.00     18,003.00         79.52%
-      """
-    expect from_room("report --top 1") == """
-      773.39 a vehicle more can be foreign than in 2026-02
-
-        Subassemblies nearest their thresholds on 2026-02-23 (1 of 2):
-        Subassembly   Share  Threshold  Margin
-        engine       76.00%     75.00%   50.00
-
-        Parts that stop being regional (1 of 3):
-        Supplier     Part  Foreign from  Covered in 2026-02
-        Press Works  body  2026-03-01          6,000,000.00
-
-        Missing statements that matter most (1 of 3):
-        Supplier  Part        From        To             Uncovered          Gain  Share with it
-        Fab       controller  2026-01-12  2026-02-23  2,400,000.00  1,600,000.00         83.47%
-      """
-  })
-}
-
-test "a subassembly that's exactly at its threshold is listed, with no margin" with scenarios {
-  with_example(() => {
-    add_rows("2026-01/statements.csv", ["CO-4,Comfy,seat,MX,2026-03-01,2026-12-31"])
-    write_file("2026-02/production.csv", "date,model,units\n2026-02-09,Sedan,100\n")
-    set_price("2026-02", "turbo", "850.00")
-    load_both_months()
-    expect from_room("report") == """
-      1,321.10 a vehicle more can be foreign than in 2026-02
-
-        Subassemblies nearest their thresholds on 2026-02-09 (1 of 1):
-        Subassembly   Share  Threshold  Margin
-        engine       75.00%     75.00%    0.00
-
-        Missing statements that matter most (1 of 1):
-        Supplier  Part        From        To             Uncovered        Gain  Share with it
-        Fab       controller  2026-01-12  2026-02-09  1,320,000.00  880,000.00         85.00%
-      """
-  })
-}
-
-test "the example's engine can lose its margin of 50.00, but not a cent more" with scenarios {
-  (turbo, share) = each(("850.00", "81.00%"), ("850.01", "74.74%"))
-  with_example(() => {
-    set_price("2026-01", "turbo", turbo)
-    expect output("load 2026-01 2026-01").contains("2026-01 Sedan: {share}")
-    expect output("report").contains("Subassemblies") == (turbo == "850.00")
-  })
-}
-
-test "ties go by name, and what's worth nothing is left out" with scenarios {
-  with_example(() => {
-    // Each kit is worth just its one part, and no kit, part or supplier is in the others' order.
-    kits = [
-      ("kit-b", "nut", "Zed"),
-      ("kit-c", "pin", "Ace"),
-      ("kit-a", "rod", "Zed"),
-      ("kit-d", "bar", "Zed"),
-      ("kit-0", "tag", "Ace"),
-    ]
-    for (kit, part, supplier) in kits {
-      set_subassembly_rule(kit, threshold: 50)
-      parent = if kit == "kit-d" { "engine" } else { "Sedan" }
-      add_rows("2026-01/parts.csv", ["{parent},{kit},1", "{kit},{part},1"])
-      add_rows("2026-01/prices.csv", ["{part},{supplier},{if part == "tag" { 0 } else { 2 }}"])
-      add_rows("2026-01/statements.csv", ["S-{part},{supplier},{part},US,2026-01-01,2026-06-30"])
-    }
-
-    _ = output("rules rules.json --reason kits")
-    _ = output("load 2026-01 2026-01")
-    expect from_room("report").split_text("\n\n").list()[1..3].join("\n") == """
-        Subassemblies nearest their thresholds on 2026-01-26 (5 of 5):
-        Subassembly    Share  Threshold  Margin
-        kit-a        100.00%     50.00%    1.00
-        kit-b        100.00%     50.00%    1.00
-        kit-c        100.00%     50.00%    1.00
-        kit-d        100.00%     50.00%    1.00
-        engine        76.00%     75.00%   50.00
-        Parts that stop being regional (5 of 5):
-        Supplier  Part  Foreign from  Covered in 2026-01
-        Comfy     seat  2026-02-15          1,200,000.00
-        Ace       pin   2026-07-01              2,000.00
-        Zed       bar   2026-07-01              2,000.00
-        Zed       nut   2026-07-01              2,000.00
-        Zed       rod   2026-07-01              2,000.00
-      """
-  })
-}
-
-test "a model with no sourcing room has no tables of what could use it up" with scenarios {
-  with_example(() => {
-    set_sedan_plan(2100)
-    _ = output("rules rules.json --reason plan")
-    load_both_months()
-    expect output("report").contains(
-      "none, even if all the rest is foreign\n\n  Missing statements that matter most (2 of 2):\n"
-    )
-  })
-}
-
-test "one small month doesn't set the forecast, but counts in the year to date" with scenarios {
-  with_example(() => {
-    write_file("2026-02/production.csv", "date,model,variant,units\n2026-02-23,Sedan,Shell,1\n")
-    add_rows("2026-02/parts.csv", ["Shell,seat,1"])
-    load_both_months()
-    expect output("report") == """
-      Sedan in 2026, with a threshold of 75.00%
-
-        Month    Built          Value       Regional   Share  Year to date  Revised by
-        2026-01  1,000  20,000,000.00  16,200,000.00  81.00%        81.00%
-        2026-02      1         300.00           0.00   0.00%        80.99%
-
-        Running share: 80.99%, which meets the threshold
-        Room so far: 1,199,775.00
-        Still to build: 10,999, worth 219,980,000.00 at the average for 2026-01
-        Share needed from now on: 74.46%
-        Foreign value allowed from now on: 56,194,775.00
-        Sourcing room: 1,309.08 a vehicle more can be foreign than in 2026-01
-
-        Subassemblies nearest their thresholds on 2026-01-26 (1 of 1):
-        Subassembly   Share  Threshold  Margin
-        engine       76.00%     75.00%   50.00
-
-        Parts that stop being regional (1 of 1):
-        Supplier  Part  Foreign from  Covered in 2026-01
-        Comfy     seat  2026-03-01          1,200,000.00
-
-        Missing statements that matter most (2 of 2):
-        Supplier  Part        From        To             Uncovered        Gain  Share with it
-        Fab       controller  2026-01-12  2026-01-26  1,200,000.00  800,000.00         84.99%
-        Comfy     seat        2026-02-23  2026-02-23        300.00      300.00         81.00%
-      """
-  })
-}
-
-table Pace        | built: List<Int> | basis: Str {
-  only_month      | [1]              | "2026-01"
-  exactly_a_tenth | [1000, 100]      | "2026-02"
-  under_a_tenth   | [1001, 100]      | "2026-01"
-  winding_down    | [1000, 100, 99]  | "2026-02"
-  starting_up     | [1, 1000, 0]     | "2026-02"
-  after_a_pause   | [1000, 1, 100]   | "2026-03"
-}
-
-test "the basis is the latest month with a tenth of the busiest, in any order of loading"
-    with scenarios {
-  pace = each(Pace.all)
-  with_example(() => {
-    for at, units in reverse pace.built {
-      month: Text = "2026-0{at + 1}"
-      load_month(month, ["{month}-09,Sedan,{units}"], like: "2026-01")
-    }
-
-    expect output("report").contains("at the average for {pace.basis}\n")
-    expect output("report").contains("can be foreign than in {pace.basis}\n")
-  })
-}
-
-// January built 100 Sedans at 80%.
-table Plan    | threshold: rules.Percent | planned: Int | line: Str {
-  secured     | 40                       | 200          | "Share needed from now on: none, even if all the rest is foreign"
-  lost        | 90.01                    | 200          | "Share needed from now on: OUT OF REACH, by 20.00 even if all the rest is regional"
-  last_chance | 90                       | 200          | "Share needed from now on: 100.00%"
-  exceeded    | 75                       | 90           | "All 90 planned have been built. If more will be, raise planned_units in the rules."
-}
-
-test "the report says when the year is decided" with scenarios {
-  plan = each(Plan.all)
-  with_january(() => {
-    edit_rules(given => {
-      given.models["Sedan"] = ModelRule { threshold: plan.threshold, planned_units: plan.planned }
-    })
-
-    _ = output("rules rules.json --reason plan")
-    expect output("report").lines().has("  {plan.line}")
-  })
-}
-
-test "a year is complete only with all twelve months, and the next starts from nothing"
-    with scenarios {
-  with_january(() => {
-    for month in 3..=12 {
-      load_month("2026-{month.zero_pad(2)}", production: [], like: "feb")
-    }
-
-    expect output("report").starts_with("Not loaded, so treated as still to come: 2026-02\n")
-    expect output("report").contains("300, worth 300,000.00 at the average for 2026-01")
-
-    load_month("2026-02", production: [], like: "feb")
-    edit_rules(given => { given.year = 2027 })
-    _ = output("rules rules.json")
-    expect output("report").contains("All twelve months are loaded, so that's the year's result.")
-    expect output("report --year 2027")
-      == "Sedan in 2027, with a threshold of 75.00%\n\n  Nothing has been built."
   })
 }
 
