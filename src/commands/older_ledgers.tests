@@ -1,7 +1,9 @@
 // Ledgers that earlier versions of the program wrote.
 import server/scenarios { CommandResult, run_command, write_file }
 import ../main { with_example, with_files }
-import ./steps { add_model_to_rules, add_rows, file_text, output, set_subassembly_rule }
+import ./steps {
+  add_model_to_rules, add_rows, expect_refused, file_text, output, set_subassembly_rule, unchanged,
+}
 
 // A ledger with each kind of entry that there was before `end`, and what the program then printed.
 const old_ledger = embed "../../test/old_ledger/"
@@ -9,6 +11,16 @@ const old_ledger = embed "../../test/old_ledger/"
 // A ledger from when these were accepted, and what the program then printed. January's gearbox
 // contains itself, February's LX is both a Sedan and a Truck, and CO-3 is ended after its `to`.
 const ledger_with_mistakes = embed "../../test/ledger_with_mistakes/"
+
+// The example after a withdrawal, late statements, a correction, an end and revised rules.
+const ledger_with_every_entry = embed "../../test/ledger_with_every_entry/"
+
+fn with_every_entry_on_file(scene: fn()) {
+  with_example(() => {
+    for (name, contents) in ledger_with_every_entry { write_file(name, contents) }
+    scene()
+  })
+}
 
 fn with_mistakes_on_file(scene: fn()) {
   with_example(() => {
@@ -74,5 +86,31 @@ test "a ledger with mistakes that used to be accepted can be corrected, a month 
     }
 
     expect output("report").contains("Running share: 79.50%")
+  })
+}
+
+test "a ledger with every kind of entry gives the same answers" with scenarios {
+  command = each("history", "report")
+  with_every_entry_on_file(() => {
+    expect run_command(command)
+      == CommandResult { exit_code: 0, stdout: file_text("{command}.txt") }
+  })
+}
+
+test "a ledger with every kind of entry isn't changed by its first files" with scenarios {
+  with_every_entry_on_file(() => {
+    before = file_text("ledger.json")
+    add_rows("2026-01/statements.csv", [
+      "FL-10,Flow,pump,US,2026-01-20,2026-12-31",
+      "CO-4,Comfy,seat,MX,2026-02-15,2026-12-31",
+      "PW-2,Press Works,body,US,2026-02-01,2027-01-31",
+    ])
+    expect output("statements 2026-01/statements.csv")
+      == "{unchanged}\nWarning: these statements stay withdrawn: FL-9"
+    expect file_text("ledger.json") == before
+    expect_refused(
+      "load 2026-02 2026-02",
+      "2026-02 was reported from other files; to correct it, give a --reason",
+    )
   })
 }

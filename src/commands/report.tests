@@ -1,6 +1,6 @@
 // The report: where each model stands, its basis month, and its missing statements.
 import server/scenarios { write_file }
-import ../main { late_statements, load_both_months, with_example, with_january }
+import ../main { late_statements, load_both_months, with_both_months, with_example, with_january }
 import ../rules { ModelRule }
 import ../samples { prices_csv }
 import ./steps {
@@ -190,5 +190,108 @@ test "a year is complete only with all twelve months, and the next starts from n
     expect output("report").contains("All twelve months are loaded, so that's the year's result.")
     expect output("report --year 2027")
       == "Sedan in 2027, with a threshold of 75.00%\n\n  Nothing has been built."
+  })
+}
+
+test "each model has a section of its own, whatever is left of its year" with scenarios {
+  with_example(() => {
+    edit_rules(given => {
+      given.models["Coupe"] = ModelRule { threshold: 90.51, planned_units: 200 }
+      given.models["Sedan"] = ModelRule { threshold: 75, planned_units: 1000 }
+      given.models["Truck"] = ModelRule { threshold: 75, planned_units: 50 }
+      given.models["Wagon"] = ModelRule { threshold: 40, planned_units: 200 }
+    })
+
+    add_rows("2026-01/production.csv", ["2026-01-12,Coupe,100", "2026-01-12,Wagon,100"])
+    add_rows("2026-01/parts.csv", ["Coupe,Sedan,1", "Wagon,Sedan,1"])
+    _ = output("rules rules.json --reason models")
+    _ = output("load 2026-01 2026-01")
+    expect output("report --top 1") == """
+      Coupe in 2026, with a threshold of 90.51%
+
+        Month    Built         Value      Regional   Share  Year to date  Revised by
+        2026-01    100  2,000,000.00  1,620,000.00  81.00%        81.00%
+
+        Running share: 81.00%, which is short of the threshold
+        Shortfall so far: 190,200.00
+        Still to build: 100, worth 2,000,000.00 at the average for 2026-01
+        Share needed from now on: OUT OF REACH, by 400.00 even if all the rest is regional
+
+        Missing statements that matter most (1 of 1):
+        Supplier  Part        From        To           Uncovered       Gain  Share with it
+        Fab       controller  2026-01-12  2026-01-12  120,000.00  80,000.00         85.00%
+
+      Sedan in 2026, with a threshold of 75.00%
+
+        Month    Built          Value       Regional   Share  Year to date  Revised by
+        2026-01  1,000  20,000,000.00  16,200,000.00  81.00%        81.00%
+
+        Running share: 81.00%, which meets the threshold
+        Room so far: 1,200,000.00
+        All 1,000 planned have been built. If more will be, raise planned_units in the rules.
+
+        Missing statements that matter most (1 of 1):
+        Supplier  Part        From        To             Uncovered        Gain  Share with it
+        Fab       controller  2026-01-12  2026-01-26  1,200,000.00  800,000.00         85.00%
+
+      Truck in 2026, with a threshold of 75.00%
+
+        Month    Built  Value  Regional  Share  Year to date  Revised by
+        2026-01      0   0.00      0.00      -             -
+
+        Nothing has been built.
+
+      Wagon in 2026, with a threshold of 40.00%
+
+        Month    Built         Value      Regional   Share  Year to date  Revised by
+        2026-01    100  2,000,000.00  1,620,000.00  81.00%        81.00%
+
+        Running share: 81.00%, which meets the threshold
+        Room so far: 820,000.00
+        Still to build: 100, worth 2,000,000.00 at the average for 2026-01
+        Share needed from now on: none, even if all the rest is foreign
+
+        Missing statements that matter most (1 of 1):
+        Supplier  Part        From        To           Uncovered       Gain  Share with it
+        Fab       controller  2026-01-12  2026-01-12  120,000.00  80,000.00         85.00%
+      """
+  })
+}
+
+test "a complete year is reported with its result, though the next has rules" with scenarios {
+  with_both_months(() => {
+    edit_rules(given => { given.year = 2027 })
+    _ = output("rules rules.json")
+    for number in 3..=12 {
+      month: Text = "2026-{number.zero_pad(2)}"
+      load_month(month, ["{month}-09,Sedan,500", "{month}-23,Sedan,500"], like: "2026-02")
+    }
+
+    expect output("report") == """
+      Sedan in 2026, with a threshold of 75.00%
+
+        Month    Built          Value       Regional   Share  Year to date  Revised by
+        2026-01  1,000  20,000,000.00  16,200,000.00  81.00%        81.00%
+        2026-02  1,000  20,000,000.00  15,600,000.00  78.00%        79.50%
+        2026-03  1,000  20,000,000.00  15,000,000.00  75.00%        78.00%
+        2026-04  1,000  20,000,000.00  15,000,000.00  75.00%        77.25%
+        2026-05  1,000  20,000,000.00  15,000,000.00  75.00%        76.80%
+        2026-06  1,000  20,000,000.00  15,000,000.00  75.00%        76.50%
+        2026-07  1,000  20,000,000.00  15,000,000.00  75.00%        76.28%
+        2026-08  1,000  20,000,000.00  15,000,000.00  75.00%        76.12%
+        2026-09  1,000  20,000,000.00  15,000,000.00  75.00%        76.00%
+        2026-10  1,000  20,000,000.00  15,000,000.00  75.00%        75.90%
+        2026-11  1,000  20,000,000.00  15,000,000.00  75.00%        75.81%
+        2026-12  1,000  20,000,000.00  15,000,000.00  75.00%        75.75%
+
+        Running share: 75.75%, which meets the threshold
+        Room so far: 1,800,000.00
+        All twelve months are loaded, so that's the year's result.
+
+        Missing statements that matter most (2 of 2):
+        Supplier  Part        From        To              Uncovered           Gain  Share with it
+        Comfy     seat        2026-02-23  2026-12-23  12,600,000.00  12,600,000.00         81.00%
+        Fab       controller  2026-01-12  2026-12-23  14,400,000.00   9,600,000.00         79.75%
+      """
   })
 }
