@@ -6,7 +6,7 @@ import ./content { Cents, Units }
 import ./month { Build, Month }
 import ./pool
 import ./statements { Cover, Register, Statement }
-import ./what_if { Saving, WhatIf, undo }
+import ./retrace { Saving, Retracer, undo }
 
 // What a new statement says of one bought part. `item` is that part's position in the bill.
 data Filed { item: Size, statement: Statement, is_inside: Bool }
@@ -27,20 +27,20 @@ pub fn by_model(
   foreign_by_day = month.origins(after).map(origins => month.foreign_values(origins))
   var causes = List<List<Text>>()
   for model in models {
-    var trial = Trial.new(month, model, covers_by_day, foreign_by_day, all_suspects)
+    var search = Search.new(month, model, covers_by_day, foreign_by_day, all_suspects)
 
     // A statement may matter only because of another that's then left out, so this goes round until
     // none can be. Going backward keeps the first of two that say the same thing.
     loop {
-      count = trial.named.size
+      count = search.named.size
       for suspect in reverse all_suspects {
-        if trial.named.has(suspect.id) { trial.leave_out_if_idle(suspect) }
+        if search.named.has(suspect.id) { search.leave_out_if_idle(suspect) }
       }
 
-      if trial.named.size == count { break }
+      if search.named.size == count { break }
     }
 
-    causes.push(trial.named.keys().sorted())
+    causes.push(search.named.keys().sorted())
   }
 
   causes
@@ -80,7 +80,7 @@ fn covers_in(month: Month, register: Register) -> List<List<Cover>> {
 }
 
 // A day on which one model was built. Each list has an entry for each item.
-data TrialDay {
+data SearchDay {
   date: Date,
   pooled: List<Int>,     // how many of it are in the day's pool
   holders: List<Units>,  // how many of the day's vehicles have it, at any depth
@@ -88,8 +88,9 @@ data TrialDay {
   foreign: List<Cents>,
 }
 
-// One model's month, as it would be if just the `named` statements had been added.
-type Trial { named: Set<Text>, days: List<TrialDay>, what_if: WhatIf }
+// The search for one model's causes. It has the model's month as it would be if just the `named`
+// statements had been added.
+type Search { named: Set<Text>, days: List<SearchDay>, retracer: Retracer }
 
 // What it takes to put a statement back for one part on one day. `cover` is what the part had.
 data Turn { day: Size, item: Size, cover: Cover, savings: List<Saving> }
@@ -101,14 +102,14 @@ data Effect { regional: Int = 0, short: Map<Int, Int> = Map() }
 fn Effect.is_nothing(self) -> Bool { @regional == 0 and @short.all((_, units) => units == 0) }
 
 // It starts with all of the statements that name a part of the model.
-fn Trial.new(
+fn Search.new(
   month: Month,
   model: Str,
   covers_by_day: [List<Cover>],
   foreign_by_day: [List<Cents>],
   suspects: [Suspect],
-) -> Trial {
-  var days = List<TrialDay>(), pools = List<List<Component>>()
+) -> Search {
+  var days = List<SearchDay>(), pools = List<List<Component>>()
   for index, day in month.days {
     builds = day.builds.filter(build => build.model == model)
     if builds.is_empty() { continue }
@@ -117,7 +118,7 @@ fn Trial.new(
     var pooled = List.filled(month.bom.items.size, 0)
     for each in its_pool { pooled[each.item] = each.quantity }
     pools.push(its_pool)
-    days.push(TrialDay {
+    days.push(SearchDay {
       date: day.date,
       pooled,
       holders: holders_among(builds, month),
@@ -133,7 +134,7 @@ fn Trial.new(
     }
   }
 
-  Trial { named, days, what_if: WhatIf.new(month.bom, pool.members(pools, month.bom)) }
+  Search { named, days, retracer: Retracer.new(month.bom, pool.members(pools, month.bom)) }
 }
 
 fn holders_among(builds: [Build], month: Month) -> List<Units> {
@@ -146,7 +147,7 @@ fn holders_among(builds: [Build], month: Month) -> List<Units> {
 }
 
 // Takes the statement away, and puts it back if that changed the model's figures.
-fn Trial.leave_out_if_idle(edit self, suspect: Suspect) {
+fn Search.leave_out_if_idle(edit self, suspect: Suspect) {
   var effect = Effect {}, turns = List<Turn>()
   for index in 0..@days.size {
     for part in suspect.parts {
@@ -155,7 +156,7 @@ fn Trial.leave_out_if_idle(edit self, suspect: Suspect) {
       cover = day.covers[part.item]
       day.covers[part.item] = cover.without(part.is_inside)
       is_regional = day.covers[part.item].origin() == :regional
-      savings = @what_if.turn(edit day.foreign, part.item, is_regional)
+      savings = @retracer.turn(edit day.foreign, part.item, is_regional)
       @add_effect(edit effect, @days[index], savings)
       turns.push(Turn { day: index, item: part.item, cover, savings })
     }
@@ -175,11 +176,11 @@ fn Trial.leave_out_if_idle(edit self, suspect: Suspect) {
 }
 
 // `day` already has the savings.
-fn Trial.add_effect(self, edit effect: Effect, day: TrialDay, savings: [Saving]) {
+fn Search.add_effect(self, edit effect: Effect, day: SearchDay, savings: [Saving]) {
   for saving in savings {
     effect.regional += day.pooled[saving.item] * saving.passed_on
 
-    item = @what_if.bom.items[saving.item]
+    item = @retracer.bom.items[saving.item]
     foreign = day.foreign[saving.item]
     fell_short = Int(item.is_short(foreign)) - Int(item.is_short(foreign + saving.cents))
     if fell_short != 0 {

@@ -6,7 +6,7 @@ import ./bom { Bom, Component, Quantity }
 import ./month { Build, Day, Month, foreign_in }
 import ./pool
 import ./statements { Origin, Register, Statement }
-import ./what_if { Saving, WhatIf, saved_outside }
+import ./retrace { Saving, Retracer, saved_outside }
 
 part gaps_rules
 
@@ -162,17 +162,17 @@ fn gains_by_item(bom: Bom, is_wanted: [Bool], origins: [Origin?]) -> List<List<G
   }
 
   is_regional = origins.map(origin => origin == :regional)
-  var what_if = WhatIf.new(bom, is_wanted), foreign = bom.foreign_values(is_regional)
+  var retracer = Retracer.new(bom, is_wanted), foreign = bom.foreign_values(is_regional)
   var gains = List.filled(origins.size, List<Gain>())
   for part, origin in origins {
-    invariant identical(what_if.bom, bom), bom.is_tracing(is_regional, foreign)
+    invariant identical(retracer.bom, bom), bom.is_tracing(is_regional, foreign)
     invariant every item in 0..gains.size, each: Int {
       gained(gains[item], each)
         == if is_wanted[item] and each < part { gain_in(bom, origins, item, each) } else { 0 }
     }
 
     if origin != :unstated { continue }
-    add_savings(edit gains, part, what_if.savings(edit foreign, is_regional, part), is_wanted)
+    add_savings(edit gains, part, retracer.savings(edit foreign, is_regional, part), is_wanted)
   }
 
   gains

@@ -1,5 +1,5 @@
-// What a what-if's claims mean, and the lemmas that prove them.
-part of what_if
+// What a retracer's claims mean, and the lemmas that prove them.
+part of retrace
 
 pub spec fn saved(savings: [Saving], item: Int) -> Int {
   savings.sum(saving => if saving.item == item { saving.cents } else { 0 })

@@ -1,15 +1,16 @@
-// What would change if one bought part turned regional or foreign. It's followed only into the
-// items that hold it, and no higher than those that are wanted, so this can be asked of every part.
+// Traces a bill's foreign values again when one bought part turns regional or foreign. The change
+// is followed only into the items that hold the part, and no higher than those that are wanted, so
+// it can be done for every part.
 import ./bom { Bom, Component, counted_as_foreign, follows_its_parts }
 import ./content { Cents }
 
-part what_if_rules
+part retrace_rules
 
 // The foreign value inside one of an item fell by `cents`, and what it passes on to whatever holds
 // it fell by `passed_on`. They're negative if those rose.
 pub data Saving { item: Size, cents: Int, passed_on: Int }
 
-pub type WhatIf {
+pub type Retracer {
   pub readonly bom: read Bom,
   // The items that are wanted, and all that's in them.
   pub readonly is_followed: List<Bool>,
@@ -26,7 +27,7 @@ pub type WhatIf {
       == if @is_followed[user] { uses(parts_of(@bom, user), part) } else { 0 }
   }
 
-pub fn WhatIf.new(bom: Bom, is_wanted: [Bool]) -> WhatIf {
+pub fn Retracer.new(bom: Bom, is_wanted: [Bool]) -> Retracer {
   require is_wanted.size == bom.items.size
   claim identical(result.bom, bom)
   claim every at, wanted in is_wanted {
@@ -46,7 +47,7 @@ pub fn WhatIf.new(bom: Bom, is_wanted: [Bool]) -> WhatIf {
     }
   }
 
-  WhatIf { bom, is_followed, users, pending: List.filled(bom.items.size, 0) }
+  Retracer { bom, is_followed, users, pending: List.filled(bom.items.size, 0) }
 }
 
 // Marks these items, and all that's in them.
@@ -86,7 +87,7 @@ fn add_user(edit users: [List<Component>], user: Size, components: [Component]) 
 
 // For the items that are followed, `foreign` is what `bom.foreign_values` gives as things stand.
 // This changes it to what that would give with the part turned.
-pub fn WhatIf.turn(
+pub fn Retracer.turn(
   edit self,
   edit foreign: [Cents],
   part: Size,
@@ -166,7 +167,7 @@ fn pass_on(cents: Int, users: [Component], edit pending: [Int], edit due: Heap<S
 }
 
 // What each item that's followed would save if the part were regional. `foreign` is left as it was.
-pub fn WhatIf.savings(
+pub fn Retracer.savings(
   edit self,
   edit foreign: [Cents],
   is_regional: [Bool],

@@ -8,14 +8,14 @@ test "turning a part gives what tracing the whole bill again does" (seed: u32) {
   bom = Month.new(loaded, generate.random_rules(edit rng, loaded.month.year)).bom
   wants_all = rng.below(2) == 0
   is_wanted = bom.items.map(_ => wants_all or rng.below(3) == 0)
-  var is_regional = List.filled(bom.items.size, false), what_if = WhatIf.new(bom, is_wanted)
+  var is_regional = List.filled(bom.items.size, false), retracer = Retracer.new(bom, is_wanted)
   var foreign = bom.foreign_values(is_regional)
   for _ in 0..4 * bom.items.size {  // The bill is empty if nothing was built.
     part = rng.below(bom.items.size)
     if bom.items[part].source is not :bought(_) { continue }
     before = copy foreign
     is_regional[part] = rng.below(2) == 0
-    savings = what_if.turn(edit foreign, part, is_regional[part])
+    savings = retracer.turn(edit foreign, part, is_regional[part])
     traced = bom.foreign_values(is_regional)
     for at, item in bom.items {
       if not is_wanted[at] { continue }
