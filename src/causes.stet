@@ -9,7 +9,7 @@ import ./statements { Cover, Register, Statement }
 import ./retrace { Saving, Retracer, undo }
 
 // What a new statement says of one bought part. `item` is that part's position in the bill.
-data Filed { item: Size, statement: Statement, is_inside: Bool }
+data Filed { item: Size, statement: Statement, is_in_region: Bool }
 
 // A new statement that names some of the month's parts. It's mixed if it puts some of them inside
 // the region and others outside, and only then can its effects cancel out.
@@ -54,14 +54,14 @@ fn suspects_in(month: Month, before: Register, after: Register) -> List<Suspect>
     earlier = Set.of(before.standing(supplier, item.name).map(each => Text(each.id)))
     for statement in after.standing(supplier, item.name) {
       if earlier.has(statement.id) { continue }
-      is_inside = month.region.has(statement.country)
-      parts_by_id.get_or_insert(statement.id, []).push(Filed { item: at, statement, is_inside })
+      is_in_region = month.region.has(statement.country)
+      parts_by_id.get_or_insert(statement.id, []).push(Filed { item: at, statement, is_in_region })
     }
   }
 
   parts_by_id.keys().sorted().map(id => {
     parts = parts_by_id[id]
-    Suspect { id, parts, is_mixed: parts.any(part => part.is_inside != parts[0].is_inside) }
+    Suspect { id, parts, is_mixed: parts.any(part => part.is_in_region != parts[0].is_in_region) }
   })
 }
 
@@ -154,7 +154,7 @@ fn Search.leave_out_if_idle(edit self, suspect: Suspect) {
       if not part.statement.is_in_force(@days[index].date) { continue }
       edit day = @days[index]
       cover = day.covers[part.item]
-      day.covers[part.item] = cover.without(part.is_inside)
+      day.covers[part.item] = cover.without(part.is_in_region)
       is_regional = day.covers[part.item].origin() == :regional
       savings = @retracer.turn(edit day.foreign, part.item, is_regional)
       @add_effect(edit effect, @days[index], savings)

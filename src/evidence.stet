@@ -3,9 +3,8 @@ import csv
 import time { Date, YearMonth }
 import ./bom { Quantity }
 import ./content { Units }
-import ./input { Label, refusal }
+import ./input { Hundredths, Label, refusal }
 
-pub type Hundredths = Decimal(2)
 pub type Money = Hundredths where 0 <= it <= 1_000_000_000_000_000
 
 // Vehicles built on one day. A variant has its own parts list, and is averaged with its model.

@@ -2,7 +2,7 @@
 import random { Rng }
 import time { Date, YearMonth }
 import ./evidence { Evidence, PartUse, Price, Production }
-import ./input { Label }
+import ./input { Hundredths, Label }
 import ./model { bought, made, models }
 import ./options { Option, Row }
 import ./rules { ModelRule, Rules, SubassemblyRule }
@@ -31,14 +31,14 @@ fn pick(edit rng: Rng, names: [Text]) -> Text { names[rng.below(names.size)] }
 pub fn random_rules(edit rng: Rng, year: Int) -> Rules {
   var subassemblies = Map<Label, SubassemblyRule>(), model_rules = Map<Label, ModelRule>()
   for name in made {
-    threshold = rules.Hundredths(25 * rng.below(5))
+    threshold = Hundredths(25 * rng.below(5))
     if rng.below(3) > 0 {
       subassemblies[name] = SubassemblyRule { threshold, roll_down: rng.below(2) == 0 }
     }
   }
 
   for name in models {
-    threshold = rules.Hundredths.units(rng.below(10_001))
+    threshold = Hundredths.units(rng.below(10_001))
     model_rules[name] = ModelRule { threshold, planned_units: rng.below([30, 500][rng.below(2)]) }
   }
 
@@ -56,7 +56,7 @@ pub fn random_month(edit rng: Rng, when: YearMonth) -> Evidence {
     month.prices.push(Price {
       part,
       supplier: pick(edit rng, ["P", "P", "P", "Q"]),
-      price: evidence.Hundredths.units(cents),
+      price: Hundredths.units(cents),
     })
   }
 
@@ -73,11 +73,7 @@ pub fn random_month(edit rng: Rng, when: YearMonth) -> Evidence {
 
     if rng.below(2) == 0 {
       cents += rng.below(4)
-      month.prices.push(Price {
-        part: parent,
-        supplier: none,
-        price: evidence.Hundredths.units(cents),
-      })
+      month.prices.push(Price { part: parent, supplier: none, price: Hundredths.units(cents) })
     }
 
     values[parent] = cents
@@ -170,9 +166,7 @@ pub fn random_rows(edit rng: Rng, parts: [Text], dates: [Date]) -> List<Row> {
 
     var row = Row { option, part, from, country: none, price: none }
     if rng.below(3) > 0 { row.country = pick(edit rng, ["US", "MX", "CN", "CN"]) }
-    if row.country is none or rng.below(2) == 0 {
-      row.price = evidence.Hundredths.units(rng.between(1, 9))
-    }
+    if row.country is none or rng.below(2) == 0 { row.price = Hundredths.units(rng.between(1, 9)) }
 
     rows.push(row)
   }
@@ -186,7 +180,7 @@ pub fn random_options(edit rng: Rng, parts: [Text], dates: [Date]) -> List<Row> 
   while model.unclear_rows(rows) is [unclear, ..] {
     edit row = rows.first_where(each => each == unclear) else panic("it's one of the rows")
     row.country = row.country else "CN"
-    row.price = row.price else evidence.Hundredths.units(rng.between(1, 9))
+    row.price = row.price else Hundredths.units(rng.between(1, 9))
   }
 
   rows

@@ -18,6 +18,9 @@ fn is_printable(text: Str) -> Bool {
   true
 }
 
+// Prices and thresholds are both written with at most two decimal places.
+pub type Hundredths = Decimal(2)
+
 pub type Country = Text
   where it.size == 2 and it.bytes.all(byte => byte is 'A'..='Z'),
     "must be a code of two capitals, such as MX"

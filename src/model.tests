@@ -4,7 +4,7 @@ import time { Date, YearMonth }
 import ./evidence { Evidence, Price }
 import ./figures { Figures }
 import ./gaps { Gap }
-import ./input { Label }
+import ./input { Hundredths, Label }
 import ./options { Row }
 import ./rules { ModelRule, Rules }
 import ./statements { Statement }
@@ -350,7 +350,7 @@ pub fn World.with_option(self, month: Evidence, rows: [Row], date: Date) -> (Wor
         pieces(month, price.part).count(name => name == part)
       }
 
-      price.price = evidence.Hundredths.units(price.price.units + count * more)
+      price.price = Hundredths.units(price.price.units + count * more)
     }
   }
 

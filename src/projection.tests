@@ -4,14 +4,13 @@ import ./evidence { Evidence, Production }
 import ./generate {
   random_month, random_options, random_rules, random_statements, through_file, through_files,
 }
-import ./input { Refusal }
+import ./input { Hundredths, Refusal }
 import ./journal { Journal }
 import ./ledger { Ledger }
 import ./model { World, bought, models }
 import ./options { Row }
 import ./report
 import ./statements { Statement }
-import ./rules
 
 const now = Moment.epoch()
 const year = 2028
@@ -44,7 +43,7 @@ fn random_world(edit rng: Rng) -> World {
     value = built.sum(each => each.value)
     if value == 0 or rng.below(4) == 0 { continue }
     share = built.sum(each => each.regional) * 10_000 / value
-    world.rules[year].models[model].threshold = rules.Hundredths.units(share * 9 / 10)
+    world.rules[year].models[model].threshold = Hundredths.units(share * 9 / 10)
   }
 
   world

@@ -2,9 +2,8 @@
 import json { Json }
 import time
 import ./content { Share, Units }
-import ./input { Country, Label, refusal }
+import ./input { Country, Hundredths, Label, refusal }
 
-pub type Hundredths = Decimal(2)
 pub type Percent = Hundredths where 0 <= it <= 100
 
 pub data ModelRule { threshold: Percent, planned_units: Units }

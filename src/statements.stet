@@ -20,32 +20,32 @@ pub fn parse(file: Str, text: Str) -> List<Statement> { input.rows<Statement>(fi
 // Both `foreign` and `unstated` count as foreign, but only the second is worth chasing.
 pub type Origin = regional | foreign | unstated
 
-// A supplier and a part.
-type Source = (Text, Text)
+// A supplier, and the name of one of its parts.
+type SuppliedPart = (Text, Text)
 
 pub type Register {
-  by_source: Map<Source, Map<Text, Statement>> = Map(),
+  by_part: Map<SuppliedPart, Map<Text, Statement>> = Map(),
   supplier_by_id: Map<Text, Text> = Map(),
   withdrawn: Set<Text> = Set(),
   last_days: Map<Text, Date> = Map(),
 }
   // Each statement is filed under its own supplier, part and id, and so just once.
-  claim every source, filed in @by_source {
+  claim every supplied, filed in @by_part {
     every id, each in filed {
-      each.id == id and each.supplier == source.0 and each.part == source.1
+      each.id == id and each.supplier == supplied.0 and each.part == supplied.1
     }
   }
 
-  claim every _, filed in @by_source {
+  claim every _, filed in @by_part {
     every id, each in filed { @supplier_by_id.get(id) == each.supplier }
   }
 
   claim every id, _ in @supplier_by_id {
-    any each: Statement { each.id == id and is_among(@by_source, each) }
+    any each: Statement { each.id == id and is_among(@by_part, each) }
   }
 
-spec fn is_among(by_source: Map<Source, Map<Text, Statement>>, statement: Statement) -> Bool {
-  by_source.get((statement.supplier, statement.part)) is some(filed)
+spec fn is_among(by_part: Map<SuppliedPart, Map<Text, Statement>>, statement: Statement) -> Bool {
+  by_part.get((statement.supplier, statement.part)) is some(filed)
     and filed.get(statement.id) == statement
 }
 
@@ -58,7 +58,7 @@ pub fn Register.new() -> Register {
 
 // Whether the statement is on file, with the dates that it was loaded with. It may have been
 // withdrawn or ended since.
-pub spec fn Register.holds(self, statement: Statement) -> Bool { is_among(@by_source, statement) }
+pub spec fn Register.holds(self, statement: Statement) -> Bool { is_among(@by_part, statement) }
 
 pub fn Register.has(self, id: Str) -> Bool { @supplier_by_id.has(id) }
 
@@ -68,7 +68,7 @@ pub fn Register.is_withdrawn(self, id: Str) -> Bool { @withdrawn.has(id) }
 pub fn Register.rows_of(self, id: Str) -> List<Statement> {
   claim every each: Statement { result.has(each) == (@holds(each) and each.id == id) }
 
-  @by_source.filter_map((_, filed) => filed.get(id))
+  @by_part.filter_map((_, filed) => filed.get(id))
 }
 
 // The day on which the statement was last said to end, if it's been ended.
@@ -102,8 +102,8 @@ pub fn Register.add(edit self, statement: Statement) -> Bool {
     fail refusal("statement {statement.id} is from both {supplier} and {statement.supplier}")
   }
 
-  source: Source = (statement.supplier, statement.part)
-  if @by_source.get(source) is some(filed) and filed.get(statement.id) is some(on_file) {
+  supplied: SuppliedPart = (statement.supplier, statement.part)
+  if @by_part.get(supplied) is some(filed) and filed.get(statement.id) is some(on_file) {
     if on_file == statement { return false }
     fail refusal(
       "statement {statement.id} says two things of {statement.part}; give the new one its own id"
@@ -111,7 +111,7 @@ pub fn Register.add(edit self, statement: Statement) -> Bool {
   }
 
   @supplier_by_id[statement.id] = statement.supplier
-  @by_source.get_or_insert(source, Map())[statement.id] = statement
+  @by_part.get_or_insert(supplied, Map())[statement.id] = statement
   true
 }
 
@@ -231,7 +231,7 @@ pub fn Register.standing(self, supplier: Str, part: Str) -> List<Statement> {
     if @last_day(each.id) is some(last) { each.to <= last }
   }
 
-  filed = @by_source.get((supplier, part)) else return []
+  filed = @by_part.get((supplier, part)) else return []
   filed.filter_map((_, each) => @as_it_stands(each))
 }
 
@@ -253,30 +253,30 @@ pub fn Statement.is_in_force(self, date: Date) -> Bool { @from <= date <= @to }
 
 // How many of a part's statements that are in force on a day name a country inside the region, and
 // how many name one outside it.
-pub data Cover { inside: Int = 0, outside: Int = 0 }
+pub data Cover { in_region: Int = 0, elsewhere: Int = 0 }
 
 // `standing` are all from a part's supplier, and are as they stand.
 pub fn cover(standing: [Statement], region: [Country], date: Date) -> Cover {
-  claim (result.inside > 0)
+  claim (result.in_region > 0)
     == any each in standing { each.from <= date <= each.to and region.has(each.country) }
-  claim (result.outside > 0) == any each in standing {
+  claim (result.elsewhere > 0) == any each in standing {
     each.from <= date <= each.to and not region.has(each.country)
   }
 
   Cover {
-    inside: standing.count(each => each.is_in_force(date) and region.has(each.country)),
-    outside: standing.count(each => each.is_in_force(date) and not region.has(each.country)),
+    in_region: standing.count(each => each.is_in_force(date) and region.has(each.country)),
+    elsewhere: standing.count(each => each.is_in_force(date) and not region.has(each.country)),
   }
 }
 
-pub fn Cover.without(self, is_inside: Bool) -> Cover {
-  if is_inside {
-    Cover { ..self, inside: @inside - 1 }
+pub fn Cover.without(self, is_in_region: Bool) -> Cover {
+  if is_in_region {
+    Cover { ..self, in_region: @in_region - 1 }
   } else {
-    Cover { ..self, outside: @outside - 1 }
+    Cover { ..self, elsewhere: @elsewhere - 1 }
   }
 }
 
 pub fn Cover.origin(self) -> Origin {
-  if @outside > 0 { :foreign } else if @inside > 0 { :regional } else { :unstated }
+  if @elsewhere > 0 { :foreign } else if @in_region > 0 { :regional } else { :unstated }
 }
