@@ -182,7 +182,7 @@ fn Search.add_effect(self, edit effect: Effect, day: SearchDay, savings: [Saving
 
     item = @retracer.bom.items[saving.item]
     foreign = day.foreign[saving.item]
-    fell_short = Int(item.is_short(foreign)) - Int(item.is_short(foreign + saving.cents))
+    fell_short = Int(item.is_short(foreign)) - Int(item.is_short(foreign + saving.inside))
     if fell_short != 0 {
       effect.short.get_or_insert(saving.item, 0) += day.holders[saving.item] * fell_short
     }

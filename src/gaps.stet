@@ -6,7 +6,7 @@ import ./bom { Bom, Component, Quantity }
 import ./month { Build, Day, Month, foreign_in }
 import ./pool
 import ./statements { Origin, Register, Statement }
-import ./retrace { Saving, Retracer, saved_outside }
+import ./retrace { Saving, Retracer, saved_passed_on }
 
 part gaps_rules
 
@@ -53,21 +53,22 @@ pub fn missing_statements(facts: Facts, year: Int) -> Map<Text, List<Missing>> {
 // For each model, the gap of each item in the month's bill.
 fn gaps_in(month: Month, register: Register) -> Map<Text, List<Gap?>> {
   claim every model: Text, part: Int {
-    gain_for(result, model, part) == gain_over(month.days, month, register, model, part)
+    noted_gain_for_model(result, model, part)
+      == true_gain_over_days(month.days, month, register, model, part)
   }
 
   var by_model = Map<Text, List<Gap?>>()
   for index, origins in month.origins(register) {
     invariant every model: Text, part: Int {
-      gain_for(by_model, model, part)
-        == gain_over(month.days[..index], month, register, model, part)
+      noted_gain_for_model(by_model, model, part)
+        == true_gain_over_days(month.days[..index], month, register, model, part)
     }
 
     day = month.days[index]
     if origins.has(:unstated) { add_day(edit by_model, month, day, origins) }
     prove every model: Text, part: Int {
-      gain_among(day.builds, model, month.bom, origins, part)
-        == gain_on(day, month, register, model, part)
+      true_gain_in_builds(day.builds, model, month.bom, origins, part)
+        == true_gain_on_day(day, month, register, model, part)
     }
   }
 
@@ -76,14 +77,14 @@ fn gaps_in(month: Month, register: Register) -> Map<Text, List<Gap?>> {
 
 fn add_day(edit by_model: Map<Text, List<Gap?>>, month: Month, day: Day, origins: [Origin?]) {
   claim every model: Text, part: Int {
-    gain_for(by_model, model, part)
-      == gain_for(old by_model, model, part)
-        + gain_among(day.builds, model, month.bom, origins, part)
+    noted_gain_for_model(by_model, model, part)
+      == noted_gain_for_model(old by_model, model, part)
+        + true_gain_in_builds(day.builds, model, month.bom, origins, part)
   }
 
   for build in day.builds {
     invariant every model: Text, part: Int {
-      gain_for(by_model, model, part) == gain_for(old by_model, model, part)
+      noted_gain_for_model(by_model, model, part) == noted_gain_for_model(old by_model, model, part)
     }
 
     edit gaps =
@@ -96,10 +97,10 @@ fn add_day(edit by_model: Map<Text, List<Gap?>>, month: Month, day: Day, origins
   gains = gains_by_item(month.bom, pool.members(pools, month.bom), origins)
   for done, model in models {
     invariant every each: Text, part: Int {
-      gain_for(by_model, each, part)
-        == gain_for(old by_model, each, part)
+      noted_gain_for_model(by_model, each, part)
+        == noted_gain_for_model(old by_model, each, part)
           + if models[..done].has(each) {
-            gain_among(day.builds, each, month.bom, origins, part)
+            true_gain_in_builds(day.builds, each, month.bom, origins, part)
           } else {
             0
           }
@@ -107,19 +108,22 @@ fn add_day(edit by_model: Map<Text, List<Gap?>>, month: Month, day: Day, origins
 
     add_pool(edit by_model[model], pools[done], gains)
     prove every part: Int {
-      gains_of(pools[done], gains, part) == gain_among(day.builds, model, month.bom, origins, part)
+      noted_gain_in_pool(pools[done], gains, part)
+        == true_gain_in_builds(day.builds, model, month.bom, origins, part)
     } by {
       gains_add_up(pools[done], gains, month.bom, origins, part)
     }
   }
 
   prove every model: Text, part: Int {
-    models.has(model) or gain_among(day.builds, model, month.bom, origins, part) == 0
+    models.has(model) or true_gain_in_builds(day.builds, model, month.bom, origins, part) == 0
   }
 }
 
 fn add_uncovered(edit gaps: [Gap?], month: Month, date: Date, build: Build, origins: [Origin?]) {
-  claim every at: Int { gain_at(gaps, at) == gain_at(old gaps, at) }
+  claim every at: Int {
+    noted_gain_in_gaps(gaps, at) == noted_gain_in_gaps(old gaps, at)
+  }
 
   for part in month.contents(build) {
     if origins[part.item] != :unstated { continue }
@@ -132,7 +136,8 @@ fn add_uncovered(edit gaps: [Gap?], month: Month, date: Date, build: Build, orig
 
 fn add_pool(edit gaps: [Gap?], pooled: [Component], gains: [List<Gain>]) {
   claim every at: Int {
-    gain_at(gaps, at) == gain_at(old gaps, at) + gains_of(pooled, gains, at)
+    noted_gain_in_gaps(gaps, at)
+      == noted_gain_in_gaps(old gaps, at) + noted_gain_in_pool(pooled, gains, at)
   }
 
   for each in pooled { add_gains(edit gaps, each.quantity, gains[each.item]) }
@@ -140,7 +145,8 @@ fn add_pool(edit gaps: [Gap?], pooled: [Component], gains: [List<Gain>]) {
 
 fn add_gains(edit gaps: [Gap?], quantity: Quantity, gains: [Gain]) {
   claim every at: Int {
-    gain_at(gaps, at) == gain_at(old gaps, at) + quantity * gained(gains, at)
+    noted_gain_in_gaps(gaps, at)
+      == noted_gain_in_gaps(old gaps, at) + quantity * noted_gain_in_item(gains, at)
   }
 
   for gain in gains {
@@ -157,7 +163,7 @@ fn gains_by_item(bom: Bom, is_wanted: [Bool], origins: [Origin?]) -> List<List<G
   claim result.size == origins.size == is_wanted.size
   claim every item in 0..result.size, part: Int {
     if is_wanted[item] {
-      gained(result[item], part) == gain_in(bom, origins, item, part)
+      noted_gain_in_item(result[item], part) == true_gain_in_item(bom, origins, item, part)
     }
   }
 
@@ -167,8 +173,12 @@ fn gains_by_item(bom: Bom, is_wanted: [Bool], origins: [Origin?]) -> List<List<G
   for part, origin in origins {
     invariant identical(retracer.bom, bom), bom.is_tracing(is_regional, foreign)
     invariant every item in 0..gains.size, each: Int {
-      gained(gains[item], each)
-        == if is_wanted[item] and each < part { gain_in(bom, origins, item, each) } else { 0 }
+      noted_gain_in_item(gains[item], each)
+        == if is_wanted[item] and each < part {
+          true_gain_in_item(bom, origins, item, each)
+        } else {
+          0
+        }
     }
 
     if origin != :unstated { continue }
@@ -181,16 +191,20 @@ fn gains_by_item(bom: Bom, is_wanted: [Bool], origins: [Origin?]) -> List<List<G
 fn add_savings(edit gains: [List<Gain>], part: Size, savings: [Saving], is_wanted: [Bool]) {
   require is_wanted.size == gains.size
   claim every item in 0..gains.size, each: Int {
-    gained(gains[item], each)
-      == gained((old gains)[item], each)
-        + if is_wanted[item] and each == part { saved_outside(savings, item) } else { 0 }
+    noted_gain_in_item(gains[item], each)
+      == noted_gain_in_item((old gains)[item], each)
+        + if is_wanted[item] and each == part { saved_passed_on(savings, item) } else { 0 }
   }
 
   for done, saving in savings {
     invariant every item in 0..gains.size, each: Int {
-      gained(gains[item], each)
-        == gained((old gains)[item], each)
-          + if is_wanted[item] and each == part { saved_outside(savings[..done], item) } else { 0 }
+      noted_gain_in_item(gains[item], each)
+        == noted_gain_in_item((old gains)[item], each)
+          + if is_wanted[item] and each == part {
+            saved_passed_on(savings[..done], item)
+          } else {
+            0
+          }
     }
 
     if is_wanted[saving.item] {

@@ -1,4 +1,5 @@
 // What a gain means, and the proof that a statement brings just the gain that's promised for it.
+// Each `true_gain` function defines a gain, and each `noted_gain` one reads the code's result.
 part of gaps
 
 spec fn is_unstated(origins: [Origin?], part: Int) -> Bool {
@@ -8,49 +9,61 @@ spec fn is_unstated(origins: [Origin?], part: Int) -> Bool {
 spec fn regional_in(origins: [Origin?]) -> [Bool] { origins.map(origin => origin == :regional) }
 
 // How much less foreign value one of the item would pass on, if the part had a regional statement.
-spec fn gain_in(bom: Bom, origins: [Origin?], item: Int, part: Int) -> Int {
+spec fn true_gain_in_item(bom: Bom, origins: [Origin?], item: Int, part: Int) -> Int {
   if not is_unstated(origins, part) { return 0 }
   bom.foreign_passed_on(regional_in(origins), item)
     - bom.foreign_passed_on(regional_in(origins).with_item_at(part, true), item)
 }
 
 // How much less there would be in the model's builds.
-spec fn gain_among(builds: [Build], model: Str, bom: Bom, origins: [Origin?], part: Int) -> Int {
+spec fn true_gain_in_builds(
+  builds: [Build],
+  model: Str,
+  bom: Bom,
+  origins: [Origin?],
+  part: Int,
+) -> Int {
   if not is_unstated(origins, part) { return 0 }
   foreign_in(builds, model, bom, regional_in(origins))
     - foreign_in(builds, model, bom, regional_in(origins).with_item_at(part, true))
 }
 
-spec fn gain_on(day: Day, month: Month, register: Register, model: Str, part: Int) -> Int {
+spec fn true_gain_on_day(day: Day, month: Month, register: Register, model: Str, part: Int) -> Int {
   if not month.is_unstated(register, part, day.date) { return 0 }
   is_regional = month.regional_parts(register, day.date)
   foreign_in(day.builds, model, month.bom, is_regional)
     - foreign_in(day.builds, model, month.bom, is_regional.with_item_at(part, true))
 }
 
-spec fn gain_over(days: [Day], month: Month, register: Register, model: Str, part: Int) -> Int {
-  days.sum(day => gain_on(day, month, register, model, part))
+spec fn true_gain_over_days(
+  days: [Day],
+  month: Month,
+  register: Register,
+  model: Str,
+  part: Int,
+) -> Int {
+  days.sum(day => true_gain_on_day(day, month, register, model, part))
 }
 
-// These read the gains that the code has noted. Where it has noted none, that's 0.
-spec fn gained(gains: [Gain], part: Int) -> Int {
+// Where the code has noted no gain, these give 0.
+spec fn noted_gain_in_item(gains: [Gain], part: Int) -> Int {
   gains.sum(gain => if gain.part == part { gain.cents } else { 0 })
 }
 
-spec fn gains_of(pooled: [Component], gains: [List<Gain>], part: Int) -> Int {
+spec fn noted_gain_in_pool(pooled: [Component], gains: [List<Gain>], part: Int) -> Int {
   pooled.sum(each => if each.item < gains.size {
-    each.quantity * gained(gains[each.item], part)
+    each.quantity * noted_gain_in_item(gains[each.item], part)
   } else {
     0
   })
 }
 
-spec fn gain_at(gaps: [Gap?], part: Int) -> Int {
+spec fn noted_gain_in_gaps(gaps: [Gap?], part: Int) -> Int {
   if 0 <= part < gaps.size and gaps[part] is some(gap) { gap.gain } else { 0 }
 }
 
-spec fn gain_for(by_model: Map<Text, List<Gap?>>, model: Str, part: Int) -> Int {
-  if by_model.get(model) is some(gaps) { gain_at(gaps, part) } else { 0 }
+spec fn noted_gain_for_model(by_model: Map<Text, List<Gap?>>, model: Str, part: Int) -> Int {
+  if by_model.get(model) is some(gaps) { noted_gain_in_gaps(gaps, part) } else { 0 }
 }
 
 proof fn gains_add_up(
@@ -62,10 +75,11 @@ proof fn gains_add_up(
 ) {
   require every each in pooled {
     each.item < gains.size
-      and gained(gains[each.item], part) == gain_in(bom, origins, each.item, part)
+      and noted_gain_in_item(gains[each.item], part)
+        == true_gain_in_item(bom, origins, each.item, part)
   }
 
-  claim gains_of(pooled, gains, part)
+  claim noted_gain_in_pool(pooled, gains, part)
     == if is_unstated(origins, part) {
       bom.foreign_among(regional_in(origins), pooled)
         - bom.foreign_among(regional_in(origins).with_item_at(part, true), pooled)
@@ -100,7 +114,8 @@ pub proof fn statement_brings_its_gain(
   require every id: Text { after.is_withdrawn(id) == before.is_withdrawn(id) }
   require every id: Text { after.last_day(id) == before.last_day(id) }
   claim month.totals(after, model).foreign
-    == month.totals(before, model).foreign - gain_over(month.days, month, before, model, part)
+    == month.totals(before, model).foreign
+      - true_gain_over_days(month.days, month, before, model, part)
 
   prove every day in month.days {
     month.regional_parts(after, day.date)

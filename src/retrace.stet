@@ -6,9 +6,9 @@ import ./content { Cents }
 
 part retrace_rules
 
-// The foreign value inside one of an item fell by `cents`, and what it passes on to whatever holds
-// it fell by `passed_on`. They're negative if those rose.
-pub data Saving { item: Size, cents: Int, passed_on: Int }
+// How far an item's foreign value fell: what's `inside` one of it, and what it has `passed_on` to
+// whatever holds it. They're negative if those rose.
+pub data Saving { item: Size, inside: Int, passed_on: Int }
 
 pub type Retracer {
   pub readonly bom: read Bom,
@@ -96,9 +96,9 @@ pub fn Retracer.turn(
   require part < foreign.size == @bom.items.size, @bom.items[part].source is :bought(_)
   spec turned = if is_regional { 0 } else { (old @bom).items[part].value }
   claim identical(@bom, old @bom), @is_followed == old @is_followed
-  claim every at in 0..foreign.size { foreign[at] == (old foreign)[at] - saved(result, at) }
+  claim every at in 0..foreign.size { foreign[at] == (old foreign)[at] - saved_inside(result, at) }
   claim every at in 0..foreign.size {
-    counted(@bom, foreign, at) == counted(@bom, old foreign, at) - saved_outside(result, at)
+    counted(@bom, foreign, at) == counted(@bom, old foreign, at) - saved_passed_on(result, at)
   }
 
   claim if follows_from_parts(@bom, @is_followed, old foreign) {
@@ -129,11 +129,11 @@ pub fn Retracer.turn(
     }
 
     at = due.pop(is_earlier) else panic("something is due")
-    cents = replace(edit @pending[at], 0)
+    inside = replace(edit @pending[at], 0)
     item = @bom.items[at]
-    passed_on = item.passed_on(foreign[at]) - item.passed_on(foreign[at] - cents)
+    passed_on = item.passed_on(foreign[at]) - item.passed_on(foreign[at] - inside)
     spec before = foreign
-    foreign[at] -= cents
+    foreign[at] -= inside
     prove every each in 0..foreign.size {
       from_parts(@bom, @is_followed, foreign, each)
         == from_parts(@bom, @is_followed, before, each) - uses(@users[at], each) * passed_on
@@ -141,7 +141,7 @@ pub fn Retracer.turn(
       one_part_changes(@bom, parts_of(@bom, each), before, foreign, at)
     }
 
-    savings.push(Saving { item: at, cents, passed_on })
+    savings.push(Saving { item: at, inside, passed_on })
     if passed_on != 0 { pass_on(passed_on, @users[at], edit @pending, edit due) }
   }
 
@@ -178,7 +178,7 @@ pub fn Retracer.savings(
   claim identical(@bom, old @bom), @is_followed == old @is_followed, foreign == old foreign
   claim every at in 0..foreign.size {
     if @is_followed[at] {
-      saved_outside(result, at)
+      saved_passed_on(result, at)
         == @bom.foreign_passed_on(is_regional, at) - @bom.foreign_passed_on(with_part, at)
     }
   }
@@ -197,9 +197,9 @@ pub fn Retracer.savings(
 
 // Takes back the savings of the latest turn.
 pub fn undo(edit foreign: [Cents], savings: [Saving]) {
-  claim every at in 0..foreign.size { foreign[at] == (old foreign)[at] + saved(savings, at) }
+  claim every at in 0..foreign.size { foreign[at] == (old foreign)[at] + saved_inside(savings, at) }
 
-  for saving in savings { foreign[saving.item] += saving.cents }
+  for saving in savings { foreign[saving.item] += saving.inside }
 }
 
 fn is_earlier(a: Size, b: Size) -> Bool { a < b }

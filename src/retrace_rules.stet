@@ -1,11 +1,11 @@
 // What a retracer's claims mean, and the lemmas that prove them.
 part of retrace
 
-pub spec fn saved(savings: [Saving], item: Int) -> Int {
-  savings.sum(saving => if saving.item == item { saving.cents } else { 0 })
+pub spec fn saved_inside(savings: [Saving], item: Int) -> Int {
+  savings.sum(saving => if saving.item == item { saving.inside } else { 0 })
 }
 
-pub spec fn saved_outside(savings: [Saving], item: Int) -> Int {
+pub spec fn saved_passed_on(savings: [Saving], item: Int) -> Int {
   savings.sum(saving => if saving.item == item { saving.passed_on } else { 0 })
 }
 
