@@ -263,17 +263,46 @@ spec fn Bom.lists(self, parent: Int, part: Int) -> Bool {
     and any each in components { each.item == part }
 }
 
-// For each item, whether it's in any of these vehicles at any depth, even if it's worth nothing.
-pub fn Bom.inside(self, vehicles: [Size]) -> List<Bool> {
-  var is_vehicle = List.filled(@items.size, false), is_inside = List.filled(@items.size, false)
-  for vehicle in vehicles { is_vehicle[vehicle] = true }
+pub spec fn parts_of(bom: Bom, at: Int) -> [Component] {
+  if bom.items.get(at)?.source is some(:made(components, _)) { components } else { [] }
+}
+
+// Whatever is marked has all of its parts marked too.
+pub spec fn has_all_parts(bom: Bom, is_marked: [Bool]) -> Bool {
+  is_marked.size == bom.items.size and every at, marked in is_marked {
+    if marked {
+      every part in parts_of(bom, at) { is_marked.get(part.item) == true }
+    }
+  }
+}
+
+// For each item, whether it's one of these wholes or is in one at any depth. Free parts count too.
+pub fn Bom.wholes_and_all_parts(self, is_whole: [Bool]) -> List<Bool> {
+  require is_whole.size == @items.size
+  claim has_all_parts(self, result)
+  claim every at, marked in is_whole {
+    if marked { result[at] }
+  }
+
+  var is_marked = copy is_whole
   for at, item in reverse @items {
-    if (is_vehicle[at] or is_inside[at]) and item.source is :made(components, _) {
-      for part in components { is_inside[part.item] = true }
+    if is_marked[at] and item.source is :made(components, _) {
+      for part in components { is_marked[part.item] = true }
     }
   }
 
-  is_inside
+  is_marked
+}
+
+// The same without the wholes themselves, unless one is a part of another.
+pub fn Bom.all_parts_of(self, wholes: [Size]) -> List<Bool> {
+  var is_direct_part = List.filled(@items.size, false)
+  for whole in wholes {
+    :made(components, _) = @items[whole].source else continue
+    for part in components { is_direct_part[part.item] = true }
+  }
+
+  @wholes_and_all_parts(is_direct_part)
 }
 
 // `found` has just the items that are in the vehicle and are worth something.

@@ -43,3 +43,13 @@ test "a value that's too large to count is refused" {
 test "a vehicle's contents add up a part's uses at every depth" {
   expect car(none).contents(3).map(part => (part.item, part.quantity)) == [(2, 1), (1, 1), (0, 4)]
 }
+
+test "all of a whole's parts include the free ones, and another whole that's in it" {
+  var bom = car(none)
+  bom.add_bought("tag", "Ace", 0)
+  bom.add_made("kit", none, [Component { item: 4, quantity: 1 }], none)
+  expect bom.all_parts_of([2, 5]) == [true, true, false, false, true, false]
+  expect bom.all_parts_of([2, 3]) == [true, true, true, false, false, false]
+  expect bom.wholes_and_all_parts([false, false, false, false, false, true])
+    == [false, false, false, false, true, true]
+}

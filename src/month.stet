@@ -88,6 +88,18 @@ fn add_build(edit days: List<Day>, date: Date, take build: Build) {
   days[days.size - 1].builds.push(build)
 }
 
+// The positions in the bill of the model's vehicles that were built, each once.
+pub fn Month.vehicles_of(self, model: Str) -> List<Size> {
+  var vehicles = Set<Size>()
+  for day in @days {
+    for build in day.builds {
+      if build.model == model { vehicles.add(build.vehicle) }
+    }
+  }
+
+  vehicles.keys()
+}
+
 pub fn Month.contents(self, build: Build) -> [Component] {
   claim @bom.are_contents(result, build.vehicle)
 

@@ -79,7 +79,7 @@ fn from_month(
       }
 
     usual = runs[0].contents[at]
-    is_inside = month.bom.inside(fleets[at].keys())
+    is_inside = month.bom.all_parts_of(fleets[at].keys())
     outcomes = runs[1..].map(run => Outcome {
       option: run.option,
       end: plan.year_end(run.contents[at]),
@@ -265,7 +265,7 @@ pub fn check_parts(facts: Facts, standings: [Standing], tried: [Option]) {
 
   for basis, its_models in models {
     month = facts.month(basis)
-    is_inside = month.bom.inside(its_models.flat_map(model => fleet_of(model, month).keys()))
+    is_inside = month.bom.all_parts_of(its_models.flat_map(model => month.vehicles_of(model)))
     for at, item in month.bom.items {
       if is_inside[at] and item.source is :bought(_) { bought.add(item.name) }
     }

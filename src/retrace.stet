@@ -1,7 +1,7 @@
 // Traces a bill's foreign values again when one bought part turns regional or foreign. The change
 // is followed only into the items that hold the part, and no higher than those that are wanted, so
 // it can be done for every part.
-import ./bom { Bom, Component, counted_as_foreign, follows_its_parts }
+import ./bom { Bom, Component, counted_as_foreign, follows_its_parts, has_all_parts, parts_of }
 import ./content { Cents }
 
 part retrace_rules
@@ -34,7 +34,7 @@ pub fn Retracer.new(bom: Bom, is_wanted: [Bool]) -> Retracer {
     if wanted { result.is_followed[at] }
   }
 
-  is_followed = with_parts(bom, is_wanted)
+  is_followed = bom.wholes_and_all_parts(is_wanted)
   var users = List.filled(bom.items.size, List<Component>())
   for at, item in bom.items {
     invariant every part in 0..users.size, user in 0..users.size {
@@ -48,24 +48,6 @@ pub fn Retracer.new(bom: Bom, is_wanted: [Bool]) -> Retracer {
   }
 
   Retracer { bom, is_followed, users, pending: List.filled(bom.items.size, 0) }
-}
-
-// Marks these items, and all that's in them.
-fn with_parts(bom: Bom, is_wanted: [Bool]) -> List<Bool> {
-  require is_wanted.size == bom.items.size
-  claim has_all_parts(bom, result)
-  claim every at, wanted in is_wanted {
-    if wanted { result[at] }
-  }
-
-  var is_marked = copy is_wanted
-  for at, item in reverse bom.items {
-    if is_marked[at] and item.source is :made(components, _) {
-      for part in components { is_marked[part.item] = true }
-    }
-  }
-
-  is_marked
 }
 
 fn add_user(edit users: [List<Component>], user: Size, components: [Component]) {

@@ -14,19 +14,6 @@ spec fn uses(list: [Component], item: Int) -> Int {
   list.sum(each => if each.item == item { each.quantity } else { 0 })
 }
 
-spec fn parts_of(bom: Bom, at: Int) -> [Component] {
-  if bom.items.get(at)?.source is some(:made(components, _)) { components } else { [] }
-}
-
-// Whatever is marked has all of its parts marked too.
-spec fn has_all_parts(bom: Bom, is_marked: [Bool]) -> Bool {
-  is_marked.size == bom.items.size and every at, marked in is_marked {
-    if marked {
-      every part in parts_of(bom, at) { is_marked.get(part.item) == true }
-    }
-  }
-}
-
 // The foreign value that an item's direct parts pass on to it, if it's followed.
 spec fn from_parts(bom: Bom, is_followed: [Bool], foreign: [Cents], at: Int) -> Int {
   if is_followed.get(at) == true { passed_on_by(bom, parts_of(bom, at), foreign) } else { 0 }

@@ -76,7 +76,7 @@ fn add_risks(edit by_name: Map<Text, Risks>, models: [Text], month: Month, facts
 }
 
 // The model's subassemblies that meet their thresholds when these parts are regional, nearest
-// first.
+// first. One that's worth nothing has nothing to lose, so it's left out.
 fn margins(model: Str, month: Month, is_regional: [Bool]) -> List<Margin> {
   claim every margin in result {
     any at in 0..month.bom.items.size { is_margin_of(margin, month.bom, at, is_regional) }
@@ -84,14 +84,14 @@ fn margins(model: Str, month: Month, is_regional: [Bool]) -> List<Margin> {
 
   foreign = month.bom.foreign_values(is_regional)
   var found = List<Margin>()
-  for at, is_used in used_by(model, month) {
+  for at, is_inside in month.bom.all_parts_of(month.vehicles_of(model)) {
     item = month.bom.items[at]
     :made(_, some(rule)) = item.source else continue
     content = Content { value: item.value, regional: item.value - foreign[at] }
-    if not is_used or not content.meets(rule.threshold) { continue }
+    if not is_inside or item.value == 0 or not content.meets(rule.threshold) { continue }
     found.push(Margin {
       subassembly: item.name,
-      share: content.share() else panic("a vehicle's contents are all worth something"),
+      share: content.share() else panic("what's worth something has a share"),
       threshold: rule.threshold,
       cents: content.room(rule.threshold),
     })
@@ -99,19 +99,6 @@ fn margins(model: Str, month: Month, is_regional: [Bool]) -> List<Margin> {
 
   found.sort_by(each => (each.cents, each.subassembly[..]))
   found
-}
-
-// For each item, whether it's in any of the model's vehicles.
-fn used_by(model: Str, month: Month) -> List<Bool> {
-  var is_used = List.filled(month.bom.items.size, false)
-  for day in month.days {
-    for build in day.builds {
-      if build.model != model { continue }
-      for part in month.contents(build) { is_used[part.item] = true }
-    }
-  }
-
-  is_used
 }
 
 // For each bought part, the first day to come on which it isn't regional.
