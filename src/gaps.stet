@@ -5,7 +5,7 @@ import ./ledger { Facts }
 import ./bom { Bom, Component, Quantity }
 import ./month { Build, Day, Month, foreign_in }
 import ./pool
-import ./statements { Origin, Register, Statement }
+import ./statements { Origin, Register, Statement, which_are_regional }
 import ./retrace { Saving, Retracer, saved_passed_on }
 
 part gaps_rules
@@ -167,7 +167,7 @@ fn gains_by_item(bom: Bom, is_wanted: [Bool], origins: [Origin?]) -> List<List<G
     }
   }
 
-  is_regional = origins.map(origin => origin == :regional)
+  is_regional = which_are_regional(origins)
   var retracer = Retracer.new(bom, is_wanted), foreign = bom.foreign_values(is_regional)
   var gains = List.filled(origins.size, List<Gain>())
   for part, origin in origins {

@@ -7,7 +7,7 @@ import ./evidence { Evidence, Production }
 import ./figures { Figures }
 import ./input { Country, refusal }
 import ./rules { Rules }
-import ./statements { Origin, Register, Statement }
+import ./statements { Origin, Register, Statement, which_are_regional }
 
 // `vehicle` is a position in the bill.
 pub data Build { model: Text, vehicle: Size, units: Units }
@@ -176,7 +176,7 @@ fn set_column(edit by_day: [List<Origin?>], at: Size, origins: [Origin]) {
 
 // The foreign value inside each item, on a day with these origins.
 pub fn Month.foreign_values(self, origins: [Origin?]) -> List<Cents> {
-  @bom.foreign_values(origins.map(origin => origin == :regional))
+  @bom.foreign_values(which_are_regional(origins))
 }
 
 // What a model's figures add up to, in numbers of any size.
@@ -264,7 +264,7 @@ pub fn Month.figures(self, register: Register) -> Map<Text, Figures> {
       )
     }
 
-    @add_day(edit by_model, @days[index].builds, origins.map(origin => origin == :regional))
+    @add_day(edit by_model, @days[index].builds, which_are_regional(origins))
   }
 
   by_model

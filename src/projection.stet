@@ -6,7 +6,7 @@ import ./ledger { Facts }
 import ./month { Build, Day, Month }
 import ./options { Option }
 import ./standing { Standing, total }
-import ./statements { Register }
+import ./statements { Register, which_are_regional }
 import ./trial { Baseline, Exactly, Trial, Worth, is_worth, terms_of, worth_on }
 import ./year_end { Plan, YearEnd }
 
@@ -171,7 +171,7 @@ fn work_out(
   trials = tried.map(option => Trial.new(month.bom, month.region, option))
   var runs = tried.map(option => Run { option: option.name, contents: fleets.map(_ => []) })
   for index, origins in month.origins_on(register, dates) {
-    day = Baseline.new(month.bom, dates[index], origins.map(origin => origin == :regional))
+    day = Baseline.new(month.bom, dates[index], which_are_regional(origins))
     for at, trial in trials {
       invariant runs.size == tried.size,
         every each, run in runs {

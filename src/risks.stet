@@ -4,7 +4,7 @@ import ./bom { Bom, Item }
 import ./content { Cents, Content, Share, reaches }
 import ./ledger { Facts }
 import ./month { Build, Day, Month }
-import ./statements { Origin, Register }
+import ./statements { Origin, Register, which_are_regional }
 
 part risks_rules
 
@@ -66,7 +66,7 @@ fn add_risks(edit by_name: Map<Text, Risks>, models: [Text], month: Month, facts
     found = Risks {
       basis: month.month,
       last_built: month.days[last].date,
-      margins: margins(model, month, origins[last].map(origin => origin == :regional)),
+      margins: margins(model, month, which_are_regional(origins[last])),
       lapses: lapses(month, covered, foreign_from),
     }
 

@@ -20,6 +20,11 @@ pub fn parse(file: Str, text: Str) -> List<Statement> { input.rows<Statement>(fi
 // Both `foreign` and `unstated` count as foreign, but only the second is worth chasing.
 pub type Origin = regional | foreign | unstated
 
+// For each item of a bill, whether its origin is regional. One that's made has no origin.
+pub fn which_are_regional(origins: [Origin?]) -> List<Bool> {
+  origins.map(origin => origin == :regional)
+}
+
 // A supplier, and the name of one of its parts.
 type SuppliedPart = (Text, Text)
 
