@@ -26,29 +26,57 @@ pub spec fn reaches(regional: Int, value: Int, threshold: Int) -> Bool {
 pub fn Content.meets(self, threshold: Share) -> Bool {
   claim result == reaches(@regional, @value, threshold)
 
-  i128(@regional) * whole >= i128(@value) * threshold
+  @widened().meets(threshold)
 }
 
-// The regional share, rounded down, for showing. Something with no value has no share.
+// Something with no value has no share.
 pub fn Content.share(self) -> Share? {
   claim (result is none) == (@value == 0)
-
-  // The share that's shown reaches a threshold just when the exact totals do.
   claim if result is some(shown) {
     every threshold: Share {
       (shown >= threshold) == reaches(@regional, @value, threshold)
     }
   }
 
-  if @value == 0 { return none }
-  Int(i128(@regional) * whole / @value)
+  if @value == 0 { none } else { @widened().share() }
 }
 
-// The most cents that could turn foreign with the threshold still met. If it's negative, that many
-// have to turn regional.
 pub fn Content.room(self, threshold: Share) -> Int {
   claim reaches(@regional - result, @value, threshold)
   claim not reaches(@regional - result - 1, @value, threshold)
 
-  @regional - Int((i128(@value) * threshold + whole - 1) / whole)
+  Int(@widened().room(threshold))
+}
+
+fn Content.widened(self) -> WideContent { WideContent { value: @value, regional: @regional } }
+
+// The same as a Content, for a forecast, which can be worth far more. All of the arithmetic for
+// testing a threshold is in its methods.
+pub data WideContent { value: i128, regional: i128 } where 0 <= regional <= value
+
+pub fn WideContent.meets(self, threshold: Share) -> Bool {
+  claim result == reaches(@regional, @value, threshold)
+
+  @regional * whole >= @value * threshold
+}
+
+// The regional share, rounded down, for showing.
+pub fn WideContent.share(self) -> Share {
+  require @value > 0
+
+  // The share that's shown reaches a threshold just when the exact totals do.
+  claim every threshold: Share {
+    (result >= threshold) == reaches(@regional, @value, threshold)
+  }
+
+  Int(@regional * whole / @value)
+}
+
+// The most cents that could turn foreign with the threshold still met. If it's negative, that many
+// have to turn regional.
+pub fn WideContent.room(self, threshold: Share) -> i128 {
+  claim reaches(@regional - result, @value, threshold)
+  claim not reaches(@regional - result - 1, @value, threshold)
+
+  @regional - (@value * threshold + whole - 1) / whole
 }

@@ -1,5 +1,5 @@
 // What the rest of the year has to achieve for a model to make its threshold.
-import ./content { Cents, Content, Share, Units, max_cents, max_units, reaches, whole }
+import ./content { Cents, Content, Share, Units, WideContent, max_cents, max_units, reaches, whole }
 
 // The value of the vehicles that are still to be built.
 pub type Forecast = i128 where 0 <= it <= i128(max_cents) * max_units
@@ -49,8 +49,7 @@ pub fn foreign_allowed(so_far: Content, to_come: Forecast, threshold: Share) -> 
   claim reaches(so_far.regional + to_come - result, value, threshold)
   claim not reaches(so_far.regional + to_come - result - 1, value, threshold)
 
-  required = ((to_come + so_far.value) * threshold + whole - 1) / whole
-  to_come + so_far.regional - required
+  WideContent { value: to_come + so_far.value, regional: to_come + so_far.regional }.room(threshold)
 }
 
 // How many more cents of each of `units` vehicles can be foreign than in a month that built `built`

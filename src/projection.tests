@@ -1,5 +1,6 @@
 // Compares projections with the slow model, and with years that are then built and loaded.
 import random { Rng }
+import ./content { WideContent }
 import ./evidence { Evidence, Production }
 import ./generate {
   random_month, random_options, random_rules, random_statements, through_file, through_files,
@@ -156,5 +157,5 @@ test "a year that's built just as projected ends with the option's figures" (see
   }
 
   end = total(Standing.new(ledger, year, "Car").months)
-  expect found.end == YearEnd { value: end.value, regional: end.regional }
+  expect found.end == WideContent { value: end.value, regional: end.regional }
 }

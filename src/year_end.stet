@@ -1,12 +1,11 @@
 // Where a model's year ends, given what its vehicles would be worth on each day to come.
-import ./content { Content, Share, Units, reaches, whole }
+import ./content { Content, Share, Units, WideContent, reaches }
 
 // `basis_units` is how many vehicles the basis month built.
 pub data Plan { so_far: Content, threshold: Share, to_build: Units, basis_units: Units }
   where so_far.value > 0, basis_units > 0
 
-// A plan can be worth far more than a Content holds, so these totals are wider.
-pub data YearEnd { value: i128, regional: i128 } where 0 <= regional <= value, value > 0
+pub type YearEnd = WideContent where it.value > 0
 
 // `days` has the content of all of the basis month's vehicles, as if built on each day to come.
 pub fn Plan.year_end(self, days: [Content]) -> YearEnd {
@@ -14,7 +13,7 @@ pub fn Plan.year_end(self, days: [Content]) -> YearEnd {
   claim @ends_at(result, days)
 
   vehicles = i128(@basis_units) * days.size
-  YearEnd {
+  WideContent {
     value: @so_far.value + days.sum(day => i128(day.value)) * @to_build / vehicles,
     regional: @so_far.regional + days.sum(day => i128(day.regional)) * @to_build / vehicles,
   }
@@ -37,29 +36,6 @@ pub fn Plan.earliest_start(self, as_things_stand: [Content], with_option: [Conte
   }
 
   none
-}
-
-pub fn YearEnd.meets(self, threshold: Share) -> Bool {
-  claim result == reaches(@regional, @value, threshold)
-
-  @regional * whole >= @value * threshold
-}
-
-// It's rounded down, for showing.
-pub fn YearEnd.share(self) -> Share {
-  claim every threshold: Share {
-    (result >= threshold) == reaches(@regional, @value, threshold)
-  }
-
-  Int(@regional * whole / @value)
-}
-
-// The most cents that could turn foreign with the threshold still met. A shortfall is negative.
-pub fn YearEnd.room(self, threshold: Share) -> i128 {
-  claim reaches(@regional - result, @value, threshold)
-  claim not reaches(@regional - result - 1, @value, threshold)
-
-  @regional - (@value * threshold + whole - 1) / whole
 }
 
 // The year to date, and the average vehicle times those still to build, rounded down once.

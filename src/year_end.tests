@@ -1,4 +1,4 @@
-import ./content { max_cents, max_units }
+import ./content { max_cents, max_units, whole }
 
 const plan = Plan {
   so_far: Content { value: 100, regional: 75 },
@@ -9,7 +9,7 @@ const plan = Plan {
 
 test "the totals are rounded down once, and not for each day or vehicle" {
   days = [Content { value: 5, regional: 5 }, Content { value: 6, regional: 0 }]
-  expect plan.year_end(days) == YearEnd { value: 119, regional: 83 }
+  expect plan.year_end(days) == WideContent { value: 119, regional: 83 }
 }
 
 test "an option starts on the first day that meets the threshold, even if a later one doesn't" {
@@ -28,7 +28,7 @@ test "an option starts on the first day that meets the threshold, even if a late
 
 test "share, room and result follow the report's rules" (totals: Content, threshold: Share) {
   if totals.value == 0 { return }
-  end = YearEnd { value: totals.value, regional: totals.regional }
+  end = WideContent { value: totals.value, regional: totals.regional }
   expect end.meets(threshold) == totals.meets(threshold)
   expect end.share() == totals.share()
   expect end.room(threshold) == totals.room(threshold)
