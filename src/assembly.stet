@@ -52,7 +52,7 @@ pub fn assemble(month: Evidence, year_rules: Rules) -> Assembled {
   // No item is in the bill twice, so nor is its parts list.
   claim if succeeds { result.bom.items.all_distinct(item => item.name[..]) }
 
-  lists = month.parts.group_by(row => Text(row.parent))
+  lists = month.parts_lists()
   prices = Map.of(month.prices, row => (Text(row.part), row))
 
   vehicles = month.production.filter(row => row.units > 0).map(row => Text(row.vehicle()))
@@ -93,7 +93,7 @@ pub fn assemble(month: Evidence, year_rules: Rules) -> Assembled {
 pub fn check_parts_lists(month: Evidence) {
   claim if succeeds { evidence.has_no_circle(month.parts) }
 
-  lists = month.parts.group_by(row => Text(row.parent))
+  lists = month.parts_lists()
   _order = parts_first(lists.keys(), lists)
   prove every circle: List<PartUse> {
     if evidence.is_circle(circle) {

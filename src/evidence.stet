@@ -28,6 +28,11 @@ pub data Evidence {
 // The name of the parts list that these vehicles were built from.
 pub fn Production.vehicle(self) -> Str { @variant else @model }
 
+// Each parent's rows, by its name.
+pub fn Evidence.parts_lists(self) -> Map<Text, List<PartUse>> {
+  @parts.group_by(row => Text(row.parent))
+}
+
 // Rows are sorted, so that the same evidence is equal in any order. A repeated row is refused and
 // not added up: an indented export repeats a shared subassembly's list wherever it's used.
 pub fn parse(month: YearMonth, production_csv: Str, parts_csv: Str, prices_csv: Str) -> Evidence {

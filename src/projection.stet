@@ -255,7 +255,7 @@ fn content_of(fleet: Fleet, worth: [Worth?]) -> Content {
 }
 
 // Refuses an option for a part that none of these models buys for its basis month's vehicles.
-pub fn check_parts(facts: Facts, standings: [Standing], tried: [Option]) {
+pub fn check_options(facts: Facts, standings: [Standing], tried: [Option]) {
   if tried.is_empty() { return }
 
   var models = Map<YearMonth, List<Text>>(), bought = Set<Text>()

@@ -41,7 +41,7 @@ pub fn year_to_date(ledger: Ledger, year: Int, only_model: Text?, top: Int) -> T
 // Projects one model, or all that the year's rules name, as things stand and with each option.
 pub fn years_end(ledger: Ledger, year: Int, only_model: Text?, tried: [Option]) -> Text {
   standings = standings_of(ledger, year, only_model)
-  projection.check_parts(ledger.facts, standings_of(ledger, year, none), tried)
+  projection.check_options(ledger.facts, standings_of(ledger, year, none), tried)
   projections = projection.by_model(ledger.facts, standings, tried)
 
   var sections = List<Text>()

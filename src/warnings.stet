@@ -10,7 +10,7 @@ const max_prices_named = 10
 
 // A misspelled parent takes its parts out of the vehicle, and a misspelled rule never applies.
 pub fn about_month(month: Evidence, year_rules: Rules) -> List<Text> {
-  lists = month.parts.group_by(row => Text(row.parent))
+  lists = month.parts_lists()
   used = Set.of(
     month.parts.map(row => Text(row.part)) + month.production.map(row => Text(row.vehicle()))
   )
