@@ -89,21 +89,6 @@ pub fn assemble(month: Evidence, year_rules: Rules) -> Assembled {
   assembled
 }
 
-// Refuses a parts list that contains itself, even if it's in no vehicle.
-pub fn check_parts_lists(month: Evidence) {
-  claim if succeeds { evidence.has_no_circle(month.parts) }
-
-  lists = month.parts_lists()
-  _order = parts_first(lists.keys(), lists)
-  prove every circle: List<PartUse> {
-    if evidence.is_circle(circle) {
-      any row in circle { not month.parts.has(row) }
-    }
-  } by {
-    circle_has_no_place(circle, month.parts, _order, _order.size)
-  }
-}
-
 pub fn Assembled.position(self, name: Str) -> Size {
   claim result < @bom.items.size and @bom.items[result].name == name
 
@@ -162,8 +147,9 @@ fn Assembled.add_made(
   }
 }
 
-// Lists these items and all that's in them, each after its own parts.
-fn parts_first(wholes: [Text], lists: Map<Text, List<PartUse>>) -> List<Text> {
+// Lists these items and all that's in them, each after its own parts. A list that contains
+// itself has no such place, and is refused.
+pub fn parts_first(wholes: [Text], lists: Map<Text, List<PartUse>>) -> List<Text> {
   claim if succeeds { result.all_distinct(name => name[..]) }
   claim if succeeds {
     every name in wholes { result.has(name) }
@@ -242,24 +228,6 @@ spec fn has_use(names: [Text], edges: [(Int, Int)], parent: Int, part: Str) -> B
 proof fn stays_as_listed(before: Bom, after: Bom, at: Int, month: Evidence, year_rules: Rules) {
   require after.has_one_more_than(before), is_as_listed(before.items, at, month, year_rules)
   claim is_as_listed(after.items, at, month, year_rules)
-}
-
-// If each parent comes after its parts, no parent in a circle can be the first of them.
-proof fn circle_has_no_place(circle: [PartUse], rows: [PartUse], order: [Text], count: Int) {
-  require 0 <= count <= order.size
-  require every at, name in order {
-    every row in rows {
-      if row.parent == name { order[..at].has(row.part) }
-    }
-  }
-
-  claim if evidence.is_circle(circle) and every row in circle { rows.has(row) } {
-    every row in circle { not order[..count].has(row.parent) }
-  }
-
-  decreases count
-
-  if count > 0 { circle_has_no_place(circle, rows, order, count - 1) }
 }
 
 proof fn each_node_once(order: [u32]) {

@@ -1,7 +1,8 @@
+import ./intake
 import ./samples { january, parts_csv, prices_csv, production_csv, year_rules }
 
 test "each item is assembled once, and what no vehicle uses is left out" {
-  month = evidence.parse(january, production_csv, parts_csv + "\nspare,unpriced,1", prices_csv)
+  month = intake.parse(january, production_csv, parts_csv + "\nspare,unpriced,1", prices_csv)
   assembled = assemble(month, year_rules())
   expect assembled.bom.items.map(item => item.name).sorted()
     == ["Sedan", "block", "chip", "engine", "pump", "seat"]
@@ -11,8 +12,7 @@ test "each item is assembled once, and what no vehicle uses is left out" {
 test "the order of rows doesn't matter" {
   lines = parts_csv.lines()
   reordered = "{lines[0]}\r\n{lines[1..].reversed().join("\r\n")}"
-  expect evidence.parse(january, production_csv, reordered, prices_csv)
-    == samples.january_evidence()
+  expect intake.parse(january, production_csv, reordered, prices_csv) == samples.january_evidence()
 }
 
 // Each of these replaces some text in the sample's files.
@@ -37,7 +37,7 @@ table Mistake     | was: Str      | now: Str                   | problem: Str {
 fn assemble_with(mistake: Mistake) -> Assembled {
   files =
     [production_csv, parts_csv, prices_csv].map(file => file.replace(mistake.was, mistake.now))
-  assemble(evidence.parse(january, files[0], files[1], files[2]), year_rules())
+  assemble(intake.parse(january, files[0], files[1], files[2]), year_rules())
 }
 
 test "files that can't be counted exactly are refused" {

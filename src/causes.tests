@@ -1,4 +1,5 @@
 import ./evidence { Evidence }
+import ./intake
 import ./samples { statements_csv }
 
 // The sample's January is built on the 10th and the 20th. Its chips have no statement, and its
@@ -52,7 +53,7 @@ test "a statement isn't named if one that's needed anyway covers its days" {
 
 test "a statement whose gain on one day is its loss on another isn't a cause" {
   // The 4 seats in each of 60 Sedans are worth what the 6 mats in each of 40 are.
-  loaded = evidence.parse(
+  loaded = intake.parse(
     samples.january,
     samples.production_csv,
     samples.parts_csv + "\nSedan,mat,6",
@@ -67,7 +68,7 @@ test "a statement whose gain on one day is its loss on another isn't a cause" {
 }
 
 test "tipping a subassembly isn't a cause on a day when nothing that holds it was built" {
-  loaded = evidence.parse(
+  loaded = intake.parse(
     samples.january,
     "date,model,variant,units\n2026-01-10,Sedan,Shell,60\n2026-01-20,Sedan,,40",
     samples.parts_csv + "\nShell,seat,4",

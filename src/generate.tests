@@ -3,6 +3,7 @@ import random { Rng }
 import time { Date, YearMonth }
 import ./evidence { Evidence, PartUse, Price, Production }
 import ./input { Hundredths, Label }
+import ./intake
 import ./model { bought, made, models }
 import ./options { Option, Row }
 import ./rules { ModelRule, Rules, SubassemblyRule }
@@ -100,7 +101,7 @@ pub fn through_files(edit rng: Rng, month: Evidence) -> Frozen<Evidence> {
   parts = month.parts.map(row => "{row.parent},{row.part},{row.quantity}")
   prices = month.prices.map(row => "{row.part},{row.supplier else ""},{row.price}")
   Frozen.of(
-    evidence.parse(
+    intake.parse(
       month.month,
       shuffled(edit rng, "date,model,variant,units", production),
       shuffled(edit rng, "parent,part,quantity", parts),

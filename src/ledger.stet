@@ -1,10 +1,10 @@
 // The changes that an analyst can make. Each goes through `record`, which works out its figures.
 import time { Date, YearMonth }
-import ./assembly
 import ./causes
 import ./evidence { Evidence }
 import ./figures { Figures }
 import ./input { Label, refusal }
+import ./intake
 import ./journal { Entry, Event, Journal, Posting }
 import ./month { Month, other_statements_are_ignored, totals_of }
 import ./rules { Rules }
@@ -168,9 +168,7 @@ pub fn Ledger.load_month(edit self, loaded: Frozen<Evidence>, reason: Label?, no
     else => false
   }
 
-  // These aren't checked when a month is reworked, since an older ledger's months may fail them.
-  loaded.check_variants()
-  assembly.check_parts_lists(loaded)
+  intake.check(loaded)
 
   on_file = @facts.months.get(loaded.month) else return @record(:month_loaded(loaded), now)
   if on_file == loaded { return }
@@ -264,7 +262,7 @@ fn Ledger.record(edit self, take event: Event, now: Moment) {
   proved require if event is :rules_set(rules) { not @facts.rules.has(rules.year) }
   proved require if event is :month_loaded(loaded) { not @facts.months.has(loaded.month) }
   proved require if event is :month_loaded(loaded) | :month_corrected(loaded, _) {
-    evidence.has_no_circle(loaded.parts) and evidence.has_no_shared_variant(loaded.production)
+    intake.has_no_circle(loaded.parts) and intake.has_no_shared_variant(loaded.production)
   }
 
   claim if succeeds { is_applied(old @facts, old event, @facts) } else { identical(self, old self) }

@@ -3,9 +3,9 @@ import cli
 import io
 import system
 import time { Date, YearMonth }
-import ./evidence
 import ./history
 import ./input { Label, Refusal }
+import ./intake
 import ./ledger { Ledger }
 import ./options as sourcing
 import ./report
@@ -116,7 +116,7 @@ fn load(path: Path, month: YearMonth, folder: Path, reason: Label?, now: Moment)
   production = io.read_text("{folder}/production.csv")
   parts = io.read_text("{folder}/parts.csv")
   prices = io.read_text("{folder}/prices.csv")
-  loaded = Frozen.of(evidence.parse(month, production, parts, prices))
+  loaded = Frozen.of(intake.parse(month, production, parts, prices))
   added = statements_in(folder)
 
   // The statements go first, so that the month isn't reported and then revised at once.

@@ -1,5 +1,6 @@
 import ./figures { Status }
 import ./input { Refusal }
+import ./intake
 import ./samples { january, parts_csv, prices_csv, production_csv, statements_csv }
 
 fn sedan(
@@ -10,7 +11,7 @@ fn sedan(
 ) -> Figures {
   var register = Register.new()
   for statement in statements.parse("s.csv", statement_rows) { _ = register.add(statement) }
-  month = Month.new(evidence.parse(january, production, parts, prices), samples.year_rules())
+  month = Month.new(intake.parse(january, production, parts, prices), samples.year_rules())
   month.figures(register).get("Sedan") else panic("Sedans were built")
 }
 

@@ -1,6 +1,7 @@
 // The small carmaker that most tests use.
 import time { YearMonth }
 import ./evidence { Evidence }
+import ./intake
 import ./rules { Rules }
 
 pub const rules_json = `
@@ -45,5 +46,5 @@ pub const production_csv = "date,model,units\n2026-01-10,Sedan,60\n2026-01-20,Se
 pub fn year_rules() -> Rules { rules.parse("rules.json", rules_json) }
 
 pub fn january_evidence() -> Evidence {
-  evidence.parse(january, production_csv, parts_csv, prices_csv)
+  intake.parse(january, production_csv, parts_csv, prices_csv)
 }

@@ -2,6 +2,7 @@ import random
 import time { YearMonth }
 import ./evidence { PartUse, Production }
 import ./generate { random_calendar, random_date, random_month, random_rules, random_statements }
+import ./intake
 import ./model { made, models }
 import ./samples { january, parts_csv, prices_csv }
 
@@ -71,7 +72,7 @@ test "no parts list goes uncounted without a word, unless production explains it
 
 // The warnings for the sample January, with these rows added to its prices and its production.
 fn about_january(prices: [Text], production: [Text] = []) -> List<Text> {
-  month = evidence.parse(
+  month = intake.parse(
     january,
     "date,model,variant,units\n2026-01-10,Sedan,,1\n{production.join("\n")}",
     parts_csv,
