@@ -1,4 +1,8 @@
-// Joins a month's parts lists, prices and rules into a bill of materials.
+// Joins a month's parts lists, prices and rules into a bill of materials, or refuses a month that
+// can't be counted. These checks run each time that a month is worked out, even one from an older
+// ledger, so a stricter one could leave that ledger unusable. Add a new check to intake.stet
+// instead. The only later refusal is of totals that are too large, which Month.figures finds as it
+// adds up.
 import graph { Graph }
 import ./bom { Bom, Component, Item }
 import ./evidence { Evidence, PartUse, Price }
@@ -55,7 +59,12 @@ pub fn assemble(month: Evidence, year_rules: Rules) -> Assembled {
   lists = month.parts_lists()
   prices = Map.of(month.prices, row => (Text(row.part), row))
 
-  vehicles = month.production.filter(row => row.units > 0).map(row => Text(row.vehicle()))
+  built = month.production.filter(row => row.units > 0)
+  if built.first_where(row => not year_rules.models.has(row.model)) is some(row) {
+    fail refusal("{row.model} was built in {month.month}, but isn't a model in the rules")
+  }
+
+  vehicles = built.map(row => Text(row.vehicle()))
   if vehicles.first_where(name => not lists.has(name)) is some(name) {
     fail refusal("parts.csv: {name} was built, but has no parts list")
   }
@@ -84,6 +93,12 @@ pub fn assemble(month: Evidence, year_rules: Rules) -> Assembled {
 
     prove is_as_listed(assembled.bom.items, before.items.size, month, year_rules)
     assembled.positions[name] = assembled.bom.items.size - 1
+  }
+
+  for name in vehicles {
+    if assembled.bom.items[assembled.position(name)].value == 0 {
+      fail refusal("prices.csv: {name} is worth nothing, so it has no share")
+    }
   }
 
   assembled

@@ -21,7 +21,7 @@ table Mistake     | was: Str      | now: Str                   | problem: Str {
   day_twice       | "01-20"       | "01-10"                    | "production.csv: Sedan has two rows for 2026-01-10"
   part_twice      | "engine,pump" | "engine,chip"              | "parts.csv: engine lists chip twice"
   price_twice     | "pump,Flow"   | "chip,Flow"                | "prices.csv: chip has two rows"
-  no_list         | "20,Sedan"    | "20,seat"                  | "parts.csv: seat was built, but has no parts list"
+  no_list         | "\nSedan,"    | "\nSaloon,"                | "parts.csv: Sedan was built, but has no parts list"
   no_price        | "pump,Flow"   | "pomp,Flow"                | "prices.csv: pump has no price and no parts list"
   no_supplier     | "Flow"        | ""                         | "prices.csv: pump has no supplier and no parts list"
   bought_and_made | "engine,,"    | "engine,Acme,"             | "prices.csv: engine has a supplier and a parts list, but is either bought or made"

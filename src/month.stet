@@ -57,20 +57,12 @@ pub fn Month.new(loaded: Evidence, rules: Rules) -> Month {
   }
 
   built = loaded.production.filter(row => row.units > 0)
-  if built.first_where(row => not rules.models.has(row.model)) is some(row) {
-    fail refusal("{row.model} was built in {loaded.month}, but isn't a model in the rules")
-  }
-
   assembled = assembly.assemble(loaded, rules)
   var days = List<Day>(), contents_by_vehicle = Map<Int, List<Component>>()
   for done, row in built {
     invariant are_built(dated(days), built[..done], assembled.bom)
 
     vehicle = assembled.position(row.vehicle())
-    if assembled.bom.items[vehicle].value == 0 {
-      fail refusal("prices.csv: {row.vehicle()} is worth nothing, so it has no share")
-    }
-
     _ = contents_by_vehicle.get_or_insert_by(vehicle, () => assembled.bom.contents(vehicle))
     add_build(edit days, row.date, Build { model: row.model, vehicle, units: row.units })
   }
