@@ -1,21 +1,16 @@
 import ./evidence { Evidence }
 import ./intake
-import ./samples { statements_csv }
+import ./samples { register_of, statement_rows }
 
 // The sample's January is built on the 10th and the 20th. Its chips have no statement, and its
 // engine is just originating, which it wouldn't be without the pump's.
 fn causes_of(
   rows: Str,
-  on_file: Str = statements_csv,
+  on_file: Str = statement_rows,
   loaded: Evidence = samples.january_evidence(),
 ) -> List<Text> {
-  var before = Register.new()
-  for statement in statements.parse("s.csv", on_file) { _ = before.add(statement) }
-  var after = copy before
-  for statement in statements.parse("s.csv", "{statements_csv.lines()[0]}\n{rows}") {
-    _ = after.add(statement)
-  }
-
+  before = register_of(on_file)
+  after = register_of("{on_file}\n{rows}")
   by_model(Month.new(loaded, samples.year_rules()), before, after, ["Sedan"])[0]
 }
 
@@ -25,7 +20,7 @@ test "a new foreign statement is a cause only if it overrules a regional one" {
     S-overrules,Fab,chip,TW,2026-01-20,2026-01-31
     S-alone,Flow,pump,TW,2026-01-01,2026-01-31
     """
-  expect causes_of(added, on_file: statements_csv.lines()[0]) == ["S-overrules", "S-us"]
+  expect causes_of(added, on_file: "") == ["S-overrules", "S-us"]
 }
 
 test "a statement that's wholly overruled isn't a cause, and nor is the one that overrules it" {
@@ -78,6 +73,6 @@ test "tipping a subassembly isn't a cause on a day when nothing that holds it wa
     S-pump,Flow,pump,MX,2026-01-10,2026-01-10
     S-us,Fab,chip,US,2026-01-20,2026-01-20
     """
-  expect causes_of(added, statements_csv.replace("S-pump,Flow", "S-other,Other"), loaded)
+  expect causes_of(added, statement_rows.replace("S-pump,Flow", "S-other,Other"), loaded)
     == ["S-us"]
 }

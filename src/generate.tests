@@ -95,7 +95,7 @@ pub fn random_month(edit rng: Rng, when: YearMonth) -> Evidence {
 }
 
 // The month as the program gets it: from CSV files, with their rows in any order.
-pub fn through_files(edit rng: Rng, month: Evidence) -> Frozen<Evidence> {
+pub fn month_via_csv(edit rng: Rng, month: Evidence) -> Frozen<Evidence> {
   production =
     month.production.map(row => "{row.date},{row.model},{row.variant else ""},{row.units}")
   parts = month.parts.map(row => "{row.parent},{row.part},{row.quantity}")
@@ -157,7 +157,7 @@ pub fn random_statements(
 }
 
 // The rows of two options, mixed together, for some of these parts and dates.
-pub fn random_rows(edit rng: Rng, parts: [Text], dates: [Date]) -> List<Row> {
+pub fn random_option_rows(edit rng: Rng, parts: [Text], dates: [Date]) -> List<Row> {
   var rows = List<Row>()
   for _ in 0..rng.between(2, 8) {
     option = pick(edit rng, ["one", "another"])
@@ -176,8 +176,8 @@ pub fn random_rows(edit rng: Rng, parts: [Text], dates: [Date]) -> List<Row> {
 }
 
 // The same, with both cells filled in any row that would be refused for an empty one.
-pub fn random_options(edit rng: Rng, parts: [Text], dates: [Date]) -> List<Row> {
-  var rows = random_rows(edit rng, parts, dates)
+pub fn random_accepted_option_rows(edit rng: Rng, parts: [Text], dates: [Date]) -> List<Row> {
+  var rows = random_option_rows(edit rng, parts, dates)
   while model.unclear_rows(rows) is [unclear, ..] {
     edit row = rows.first_where(each => each == unclear) else panic("it's one of the rows")
     row.country = row.country else "CN"
@@ -188,7 +188,7 @@ pub fn random_options(edit rng: Rng, parts: [Text], dates: [Date]) -> List<Row> 
 }
 
 // The options as the program gets them: from a CSV file.
-pub fn through_file(rows: [Row]) -> List<Option> {
+pub fn options_via_csv(rows: [Row]) -> List<Option> {
   lines = rows.map(row => {
     price = row.price.map(amount => "{amount}") else ""
     "{row.option},{row.part},{row.from},{row.country else ""},{price}\n"

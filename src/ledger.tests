@@ -3,7 +3,7 @@ import json
 import random { Rng }
 import ./gaps
 import ./generate {
-  random_date, random_month, random_rules, random_statements, through_files, years,
+  month_via_csv, random_date, random_month, random_rules, random_statements, years,
 }
 import ./history
 import ./report
@@ -40,7 +40,7 @@ fn take_step(edit rng: Rng, calendar: [YearMonth], edit world: World, edit ledge
     }
     1 | 2 | 3 => {
       month = random_month(edit rng, calendar[rng.below(calendar.size)])
-      loaded = through_files(edit rng, month)
+      loaded = month_via_csv(edit rng, month)
       if world.rules.has(month.month.year) {
         ledger.load_month(loaded, "a correction", now)
         world.months[month.month] = month
@@ -174,7 +174,7 @@ fn expect_repeats_change_nothing(edit rng: Rng, world: World, ledger: Ledger) {
   var again = copy ledger
   for _, rules in world.rules { again.set_rules(rules, "again", now) }
   for _, month in world.months {
-    again.load_month(through_files(edit rng, month), "again", now)
+    again.load_month(month_via_csv(edit rng, month), "again", now)
   }
 
   again.add_statements(world.statements.reversed(), now)
@@ -219,13 +219,13 @@ test "figures, causes, missing statements and the outlook agree with the model" 
 fn ready_for(edit rng: Rng, month: Evidence) -> Ledger {
   var ledger = Ledger.new(Journal.new())
   ledger.set_rules(random_rules(edit rng, month.month.year), none, now)
-  if rng.below(2) == 0 { ledger.load_month(through_files(edit rng, month), none, now) }
+  if rng.below(2) == 0 { ledger.load_month(month_via_csv(edit rng, month), none, now) }
   ledger
 }
 
 // Why the month is refused, if it is.
 fn refusal_of(edit rng: Rng, month: Evidence, edit ledger: Ledger) -> Text? {
-  ledger.load_month(through_files(edit rng, month), "a correction", now) catch e {
+  ledger.load_month(month_via_csv(edit rng, month), "a correction", now) catch e {
     return e.message
   }
 

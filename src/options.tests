@@ -61,9 +61,9 @@ test "the price column is optional, but isn't taken for an extra one if it has a
 test "a file is refused just when a row leaves empty what an earlier-dated one gives" (seed: u32) {
   var rng = random.new(seed)
   dates = List.filled_by(4, at => Date { year: 2026, month: at + 1, day: 1 })
-  rows = generate.random_rows(edit rng, ["pump", "seat"], dates)
+  rows = generate.random_option_rows(edit rng, ["pump", "seat"], dates)
   unclear = model.unclear_rows(rows)
-  _ = generate.through_file(rows) catch e {
+  _ = generate.options_via_csv(rows) catch e {
     expect unclear.any(row => e.message.starts_with("option {row.option}: {row.part} needs"))
     return
   }

@@ -3,7 +3,8 @@ import random { Rng }
 import ./content { WideContent }
 import ./evidence { Evidence, Production }
 import ./generate {
-  random_month, random_options, random_rules, random_statements, through_file, through_files,
+  month_via_csv, options_via_csv, random_accepted_option_rows, random_month, random_rules,
+  random_statements,
 }
 import ./input { Hundredths, Refusal }
 import ./journal { Journal }
@@ -56,7 +57,7 @@ fn ledger_of(edit rng: Rng, world: World) -> Ledger {
   ledger.add_statements(world.statements, now)
   for id, last_day in world.last_days { ledger.end(id, last_day, "a move", now) }
   for id in world.withdrawn { ledger.withdraw(id, "an audit", now) }
-  for _, month in world.months { ledger.load_month(through_files(edit rng, month), none, now) }
+  for _, month in world.months { ledger.load_month(month_via_csv(edit rng, month), none, now) }
   ledger
 }
 
@@ -73,9 +74,9 @@ test "a projection agrees with the model" (seed: u32) {
   world = random_world(edit rng)
   ledger = ledger_of(edit rng, world)
   dates = rng.sample(world.days_to_come(year), 6) + far_dates
-  rows = random_options(edit rng, world.parts_in_bases(year), dates)
+  rows = random_accepted_option_rows(edit rng, world.parts_in_bases(year), dates)
 
-  page = report.years_end(ledger, year, none, through_file(rows))
+  page = report.years_end(ledger, year, none, options_via_csv(rows))
   lines =
     page.lines().filter(line => line.starts_with(" ")).map(line => line.words().list().join(" "))
   expect lines == models.flat_map(model => world.projection(year, model, rows))
@@ -87,7 +88,7 @@ test "an option is refused just for the parts that no basis month's vehicles hav
   ledger = ledger_of(edit rng, world)
   for part in bought {
     tried =
-      through_file([Row { option: "bid", part, from: far_dates[0], country: "US", price: none }])
+      options_via_csv([Row { option: "bid", part, from: far_dates[0], country: "US", price: none }])
     if world.parts_in_bases(year).has(part) {
       _ = report.years_end(ledger, year, "Van", tried)
     } else {
@@ -145,10 +146,10 @@ test "a year that's built just as projected ends with the option's figures" (see
   // A loaded month has one price for each part, so here a part's price only changes with the month.
   firsts = dates.filter(date => date.day == 1)
   parts = world.parts_in_bases(year)
-  rows = random_options(edit rng, parts.first_items(2), firsts + far_dates)
-    + random_options(edit rng, parts[min(2, parts.size)..], dates)
+  rows = random_accepted_option_rows(edit rng, parts.first_items(2), firsts + far_dates)
+    + random_accepted_option_rows(edit rng, parts[min(2, parts.size)..], dates)
       .map(row => Row { ..row, country: row.country else "CN", price: none })
-  tried = through_file(rows)
+  tried = options_via_csv(rows)
   found = by_model(ledger.facts, [Standing.new(ledger, year, "Car")], tried)["Car"].outcomes[0]
 
   for first in firsts {

@@ -1,6 +1,6 @@
 // Compares the report's tables of risks with the slow model.
 import random
-import ./generate { random_month, random_rules, random_statements, through_files, years }
+import ./generate { month_via_csv, random_month, random_rules, random_statements, years }
 import ./journal { Journal }
 import ./ledger { Ledger }
 import ./model { World, models }
@@ -19,7 +19,7 @@ fn random_ledger(seed: u32) -> (World, Ledger) {
 
   for when in rng.sample(calendar, rng.between(1, 4)) {
     world.months[when] = random_month(edit rng, when)
-    ledger.load_month(through_files(edit rng, world.months[when]), none, now)
+    ledger.load_month(month_via_csv(edit rng, world.months[when]), none, now)
   }
 
   for _ in 0..4 {

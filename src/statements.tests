@@ -1,17 +1,7 @@
 import ./input { Refusal }
+import ./samples { add_statements, register_of, statements_header }
 
-const header = "statement,supplier,part,country,from,to\n"
 const mexican_chip = "S1,Fab,chip,MX,2026-01-10,2026-01-20\n"
-
-fn Register.add_rows(edit self, rows: Str) {
-  for statement in parse("s.csv", header + rows) { _ = @add(statement) }
-}
-
-fn register_of(rows: Str) -> Register {
-  var register = Register.new()
-  register.add_rows(rows)
-  register
-}
 
 fn january(day: Int) -> Date { Date.of(2026, 1, day) else panic("January has that day") }
 
@@ -40,14 +30,14 @@ test "where statements disagree, the part is foreign until that one is withdrawn
 test "a withdrawn statement covers none of its parts, even if it's loaded again" {
   var register = register_of(mexican_chip)
   register.withdraw("S1")
-  register.add_rows(mexican_chip + "S1,Fab,wire,MX,2026-01-10,2026-01-20\n")
+  add_statements(edit register, mexican_chip + "S1,Fab,wire,MX,2026-01-10,2026-01-20\n")
   expect register.in_january("Fab", each("chip", "wire"), [15]) == [:unstated]
 }
 
 test "an ended statement covers its last day and none after, even for a part that's added later" {
   var register = register_of(mexican_chip)
   register.end("S1", january(15))
-  register.add_rows(mexican_chip + "S1,Fab,wire,MX,2026-01-10,2026-01-20\n")
+  add_statements(edit register, mexican_chip + "S1,Fab,wire,MX,2026-01-10,2026-01-20\n")
   expect register.in_january("Fab", each("chip", "wire"), [9, 10, 15, 16])
     == [:unstated, :regional, :regional, :unstated]
 }
@@ -99,7 +89,7 @@ table BadRow  | row: Str                                    | problem: Str {
 
 test "a bad row is refused with its place" {
   bad = each(BadRow.all)
-  expect parse("s.csv", header + bad.row) fails Refusal {
+  expect parse("s.csv", "{statements_header}\n{bad.row}") fails Refusal {
     message: "s.csv: {bad.problem}, on line 2",
   }
 }

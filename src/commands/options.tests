@@ -1,6 +1,7 @@
 // Trying sourcing options on a projection, and the options that are refused.
 import server/scenarios { write_file }
 import ../main { with_both_months, with_files, with_january }
+import ../samples { statements_header }
 import ./steps {
   add_rows, expect_refused, load_month, output, replace_in, set_subassembly_rule, try_options,
   write_options, write_rows,
@@ -13,10 +14,7 @@ fn with_carts(scene: fn()) {
     write_rows("carts/prices.csv", [
       "part,supplier,price", "Cart,,100", "Trike,,10", "axle,A,25", "bell,B,1", "clip,B,0.01",
     ])
-    write_rows("carts/statements.csv", [
-      "statement,supplier,part,country,from,to",
-      "B-1,B,clip,US,2026-01-01,2027-12-31",
-    ])
+    write_rows("carts/statements.csv", [statements_header, "B-1,B,clip,US,2026-01-01,2027-12-31"])
     carts = `
       {"year": YEAR, "region": ["US"],
        "models": {"Cart": {"threshold": 75, "planned_units": 2},

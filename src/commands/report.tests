@@ -1,8 +1,8 @@
 // The report: where each model stands, its basis month, and its missing statements.
 import server/scenarios { write_file }
-import ../main { late_statements, load_both_months, with_both_months, with_example, with_january }
+import ../main { load_both_months, with_both_months, with_example, with_january }
 import ../rules { ModelRule }
-import ../samples { prices_csv }
+import ../samples { prices_csv, statements_header }
 import ./steps {
   add_rows, edit_rules, expect_refused, load_month, output, set_price, set_sedan_plan,
 }
@@ -76,7 +76,7 @@ test "the report follows a model through a withdrawal" with scenarios {
 test "a cheap part that tips a subassembly matters most, and a foreign statement isn't missing"
     with scenarios {
   with_january(() => {
-    write_file("late.csv", "{late_statements.lines()[0]}\nS-tw,Fab,chip,TW,2026-01-01,2026-12-31")
+    write_file("late.csv", "{statements_header}\nS-tw,Fab,chip,TW,2026-01-01,2026-12-31")
     _ = output("statements late.csv")
     expect output("report").ends_with("No statements are missing.")
 
