@@ -4,7 +4,9 @@ import time { Date, YearMonth }
 import ./evidence { Evidence, PartUse, Price, Production }
 import ./input { Hundredths, Label }
 import ./intake
-import ./model { bought, made, models }
+import ./journal { Journal }
+import ./ledger { Ledger }
+import ./model { World, bought, made, models }
 import ./options { Option, Row }
 import ./rules { ModelRule, Rules, SubassemblyRule }
 import ./statements { Statement }
@@ -154,6 +156,40 @@ pub fn random_statements(
   }
 
   added
+}
+
+// Enough statements that most parts are regional for a while. Some are ended, and one is withdrawn.
+pub fn add_random_statements(edit rng: Rng, edit world: World, calendar: [YearMonth]) {
+  for _ in 0..4 {
+    world.statements.append(random_statements(edit rng, calendar, world.statements))
+  }
+
+  for statement in rng.sample(world.statements, 2) {
+    last_day = random_date(edit rng, calendar)
+    if world.can_end(statement.id, last_day) { world.last_days[statement.id] = last_day }
+  }
+
+  if rng.choice(world.statements) is some(statement) { world.withdrawn.add(statement.id) }
+}
+
+// If the months are loaded first, the statements then revise them.
+pub type Order = months_first | statements_first
+
+// A ledger that's been given all of the world's evidence.
+pub fn ledger_of(edit rng: Rng, world: World, order: Order) -> Ledger {
+  now = Moment.epoch()
+  var ledger = Ledger.new(Journal.new())
+  for _, year_rules in world.rules { ledger.set_rules(year_rules, none, now) }
+  if order is :statements_first { file_statements(edit ledger, world, now) }
+  for _, month in world.months { ledger.load_month(month_via_csv(edit rng, month), none, now) }
+  if order is :months_first { file_statements(edit ledger, world, now) }
+  ledger
+}
+
+fn file_statements(edit ledger: Ledger, world: World, now: Moment) {
+  ledger.add_statements(world.statements, now)
+  for id, last_day in world.last_days { ledger.end(id, last_day, "a move", now) }
+  for id in world.withdrawn { ledger.withdraw(id, "an audit", now) }
 }
 
 // The rows of two options, mixed together, for some of these parts and dates.

@@ -8,7 +8,7 @@ import ./generate {
 import ./history
 import ./report
 import ./standing
-import ./model { World, bought, models }
+import ./model { World, bought, models, parts_in }
 
 const now = Moment.epoch()
 
@@ -232,13 +232,6 @@ fn refusal_of(edit rng: Rng, month: Evidence, edit ledger: Ledger) -> Text? {
   none
 }
 
-// Whether the part is in the whole, through at most `depth` lists.
-fn is_in(month: Evidence, part: Str, whole: Str, depth: Int) -> Bool {
-  depth > 0 and month.parts.any(row => {
-    row.parent == whole and (row.part == part or is_in(month, part, row.part, depth - 1))
-  })
-}
-
 test "a month is refused just when some parts list contains itself, wherever that is" (seed: u32) {
   var rng = random.new(seed), month = random_month(edit rng, generate.random_calendar(edit rng)[0])
   var ledger = ready_for(edit rng, month)
@@ -253,7 +246,7 @@ test "a month is refused just when some parts list contains itself, wherever tha
     }
   }
 
-  in_themselves = spares.filter(name => is_in(month, name, name, spares.size))
+  in_themselves = spares.filter(name => parts_in(month, name).has(name))
   if refusal_of(edit rng, month, edit ledger) is some(message) {
     expect in_themselves.any(name => message.starts_with("parts.csv: {name} contains itself"))
   } else {

@@ -86,6 +86,19 @@ fn pieces(month: Evidence, name: Str) -> List<Text> {
   found
 }
 
+// The names of all that's in the whole, at any depth. That includes the whole only if its parts
+// list contains itself.
+pub fn parts_in(month: Evidence, whole: Str) -> List<Text> {
+  var found = List<Text>()
+  while month.parts.first_where(row => {
+    (row.parent == whole or found.has(row.parent)) and not found.has(row.part)
+  }) is some(row) {
+    found.push(row.part)
+  }
+
+  found
+}
+
 pub fn World.figures(self, month: Evidence, model: Str) -> Figures {
   var units = 0, value = 0, regional = 0, statuses = Map<Text, figures.Status>()
   for row in month.production.filter(each => each.model == model and each.units > 0) {

@@ -3,11 +3,10 @@ import random { Rng }
 import ./content { WideContent }
 import ./evidence { Evidence, Production }
 import ./generate {
-  month_via_csv, options_via_csv, random_accepted_option_rows, random_month, random_rules,
-  random_statements,
+  add_random_statements, ledger_of, options_via_csv, random_accepted_option_rows, random_month,
+  random_rules,
 }
 import ./input { Hundredths, Refusal }
-import ./journal { Journal }
 import ./ledger { Ledger }
 import ./model { World, bought, models }
 import ./options { Row }
@@ -18,7 +17,7 @@ const now = Moment.epoch()
 const year = 2028
 
 // Two months build something, two are still to come, and the rest are loaded with nothing built.
-fn random_world(edit rng: Rng) -> World {
+fn random_year_near_its_end(edit rng: Rng) -> World {
   var world = World {}
   world.rules[year] = random_rules(edit rng, year)
   all_months = YearMonth { year, month: 1 }.through(YearMonth { year, month: 12 })
@@ -28,16 +27,7 @@ fn random_world(edit rng: Rng) -> World {
     world.months[month] = Evidence { month, production: [], parts: [], prices: [] }
   }
 
-  for _ in 0..4 {
-    world.statements.append(random_statements(edit rng, calendar, world.statements))
-  }
-
-  for statement in rng.sample(world.statements, 2) {
-    last_day = generate.random_date(edit rng, calendar)
-    if world.can_end(statement.id, last_day) { world.last_days[statement.id] = last_day }
-  }
-
-  if rng.choice(world.statements) is some(statement) { world.withdrawn.add(statement.id) }
+  add_random_statements(edit rng, edit world, calendar)
 
   // A model that's near its threshold is likelier to have a day until which an option is held.
   for model in models {
@@ -51,16 +41,6 @@ fn random_world(edit rng: Rng) -> World {
   world
 }
 
-fn ledger_of(edit rng: Rng, world: World) -> Ledger {
-  var ledger = Ledger.new(Journal.new())
-  ledger.set_rules(world.rules[year], none, now)
-  ledger.add_statements(world.statements, now)
-  for id, last_day in world.last_days { ledger.end(id, last_day, "a move", now) }
-  for id in world.withdrawn { ledger.withdraw(id, "an audit", now) }
-  for _, month in world.months { ledger.load_month(month_via_csv(edit rng, month), none, now) }
-  ledger
-}
-
 // A row may also begin in another year, or in a month that's loaded.
 const far_dates = [
   Date { year: 1999, month: 12, day: 31 },
@@ -71,8 +51,8 @@ const far_dates = [
 test "a projection agrees with the model" (seed: u32) {
   set_time_limit(120s)
   var rng = random.new(seed)
-  world = random_world(edit rng)
-  ledger = ledger_of(edit rng, world)
+  world = random_year_near_its_end(edit rng)
+  ledger = ledger_of(edit rng, world, :statements_first)
   dates = rng.sample(world.days_to_come(year), 6) + far_dates
   rows = random_accepted_option_rows(edit rng, world.parts_in_bases(year), dates)
 
@@ -84,8 +64,8 @@ test "a projection agrees with the model" (seed: u32) {
 
 test "an option is refused just for the parts that no basis month's vehicles have" (seed: u32) {
   var rng = random.new(seed)
-  world = random_world(edit rng)
-  ledger = ledger_of(edit rng, world)
+  world = random_year_near_its_end(edit rng)
+  ledger = ledger_of(edit rng, world, :statements_first)
   for part in bought {
     tried =
       options_via_csv([Row { option: "bid", part, from: far_dates[0], country: "US", price: none }])
@@ -136,12 +116,12 @@ fn build_as_projected(
 }
 
 test "a year that's built just as projected ends with the option's figures" (seed: u32) {
-  var rng = random.new(seed), world = random_world(edit rng)
+  var rng = random.new(seed), world = random_year_near_its_end(edit rng)
   basis = world.months[world.basis(year, "Car") else return]
   dates = world.days_to_come(year)
   world.rules[year].models["Car"].planned_units = world.figures(basis, "Car").units * dates.size
     + world.months.values().sum(month => world.figures(month, "Car").units)
-  var ledger = ledger_of(edit rng, world)
+  var ledger = ledger_of(edit rng, world, :statements_first)
 
   // A loaded month has one price for each part, so here a part's price only changes with the month.
   firsts = dates.filter(date => date.day == 1)

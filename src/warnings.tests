@@ -3,7 +3,7 @@ import time { YearMonth }
 import ./evidence { PartUse, Production }
 import ./generate { random_calendar, random_date, random_month, random_rules, random_statements }
 import ./intake
-import ./model { made, models }
+import ./model { made, models, parts_in }
 import ./samples { january, parts_csv, prices_csv }
 
 // The names that the warning with this wording lists.
@@ -12,15 +12,15 @@ fn named_in(warnings: [Text], wording: Str) -> List<Text> {
   line.split_text(": ").list()[2].split_text(", ").map(name => Text(name))
 }
 
-fn is_within(month: Evidence, name: Str, whole: Str) -> Bool {
-  name == whole or month.parts.any(row => row.parent == whole and is_within(month, name, row.part))
+fn with_their_parts(month: Evidence, wholes: [Text]) -> List<Text> {
+  wholes + wholes.flat_map(whole => parts_in(month, whole))
 }
 
 // The model built something, but not from its own list, and has no row without a variant.
 fn is_left_out(month: Evidence, model: Str) -> Bool {
   built = month.production.filter(row => row.units > 0)
   built.any(row => row.model == model)
-    and not built.any(row => is_within(month, model, row.variant else row.model))
+    and not with_their_parts(month, built.map(row => Text(row.variant else row.model))).has(model)
     and not month.production.any(row => row.model == model and row.variant is none)
 }
 
@@ -63,9 +63,8 @@ test "no parts list goes uncounted without a word, unless production explains it
   listed = month.production.map(row => Text(row.vehicle()))
   idle = models.filter(name => not month.production.any(row => row.model == name and row.units > 0))
   for list in made {
-    is_explained =
-      (listed + idle).any(whole => is_within(month, list, whole)) and not is_left_out(month, list)
-    expect is_explained or named.any(whole => is_within(month, list, whole))
+    is_explained = with_their_parts(month, listed + idle).has(list) and not is_left_out(month, list)
+    expect is_explained or with_their_parts(month, named).has(list)
     expect not (is_explained and named.has(list))
   }
 }
