@@ -4,28 +4,19 @@ import calendar
 import json
 import os
 import random
-import subprocess
-import time
 from datetime import date, timedelta
 
+from harness import STATEMENTS, run, write_csv
+
 PARTS, SUBASSEMBLIES, SYSTEMS, MODELS = 30_000, 3_000, 300, 10
-STATEMENTS = "statement,supplier,part,country,from,to"
 OPTIONS = "option,part,from,country,price"
 
 
-def run(*arguments):
-    start = time.monotonic()
-    output = subprocess.run(
-        [os.environ["PROGRAM"], *arguments], check=True, stdout=subprocess.PIPE, text=True
-    ).stdout
-    print(f"{time.monotonic() - start:5.1f} s  {' '.join(arguments)}")
+# Also logs how long the command took.
+def output_of(*arguments):
+    output, seconds = run(*arguments)
+    print(f"{seconds:5.1f} s  {' '.join(arguments)}")
     return output
-
-
-def write(path, header, rows):
-    os.makedirs(os.path.dirname(path), exist_ok=True)
-    with open(path, "w") as file:
-        file.write(header + "\n" + "".join(",".join(map(str, row)) + "\n" for row in rows))
 
 
 def cents(amount):
@@ -40,20 +31,21 @@ def set_rules(year, models, subassemblies):
             "models": {name: {"threshold": 75, "planned_units": 400_000} for name in models},
             "subassemblies": {name: {"threshold": 75} for name in subassemblies},
         }, file)
-    run("rules", "rules.json")
+    output_of("rules", "rules.json")
 
 
 def extreme(year, parts, expected):
     set_rules(year, ["n0"], [])
-    write("extreme/production.csv", "date,model,units", [(f"{year}-01-01", "n0", 1)])
-    write("extreme/parts.csv", "parent,part,quantity", parts)
-    write("extreme/prices.csv", "part,supplier,price", [("leaf", "S", "0.01")])
-    run("load", f"{year}-01", "extreme")
-    last_line = run("report").splitlines()[-1].split()
+    write_csv("extreme/production.csv", "date,model,units", [(f"{year}-01-01", "n0", 1)])
+    write_csv("extreme/parts.csv", "parent,part,quantity", parts)
+    write_csv("extreme/prices.csv", "part,supplier,price", [("leaf", "S", "0.01")])
+    output_of("load", f"{year}-01", "extreme")
+    last_line = output_of("report").splitlines()[-1].split()
     assert last_line[-3:] == [expected, expected, "100.00%"], last_line
 
-    write("./options.csv", OPTIONS, [("local", "leaf", f"{year}-01-01", "US", "0.02")])
-    _, value, _, share, *_ = run("project", "--options", "options.csv").splitlines()[-1].split()
+    write_csv("options.csv", OPTIONS, [("local", "leaf", f"{year}-01-01", "US", "0.02")])
+    projection = output_of("project", "--options", "options.csv")
+    _, value, _, share, *_ = projection.splitlines()[-1].split()
     assert (cents(value), share) == (cents(expected) * (2 * 400_000 - 1), "99.99%"), (value, share)
     os.remove("ledger.json")
 
@@ -91,7 +83,7 @@ statements = [
 
 # Until the year is complete, each model has a sourcing room and the tables that go with it.
 def check_risks(month):
-    lines = run("report", "--top", str(PARTS)).splitlines()
+    lines = output_of("report", "--top", str(PARTS)).splitlines()
     assert sum("nearest their thresholds" in line for line in lines) == MODELS
     starts = [at for at, line in enumerate(lines) if "Parts that stop being regional" in line]
     assert len(starts) == MODELS
@@ -141,14 +133,14 @@ def work_out(prices, rows, day):
 
 # With just December to come, one of the options is worked out here too.
 def check_projection(month, production, prices):
-    write("./options.csv", OPTIONS, options)
-    lines = [line.split() for line in run("project", "--options", "options.csv").splitlines()]
+    write_csv("options.csv", OPTIONS, options)
+    lines = [line.split() for line in output_of("project", "--options", "options.csv").splitlines()]
     rows = [line for line in lines if "meets" in line or "SHORT" in line]
     assert len(rows) == 51 * MODELS
     if month != 11:
         return
 
-    report = [line.split() for line in run("report", "--model", "model0").splitlines()]
+    report = [line.split() for line in output_of("report", "--model", "model0").splitlines()]
     built, value, regional = (sum(cents(row[at]) for row in report[3:14]) for at in (1, 2, 3))
     basis = [(name, units) for _, model, name, units in production if model == "model0"]
     days = [work_out(prices, options[::50], f"2026-12-{day:02}") for day in range(1, 32)]
@@ -162,8 +154,8 @@ def check_projection(month, production, prices):
 
 
 set_rules(2026, models, [f"system{i}" for i in range(SYSTEMS)])
-write("month/parts.csv", "parent,part,quantity", parts)
-write("month/statements.csv", STATEMENTS, statements)
+write_csv("month/parts.csv", "parent,part,quantity", parts)
+write_csv("month/statements.csv", STATEMENTS, statements)
 for month in range(1, 13):
     days = range(1, calendar.monthrange(2026, month)[1] + 1)
     production = [
@@ -173,36 +165,36 @@ for month in range(1, 13):
     prices = [
         (f"part{i}", f"supplier{i % 900}", f"0.{rng.randint(1, 99):02}") for i in range(PARTS)
     ]
-    write("month/production.csv", "date,model,variant,units", production)
-    write("month/prices.csv", "part,supplier,price", prices)
-    run("load", f"2026-{month:02}", "month")
+    write_csv("month/production.csv", "date,model,variant,units", production)
+    write_csv("month/prices.csv", "part,supplier,price", prices)
+    output_of("load", f"2026-{month:02}", "month")
     if month in (1, 11):
         check_risks(month)
         check_projection(month, production, prices)
 
 # The statement that matters most has to bring just the share that the report promised.
-report = run("report", "--model", "model0", "--top", "1")
+report = output_of("report", "--model", "model0", "--top", "1")
 supplier, part, *_, promised = report.splitlines()[-1].split()
-write("./late.csv", STATEMENTS, [("late", supplier, part, "US", "2026-01-01", "2026-12-31")])
-assert "model0 is revised, because of statement late" in run("statements", "late.csv")
-assert f"Running share: {promised}," in run("report", "--model", "model0")
+write_csv("late.csv", STATEMENTS, [("late", supplier, part, "US", "2026-01-01", "2026-12-31")])
+assert "model0 is revised, because of statement late" in output_of("statements", "late.csv")
+assert f"Running share: {promised}," in output_of("report", "--model", "model0")
 
 # Ending it before the year takes that share away, and putting the end off gives it back.
 for last_day, is_kept in [("2025-12-31", False), ("2026-12-31", True)]:
-    run("end", "late", last_day, "--reason", "a move")
-    assert f"model0 is revised, because of the ending of late on {last_day}" in run("history")
-    assert (f"Running share: {promised}," in run("report", "--model", "model0")) == is_kept
-assert "because of the withdrawal of late" in run("withdraw", "late", "--reason", "audit")
+    output_of("end", "late", last_day, "--reason", "a move")
+    assert f"model0 is revised, because of the ending of late on {last_day}" in output_of("history")
+    assert (f"Running share: {promised}," in output_of("report", "--model", "model0")) == is_kept
+assert "because of the withdrawal of late" in output_of("withdraw", "late", "--reason", "audit")
 
 # Thousands of statements at once revise every month, and each revision's causes have to be found.
 # Those that repeat what's on file for the whole year are never among them.
-write("./late.csv", STATEMENTS, [
+write_csv("late.csv", STATEMENTS, [
     (f"{'again' if i % 10 == 3 else 'late'}{i}", f"supplier{i % 900}", f"part{i}", "MX",
      "2026-01-01", "2026-12-31")
     for i in range(PARTS) if i % 10 in (0, 1, 3)
 ])
-revisions = run("statements", "late.csv")
+revisions = output_of("statements", "late.csv")
 assert revisions.count("is revised, because of statements late") == 12 * MODELS
 assert " again" not in revisions
-assert run("history").count("Loaded") == 12
+assert output_of("history").count("Loaded") == 12
 print(f"The ledger has {os.path.getsize('ledger.json') >> 20} MB.")

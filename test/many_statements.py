@@ -3,15 +3,8 @@
 # cost the built program, $PROGRAM, much more than as many statements for different parts do.
 import json
 import os
-import resource
-import subprocess
 
-STATEMENTS = "statement,supplier,part,country,from,to"
-
-
-def write(path, header, rows):
-    with open(path, "w") as file:
-        file.write(header + "\n" + "".join(",".join(map(str, row)) + "\n" for row in rows))
+from harness import STATEMENTS, run, write_csv
 
 
 def day(number):
@@ -32,29 +25,21 @@ SHAPES = {
 }
 
 
-# The seconds of processor time that a command takes, which other work on the machine leaves alone.
-def cost(*arguments):
-    before = resource.getrusage(resource.RUSAGE_CHILDREN)
-    subprocess.run([os.environ["PROGRAM"], *arguments], check=True, stdout=subprocess.DEVNULL)
-    after = resource.getrusage(resource.RUSAGE_CHILDREN)
-    return after.ru_utime + after.ru_stime - before.ru_utime - before.ru_stime
-
-
-# What each command costs, when `count` statements are made by `statement`.
+# What each command costs in seconds, when `count` statements are made by `statement`.
 def costs(count, statement):
-    write("parts.csv", "parent,part,quantity", [("Car", f"p{i}", 1) for i in range(count)])
-    write("prices.csv", "part,supplier,price", [(f"p{i}", "S", 1) for i in range(count)])
-    write("early.csv", STATEMENTS, [statement(i) for i in range(count // 2)])
-    write("late.csv", STATEMENTS, [statement(i) for i in range(count)])
-    cost("rules", "rules.json")
-    cost("load", "2026-01", ".")
+    write_csv("parts.csv", "parent,part,quantity", [("Car", f"p{i}", 1) for i in range(count)])
+    write_csv("prices.csv", "part,supplier,price", [(f"p{i}", "S", 1) for i in range(count)])
+    write_csv("early.csv", STATEMENTS, [statement(i) for i in range(count // 2)])
+    write_csv("late.csv", STATEMENTS, [statement(i) for i in range(count)])
+    run("rules", "rules.json")
+    run("load", "2026-01", ".")
     found = {
-        "adding the first half": cost("statements", "early.csv"),
-        "adding the rest": cost("statements", "late.csv"),
-        "repeating them": cost("statements", "late.csv"),
-        "ending one": cost("end", "S0", day(0), "--reason", "a move"),
-        "withdrawing one": cost("withdraw", "S0", "--reason", "audit"),
-        "reporting": cost("report"),
+        "adding the first half": run("statements", "early.csv").seconds,
+        "adding the rest": run("statements", "late.csv").seconds,
+        "repeating them": run("statements", "late.csv").seconds,
+        "ending one": run("end", "S0", day(0), "--reason", "a move").seconds,
+        "withdrawing one": run("withdraw", "S0", "--reason", "audit").seconds,
+        "reporting": run("report").seconds,
     }
     os.remove("ledger.json")
     return found
@@ -66,7 +51,7 @@ with open("rules.json", "w") as file:
         "region": ["US", "MX"],
         "models": {"Car": {"threshold": 75, "planned_units": 999}},
     }, file)
-write("production.csv", "date,model,units", [(day(i), "Car", 1) for i in range(31)])
+write_csv("production.csv", "date,model,units", [(day(i), "Car", 1) for i in range(31)])
 
 # The count doubles, so that a cost that grows with its square fails before it fills the memory.
 for count in (1_000 * 2**n for n in range(6)):

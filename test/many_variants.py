@@ -3,27 +3,11 @@
 # mustn't cost the built program, $PROGRAM, much more than the variants alone do.
 import json
 import os
-import resource
-import subprocess
+
+from harness import STATEMENTS, run, write_csv
 
 PARTS, MISSING, EXTRAS = 5_000, 1_500, 14
-STATEMENTS = "statement,supplier,part,country,from,to"
 NAMES = [f"p{i}" for i in range(PARTS)] + [f"x{bit}" for bit in range(EXTRAS)]
-
-
-def write(path, header, rows):
-    with open(path, "w") as file:
-        file.write(header + "\n" + "".join(",".join(map(str, row)) + "\n" for row in rows))
-
-
-# What a command prints, and the seconds of processor time that it takes.
-def run(*arguments):
-    before = resource.getrusage(resource.RUSAGE_CHILDREN)
-    output = subprocess.run(
-        [os.environ["PROGRAM"], *arguments], check=True, stdout=subprocess.PIPE, text=True
-    ).stdout
-    after = resource.getrusage(resource.RUSAGE_CHILDREN)
-    return output, after.ru_utime + after.ru_stime - before.ru_utime - before.ru_stime
 
 
 def extras(v):
@@ -54,17 +38,17 @@ def check(variants, months, rows_of=on_car, models=("Car",), with_threshold=(), 
     run("rules", "rules.json")
 
     statements = [(f"S-{name}", "S", name, "US", "2026-01-01", "2026-12-31") for name in NAMES]
-    write("late.csv", STATEMENTS, statements[:MISSING])
-    write("statements.csv", STATEMENTS, statements[MISSING:] + [
+    write_csv("late.csv", STATEMENTS, statements[:MISSING])
+    write_csv("statements.csv", STATEMENTS, statements[MISSING:] + [
         (f"T-{name}", "S", name, "US", "2026-01-01", f"2026-01-{i % 28 + 1:02}")
         for i, name in enumerate(NAMES[:MISSING]) if lapsing
     ])
-    write("prices.csv", "part,supplier,price", [(name, "S", 1) for name in NAMES])
-    write("parts.csv", "parent,part,quantity", [("Car", name, 1) for name in NAMES[:PARTS]] + [
+    write_csv("prices.csv", "part,supplier,price", [(name, "S", 1) for name in NAMES])
+    write_csv("parts.csv", "parent,part,quantity", [("Car", name, 1) for name in NAMES[:PARTS]] + [
         row for v in range(variants) for row in rows_of(v)
     ])
     for month in range(1, months + 1):
-        write("production.csv", "date,model,variant,units", [
+        write_csv("production.csv", "date,model,variant,units", [
             (f"2026-{month:02}-{v % 28 + 1:02}", models[v % len(models)], f"v{v}", 1)
             for v in range(variants)
         ])
