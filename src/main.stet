@@ -8,6 +8,7 @@ import ./input { Label, Refusal }
 import ./intake
 import ./ledger { Ledger }
 import ./options as sourcing
+import ./projection_report
 import ./report
 import ./rules
 import ./statements
@@ -100,7 +101,7 @@ fn project(path: Path, request: Projecting) -> Text {
 
   ledger = store.read(path)
   year = request.year else ledger.facts.latest_year()
-  report.years_end(ledger, year, request.model, tried)
+  projection_report.describe(ledger, year, request.model, tried)
 }
 
 fn set_rules(path: Path, file: cli.File, reason: Label?, now: Moment) -> Text {

@@ -10,7 +10,7 @@ import ./input { Hundredths, Refusal }
 import ./ledger { Ledger }
 import ./model { World, bought, models }
 import ./options { Row }
-import ./report
+import ./projection_report
 import ./statements { Statement }
 
 const now = Moment.epoch()
@@ -56,7 +56,7 @@ test "a projection agrees with the model" (seed: u32) {
   dates = rng.sample(world.days_to_come(year), 6) + far_dates
   rows = random_accepted_option_rows(edit rng, world.parts_in_bases(year), dates)
 
-  page = report.years_end(ledger, year, none, options_via_csv(rows))
+  page = projection_report.describe(ledger, year, none, options_via_csv(rows))
   lines =
     page.lines().filter(line => line.starts_with(" ")).map(line => line.words().list().join(" "))
   expect lines == models.flat_map(model => world.projection(year, model, rows))
@@ -70,9 +70,9 @@ test "an option is refused just for the parts that no basis month's vehicles hav
     tried =
       options_via_csv([Row { option: "bid", part, from: far_dates[0], country: "US", price: none }])
     if world.parts_in_bases(year).has(part) {
-      _ = report.years_end(ledger, year, "Van", tried)
+      _ = projection_report.describe(ledger, year, "Van", tried)
     } else {
-      expect report.years_end(ledger, year, "Van", tried) fails Refusal { .. }
+      expect projection_report.describe(ledger, year, "Van", tried) fails Refusal { .. }
     }
   }
 }

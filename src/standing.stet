@@ -57,6 +57,13 @@ pub fn Standing.new(ledger: Ledger, year: Int, model: Str) -> Standing {
   }
 }
 
+// The standing of one model, or of all that the year's rules name, sorted by name.
+pub fn standings_of(ledger: Ledger, year: Int, only_model: Text?) -> List<Standing> {
+  all_models = ledger.facts.rules_for(year).models.keys().sorted().map(name => Text(name))
+  models: List<Text> = if only_model is some(model) { [model] } else { all_models }
+  models.map(model => Standing.new(ledger, year, model))
+}
+
 // The year is averaged by value, and never from its months' rounded shares.
 pub fn total(months: [ReportedMonth]) -> Content {
   require months.size <= 12

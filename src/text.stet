@@ -1,4 +1,5 @@
-// How amounts and lists are written for people.
+// How amounts, lists and tables are written for people.
+import unicode
 import ./content { Share }
 
 pub fn money(cents: i128) -> Text {
@@ -14,6 +15,10 @@ pub fn keys_in_either<K: Key + Ordered + Copy + Owned, V>(a: Map<K, V>, b: Map<K
 }
 
 pub fn page(lines: [Text]) -> Text { lines.map(line => "{line}\n").join("") }
+
+pub fn indented_table(rows: [List<Text>], alignments: [unicode.Align]) -> Text {
+  page(unicode.format_table(rows, alignments).lines().map(line => "  {line.trim_end()}"))
+}
 
 expect money(123_456_789) == "1,234,567.89"
 expect money(-5) == "-0.05"
