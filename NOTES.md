@@ -1,11 +1,10 @@
 # Notes
 
-## Open questions about the spec
-None.
+README.md explains the terms that are used here.
 
 ## Rules that must always hold
-1. A part without a statement covering its date counts as foreign, and a withdrawn statement covers
-   nothing.
+1. A part without a statement covering its date counts as foreign. A withdrawn statement covers
+   nothing, an ended one covers no day after its last, and `end` never lengthens one.
 2. Each cent of material is counted once, however deeply it's nested or widely it's shared.
 3. I'm never told that a model or a subassembly meets its threshold when its exact totals fall
    short, even by a cent.
@@ -14,8 +13,8 @@ None.
    value, and that the evidence for past months stands. Room and share are measured after
    subassemblies change status, so a part that tips one uses more room than its price. Both start
    from the model's basis month, and neither keeps a hidden margin.
-5. A reported month never changes without a revision that names the cause, and always agrees with
-   the evidence now on file.
+5. A reported month always agrees with the evidence now on file. It never changes without a revision
+   that names the cause, and the command that makes a revision always prints it.
 6. Evidence that I've loaded is never lost or counted twice, and a command that's refused or
    interrupted is never half done.
 7. A subassembly that loses its margin still meets its threshold, and one that loses a cent more
@@ -26,50 +25,34 @@ None.
 10. An option that's held until the day shown meets the threshold, and one that's held until any
     earlier day doesn't.
 11. Projecting never changes what's on file.
-12. An ended statement covers no day after its last.
-13. A ledger that was written before `end` was added still opens, and gives the same answers.
-14. A parts list that contains itself is never loaded, wherever it is.
-15. A ledger that already holds what's now refused still opens, gives the same figures, and can be
-    revised and corrected.
-16. A command that revises a reported month always prints that revision.
-17. `end` never lengthens a statement.
+12. A parts list that contains itself is never loaded, wherever it is.
+13. A ledger that an earlier version wrote still opens, gives the same answers, and can be revised
+    and corrected. That includes one from before `end` was added, and one that holds a parts list
+    that contains itself, a variant that two models share, or an end that's after every `to` of its
+    statement.
 
 ## Other rules
-- The year is the calendar year, and a part's date is the day on which its vehicle was built.
-- A model's value is its price in the month's price list, parts included. What a model or a
-  subassembly costs beyond its parts is the carmaker's own work, which counts as regional with no
-  statement and has no limit. Something made outside the region has to be loaded as a bought part.
+- The year is the calendar year.
+- The carmaker's own work needs no statement, and has no limit. Something that it makes outside the
+  region has to be loaded as a bought part.
 - A subassembly with no threshold just passes its parts through.
 - A subassembly that's worth nothing is originating. So an option that puts a price on its free
   parts lists it as changing status if it's left short of its threshold, and not otherwise. It's
   left out of a month's counts of the vehicles in which each subassembly was originating.
-- A withdrawal reaches back, so a withdrawn statement covers no date at all.
-- The day that `end` gives is for all of the statement's parts, even those that are added later, and
-  from any country. A part whose cover would start after it gets none.
-  - Ending it again replaces that day, with an earlier or a later one. The same day changes nothing,
-    whatever the reason.
-  - Its rows stay on file with their first dates. Loading those again changes nothing, and a row
-    with other dates is refused, even if its `to` is the new last day.
-  - It can still be withdrawn. One that's withdrawn, or isn't on file, can't be ended.
-- If two statements for a part disagree, it's foreign on the days when either one names a country
-  outside the region.
-- A model's basis month is the latest that built at least a tenth as many of it as its busiest
-  loaded month of that year. The planned units that aren't built yet are valued at that month's
-  average. A month that's passed over still counts in the year to date.
+- The day that `end` gives applies to a statement's parts from any country. A part whose cover would
+  start after it gets none. Giving the same day again changes nothing, whatever the reason.
+- An ended statement's rows stay on file with their first dates. Loading those again changes
+  nothing, and a row with other dates is refused, even if its `to` is the new last day.
+- A month that's too small to be the basis still counts in the year to date.
 - A model with a "Sourcing room" line, even "NONE", gets two tables before its missing statements.
   Each shows at most `--top` rows, omits anything worth nothing, and is left out if it's empty.
   - *Subassemblies nearest their thresholds* is for the last day of the basis month on which the
     model was built. It has those that meet their thresholds that day, and are at any depth in any
     of the model's vehicles of that month. The smallest margin comes first, and ties go by name.
-  - *Parts that stop being regional* has each bought part that was regional in any of those
-    vehicles, and that the statements on file leave foreign on a day to come. A part goes by its
-    supplier in the basis month. The most covered comes first, and ties go by supplier and then
-    part.
-- The days to come are all the days of the year's months that aren't loaded, skipped ones included.
-- A projection works out all of a model's basis-month vehicles on each day to come, and multiplies
-  the average vehicle by the units still to build. Its value and its regional value are each rounded
-  down to a cent, once, and added to the year to date. The threshold is tested exactly on those two
-  totals. A model with no "Still to build" line gets the report's sentence instead, and no table.
+  - In *Parts that stop being regional*, the most covered comes first, and ties go by supplier and
+    then part.
+- If the report has no "Still to build" line for a model, `project` prints the report's sentence
+  instead, and no table.
 - An option gets a row for every projected model, in the order that its file first names it. Its
   rows change a part only where that's bought, and not where a basis month makes it.
   - Holding an option leaves its rows' dates alone, so a row that begins later still waits for its
@@ -94,7 +77,8 @@ None.
   worth nothing; and a model that the rules don't name.
 - A variant's name is refused for two models only within one month. A variant can have another
   model's name, and is then built from that model's list.
-- What's now refused is refused even if it only repeats what an older ledger has on file.
+- A parts list that contains itself, a variant that two models share, and an end that's after every
+  `to` of its statement are refused even if they only repeat what an older ledger has on file.
 - Only what the month's vehicles use has to be priced. A row with 0 units builds nothing.
 - A model's parts list gets a warning if the model built something, and the list is in no vehicle
   that was built, of any model. Only a production row for the model itself, with no variant,
@@ -112,7 +96,7 @@ None.
   count.
 - A part with a statement from outside the region is foreign, but isn't listed as missing one.
 - A month counts as reported once it's loaded. Months can come in any order. One that's skipped is
-  flagged and treated as still to come, and a year is complete only when all twelve are loaded.
+  flagged, and a year is complete only when all twelve are loaded.
 - Once the planned units have been built, no share needed is shown until the plan is raised.
 - When statements are added together, a revision names some that give its figures without the rest,
   and wouldn't if any one of them were left out. A subassembly's status is one of the figures. Of
