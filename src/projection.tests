@@ -17,7 +17,7 @@ const now = Moment.epoch()
 const year = 2028
 
 // Two months build something, two are still to come, and the rest are loaded with nothing built.
-fn random_year_near_its_end(edit rng: Rng) -> World {
+fn random_year_to_project(edit rng: Rng) -> World {
   var world = World {}
   world.rules[year] = random_rules(edit rng, year)
   all_months = YearMonth { year, month: 1 }.through(YearMonth { year, month: 12 })
@@ -51,7 +51,7 @@ const far_dates = [
 test "a projection agrees with the model" (seed: u32) {
   set_time_limit(120s)
   var rng = random.new(seed)
-  world = random_year_near_its_end(edit rng)
+  world = random_year_to_project(edit rng)
   ledger = ledger_of(edit rng, world, :statements_first)
   dates = rng.sample(world.days_to_come(year), 6) + far_dates
   rows = random_accepted_option_rows(edit rng, world.parts_in_bases(year), dates)
@@ -64,7 +64,7 @@ test "a projection agrees with the model" (seed: u32) {
 
 test "an option is refused just for the parts that no basis month's vehicles have" (seed: u32) {
   var rng = random.new(seed)
-  world = random_year_near_its_end(edit rng)
+  world = random_year_to_project(edit rng)
   ledger = ledger_of(edit rng, world, :statements_first)
   for part in bought {
     tried =
@@ -116,7 +116,7 @@ fn build_as_projected(
 }
 
 test "a year that's built just as projected ends with the option's figures" (seed: u32) {
-  var rng = random.new(seed), world = random_year_near_its_end(edit rng)
+  var rng = random.new(seed), world = random_year_to_project(edit rng)
   basis = world.months[world.basis(year, "Car") else return]
   dates = world.days_to_come(year)
   world.rules[year].models["Car"].planned_units = world.figures(basis, "Car").units * dates.size
